@@ -1,0 +1,38 @@
+// These tests break each rule in `State.rules` on purpose, since the routes never do.
+import ./samples
+
+// Returns whether the rules let `user_id` make this edit, when Tom has one drill.
+fn is_allowed(user_id: Str, make_edit: fn(edit State)) -> Bool {
+  var before = State {}
+  add_drill(edit before, "tom", 0)
+  var after = copy before, tx = saved_state.fake_tx(user_id, Moment.epoch())
+  make_edit(edit after)
+  saved_state.run_rules(before, after, edit tx)
+  tx.broken_rule is none
+}
+
+fn add_drill(edit state: State, trainer: Str, number: Int) {
+  state.drills.put((trainer, "{number}"), Private(trainer, samples.drill()))
+}
+
+test "only its trainer adds or removes a drill, and nobody edits one" {
+  expect is_allowed("tom", state => state.drills.remove(("tom", "0")))
+  expect not is_allowed("eve", state => state.drills.remove(("tom", "0")))
+  expect not is_allowed("eve", state => add_drill(edit state, "tom", 1))
+
+  (for_eve, edited) = (Private("eve", samples.drill()), Private("tom", samples.drill("Edited")))
+  expect not is_allowed("tom", state => state.drills.put(("tom", "1"), for_eve))
+  expect not is_allowed("tom", state => state.drills.put(("tom", "0"), edited))
+}
+
+test "a trainer has at most 100 drills" {
+  expect is_allowed("tom", state => for i in 1..100 { add_drill(edit state, "tom", i) })
+  expect not is_allowed("tom", state => for i in 1..101 { add_drill(edit state, "tom", i) })
+}
+
+test "a removed member's rows are deleted, and nobody else's are" {
+  var state = State {}, tx = saved_state.fake_tx("tom", Moment.epoch())
+  for trainer in ["tom", "eve"] { add_drill(edit state, trainer, 0) }
+  state.remove_member(edit tx, "tom")
+  expect state.drills.all().keys() == [("eve", "0")]
+}
