@@ -3,14 +3,38 @@ import json
 import ./drill { Drill, Script }
 import ./input { Phrase }
 import ./places { NewPlace }
+import ./topic { NewTopic, NewUrgency }
 
 fn region(name: Phrase, areas: [Phrase]) -> NewPlace {
   NewPlace { name, places: areas.map(area => NewPlace { name: area }) }
 }
 
+pub fn shaking() -> NewTopic {
+  NewTopic {
+    name: "shaking",
+    news: `Intensity {value} in {places}.`,
+    correction: `Correction: intensity {value} in {places}, not {previous}.`,
+    withdrawal: `Intensity {previous} in {places} is withdrawn.`,
+  }
+}
+
+fn tsunami() -> NewTopic {
+  NewTopic {
+    name: "tsunami",
+    news: `Leave {places}: waves of {value}.`,
+    correction: `Correction: waves of {value} in {places}, not {previous}.`,
+    withdrawal: `The warning of {previous} waves in {places} is lifted.`,
+    urgent: NewUrgency { repeat_seconds: 30, reminder: `Again, leave {places}: waves of {value}.` },
+  }
+}
+
 pub fn script(title: Phrase = "Quake") -> Script {
   regions = [region("the coast", ["Port", "Bay", "Cape"]), region("the uplands", ["Hill", "Vale"])]
-  Script { title, places: [NewPlace { name: "the province", places: regions }] }
+  Script {
+    title,
+    places: [NewPlace { name: "the province", places: regions }],
+    topics: [shaking(), tsunami()],
+  }
 }
 
 pub fn script_json(title: Phrase = "Quake") -> Text { json.encode_deep(script(title)) }
