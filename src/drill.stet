@@ -7,20 +7,43 @@ import ./places { NewPlace, Places }
 import ./topic { NewTopic, Topic }
 
 const max_topics = 20
+const max_reports = 5_000
 
-pub data Script is Json { title: Phrase, places: List<NewPlace>, topics: List<NewTopic> }
+pub data Script is Json {
+  title: Phrase,
+  places: List<NewPlace>,
+  topics: List<NewTopic>,
+  reports: List<NewReport>,
+}
+
+type ReportSeconds = Int where 0 <= it <= 86_400
+
+// `value` has to be sent, so that leaving it out by mistake doesn't withdraw a warning.
+pub data NewReport is Json { at_seconds: ReportSeconds, topic: Text, place: Text, value: Phrase?? }
+
+// A position in `Drill.figures`. Two figures are the same only if they're spelled the same.
+pub type Figure = Size
+
+// From `at` on, this is the topic's figure for every area in the place. None withdraws it.
+pub data Report { at: Duration, topic: Size, place: Size, figure: Figure? }
 
 pub type Drill {
   pub readonly title: Text,
   pub readonly places: Places,
   pub readonly topics: List<Topic>,
+  pub readonly figures: List<Text>,
+  pub readonly reports: List<Report>,
 }
+  // Reports are in order of time, so a later one in the list supersedes an earlier one.
+  claim every i in 1..@reports.size { @reports[i - 1].at <= @reports[i].at }
 
 pub Drill is store.Row
 
 // Fails with a 400 that names the first mistake in the script.
 pub fn Drill.new(script: Script) -> Drill {
-  Drill { title: script.title, places: Places(script.places), topics: read_topics(script.topics) }
+  (places, topics) = (Places(script.places), read_topics(script.topics))
+  (figures, reports) = read_reports(script.reports, places, topics)
+  Drill { title: script.title, places, topics, figures, reports: reports.sorted_by(it => it.at) }
 }
 
 fn read_topics(new_topics: [NewTopic]) -> List<Topic> {
@@ -38,4 +61,33 @@ fn read_topics(new_topics: [NewTopic]) -> List<Topic> {
   }
 
   topics
+}
+
+// Returns each distinct figure, and the reports that refer to them.
+fn read_reports(
+  new_reports: [NewReport],
+  places: Places,
+  topics: [Topic],
+) -> (List<Text>, List<Report>) {
+  if not 1 <= new_reports.size <= max_reports {
+    fail invalid("reports", "must have 1 to {max_reports}")
+  }
+
+  var places_by_name = Map<Text, Size>()
+  for index, place in places.all { places_by_name[place.name] = index }
+
+  var figures = Map<Text, Figure>(), reports = List<Report>()
+  for index, new in new_reports {
+    topic = topics.find_where(topic => topic.name == new.topic)
+      else fail invalid("reports[{index}].topic", "isn't one of the drill's topics")
+
+    place = places_by_name.get(new.place)
+      else fail invalid("reports[{index}].place", "isn't one of the drill's places")
+
+    value = new.value else fail invalid("reports[{index}].value", "is needed, or null to withdraw")
+    figure = value.map(text => figures.get_or_insert(text, figures.size))
+    reports.push(Report { at: Duration.from_seconds(new.at_seconds), topic, place, figure })
+  }
+
+  (figures.keys(), reports)
 }

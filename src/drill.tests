@@ -1,5 +1,5 @@
 import error
-import ./samples
+import ./samples { report }
 
 // Returns the field that's refused once the sample script has been changed, or none.
 fn mistake(change: fn(edit Script)) -> Text? {
@@ -27,4 +27,35 @@ test "a correction and a withdrawal have to name the figure that was heard" {
 test "news can't name a superseded figure" {
   expect mistake(script => script.topics[0].news = `{previous} or {value} in {places}`)
     == "topics[0].news"
+}
+
+test "a report names a known topic and place, and has a value or null" {
+  expect mistake(script => script.reports[1].topic = "fire") == "reports[1].topic"
+  expect mistake(script => script.reports[1].place = "Atlantis") == "reports[1].place"
+  expect mistake(script => script.reports[1].value = none) == "reports[1].value"
+  expect mistake(script => script.reports[1].value = some(none)) is none
+}
+
+test "a drill has 1 to 5,000 reports" {
+  expect mistake(script => script.reports.grow_to(5_000, report(0, "shaking", "Bay", "4"))) is none
+  expect mistake(script => script.reports.grow_to(5_001, report(0, "shaking", "Bay", "4")))
+    == "reports"
+  expect mistake(script => script.reports.clear()) == "reports"
+}
+
+test "reports are put in order of time, and a tie keeps the trainer's order" {
+  drill = samples.drill_with([
+    report(9, "shaking", "Bay", "5"),
+    report(2, "tsunami", "the coast", "3 m"),
+    report(9, "shaking", "Bay", none),
+    report(0, "shaking", "Hill", "5"),
+  ])
+
+  expect drill.figures == ["5", "3 m"]
+  expect drill.reports.map(it => (it.at, drill.places.all[it.place].name, it.topic, it.figure)) == [
+    (0s, "Hill", 0, some(0)),
+    (2s, "the coast", 1, some(1)),
+    (9s, "Bay", 0, some(0)),
+    (9s, "Bay", 0, none),
+  ]
 }

@@ -1,6 +1,6 @@
 // The drill that most tests use.
 import json
-import ./drill { Drill, Script }
+import ./drill { Drill, NewReport, Script }
 import ./input { Phrase }
 import ./places { NewPlace }
 import ./topic { NewTopic, NewUrgency }
@@ -28,15 +28,22 @@ fn tsunami() -> NewTopic {
   }
 }
 
+pub fn report(at_seconds: u16, topic: Str, place: Str, value: Phrase?) -> NewReport {
+  NewReport { at_seconds, topic, place, value: some(value) }
+}
+
 pub fn script(title: Phrase = "Quake") -> Script {
   regions = [region("the coast", ["Port", "Bay", "Cape"]), region("the uplands", ["Hill", "Vale"])]
   Script {
     title,
     places: [NewPlace { name: "the province", places: regions }],
     topics: [shaking(), tsunami()],
+    reports: [report(0, "shaking", "the coast", "5"), report(10, "shaking", "Port", "6")],
   }
 }
 
 pub fn script_json(title: Phrase = "Quake") -> Text { json.encode_deep(script(title)) }
 
 pub fn drill(title: Phrase = "Quake") -> Drill { Drill(script(title)) }
+
+pub fn drill_with(reports: [NewReport]) -> Drill { Drill(Script { ..script(), reports }) }
