@@ -28,6 +28,32 @@ test "a mistake in a script is refused, with the field that has it" {
   })
 }
 
+test "a trainer lists, fetches and deletes a drill, and nobody else can" {
+  with_server(() => {
+    (tom, eve) = (sign_up("tom"), sign_up("eve"))
+    id = tom.post("/drills", samples.script_json()).text_at("id")
+    expect eve.get("/drills").int_at("drills.size") == 0
+    expect eve.get("/drills/{id}").status() == 404 and eve.delete("/drills/{id}").status() == 404
+
+    expect tom.get("/drills").text_at("drills.0.id") == id
+    expect tom.get("/drills/{id}").body == samples.script_json()
+    expect tom.delete("/drills/{id}").status() == 204
+    expect tom.get("/drills/{id}").status() == 404
+  })
+}
+
+test "places go 20 levels deep, and no further" {
+  with_server(() => {
+    tom = sign_up("tom")
+    for levels in [20, 21, 2_000] {
+      var place = `{"name":"Deep"}`  // This goes in place of Vale, which is on the third level.
+      for level in 3..levels { place = "\{\"name\":\"{level}\",\"places\":[{place}]}" }
+      script = samples.script_json().replace(`{"name":"Vale","places":[]}`, place)
+      expect tom.post("/drills", script).status() == if levels <= 20 { 201 } else { 400 }
+    }
+  })
+}
+
 fn set_up_customer(name: Str) -> Customer {
   (trainer, spare) = (sign_up(name), log_in(name))
   expect trainer.post("/drills", samples.script_json("{name}'s quake")).status() == 201

@@ -8,6 +8,7 @@ import server/store
 import ./input { Phrase, invalid }
 
 const max_places = 2_000
+const max_levels = 20
 
 // A place as the trainer writes it.
 pub data NewPlace is Json { name: Phrase, places: List<NewPlace> = [] }
@@ -25,12 +26,11 @@ pub Places is store.Row
 pub fn Places.new(roots: [NewPlace]) -> Places {
   if roots.is_empty() { fail invalid("places", "can't be empty") }
   var places = Places {}, names = Set<Text>()
-  places.add(roots, "places", edit names)
+  places.add(roots, "places", 1, edit names)
   places
 }
 
-// The JSON reader limits how deeply places are nested.
-fn Places.add(edit self, new_places: [NewPlace], path: Str, edit names: Set<Text>) {
+fn Places.add(edit self, new_places: [NewPlace], path: Str, level: Int, edit names: Set<Text>) {
   for index, place in new_places {
     // Listeners couldn't tell two places with one name apart.
     if not names.add(unicode.name_key(place.name)) {
@@ -41,9 +41,13 @@ fn Places.add(edit self, new_places: [NewPlace], path: Str, edit names: Set<Text
       fail invalid("places", "can have at most {max_places} in all")
     }
 
+    if level > max_levels {
+      fail invalid("places", "can have at most {max_levels} levels")
+    }
+
     first_area = @area_names.size
     if place.places.is_empty() { @area_names.push(place.name) }
-    @add(place.places, "{path}[{index}].places", edit names)
+    @add(place.places, "{path}[{index}].places", level + 1, edit names)
     @all.push(Place { name: place.name, first_area, end_area: @area_names.size })
   }
 }

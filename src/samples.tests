@@ -44,6 +44,6 @@ pub fn script(title: Phrase = "Quake") -> Script {
 
 pub fn script_json(title: Phrase = "Quake") -> Text { json.encode_deep(script(title)) }
 
-pub fn drill(title: Phrase = "Quake") -> Drill { Drill(script(title)) }
+pub fn drill() -> Drill { Drill(script()) }
 
 pub fn drill_with(reports: [NewReport]) -> Drill { Drill(Script { ..script(), reports }) }

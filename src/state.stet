@@ -6,8 +6,11 @@ import ./drill { Drill }
 
 const max_drills = 100
 
+// `script_json` is what the trainer sent, so that they can fetch it to make a variation.
+pub data SavedDrill { drill: Drill, script_json: Text }
+
 pub type State {
-  pub drills: store.Table<(Text, Text), Private<Drill>> = store.Table(),  // by trainer and id
+  pub drills: store.Table<(Text, Text), Private<SavedDrill>> = store.Table(),  // by trainer and id
 }
 
 pub State is store.Tables

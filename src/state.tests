@@ -11,8 +11,12 @@ fn is_allowed(user_id: Str, make_edit: fn(edit State)) -> Bool {
   tx.broken_rule is none
 }
 
+fn saved_drill(script_json: Str = "") -> SavedDrill {
+  SavedDrill { drill: samples.drill(), script_json }
+}
+
 fn add_drill(edit state: State, trainer: Str, number: Int) {
-  state.drills.put((trainer, "{number}"), Private(trainer, samples.drill()))
+  state.drills.put((trainer, "{number}"), Private(trainer, saved_drill()))
 }
 
 test "only its trainer adds or removes a drill, and nobody edits one" {
@@ -20,7 +24,7 @@ test "only its trainer adds or removes a drill, and nobody edits one" {
   expect not is_allowed("eve", state => state.drills.remove(("tom", "0")))
   expect not is_allowed("eve", state => add_drill(edit state, "tom", 1))
 
-  (for_eve, edited) = (Private("eve", samples.drill()), Private("tom", samples.drill("Edited")))
+  (for_eve, edited) = (Private("eve", saved_drill()), Private("tom", saved_drill("Edited")))
   expect not is_allowed("tom", state => state.drills.put(("tom", "1"), for_eve))
   expect not is_allowed("tom", state => state.drills.put(("tom", "0"), edited))
 }
