@@ -3,6 +3,7 @@
 import json { Json }
 import server/store
 import ./input { Phrase, invalid }
+import ./name_list { NameList }
 import ./places { NewPlace, Places }
 import ./topic { NewTopic, Topic }
 
@@ -14,6 +15,7 @@ pub data Script is Json {
   places: List<NewPlace>,
   topics: List<NewTopic>,
   reports: List<NewReport>,
+  name_list: NameList = NameList {},
 }
 
 type ReportSeconds = Int where 0 <= it <= 86_400
@@ -33,6 +35,7 @@ pub type Drill {
   pub readonly topics: List<Topic>,
   pub readonly figures: List<Text>,
   pub readonly reports: List<Report>,
+  pub readonly name_list: NameList,
 }
   // Reports are in order of time, so a later one in the list supersedes an earlier one.
   claim every i in 1..@reports.size { @reports[i - 1].at <= @reports[i].at }
@@ -43,7 +46,14 @@ pub Drill is store.Row
 pub fn Drill.new(script: Script) -> Drill {
   (places, topics) = (Places(script.places), read_topics(script.topics))
   (figures, reports) = read_reports(script.reports, places, topics)
-  Drill { title: script.title, places, topics, figures, reports: reports.sorted_by(it => it.at) }
+  Drill {
+    title: script.title,
+    places,
+    topics,
+    figures,
+    reports: reports.sorted_by(it => it.at),
+    name_list: script.name_list,
+  }
 }
 
 fn read_topics(new_topics: [NewTopic]) -> List<Topic> {

@@ -47,3 +47,7 @@ pub fn script_json(title: Phrase = "Quake") -> Text { json.encode_deep(script(ti
 pub fn drill() -> Drill { Drill(script()) }
 
 pub fn drill_with(reports: [NewReport]) -> Drill { Drill(Script { ..script(), reports }) }
+
+pub fn place(drill: Drill, name: Str) -> Size {
+  drill.places.all.find_where(place => place.name == name) else panic("no such place")
+}
