@@ -1,0 +1,70 @@
+// Where one area stands on one topic: what's known, what its listeners have heard, and how long
+// they've waited.
+import ./drill { Figure }
+import ./line { Statement }
+
+// An area waits whenever what it has heard differs from what's known.
+pub data Waits {
+  first: Duration = 0s,    // all of its waiting before it heard anything on the topic
+  current: Duration = 0s,  // the wait that's still going on
+  longest: Duration = 0s,
+  total: Duration = 0s,
+}
+
+pub data Standing {
+  known: Figure? = none,
+  report: Size = 0,  // the position of the report that `known` came from
+  heard: Figure? = none,
+  heard_at: Duration? = none,
+  waits: Waits = Waits {},
+  timed_to: Duration = 0s,  // `waits` covers the time up to here
+}
+
+pub fn Standing.is_waiting(self) -> Bool { @heard != @known }
+
+// The one statement that suits this area, if there's anything to say to it.
+pub fn Standing.statement(self) -> Statement? {
+  match (@heard, @known) {
+    (none, none) => none
+    (none, some(figure)) => :news(figure)
+    (some(previous), none) => :withdrawal(previous)
+    (some(previous), some(figure)) => if previous == figure { :reminder(figure) } else { :correction(previous, figure) }
+  }
+}
+
+pub fn Standing.learn(edit self, figure: Figure?, report: Size, at: Duration) {
+  @pass_time(at)
+  @known = figure
+  @report = report
+}
+
+pub fn Standing.hear(edit self, figure: Figure?, at: Duration) {
+  @pass_time(at)
+  @heard = figure
+  @heard_at = at
+}
+
+// Brings the waits up to `now`, which is the last step.
+pub fn Standing.stop(edit self, now: Duration) {
+  @pass_time(now)
+  if not @is_waiting() { @waits.current = 0s }
+}
+
+// A wait ends only when some time passes without one. So it isn't cut in two by a report for a
+// region that's overridden for one of its areas at the same instant.
+fn Standing.pass_time(edit self, now: Duration) {
+  require @timed_to <= now
+
+  if now == @timed_to { return }
+  passed = now - @timed_to
+  @timed_to = now
+  if not @is_waiting() {
+    @waits.current = 0s
+    return
+  }
+
+  @waits.current += passed
+  @waits.total += passed
+  @waits.longest = max(@waits.longest, @waits.current)
+  if @heard_at is none { @waits.first += passed }
+}
