@@ -28,8 +28,18 @@ pub fn Standing.statement(self) -> Statement? {
     (none, none) => none
     (none, some(figure)) => :news(figure)
     (some(previous), none) => :withdrawal(previous)
-    (some(previous), some(figure)) => if previous == figure { :reminder(figure) } else { :correction(previous, figure) }
+    (some(previous), some(figure)) => if previous == figure {
+      :reminder(figure)
+    } else {
+      :correction(previous, figure)
+    }
   }
+}
+
+// Whether the area may be included in the statement. News may be told again to those who have it,
+// but not to those who heard another figure, since they're owed a correction.
+pub fn Standing.allows(self, statement: Statement) -> Bool {
+  @statement() == statement or (statement is :news(figure) and @statement() == :reminder(figure))
 }
 
 pub fn Standing.learn(edit self, figure: Figure?, report: Size, at: Duration) {

@@ -1,0 +1,42 @@
+// Chooses the names by which a sentence refers to its areas.
+import ./drill { Drill }
+import ./line { Statement }
+import ./places { Places }
+import ./standing { Standing }
+
+// Names as many of the `wanted` areas as fit in one sentence, from the first on. `areas` is where
+// each area stands on the sentence's topic, and each wanted one has to allow the statement.
+pub fn name_areas(
+  drill: Drill,
+  areas: [Standing],
+  statement: Statement,
+  wanted: [Size],
+) -> List<Size> {
+  var named = List<Size>()
+  for area in wanted {
+    if named.size == drill.name_list.max_names { break }
+    if named.any(place => drill.places.covers(place, area)) { continue }
+    named.push(best_name(drill.places, areas, statement, area))
+  }
+
+  named.sorted()
+}
+
+// Of the places around `area` that the statement is true of throughout, returns the one that
+// reaches the most areas that need it. In a tie that's the smallest, so a region is only named if
+// that saves a name.
+fn best_name(places: Places, areas: [Standing], statement: Statement, area: Size) -> Size {
+  var best: Size? = none, best_reach = 0
+  for index, place in places.all {
+    if not places.covers(index, area) { continue }
+    inside = areas[place.first_area..place.end_area]
+    if not inside.all(standing => standing.allows(statement)) { continue }
+    reach = inside.count(standing => standing.statement() == statement)
+    if reach > best_reach {
+      best = index
+      best_reach = reach
+    }
+  }
+
+  best else panic("an area that needs a statement can always be named by itself")
+}
