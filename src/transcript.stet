@@ -1,0 +1,63 @@
+// The lines that one announcer has been offered, and what became of each.
+import error
+import server/store
+import ./board
+import ./choice
+import ./drill { Drill }
+import ./line { Line, Outcome, Sentence }
+import ./standing { Standing }
+
+const max_lines = 5_000
+
+// Lines are numbered from 1. Only the last can be open.
+pub type Transcript { pub readonly lines: List<Line> = [] }
+pub Transcript is store.Row
+
+pub type Cue =
+  | read(Sentence)
+  | superseded  // The open line is no longer true, and the announcer has to say if they read it.
+  | nothing
+
+pub fn Transcript.has_open_line(self) -> Bool { @lines.last()?.outcome is some(:open) }
+
+// Says what the announcer should do at `now`, and records a line that's offered for the first time.
+//
+// An open line is never replaced, because it may have been read out already. Its confirmation is
+// the only way to learn that a correction is owed.
+pub fn Transcript.cue(edit self, drill: Drill, now: Duration) -> Cue {
+  standings = board.at(drill, @lines, now)
+  if @lines.last() is some(line) and line.outcome is :open {
+    is_current = is_allowed(drill, standings[line.sentence.topic], line.sentence)
+    return if is_current { :read(line.sentence) } else { :superseded }
+  }
+
+  sentence = choice.next_sentence(drill, @lines, standings, now) else return :nothing
+  if @lines.size >= max_lines {
+    fail error.conflict("a rehearsal can have at most {max_lines} lines", code: "too_many_lines")
+  }
+
+  @lines.push(Line { sentence, offered_at: now })
+  :read(sentence)
+}
+
+fn is_allowed(drill: Drill, areas: [Standing], sentence: Sentence) -> Bool {
+  sentence.places.all(named => {
+    place = drill.places.all[named]
+    areas[place.first_area..place.end_area].all(standing => standing.allows(sentence.statement))
+  })
+}
+
+pub type Verdict = confirmed | interrupted
+
+// Giving a line the same verdict again changes nothing, so a client can retry.
+pub fn Transcript.settle(edit self, number: Int, verdict: Verdict, now: Duration) {
+  if not 1 <= number <= @lines.size { fail error.not_found() }
+  match (@lines[number - 1].outcome, verdict) {
+    (:open, :confirmed) => @lines[number - 1].outcome = :confirmed(now)
+    (:open, :interrupted) => @lines[number - 1].outcome = :interrupted(now)
+    (:confirmed(_), :confirmed) | (:interrupted(_), :interrupted) => {}
+    (:confirmed(_), :interrupted) | (:interrupted(_), :confirmed) => {
+      fail error.conflict("the line already has the other outcome", code: "already_settled")
+    }
+  }
+}
