@@ -13,6 +13,8 @@ const max_lines = 5_000
 pub type Transcript { pub readonly lines: List<Line> = [] }
 pub Transcript is store.Row
 
+pub fn Transcript.new() -> Transcript { Transcript {} }
+
 pub type Cue =
   | read(Sentence)
   | superseded  // The open line is no longer true, and the announcer has to say if they read it.

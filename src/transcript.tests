@@ -13,7 +13,7 @@ fn revised_drill() -> Drill {
 }
 
 test "an open line is offered again only while it's true" {
-  var transcript = Transcript {}
+  var transcript = Transcript()
   drill = revised_drill()
   for now in [0s, 9s] {
     expect transcript.prompt(drill, now) == "Intensity 5 in the coast."
@@ -24,7 +24,7 @@ test "an open line is offered again only while it's true" {
 }
 
 test "a superseded line that was read is corrected" {
-  var transcript = Transcript {}
+  var transcript = Transcript()
   drill = revised_drill()
   _ = transcript.cue(drill, 9s)
   transcript.settle(1, :confirmed, 12s)
@@ -36,7 +36,7 @@ test "a superseded line that was read is corrected" {
 }
 
 test "a superseded line that was interrupted needs no correction" {
-  var transcript = Transcript {}
+  var transcript = Transcript()
   drill = revised_drill()
   _ = transcript.cue(drill, 9s)
   transcript.settle(1, :interrupted, 12s)
@@ -46,7 +46,7 @@ test "a superseded line that was interrupted needs no correction" {
 }
 
 test "a verdict can be repeated but not changed" {
-  var transcript = Transcript {}
+  var transcript = Transcript()
   _ = transcript.cue(revised_drill(), 0s)
   for number in [Int.min_value(), 0, 2] {
     expect transcript.settle(number, :confirmed, 1s) fails error.Error { status: 404, .. }
