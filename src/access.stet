@@ -3,7 +3,8 @@ import error
 import server/http
 import server/private_rows { Private, Reader }
 import server/saved_state { Tx }
-import ./state { SavedDrill, State }
+import ./drill { Drill }
+import ./state { Key, Rehearsal, SavedDrill, State }
 
 // Who is asking. The field is private, so that handlers can't read a row themselves.
 pub check Viewer { reader: Reader }
@@ -34,4 +35,49 @@ pub fn read_drill(viewer: Viewer, stored: Private<SavedDrill>) -> read SavedDril
 pub fn drill(state: State, viewer: Viewer, id: Str) -> SavedDrill {
   stored = error.found(state.drills.get((viewer.id(), id)))
   read_drill(viewer, stored) else fail error.not_found()
+}
+
+// A member's part in one rehearsal. It can read the trainer's rows, but only gives out those of
+// this rehearsal.
+pub check Seat {
+  trainers_rows: Reader,
+  member_id: Text,
+  pub readonly key: Key,
+  pub readonly rehearsal: Rehearsal,
+}
+
+// Anyone but the rehearsal's trainer and its announcer gets 404, as if it didn't exist.
+pub fn seat(state: State, viewer: Viewer, id: Str) -> Seat {
+  claim if succeeds { result.member_id == viewer.id() }
+  claim if succeeds {
+    viewer.id() == result.trainer_id() or viewer.id() == result.rehearsal.announcer_id
+  }
+
+  claim if succeeds {
+    state.rehearsals.find(it => it.participant, (viewer.id(), id)) is some((key, stored))
+      and key == result.key
+      and stored.read(result.trainers_rows) == result.rehearsal
+  }
+
+  (key, stored) = error.found(state.rehearsals.find(it => it.participant, (viewer.id(), id)))
+  trainers_rows = private_rows.read_as(stored.owner)
+  rehearsal = stored.read(trainers_rows) else panic("a row's owner can read it")
+  if viewer.id() != stored.owner and viewer.id() != rehearsal.announcer_id {
+    panic("the index lists a stranger as a participant")
+  }
+
+  Seat { trainers_rows, member_id: viewer.id(), key, rehearsal }
+}
+
+pub fn Seat.trainer_id(self) -> Str { @trainers_rows.owner }
+
+pub fn Seat.require_trainer(self) {
+  if @member_id != @trainer_id() { fail error.forbidden("only the trainer may do that") }
+}
+
+// This has the reports that are still to come, which an announcer mustn't be shown.
+pub fn Seat.drill(self, state: State) -> Frozen<Drill> {
+  stored = state.drills.get((@trainer_id(), @rehearsal.drill_id))
+    else panic("a drill outlasts its rehearsals")
+  (stored.read(@trainers_rows) else panic("a drill is its trainer's")).drill
 }

@@ -21,7 +21,7 @@ data DrillList is Json { drills: List<DrillSummary> }
 fn create(caller: SignedIn<Text>, request: Request, script: Script) -> Response {
   drill = Drill(script)
   script_json = json.encode_deep(script) catch _ { panic("a drill's places are never that deep") }
-  saved = SavedDrill { drill, script_json }
+  saved = SavedDrill { drill: Frozen.of(drill), script_json: Frozen.of(script_json) }
   database.write(request, caller, (state, tx) => {
     id = tx.new_id()
     state.drills.insert((tx.user_id, id), Private(tx.user_id, saved))
@@ -46,7 +46,7 @@ fn list(caller: SignedIn<Text>, request: Request) -> DrillList {
 
 fn show(caller: SignedIn<Text>, request: Request, id: Str) -> Response {
   database.read(request, state => {
-    http.json(200, access.drill(state, access.viewer_for(caller), id).script_json)
+    http.json(200, access.drill(state, access.viewer_for(caller), id).script_json.value)
   })
 }
 

@@ -1,7 +1,8 @@
 // These tests run the real server on a simulated network, disk and clock.
+import json
 import server/access_test { Customer }
 import server/request_search
-import server/scenarios { day, kill, start, wait }
+import server/scenarios { TestClient, becomes_true, day, kill, start, wait }
 import ./clients { log_in, sign_up }
 import ./samples
 
@@ -54,15 +55,82 @@ test "places go 20 levels deep, and no further" {
   })
 }
 
+// Returns the path of a new rehearsal of the script.
+fn assign(trainer: TestClient, announcer: Str, script_json: Str = samples.script_json()) -> Text {
+  drill = trainer.post("/drills", script_json).text_at("id")
+  body = json.object().put("drill", drill).put("announcer", announcer).finish()
+  "/rehearsals/{trainer.post("/rehearsals", body).text_at("id")}"
+}
+
+test "a rehearsal is seen by its trainer and its announcer alone, and its drill by the trainer" {
+  with_server(() => {
+    (tom, ann, eve) = (sign_up("tom"), sign_up("ann"), sign_up("eve"))
+    rehearsal = assign(tom, "Ann")
+    for client in [tom, ann] {
+      listed = client.get("/rehearsals")
+      expect listed.int_at("rehearsals.size") == 1
+      expect listed.json_at("rehearsals.0") == client.get(rehearsal).body
+      expect listed.text_at("rehearsals.0.trainer") == "tom"
+      expect listed.text_at("rehearsals.0.announcer") == "ann"
+    }
+
+    expect eve.get("/rehearsals").int_at("rehearsals.size") == 0
+    expect eve.get(rehearsal).status() == 404 and eve.delete(rehearsal).status() == 404
+
+    drill = ann.get(rehearsal).text_at("drill")
+    expect ann.get("/drills/{drill}").status() == 404
+    expect ann.post("/rehearsals", json.object().put("drill", drill).finish()).text_at("field")
+      == "drill"
+    expect ann.delete(rehearsal).status() == 403
+
+    expect tom.delete("/drills/{drill}").status() == 409
+    expect tom.delete(rehearsal).status() == 204 and ann.get(rehearsal).status() == 404
+    expect tom.delete("/drills/{drill}").status() == 204
+  })
+}
+
+test "a rehearsal's announcer is a member, and is the trainer if none is named" {
+  with_server(() => {
+    tom = sign_up("tom")
+    drill = tom.post("/drills", samples.script_json()).text_at("id")
+    for_nobody = json.object().put("drill", drill).put("announcer", "nobody").finish()
+    expect tom.post("/rehearsals", for_nobody).text_at("field") == "announcer"
+    for _ in 0..3 {
+      expect tom.post("/rehearsals", json.object().put("drill", drill).finish())
+          .text_at("announcer")
+        == "tom"
+    }
+
+    page = tom.get("/rehearsals?limit=2")
+    expect page.int_at("rehearsals.size") == 2
+    expect tom.get("/rehearsals?from={page.text_at("next")}").int_at("rehearsals.size") == 1
+  })
+}
+
+test "a rehearsal outlasts its announcer's account, but not its trainer's" {
+  with_server(() => {
+    (tom, ann, bob) = (sign_up("tom"), sign_up("ann"), sign_up("bob"))
+    (anns, bobs) = (assign(tom, "ann"), assign(tom, "bob"))
+    expect ann.delete("/me").status() == 204
+    expect sign_up("ann").get(anns).status() == 404
+    expect tom.get(anns).json_at("announcer") == "null"
+    expect tom.delete("/me").status() == 204
+    expect becomes_true(1m, () => bob.get(bobs).status() == 404)
+  })
+}
+
 fn set_up_customer(name: Str) -> Customer {
   (trainer, spare) = (sign_up(name), log_in(name))
   expect trainer.post("/drills", samples.script_json("{name}'s quake")).status() == 201
+  _ = assign(trainer, name, samples.script_json("{name}'s other quake"))
   Customer { people: [trainer], leavers: [(spare, spare.new_request("POST", "/logout", ""))] }
 }
 
 test "each route keeps customers apart" {
   set_time_limit(5m)
-  access_test.run(with_server, set_up_customer)
+
+  // A trainer may name any member as the announcer, which is how a rehearsal is shared.
+  access_test.run(with_server, set_up_customer, [:shared_input("POST /rehearsals", "announcer")])
 }
 
 test "no sequence of requests breaks a rule" (seed: request_search.Seed) {

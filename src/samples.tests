@@ -42,7 +42,9 @@ pub fn script(title: Phrase = "Quake") -> Script {
   }
 }
 
-pub fn script_json(title: Phrase = "Quake") -> Text { json.encode_deep(script(title)) }
+pub fn script_json(title: Phrase = "Quake") -> Text {
+  json.encode_deep(script(title)) catch _ { panic("the sample is shallow") }
+}
 
 pub fn drill() -> Drill { Drill(script()) }
 

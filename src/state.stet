@@ -5,12 +5,36 @@ import server/store
 import ./drill { Drill }
 
 const max_drills = 100
+const max_rehearsals = 1_000
 
-// `script_json` is what the trainer sent, so that they can fetch it to make a variation.
-pub data SavedDrill { drill: Drill, script_json: Text }
+// `script_json` is what the trainer sent, so that they can fetch it to make a variation. Both are
+// frozen so that a request can hold them without a copy.
+pub data SavedDrill { drill: Frozen<Drill>, script_json: Frozen<Text> }
+
+pub data Rehearsal { drill_id: Text, announcer_id: Text }
+
+// Every row belongs to a trainer, and its key is that trainer's id and then its own.
+pub type Key = (Text, Text)
 
 pub type State {
-  pub drills: store.Table<(Text, Text), Private<SavedDrill>> = store.Table(),  // by trainer and id
+  pub drills: store.Table<Key, Private<SavedDrill>> = store.Table(),
+  pub rehearsals: store.Table<Key, Private<Rehearsal>, store.InMemory, RehearsalIndexes> =
+    store.Table(),
+}
+
+pub data RehearsalIndexes {
+  participant: store.Index<(Text, Text)>,  // its trainer or its announcer, and then its id
+  drill: store.Index<Key>,
+}
+
+RehearsalIndexes is store.Indexes<Key, Private<Rehearsal>> {
+  fn add_keys(edit self, key: Key, stored: Private<Rehearsal>) {
+    (trainer, id) = key
+    Rehearsal { announcer_id, drill_id, .. } = stored.read_for_index(@participant)
+    @participant.add_unique((trainer, id))
+    if announcer_id != trainer { @participant.add_unique((announcer_id, id)) }
+    @drill.add((trainer, drill_id))
+  }
 }
 
 pub State is store.Tables
@@ -19,21 +43,44 @@ pub const database = saved_state.Database<State>.new()
 
 // Deletes what a removed member made as a trainer. The library calls it as that member.
 pub fn State.remove_member(edit self, edit tx: Tx, _member_id: Str) {
-  State { drills: _ } = self  // A new table won't compile until it's listed here.
+  State { drills: _, rehearsals: _ } = self  // A new table won't compile until it's listed here.
   _ = @drills.remove_range(:under(tx.user_id))
+  _ = @rehearsals.remove_range(:under(tx.user_id))
 }
 
 pub State is saved_state.Stored {
   keeps_members = true
 
   fn rules(before: State, after: State, edit tx: Tx) {
-    State { drills } = after  // A new table won't compile until it's listed here.
+    State { drills, rehearsals } = after  // A new table won't compile until it's listed here.
 
     own_drills = drills.all_changes(before.drills, ((trainer, _), was, now) => {
       trainer == tx.user_id and (now is none or (was is none and now?.owner == trainer))
     })
 
     tx.guard_rule("only its trainer adds or removes a drill, and nobody edits one", own_drills)
+
+    own_rehearsals = rehearsals.all_changes(before.rehearsals, ((trainer, _), was, now) => {
+      trainer == tx.user_id and (now is none or (was is none and now?.owner == trainer))
+    })
+
+    tx.guard_rule("only its trainer adds or removes a rehearsal", own_rehearsals)
+
+    none_orphaned = drills.all_changes(before.drills, (key, _, now) => {
+      now is not none or rehearsals.count_by(it => it.drill, key) == 0
+    })
+
+    tx.guard_rule(
+      "a drill outlasts its rehearsals",
+      none_orphaned,
+      message: "Delete this drill's rehearsals first.",
+    )
+
+    tx.guard_rule(
+      "a trainer's rehearsals are within the quota",
+      rehearsals.count_under(tx.user_id) <= max_rehearsals,
+      message: "You have too many rehearsals. Delete one first.",
+    )
 
     tx.guard_rule(
       "a trainer's drills are within the quota",

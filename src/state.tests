@@ -1,10 +1,12 @@
 // These tests break each rule in `State.rules` on purpose, since the routes never do.
 import ./samples
 
-// Returns whether the rules let `user_id` make this edit, when Tom has one drill.
+// Returns whether the rules let `user_id` make this edit, when Tom has drills 0 and 1, and Ann is
+// rehearsing the second.
 fn is_allowed(user_id: Str, make_edit: fn(edit State)) -> Bool {
   var before = State {}
-  add_drill(edit before, "tom", 0)
+  for number in 0..2 { add_drill(edit before, "tom", number) }
+  add_rehearsal(edit before, "tom", 0)
   var after = copy before, tx = saved_state.fake_tx(user_id, Moment.epoch())
   make_edit(edit after)
   saved_state.run_rules(before, after, edit tx)
@@ -12,31 +14,57 @@ fn is_allowed(user_id: Str, make_edit: fn(edit State)) -> Bool {
 }
 
 fn saved_drill(script_json: Str = "") -> SavedDrill {
-  SavedDrill { drill: samples.drill(), script_json }
+  SavedDrill { drill: Frozen.of(samples.drill()), script_json: Frozen.of(copy script_json) }
 }
 
 fn add_drill(edit state: State, trainer: Str, number: Int) {
   state.drills.put((trainer, "{number}"), Private(trainer, saved_drill()))
 }
 
+fn add_rehearsal(edit state: State, trainer: Str, number: Int) {
+  rehearsal = Rehearsal { drill_id: "1", announcer_id: "ann" }
+  state.rehearsals.put((trainer, "{trainer} {number}"), Private(trainer, rehearsal))
+}
+
 test "only its trainer adds or removes a drill, and nobody edits one" {
   expect is_allowed("tom", state => state.drills.remove(("tom", "0")))
   expect not is_allowed("eve", state => state.drills.remove(("tom", "0")))
-  expect not is_allowed("eve", state => add_drill(edit state, "tom", 1))
+  expect not is_allowed("eve", state => add_drill(edit state, "tom", 2))
 
   (for_eve, edited) = (Private("eve", saved_drill()), Private("tom", saved_drill("Edited")))
-  expect not is_allowed("tom", state => state.drills.put(("tom", "1"), for_eve))
+  expect not is_allowed("tom", state => state.drills.put(("tom", "2"), for_eve))
   expect not is_allowed("tom", state => state.drills.put(("tom", "0"), edited))
 }
 
 test "a trainer has at most 100 drills" {
-  expect is_allowed("tom", state => for i in 1..100 { add_drill(edit state, "tom", i) })
-  expect not is_allowed("tom", state => for i in 1..101 { add_drill(edit state, "tom", i) })
+  expect is_allowed("tom", state => for i in 2..100 { add_drill(edit state, "tom", i) })
+  expect not is_allowed("tom", state => for i in 2..101 { add_drill(edit state, "tom", i) })
+}
+
+test "only its trainer adds or removes a rehearsal" {
+  user_id = each("tom", "ann", "eve")
+  expect is_allowed(user_id, state => add_rehearsal(edit state, "tom", 1)) == (user_id == "tom")
+  expect is_allowed(user_id, state => state.rehearsals.remove(("tom", "tom 0")))
+    == (user_id == "tom")
+}
+
+test "a drill outlasts its rehearsals" {
+  expect not is_allowed("tom", state => state.drills.remove(("tom", "1")))
+}
+
+test "a trainer has at most 1,000 rehearsals" {
+  expect is_allowed("tom", state => for i in 1..1_000 { add_rehearsal(edit state, "tom", i) })
+  expect not is_allowed("tom", state => for i in 1..1_001 { add_rehearsal(edit state, "tom", i) })
 }
 
 test "a removed member's rows are deleted, and nobody else's are" {
   var state = State {}, tx = saved_state.fake_tx("tom", Moment.epoch())
-  for trainer in ["tom", "eve"] { add_drill(edit state, trainer, 0) }
+  for trainer in ["tom", "eve"] {
+    add_drill(edit state, trainer, 1)
+    add_rehearsal(edit state, trainer, 0)
+  }
+
   state.remove_member(edit tx, "tom")
-  expect state.drills.all().keys() == [("eve", "0")]
+  expect state.drills.all().keys() == [("eve", "1")]
+  expect state.rehearsals.all().keys() == [("eve", "eve 0")]
 }
