@@ -5,6 +5,8 @@ import server/private_rows { Private, Reader }
 import server/saved_state { Tx }
 import ./drill { Drill }
 import ./state { Key, Rehearsal, SavedDrill, State }
+import ./stopwatch { Stopwatch }
+import ./transcript { Transcript }
 
 // Who is asking. The field is private, so that handlers can't read a row themselves.
 pub check Viewer { reader: Reader }
@@ -75,9 +77,30 @@ pub fn Seat.require_trainer(self) {
   if @member_id != @trainer_id() { fail error.forbidden("only the trainer may do that") }
 }
 
+pub fn Seat.require_announcer(self) {
+  if @member_id != @rehearsal.announcer_id {
+    fail error.forbidden("only the announcer may do that")
+  }
+}
+
 // This has the reports that are still to come, which an announcer mustn't be shown.
 pub fn Seat.drill(self, state: State) -> Frozen<Drill> {
   stored = state.drills.get((@trainer_id(), @rehearsal.drill_id))
     else panic("a drill outlasts its rehearsals")
   (stored.read(@trainers_rows) else panic("a drill is its trainer's")).drill
+}
+
+pub fn Seat.transcript(self, state: State) -> Transcript {
+  stored = state.transcripts.get(@key) else panic("every rehearsal has a transcript")
+  stored.read(@trainers_rows) else panic("a transcript is its trainer's")
+}
+
+pub fn Seat.save_stopwatch(self, edit state: State, stopwatch: Stopwatch) {
+  state.rehearsals.put(@key, Private(@trainer_id(), Rehearsal { ..@rehearsal, stopwatch }))
+}
+
+// Most polls add nothing, and then nothing is written.
+pub fn Seat.save_transcript(self, edit state: State, transcript: Transcript) {
+  stored = Private(@trainer_id(), transcript)
+  if state.transcripts.get(@key) != stored { state.transcripts.put(@key, stored) }
 }

@@ -13,16 +13,23 @@ import server/saved_state
 import ./access
 import ./accounts
 import ./drills
+import ./prompter
 import ./rehearsals
 import ./state { database }
 
 // Saved rows can be read only through access.stet, whose claims say for whom.
-claim never uses private_rows.read_as except [access.viewer_for, access.writer_for, access.seat]
+claim never uses private_rows.read_as except [
+  access.viewer_for,
+  access.writer_for,
+  access.seat,
+  state.State.rules,
+]
 
 fn add_routes(edit router: http.Router<Text>) {
   accounts.add_routes(edit router)
   drills.add_routes(edit router)
   rehearsals.add_routes(edit router)
+  prompter.add_routes(edit router)
   router.health("/healthz", () => true)
 }
 

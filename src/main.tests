@@ -1,8 +1,11 @@
 // These tests run the real server on a simulated network, disk and clock.
 import json
+import tasks
 import server/access_test { Customer }
 import server/request_search
-import server/scenarios { TestClient, becomes_true, day, kill, start, wait }
+import server/scenarios {
+  TestClient, becomes_true, day, kill, move_clock, power_loss, start, wait, wait_for,
+}
 import ./clients { log_in, sign_up }
 import ./samples
 
@@ -119,10 +122,92 @@ test "a rehearsal outlasts its announcer's account, but not its trainer's" {
   })
 }
 
+// The sample has intensity 5 on the coast at once, and 6 in Port after 10 seconds.
+test "a figure that changes while it's being read is withheld, and then corrected" {
+  with_server(() => {
+    (tom, ann) = (sign_up("tom"), sign_up("ann"))
+    rehearsal = assign(tom, "ann")
+    wait(day)  // The rehearsal starts at the first request for a line.
+
+    retrying = ann.with_header("idempotency-key", "k")
+    expect retrying.post("{rehearsal}/next", "").text_at("line.text") == "Intensity 5 in the coast."
+    wait(10s)
+    stale = retrying.post("{rehearsal}/next", "")
+    expect stale.text_at("status") == "superseded" and stale.json_at("line.text") == "null"
+    expect stale.int_at("line.number") == 1
+
+    expect ann.post("{rehearsal}/lines/1/confirm", "").status() == 204
+    expect ann.post("{rehearsal}/lines/1/interrupt", "").text_at("error") == "already_settled"
+    power_loss()
+    start([])
+    move_clock(0s - 1h)
+    for number, verdict in ["interrupt", "confirm"] {
+      cue = ann.post("{rehearsal}/next", "")
+      expect cue.text_at("line.text") == "Correction: intensity 6 in Port, not 5."
+      expect cue.text_at("line.kind") == "correction" and cue.int_at("line.number") == number + 2
+      expect ann.post("{rehearsal}/lines/{number + 2}/{verdict}", "").status() == 204
+    }
+
+    expect ann.post("{rehearsal}/next", "").text_at("status") == "nothing"
+  })
+}
+
+test "only the announcer gets lines and says what was read" {
+  with_server(() => {
+    (tom, ann, eve) = (sign_up("tom"), sign_up("ann"), sign_up("eve"))
+    rehearsal = assign(tom, "ann")
+    expect ann.post("{rehearsal}/lines/1/confirm", "").status() == 404
+    _ = ann.post("{rehearsal}/next", "")
+    for action in ["next", "lines/1/confirm", "lines/1/interrupt"] {
+      expect tom.post("{rehearsal}/{action}", "").status() == 403
+      expect eve.post("{rehearsal}/{action}", "").status() == 404
+    }
+  })
+}
+
+test "two prompters at once are given one line, and only one verdict on it counts" {
+  with_server(() => {
+    ann = sign_up("ann")
+    rehearsal = assign(ann, "ann")
+    verdicts = ["confirm", "interrupt"]
+    statuses = simulate(only: [], () => {
+      cues = tasks.map_index(2, _ => ann.post("{rehearsal}/next", ""))
+      expect cues.all(cue => cue.int_at("line.number") == 1)
+      tasks.map_index(2, i => ann.post("{rehearsal}/lines/1/{verdicts[i]}", "").status())
+    })
+
+    expect statuses.sorted() == [204, 409]
+    wait(10s)
+    expect (ann.post("{rehearsal}/next", "").text_at("line.kind") == "correction")
+      == (statuses[0] == 204)
+  })
+}
+
+test "whatever fails, an acknowledged confirmation still leads to its correction" {
+  with_server(() => {
+    ann = sign_up("ann")
+    rehearsal = assign(ann, "ann")
+    _ = ann.post("{rehearsal}/next", "")
+    reply = simulate(() => ann.post("{rehearsal}/lines/1/confirm", ""))
+    if reply.end is not :status(204) {
+      expect ann.post("{rehearsal}/lines/1/confirm", "").status() == 204
+    }
+
+    // One of the faults sets the clock back, and the rehearsal's time may then stand still a while.
+    wait_for(2m, () => ann.post("{rehearsal}/next", "").text_at("status") != "nothing")
+    expect ann.post("{rehearsal}/next", "").text_at("line.text")
+      == "Correction: intensity 6 in Port, not 5."
+  })
+}
+
 fn set_up_customer(name: Str) -> Customer {
   (trainer, spare) = (sign_up(name), log_in(name))
   expect trainer.post("/drills", samples.script_json("{name}'s quake")).status() == 201
-  _ = assign(trainer, name, samples.script_json("{name}'s other quake"))
+  rehearsal = assign(trainer, name, samples.script_json("{name}'s other quake"))
+  for action in ["next", "lines/1/interrupt", "next", "lines/2/confirm"] {
+    expect trainer.post("{rehearsal}/{action}", "").status() < 300
+  }
+
   Customer { people: [trainer], leavers: [(spare, spare.new_request("POST", "/logout", ""))] }
 }
 

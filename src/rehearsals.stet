@@ -7,6 +7,7 @@ import server/verbs { Verbs }
 import ./access { Seat }
 import ./input { invalid }
 import ./state { database, Rehearsal, State }
+import ./transcript { Transcript }
 
 pub fn add_routes(edit router: http.Router<Text>) {
   router.write("POST /rehearsals", create)
@@ -42,6 +43,7 @@ fn create(caller: SignedIn<Text>, request: Request, new: NewRehearsal) -> Respon
     id = tx.new_id()
     rehearsal = Rehearsal { drill_id: new.drill, announcer_id }
     state.rehearsals.insert((tx.user_id, id), Private(tx.user_id, rehearsal))
+    state.transcripts.insert((tx.user_id, id), Private(tx.user_id, Transcript()))
     Created(view(state, tx.members, access.seat(state, access.writer_for(tx), id))).respond()
   })
 }
@@ -76,6 +78,7 @@ fn delete(caller: SignedIn<Text>, request: Request, id: Str) -> Response {
     seat = access.seat(state, access.writer_for(tx), id)
     seat.require_trainer()
     state.rehearsals.remove(seat.key)
+    state.transcripts.remove(seat.key)
     http.empty(204)
   })
 }

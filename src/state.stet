@@ -3,6 +3,8 @@ import server/private_rows { Private }
 import server/saved_state { Tx }
 import server/store
 import ./drill { Drill }
+import ./stopwatch { Stopwatch }
+import ./transcript { Transcript }
 
 const max_drills = 100
 const max_rehearsals = 1_000
@@ -11,7 +13,7 @@ const max_rehearsals = 1_000
 // frozen so that a request can hold them without a copy.
 pub data SavedDrill { drill: Frozen<Drill>, script_json: Frozen<Text> }
 
-pub data Rehearsal { drill_id: Text, announcer_id: Text }
+pub data Rehearsal { drill_id: Text, announcer_id: Text, stopwatch: Stopwatch = Stopwatch() }
 
 // Every row belongs to a trainer, and its key is that trainer's id and then its own.
 pub type Key = (Text, Text)
@@ -20,6 +22,9 @@ pub type State {
   pub drills: store.Table<Key, Private<SavedDrill>> = store.Table(),
   pub rehearsals: store.Table<Key, Private<Rehearsal>, store.InMemory, RehearsalIndexes> =
     store.Table(),
+
+  // Each rehearsal's lines are kept apart from it, since every poll moves its stopwatch.
+  pub transcripts: store.Table<Key, Private<Transcript>> = store.Table(),
 }
 
 pub data RehearsalIndexes {
@@ -43,16 +48,19 @@ pub const database = saved_state.Database<State>.new()
 
 // Deletes what a removed member made as a trainer. The library calls it as that member.
 pub fn State.remove_member(edit self, edit tx: Tx, _member_id: Str) {
-  State { drills: _, rehearsals: _ } = self  // A new table won't compile until it's listed here.
+  // A new table won't compile until it's listed here.
+  State { drills: _, rehearsals: _, transcripts: _ } = self
   _ = @drills.remove_range(:under(tx.user_id))
   _ = @rehearsals.remove_range(:under(tx.user_id))
+  _ = @transcripts.remove_range(:under(tx.user_id))
 }
 
 pub State is saved_state.Stored {
   keeps_members = true
 
   fn rules(before: State, after: State, edit tx: Tx) {
-    State { drills, rehearsals } = after  // A new table won't compile until it's listed here.
+    // A new table won't compile until it's listed here.
+    State { drills, rehearsals, transcripts } = after
 
     own_drills = drills.all_changes(before.drills, ((trainer, _), was, now) => {
       trainer == tx.user_id and (now is none or (was is none and now?.owner == trainer))
@@ -61,10 +69,38 @@ pub State is saved_state.Stored {
     tx.guard_rule("only its trainer adds or removes a drill, and nobody edits one", own_drills)
 
     own_rehearsals = rehearsals.all_changes(before.rehearsals, ((trainer, _), was, now) => {
-      trainer == tx.user_id and (now is none or (was is none and now?.owner == trainer))
+      (now is none or now?.owner == trainer)
+        and (trainer == tx.user_id or (was is not none and now is not none))
     })
 
     tx.guard_rule("only its trainer adds or removes a rehearsal", own_rehearsals)
+
+    only_time_passes = rehearsals.all_changes(before.rehearsals, ((trainer, _), was, now) => {
+      reader = private_rows.read_as(trainer)
+      (some(earlier), some(later)) = (was?.read(reader), now?.read(reader)) else return true
+      (tx.user_id == trainer or tx.user_id == earlier.announcer_id)
+        and later == Rehearsal { ..earlier, stopwatch: later.stopwatch }
+        and later.stopwatch.elapsed >= earlier.stopwatch.elapsed
+    })
+
+    tx.guard_rule("only a rehearsal's time changes, forward and for those in it", only_time_passes)
+
+    record_is_kept = transcripts.all_changes(before.transcripts, (key, was, now) => {
+      reader = private_rows.read_as(key.0)
+      stored = rehearsals.get(key)
+      match (stored?.read(reader), was?.read(reader), now?.read(reader)) {
+        (none, _, _) => now is none
+        (some(_), _, none) => false
+        (some(_), none, some(added)) => added.lines.is_empty()
+        (some(rehearsal), some(earlier), some(later)) =>
+          tx.user_id == rehearsal.announcer_id and later.continues(earlier)
+      }
+    })
+
+    tx.guard_rule(
+      "only its announcer adds to a transcript, and nobody rewrites one",
+      record_is_kept,
+    )
 
     none_orphaned = drills.all_changes(before.drills, (key, _, now) => {
       now is not none or rehearsals.count_by(it => it.drill, key) == 0

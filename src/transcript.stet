@@ -4,7 +4,7 @@ import server/store
 import ./board
 import ./choice
 import ./drill { Drill }
-import ./line { Line, Outcome, Sentence }
+import ./line { Line, Sentence }
 import ./standing { Standing }
 
 const max_lines = 5_000
@@ -20,7 +20,14 @@ pub type Cue =
   | superseded  // The open line is no longer true, and the announcer has to say if they read it.
   | nothing
 
-pub fn Transcript.has_open_line(self) -> Bool { @lines.last()?.outcome is some(:open) }
+// Whether this has all of `earlier`, changed at most by an outcome for its open line.
+pub fn Transcript.continues(self, earlier: Transcript) -> Bool {
+  @lines.size >= earlier.lines.size and every index, line in earlier.lines {
+    @lines[index] == line
+      or (line.outcome is :open
+        and @lines[index] == Line { ..line, outcome: @lines[index].outcome })
+  }
+}
 
 // Says what the announcer should do at `now`, and records a line that's offered for the first time.
 //
