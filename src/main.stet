@@ -12,6 +12,7 @@ import server/private_rows
 import server/saved_state
 import ./access
 import ./accounts
+import ./debrief
 import ./drills
 import ./prompter
 import ./rehearsals
@@ -30,6 +31,7 @@ fn add_routes(edit router: http.Router<Text>) {
   drills.add_routes(edit router)
   rehearsals.add_routes(edit router)
   prompter.add_routes(edit router)
+  debrief.add_routes(edit router)
   router.health("/healthz", () => true)
 }
 

@@ -4,7 +4,7 @@ import tasks
 import server/access_test { Customer }
 import server/request_search
 import server/scenarios {
-  TestClient, becomes_true, day, kill, move_clock, power_loss, start, wait, wait_for,
+  Reply, TestClient, becomes_true, day, kill, move_clock, power_loss, start, wait, wait_for,
 }
 import ./clients { log_in, sign_up }
 import ./samples
@@ -197,6 +197,70 @@ test "whatever fails, an acknowledged confirmation still leads to its correction
     wait_for(2m, () => ann.post("{rehearsal}/next", "").text_at("status") != "nothing")
     expect ann.post("{rehearsal}/next", "").text_at("line.text")
       == "Correction: intensity 6 in Port, not 5."
+  })
+}
+
+// Requests take a few simulated milliseconds each.
+fn whole_seconds(reply: Reply, path: Str) -> Int {
+  reply.json_at(path).cut('.').0.to_int() else panic("it isn't a number")
+}
+
+test "the report says how long each area waited, and stands still once the rehearsal finishes" {
+  with_server(() => {
+    (tom, ann) = (sign_up("tom"), sign_up("ann"))
+    rehearsal = assign(tom, "ann")
+    expect ann.get("{rehearsal}/waits").text_at("error") == "not_started"
+    expect ann.post("{rehearsal}/finish", "").text_at("error") == "not_started"
+
+    _ = ann.post("{rehearsal}/next", "")
+    wait(4s)
+    expect ann.get("{rehearsal}/waits").text_at("areas.0.topics.0.known") == "5"
+    expect not ann.get("{rehearsal}/waits").body.contains(`"6"`)
+    _ = ann.post("{rehearsal}/lines/1/confirm", "")
+    wait(13s)
+    _ = ann.post("{rehearsal}/next", "")
+    expect tom.post("{rehearsal}/finish", "").status() == 204
+    wait(1h)
+    expect ann.get(rehearsal).text_at("stage") == "finished"
+    expect ann.post("{rehearsal}/next", "").text_at("error") == "finished"
+    expect ann.post("{rehearsal}/lines/2/confirm", "").text_at("error") == "finished"
+
+    report = tom.get("{rehearsal}/waits")
+    expect whole_seconds(report, "elapsed_seconds") == 17 and report.int_at("areas.size") == 5
+    expect report.text_at("areas.0.name") == "Port"
+      and report.json_at("areas.0.is_waiting") == "true"
+    expect whole_seconds(report, "areas.0.longest_wait_seconds") == 7
+    expect report.text_at("areas.0.topics.0.known") == "6"
+      and report.text_at("areas.0.topics.0.heard") == "5"
+    waits = ["first", "current", "longest", "total"].map(name => {
+      whole_seconds(report, "areas.0.topics.0.{name}_wait_seconds")
+    })
+
+    expect waits == [4, 7, 7, 11]
+    expect report.json_at("areas.1.is_mentioned") == "true"
+      and report.json_at("areas.1.is_waiting") == "false"
+    expect whole_seconds(report, "areas.1.longest_wait_seconds") == 4
+    expect report.json_at("areas.3")
+      == `{"name":"Hill","is_mentioned":false,"is_waiting":false,"longest_wait_seconds":0,"topics":[]}`
+
+    page = tom.get("{rehearsal}/waits?from=2&limit=2")
+    expect page.text_at("areas.0.name") == "Cape" and page.int_at("next") == 4
+    expect tom.get("{rehearsal}/waits?from=4&limit=2").json_at("next") == "null"
+    expect tom.get("{rehearsal}/waits?from=9").int_at("areas.size") == 0
+  })
+}
+
+test "the transcript has the words of every line but an open one" {
+  with_server(() => {
+    (tom, ann) = (sign_up("tom"), sign_up("ann"))
+    rehearsal = assign(tom, "ann")
+    for action in ["next", "lines/1/interrupt", "next"] { _ = ann.post("{rehearsal}/{action}", "") }
+    lines = tom.get("{rehearsal}/lines")
+    expect lines.text_at("lines.0.text") == "Intensity 5 in the coast."
+    expect lines.text_at("lines.0.outcome") == "interrupted"
+    expect lines.text_at("lines.1.outcome") == "open" and lines.json_at("lines.1.text") == "null"
+    expect tom.get("{rehearsal}/lines?limit=1").int_at("next") == 1
+    expect tom.get("{rehearsal}/lines?from=1").int_at("lines.0.number") == 2
   })
 }
 

@@ -7,6 +7,7 @@ import server/verbs { Verbs }
 import ./access { Seat }
 import ./input { invalid }
 import ./state { database, Rehearsal, State }
+import ./stopwatch { Stage }
 import ./transcript { Transcript }
 
 pub fn add_routes(edit router: http.Router<Text>) {
@@ -17,7 +18,15 @@ pub fn add_routes(edit router: http.Router<Text>) {
 }
 
 // A name is null once its account has been deleted.
-data RehearsalView { id: Text, drill: Text, title: Text, trainer: Text?, announcer: Text? }
+data RehearsalView {
+  id: Text,
+  drill: Text,
+  title: Text,
+  trainer: Text?,
+  announcer: Text?,
+  stage: Stage,
+}
+
 RehearsalView is Json { writes_null = true }
 
 fn view(state: State, accounts: Members, seat: Seat) -> RehearsalView {
@@ -27,6 +36,7 @@ fn view(state: State, accounts: Members, seat: Seat) -> RehearsalView {
     title: seat.drill(state).title,
     trainer: accounts.get(seat.trainer_id())?.name,
     announcer: accounts.get(seat.rehearsal.announcer_id)?.name,
+    stage: seat.rehearsal.stopwatch.stage,
   }
 }
 

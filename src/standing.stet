@@ -22,6 +22,11 @@ pub data Standing {
 
 pub fn Standing.is_waiting(self) -> Bool { @heard != @known }
 
+// This includes news that was withdrawn before anyone heard it.
+pub fn Standing.has_had_news(self) -> Bool {
+  @known is not none or @heard_at is not none or @waits.total > 0s
+}
+
 // The one statement that suits this area, if there's anything to say to it.
 pub fn Standing.statement(self) -> Statement? {
   match (@heard, @known) {
