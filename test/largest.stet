@@ -1,0 +1,93 @@
+// Runs the largest drill that's allowed through the built server, and kills it on the way. Every
+// report covers every area, which is the most work for each line.
+import exec
+import json { Json }
+import settings
+import web
+
+data Login is Json { name: Text, password: Text }
+data Joined is Json { token: Text }
+data Saved is Json { id: Text }
+data Line is Json { number: Int, text: Text }
+data Cue is Json { line: Line }
+data Lines is Json { lines: List<Line> }
+data Area is Json { is_mentioned: Bool, is_waiting: Bool }
+data Waits is Json { areas: List<Area>, next: Int? }
+
+const town_count = 1_999
+const topic_count = 20
+const report_count = 5_000
+
+fn start() -> exec.Child {
+  program = settings.program("PROGRAM") else panic("PROGRAM isn't set")
+  options = exec.Start { output: :pipe, error: :inherit, overrides: exec.any_environment() }
+  :started(server) = exec.start(program, options) else panic("the server didn't start")
+  if Exec.stream(server, :output)?.next() is none { panic("the server didn't start") }
+  server
+}
+
+fn figure(report: Int) -> Text { "{report}".pad_start(80, '0') }
+
+fn largest_script() -> Text {
+  towns =
+    List.filled_by(town_count, i => json.object().put("name", "Town {i}".pad_end(80, '.')).finish())
+  topics = List.filled_by(topic_count, i => {
+    json.object()
+      .put("name", "topic {i}")
+      .put("news", `{value} in {places}`)
+      .put("correction", `{value}, not {previous}, in {places}`)
+      .put("withdrawal", `Not {previous} in {places}`)
+      .finish()
+  })
+
+  reports = List.filled_by(report_count, i => {
+    json.object()
+      .put("at_seconds", 0)
+      .put("topic", "topic {i % topic_count}")
+      .put("place", "Everywhere")
+      .put("value", figure(i))
+      .finish()
+  })
+
+  """
+    \{"title": "Largest", "places": [\{"name": "Everywhere", "places": [{towns.join(",")}]}],
+    "topics": [{topics.join(",")}], "reports": [{reports.join(",")}]}
+    """
+}
+
+fn main() {
+  url = settings.url("URL") else panic("URL isn't set")
+  var api = web.Client { site: web.site(url) }, server = start()
+  login = Login { name: "ann", password: "a long password" }
+  api.auth = web.bearer_from_secret(api.post_json<Joined>("/join", json.encode(login)).token, url)
+  drill = api.post_json<Saved>("/drills", largest_script()).id
+  id = api.post_json<Saved>("/rehearsals", json.object().put("drill", drill).finish()).id
+
+  var read = List<Line>()
+  for topic in 0..topic_count {
+    line = api.post_json<Cue>("/rehearsals/{id}/next", "\{}").line
+    if line.text != "{figure(report_count - topic_count + topic)} in Everywhere" {
+      panic("a line doesn't have the latest figure")
+    }
+
+    _ = api.request("/rehearsals/{id}/lines/{line.number}/confirm", web.Request { method: "POST" })
+    read.push(line)
+  }
+
+  _ = exec.stop(server, :kill, 0s)
+  server = start()
+  if api.get_json<Lines>("/rehearsals/{id}/lines").lines != read { panic("a line was lost") }
+
+  var areas = List<Area>(), next: Int? = 0
+  while next is some(from) {
+    page = api.get_json<Waits>("/rehearsals/{id}/waits?from={from}")
+    areas.extend(page.areas)
+    next = page.next
+  }
+
+  if areas != List.filled(town_count, Area { is_mentioned: true, is_waiting: false }) {
+    panic("an area is missing or still waiting")
+  }
+
+  if exec.stop(server, :term, 10s) is not :exited(0) { panic("the server didn't stop cleanly") }
+}
