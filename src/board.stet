@@ -2,30 +2,92 @@
 // drill's reports and the rehearsal's lines, so they can't drift from those.
 import ./drill { Drill }
 import ./line { Line, Sentence }
+import ./meaning { heard, is_inside, known, latest_figure, reaches, stated }
 import ./standing { Standing }
 
 // Where every area stands at one time, by topic and then by area.
 pub type Board = List<List<Standing>>
 
+// Whether `areas` has what each area knows and has heard of the topic.
+pub spec fn shows(
+  areas: [Standing],
+  drill: Drill,
+  lines: [Line],
+  topic: Int,
+  now: Duration,
+) -> Bool {
+  areas.size == drill.places.area_count() and every area, standing in areas {
+    standing.known == known(drill, topic, area, now)
+      and standing.heard == heard(drill, lines, topic, area)
+  }
+}
+
 // The lines have to be in order, and none may have been confirmed after `now`.
 pub fn at(drill: Drill, lines: [Line], now: Duration) -> Board {
+  claim result.size == drill.topics.size
+  claim every topic, areas in result { shows(areas, drill, lines, topic, now) }
+
   List.filled_by(drill.topics.size, topic => replay(drill, lines, topic, now))
 }
 
 // Goes through one topic's reports and confirmed lines in order of time.
 fn replay(drill: Drill, lines: [Line], topic: Int, now: Duration) -> List<Standing> {
+  claim shows(result, drill, lines, topic, now)
+
   var areas = List.filled(drill.places.area_count(), Standing {}), arrived: Size = 0
-  for line in lines {
+  for index, line in lines {
+    invariant areas.size == drill.places.area_count()
+      and has_learned(areas, drill, topic, arrived, now)
+    invariant every area, standing in areas {
+      standing.heard == heard(drill, lines[..index], topic, area)
+    }
+
     if line.outcome is :confirmed(heard_at) and line.sentence.topic == topic {
       if heard_at > now { panic("a line was confirmed in the future") }
-      arrived = learn_reports(edit areas, drill, topic, arrived, heard_at)
+      arrived = learn_reports(edit areas, drill, topic, arrived, heard_at, proof_only(now))
       hear(edit areas, drill, line.sentence, heard_at)
     }
   }
 
-  _ = learn_reports(edit areas, drill, topic, arrived, now)
+  arrived = learn_reports(edit areas, drill, topic, arrived, now, proof_only(now))
+  prove every area in 0..areas.size { areas[area].known == known(drill, topic, area, now) } by {
+    later_reports_are_unknown(drill, arrived, drill.reports.size, topic, area, now)
+  }
+
   for edit area in areas { area.stop(now) }
   areas
+}
+
+// Whether `areas` knows what the first `count` reports say.
+spec fn has_learned(
+  areas: [Standing],
+  drill: Drill,
+  topic: Int,
+  count: Int,
+  now: Duration,
+) -> Bool {
+  0 <= count <= drill.reports.size and every area, standing in areas {
+    standing.known == latest_figure(drill.places, drill.reports[..count], topic, area, now)
+  }
+}
+
+proof fn later_reports_are_unknown(
+  drill: Drill,
+  arrived: Int,
+  count: Int,
+  topic: Int,
+  area: Int,
+  now: Duration,
+) {
+  require 0 <= arrived <= count <= drill.reports.size
+  require if arrived < count { drill.reports[arrived].at > now }
+  claim if arrived < count { drill.reports[count - 1].at > now }
+  claim latest_figure(drill.places, drill.reports[..count], topic, area, now)
+    == latest_figure(drill.places, drill.reports[..arrived], topic, area, now)
+
+  if arrived < count {
+    later_reports_are_unknown(drill, arrived, count - 1, topic, area, now)
+  }
 }
 
 // Applies the reports from position `from` on that have arrived by `until`. Returns the position of
@@ -36,21 +98,54 @@ fn learn_reports(
   topic: Int,
   from: Size,
   until: Duration,
+  now: ProofOnly<Duration>,
 ) -> Size {
+  proved require until <= now and has_learned(areas, drill, topic, from, now)
+  claim has_learned(areas, drill, topic, result, now)
+  claim result == drill.reports.size or drill.reports[result].at > until
+  claim every area, standing in areas { standing.heard == (old areas)[area].heard }
+
   for index in from..drill.reports.size {
+    invariant has_learned(areas, drill, topic, index, now)
+    invariant every area, standing in areas { standing.heard == (old areas)[area].heard }
+
     report = drill.reports[index]
     if report.at > until { return index }
-    if report.topic != topic { continue }
-    place = drill.places.all[report.place]
-    for area in place.first_area..place.end_area {
-      areas[area].learn(report.figure, index, report.at)
-    }
+    if report.topic == topic { learn(edit areas, drill, index) }
   }
 
   drill.reports.size
 }
 
+fn learn(edit areas: [Standing], drill: Drill, index: Size) {
+  claim every area, standing in areas {
+    standing.heard == (old areas)[area].heard
+      and standing.known
+        == if is_inside(drill.places, drill.reports[index].place, area) {
+          drill.reports[index].figure
+        } else {
+          (old areas)[area].known
+        }
+  }
+
+  report = drill.reports[index]
+  place = drill.places.all[report.place]
+  for area in place.first_area..place.end_area {
+    areas[area].learn(report.figure, index, report.at)
+  }
+}
+
 fn hear(edit areas: [Standing], drill: Drill, sentence: Sentence, heard_at: Duration) {
+  claim every area, standing in areas {
+    standing.known == (old areas)[area].known
+      and standing.heard
+        == if reaches(drill, sentence, area) {
+          stated(sentence.statement)
+        } else {
+          (old areas)[area].heard
+        }
+  }
+
   figure = sentence.statement.figure()
   for named in sentence.places {
     place = drill.places.all[named]
