@@ -8,6 +8,11 @@ import ./standing { Standing }
 // Where every area stands at one time, by topic and then by area.
 pub type Board = List<List<Standing>>
 
+pub spec fn is_board_of(board: Board, drill: Drill, lines: [Line], now: Duration) -> Bool {
+  board.size == drill.topics.size
+    and every topic, areas in board { shows(areas, drill, lines, topic, now) }
+}
+
 // Whether `areas` has what each area knows and has heard of the topic.
 pub spec fn shows(
   areas: [Standing],
@@ -24,8 +29,7 @@ pub spec fn shows(
 
 // The lines have to be in order, and none may have been confirmed after `now`.
 pub fn at(drill: Drill, lines: [Line], now: Duration) -> Board {
-  claim result.size == drill.topics.size
-  claim every topic, areas in result { shows(areas, drill, lines, topic, now) }
+  claim is_board_of(result, drill, lines, now)
 
   List.filled_by(drill.topics.size, topic => replay(drill, lines, topic, now))
 }

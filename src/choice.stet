@@ -2,10 +2,14 @@
 //
 // Everything that an area is owed waits in one of four queues. The urgent queue always goes first,
 // and the others take turns, so that a stream of corrections can't keep an area from its news.
-import ./board { Board }
+import ./board { Board, is_board_of }
 import ./drill { Drill }
 import ./grouping
 import ./line { Line, Sentence, Statement }
+import ./meaning {
+  is_all_told, is_behind, reaches, is_true_throughout, is_urgent, is_urgent_news_waiting,
+  tells_news,
+}
 import ./standing { Standing }
 import ./topic { Topic }
 
@@ -37,23 +41,58 @@ data Need {
 // The lowest goes first in its queue.
 fn Need.rank(self) -> (Int, Duration, Int) { (@topics_heard, 0s - @overdue, @report) }
 
-// Returns none if nothing is due. `board` has to be that of `lines` at `now`.
+// Anything but a reminder brings some area up to date, and nothing goes ahead of urgent news.
+pub spec fn is_worth_saying(
+  drill: Drill,
+  lines: [Line],
+  sentence: Sentence,
+  now: Duration,
+) -> Bool {
+  (sentence.statement is :reminder(_) or tells_news(drill, lines, sentence, now))
+    and if is_urgent_news_waiting(drill, lines, now) {
+      is_urgent(drill, sentence.topic) and tells_news(drill, lines, sentence, now)
+    }
+}
+
+// Returns none if nothing is due.
 pub fn next_sentence(drill: Drill, lines: [Line], board: Board, now: Duration) -> Sentence? {
+  proved require is_board_of(board, drill, lines, now)
+  claim if result is none { is_all_told(drill, lines, now) }
+  claim if result is some(sentence) {
+    is_true_throughout(drill, lines, sentence, now) and is_worth_saying(drill, lines, sentence, now)
+  }
+
   needs = list_needs(drill, board, now)
-  due = needs.filter(need => need.overdue >= 0s)
+  due = needs.filter(need => need.queue is not :reminders or need.overdue >= 0s)
   queue = try next_queue(drill, lines, due)
   lead = due.filter(need => need.queue == queue).min_by(need => need.rank()) else {
     panic("the queue that was chosen is empty")
   }
 
+  prove describes(lead, drill, board) and lead.queue == queue
+  prove lead.statement is :reminder(_) or is_behind(drill, lines, lead.topic, lead.area, now)
+  prove if is_urgent_news_waiting(drill, lines, now) { queue is :urgent }
+
   // This takes in reminders that aren't due yet, so that one instruction isn't repeated piecemeal.
   alike = needs.filter(need => need.topic == lead.topic and need.statement == lead.statement)
   wanted = [lead.area] + alike.sorted_by(need => need.rank()).map(need => need.area)
   places = grouping.name_areas(drill, board[lead.topic], lead.statement, wanted)
-  Sentence { topic: lead.topic, statement: lead.statement, places }
+  sentence = Sentence { topic: lead.topic, statement: lead.statement, places }
+  prove reaches(drill, sentence, lead.area)
+  sentence
 }
 
 fn next_queue(drill: Drill, lines: [Line], due: [Need]) -> Queue? {
+  claim (result is none) == due.is_empty()
+  claim if due.any(need => need.queue is :urgent) { result == :urgent }
+
+  // Otherwise it's a waiting queue whose last turn was no later than any other's.
+  claim if result is some(chosen) and chosen is not :urgent {
+    every need in due {
+      last_turn(drill, lines, chosen) <= last_turn(drill, lines, need.queue)
+    }
+  }
+
   waiting = Queue.all.filter(queue => due.any(need => need.queue == queue))
   if waiting.has(:urgent) { return :urgent }
   waiting.min_by(queue => last_turn(drill, lines, queue))
@@ -66,7 +105,23 @@ fn last_turn(drill: Drill, lines: [Line], queue: Queue) -> Int {
   ) else -1
 }
 
+spec fn describes(need: Need, drill: Drill, board: Board) -> Bool {
+  need.topic < board.size
+    and need.area < board[need.topic].size
+    and board[need.topic][need.area].statement() == need.statement
+    and need.queue == queue_for(is_urgent(drill, need.topic), need.statement)
+}
+
 fn list_needs(drill: Drill, board: Board, now: Duration) -> List<Need> {
+  claim every need in result { describes(need, drill, board) }
+  claim every topic, areas in board {
+    every area, standing in areas {
+      if standing.is_waiting() {
+        any need in result { need.topic == topic and need.area == area }
+      }
+    }
+  }
+
   topics_heard = List.filled_by(drill.places.area_count(), area => {
     board.count(areas => areas[area].heard_at is not none)
   })

@@ -1,17 +1,25 @@
 // Chooses the names by which a sentence refers to its areas.
 import ./drill { Drill }
 import ./line { Statement }
+import ./meaning { is_inside, is_true }
 import ./places { Places }
 import ./standing { Standing }
 
 // Names as many of the `wanted` areas as fit in one sentence, from the first on. `areas` is where
-// each area stands on the sentence's topic, and each wanted one has to allow the statement.
+// each area stands on the sentence's topic, and each wanted one has to need the statement.
 pub fn name_areas(
   drill: Drill,
   areas: [Standing],
   statement: Statement,
   wanted: [Size],
 ) -> List<Size> {
+  claim every place in result { is_true_of(drill.places, place, areas, statement) }
+  claim if wanted.first() is some(first) {
+    any place in result { is_inside(drill.places, place, first) }
+  }
+
+  claim result.size <= drill.name_list.max_names
+
   var named = List<Size>()
   for area in wanted {
     if named.size == drill.name_list.max_names { break }
@@ -22,10 +30,23 @@ pub fn name_areas(
   named.sorted()
 }
 
+pub spec fn is_true_of(
+  places: Places,
+  place: Int,
+  areas: [Standing],
+  statement: Statement,
+) -> Bool {
+  every area, standing in areas {
+    if is_inside(places, place, area) { is_true(statement, standing.known, standing.heard) }
+  }
+}
+
 // Of the places around `area` that the statement is true of throughout, returns the one that
 // reaches the most areas that need it. In a tie that's the smallest, so a region is only named if
 // that saves a name.
 fn best_name(places: Places, areas: [Standing], statement: Statement, area: Size) -> Size {
+  claim is_inside(places, result, area) and is_true_of(places, result, areas, statement)
+
   var best: Size? = none, best_reach = 0
   for index, place in places.all {
     if not places.covers(index, area) { continue }

@@ -52,3 +52,109 @@ pub spec fn heard(drill: Drill, lines: [Line], topic: Int, area: Int) -> Figure?
 
   heard(drill, lines[..lines.size - 1], topic, area)
 }
+
+// Whether a statement is true for an area: it gives the figure that's known, and it's right about
+// what was heard. So only a correction or a withdrawal can contradict an earlier line.
+pub spec fn is_true(statement: Statement, known_figure: Figure?, heard_figure: Figure?) -> Bool {
+  stated(statement) == known_figure and match statement {
+    :news(figure) => heard_figure is none or heard_figure == figure
+    :reminder(figure) => heard_figure == figure
+    :correction(previous, figure) => heard_figure == previous and previous != figure
+    :withdrawal(previous) => heard_figure == previous
+  }
+}
+
+pub spec fn is_true_throughout(
+  drill: Drill,
+  lines: [Line],
+  sentence: Sentence,
+  now: Duration,
+) -> Bool {
+  every area in 0..drill.places.area_count() {
+    if reaches(drill, sentence, area) {
+      is_true(
+        sentence.statement,
+        known(drill, sentence.topic, area, now),
+        heard(drill, lines, sentence.topic, area),
+      )
+    }
+  }
+}
+
+pub spec fn is_behind(drill: Drill, lines: [Line], topic: Int, area: Int, now: Duration) -> Bool {
+  heard(drill, lines, topic, area) != known(drill, topic, area, now)
+}
+
+pub spec fn is_urgent(drill: Drill, topic: Int) -> Bool {
+  0 <= topic < drill.topics.size and drill.topics[topic].urgent is not none
+}
+
+pub spec fn is_all_told(drill: Drill, lines: [Line], now: Duration) -> Bool {
+  every topic in 0..drill.topics.size {
+    every area in 0..drill.places.area_count() { not is_behind(drill, lines, topic, area, now) }
+  }
+}
+
+pub spec fn is_urgent_news_waiting(drill: Drill, lines: [Line], now: Duration) -> Bool {
+  any topic in 0..drill.topics.size {
+    is_urgent(drill, topic)
+      and any area in 0..drill.places.area_count() { is_behind(drill, lines, topic, area, now) }
+  }
+}
+
+// Whether the sentence reaches an area that's behind on its topic.
+pub spec fn tells_news(drill: Drill, lines: [Line], sentence: Sentence, now: Duration) -> Bool {
+  any area in 0..drill.places.area_count() {
+    reaches(drill, sentence, area) and is_behind(drill, lines, sentence.topic, area, now)
+  }
+}
+
+// The harm, put without `known`'s recursion: whatever earlier reports said, an area is only ever
+// told the figure of the last report about it that has arrived.
+pub proof fn only_the_last_report_is_told(
+  drill: Drill,
+  lines: [Line],
+  sentence: Sentence,
+  area: Int,
+  now: Duration,
+  last: Int,
+) {
+  require is_true_throughout(drill, lines, sentence, now)
+  require 0 <= area < drill.places.area_count() and reaches(drill, sentence, area)
+  require is_last_about(drill.places, drill.reports, last, sentence.topic, area, now)
+  claim stated(sentence.statement) == drill.reports[last].figure
+
+  last_report_is_latest(drill.places, drill.reports, last, sentence.topic, area, now)
+}
+
+spec fn is_last_about(
+  places: Places,
+  reports: [Report],
+  last: Int,
+  topic: Int,
+  area: Int,
+  now: Duration,
+) -> Bool {
+  0 <= last < reports.size and every index in last..reports.size {
+    (index == last)
+      == (reports[index].at <= now
+        and reports[index].topic == topic
+        and is_inside(places, reports[index].place, area))
+  }
+}
+
+proof fn last_report_is_latest(
+  places: Places,
+  reports: [Report],
+  last: Int,
+  topic: Int,
+  area: Int,
+  now: Duration,
+) {
+  require is_last_about(places, reports, last, topic, area, now)
+  claim latest_figure(places, reports, topic, area, now) == reports[last].figure
+
+  if last < reports.size - 1 {
+    last_report_is_latest(places, reports[..reports.size - 1], last, topic, area, now)
+  }
+}

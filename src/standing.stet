@@ -2,6 +2,7 @@
 // they've waited.
 import ./drill { Figure }
 import ./line { Statement }
+import ./meaning { is_true }
 
 // An area waits whenever what it has heard differs from what's known.
 pub data Waits {
@@ -44,6 +45,8 @@ pub fn Standing.statement(self) -> Statement? {
 // Whether the area may be included in the statement. News may be told again to those who have it,
 // but not to those who heard another figure, since they're owed a correction.
 pub fn Standing.allows(self, statement: Statement) -> Bool {
+  claim result == is_true(statement, @known, @heard)
+
   @statement() == statement or (statement is :news(figure) and @statement() == :reminder(figure))
 }
 

@@ -5,6 +5,10 @@ import ./board
 import ./choice
 import ./drill { Drill }
 import ./line { Line, Sentence }
+import ./meaning {
+  heard, is_all_told, is_true, is_true_throughout, is_urgent, is_urgent_news_waiting, reaches,
+  tells_news,
+}
 import ./standing { Standing }
 
 const max_lines = 5_000
@@ -34,6 +38,31 @@ pub fn Transcript.continues(self, earlier: Transcript) -> Bool {
 // An open line is never replaced, because it may have been read out already. Its confirmation is
 // the only way to learn that a correction is owed.
 pub fn Transcript.cue(edit self, drill: Drill, now: Duration) -> Cue {
+  spec had_open_line = (old @lines).last() is some(last) and last.outcome is :open
+  claim if fails { @lines == old @lines and @lines.size >= 5_000 }
+  claim if succeeds {
+    match result {
+      :read(sentence) => is_true_throughout(drill, @lines, sentence, now)
+        and @lines.last() is some(last)
+        and last.sentence == sentence
+        and last.outcome is :open
+      :superseded => @lines.last() is some(last)
+        and last.outcome is :open
+        and not is_true_throughout(drill, @lines, last.sentence, now)
+      :nothing => is_all_told(drill, @lines, now)
+    }
+  }
+
+  // At most a new open line is added, and it's urgent if any urgent news is waiting.
+  claim if succeeds {
+    if result is :read(sentence) and not had_open_line {
+      @lines == old @lines + [Line { sentence, offered_at: now }]
+        and choice.is_worth_saying(drill, old @lines, sentence, now)
+    } else {
+      @lines == old @lines
+    }
+  }
+
   standings = board.at(drill, @lines, now)
   if @lines.last() is some(line) and line.outcome is :open {
     is_current = is_allowed(drill, standings[line.sentence.topic], line.sentence)
@@ -50,6 +79,12 @@ pub fn Transcript.cue(edit self, drill: Drill, now: Duration) -> Cue {
 }
 
 fn is_allowed(drill: Drill, areas: [Standing], sentence: Sentence) -> Bool {
+  claim result == every area, standing in areas {
+    if reaches(drill, sentence, area) {
+      is_true(sentence.statement, standing.known, standing.heard)
+    }
+  }
+
   sentence.places.all(named => {
     place = drill.places.all[named]
     areas[place.first_area..place.end_area].all(standing => standing.allows(sentence.statement))
@@ -60,6 +95,19 @@ pub type Verdict = confirmed | interrupted
 
 // Giving a line the same verdict again changes nothing, so a client can retry.
 pub fn Transcript.settle(edit self, number: Int, verdict: Verdict, now: Duration) {
+  claim @lines.size == (old @lines).size
+  claim every index, line in old @lines {
+    if index + 1 == number and line.outcome is :open {
+      succeeds
+        and @lines[index] == Line {
+          ..line,
+          outcome: if verdict is :confirmed { :confirmed(now) } else { :interrupted(now) },
+        }
+    } else {
+      @lines[index] == line
+    }
+  }
+
   if not 1 <= number <= @lines.size { fail error.not_found() }
   match (@lines[number - 1].outcome, verdict) {
     (:open, :confirmed) => @lines[number - 1].outcome = :confirmed(now)
