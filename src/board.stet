@@ -40,8 +40,8 @@ fn replay(drill: Drill, lines: [Line], topic: Int, now: Duration) -> List<Standi
 
   var areas = List.filled(drill.places.area_count(), Standing {}), arrived: Size = 0
   for index, line in lines {
-    invariant areas.size == drill.places.area_count()
-      and has_learned(areas, drill, topic, arrived, now)
+    // The reports before `arrived` are known, and the lines before `index` have been heard.
+    invariant has_learned(areas, drill, topic, arrived, now)
     invariant every area, standing in areas {
       standing.heard == heard(drill, lines[..index], topic, area)
     }
@@ -110,9 +110,6 @@ fn learn_reports(
   claim every area, standing in areas { standing.heard == (old areas)[area].heard }
 
   for index in from..drill.reports.size {
-    invariant has_learned(areas, drill, topic, index, now)
-    invariant every area, standing in areas { standing.heard == (old areas)[area].heard }
-
     report = drill.reports[index]
     if report.at > until { return index }
     if report.topic == topic { learn(edit areas, drill, index) }

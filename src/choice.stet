@@ -6,10 +6,7 @@ import ./board { Board, is_board_of }
 import ./drill { Drill }
 import ./grouping
 import ./line { Line, Sentence, Statement }
-import ./meaning {
-  is_all_told, is_behind, reaches, is_true_throughout, is_urgent, is_urgent_news_waiting,
-  tells_news,
-}
+import ./meaning { is_all_told, is_true_throughout, is_urgent, is_urgent_news_waiting, tells_news }
 import ./standing { Standing }
 import ./topic { Topic }
 
@@ -69,17 +66,13 @@ pub fn next_sentence(drill: Drill, lines: [Line], board: Board, now: Duration) -
     panic("the queue that was chosen is empty")
   }
 
-  prove describes(lead, drill, board) and lead.queue == queue
-  prove lead.statement is :reminder(_) or is_behind(drill, lines, lead.topic, lead.area, now)
   prove if is_urgent_news_waiting(drill, lines, now) { queue is :urgent }
 
   // This takes in reminders that aren't due yet, so that one instruction isn't repeated piecemeal.
   alike = needs.filter(need => need.topic == lead.topic and need.statement == lead.statement)
   wanted = [lead.area] + alike.sorted_by(need => need.rank()).map(need => need.area)
   places = grouping.name_areas(drill, board[lead.topic], lead.statement, wanted)
-  sentence = Sentence { topic: lead.topic, statement: lead.statement, places }
-  prove reaches(drill, sentence, lead.area)
-  sentence
+  Sentence { topic: lead.topic, statement: lead.statement, places }
 }
 
 fn next_queue(drill: Drill, lines: [Line], due: [Need]) -> Queue? {

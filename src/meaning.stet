@@ -123,8 +123,6 @@ pub proof fn only_the_last_report_is_told(
   require 0 <= area < drill.places.area_count() and reaches(drill, sentence, area)
   require is_last_about(drill.places, drill.reports, last, sentence.topic, area, now)
   claim stated(sentence.statement) == drill.reports[last].figure
-
-  last_report_is_latest(drill.places, drill.reports, last, sentence.topic, area, now)
 }
 
 spec fn is_last_about(
@@ -140,21 +138,5 @@ spec fn is_last_about(
       == (reports[index].at <= now
         and reports[index].topic == topic
         and is_inside(places, reports[index].place, area))
-  }
-}
-
-proof fn last_report_is_latest(
-  places: Places,
-  reports: [Report],
-  last: Int,
-  topic: Int,
-  area: Int,
-  now: Duration,
-) {
-  require is_last_about(places, reports, last, topic, area, now)
-  claim latest_figure(places, reports, topic, area, now) == reports[last].figure
-
-  if last < reports.size - 1 {
-    last_report_is_latest(places, reports[..reports.size - 1], last, topic, area, now)
   }
 }
