@@ -61,6 +61,7 @@ data Listener {
   area: Text,
   heard: Text? = none,
   heard_at: Int? = none,
+  first_heard_at: Int? = none,
   waited: List<Bool> = [],  // for each second so far
 }
 
@@ -146,6 +147,7 @@ fn Model.settle(edit self, edit transcript: Transcript, verdict: Verdict) {
     if not meaning.reaches(listener) { continue }
     listener.heard = meaning.value
     listener.heard_at = @now
+    if listener.first_heard_at is none { listener.first_heard_at = @now }
   }
 }
 
@@ -157,7 +159,8 @@ fn Model.check_waits(self, transcript: Transcript, drill: Drill) {
     waits = standings[index].waits
     expect waits.total.seconds() == runs.sum() and waits.longest.seconds() == (runs.max() else 0)
     expect waits.current.seconds() == if @is_behind(listener) { runs.last() else 0 } else { 0 }
-    if listener.heard_at is none { expect waits.first == waits.total }
+    before_hearing = listener.waited[..(listener.first_heard_at else @now)]
+    expect waits.first.seconds() == before_hearing.count(was_waiting => was_waiting)
   }
 }
 
