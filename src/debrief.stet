@@ -78,7 +78,7 @@ data TopicWaits {
 TopicWaits is Json { writes_null = true }
 
 fn list_waits(caller: SignedIn<Text>, request: Request, id: Str, page: Page) -> WaitReport {
-  now = Clock.now()
+  now = Moment.from_ms(Clock.now().ms())  // in whole milliseconds, as every saved time is
   database.read(request, state => {
     seat = access.seat(state, access.viewer_for(caller), id)
     seat.rehearsal.stopwatch.require_started()  // Or this would give away the opening reports.

@@ -18,7 +18,7 @@ import ./prompter
 import ./rehearsals
 import ./state { database }
 
-// Saved rows can be read only through access.stet, whose claims say for whom.
+// Apart from the store's rules, only access.stet can open a saved row, and its claims say for whom.
 claim never uses private_rows.read_as except [
   access.viewer_for,
   access.writer_for,
@@ -47,7 +47,7 @@ fn main() {
 
   http_config = http.Config {
     max_body: 65_536,
-    calls_per_tenant: 16,
+    calls_per_tenant: 8,
     logged_params: ["id"],  // The log shows each write's :id, so it mustn't be a secret.
   }
 

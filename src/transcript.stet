@@ -5,10 +5,7 @@ import ./board
 import ./choice
 import ./drill { Drill }
 import ./line { Line, Sentence }
-import ./meaning {
-  heard, is_all_told, is_true, is_true_throughout, is_urgent, is_urgent_news_waiting, reaches,
-  tells_news,
-}
+import ./meaning { is_all_told, is_true, is_true_throughout, reaches }
 import ./standing { Standing }
 
 const max_lines = 5_000
