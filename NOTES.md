@@ -11,6 +11,8 @@ SPEC.md is a short brief, so these were decided here. The owner may want them ot
 - **What if a line is interrupted after its figure was said?** It counts as wholly unheard, as
   SPEC.md says, so that figure gets no correction.
 - **May a correction say the superseded figure?** Yes, and it has to, as the thing that was wrong.
+- **Who may train whom?** Anyone who can reach the server may join, and may name any member as an
+  announcer, who isn't asked first. That suits a newsroom's own network, and not the open internet.
 
 ## Rules that must always hold
 1. I'm never offered a figure that a later report has replaced or withdrawn, or one that hasn't been
@@ -26,3 +28,25 @@ SPEC.md is a short brief, so these were decided here. The owner may want them ot
    and only the trainer can see the reports ahead of time.
 
 ## Other rules
+- Of two reports for an area at the same time, the later in the drill's list wins, whether it names
+  the area or its region. When two areas have waited equally, the one whose report came first leads.
+- Figures are text, and are compared exactly, so "5" and "5.0" differ. A report has to spell its place
+  and its topic exactly too.
+- A figure that changes and changes back before its correction is offered needs none.
+- A region is named only if that saves a name. Its news may include areas that have heard the same
+  figure already, but a correction includes only areas that heard the wrong one.
+- A reminder falls due `repeat_seconds` after the area last heard that instruction. It takes in other
+  areas with the same instruction, even if theirs isn't due yet.
+- A wait ends when a line is confirmed, and not when it's offered. A line that's out of date by then
+  doesn't end it.
+- An interrupted line uses up no turn. A line that's still open at the finish counts as unheard.
+- A verdict can be sent again, but not changed. None is taken once the rehearsal has finished.
+- A rehearsal can't be paused, and its time passes while the server is down. If the machine's clock is
+  set back, its time may stand still for a while.
+- A drill can't be edited, nor deleted while it has rehearsals.
+- Drills and rehearsals belong to the trainer, and go with their account. A rehearsal outlasts its
+  announcer's account, with a null name.
+- A drill has at most 2 MB of JSON, 2,000 places in 20 levels, 20 topics, and 5,000 reports within 24
+  hours. A name or a figure has at most 80 characters, a template 400, and a sentence 20 names.
+- A trainer has at most 100 drills and 1,000 rehearsals, and a rehearsal 5,000 lines. A member may
+  have 8 requests open at once.
