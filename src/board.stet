@@ -2,7 +2,7 @@
 // drill's reports and the rehearsal's lines, so they can't drift from those.
 import ./drill { Drill }
 import ./line { Line, Sentence }
-import ./meaning { heard, is_inside, known, latest_figure, reaches, stated }
+import ./meaning { heard, is_inside, known, last_heard_at, latest_figure, reaches, stated }
 import ./standing { Standing }
 
 // Where every area stands at one time, by topic and then by area.
@@ -13,7 +13,7 @@ pub spec fn is_board_of(board: Board, drill: Drill, lines: [Line], now: Duration
     and every topic, areas in board { shows(areas, drill, lines, topic, now) }
 }
 
-// Whether `areas` has what each area knows and has heard of the topic.
+// Whether `areas` has what each area knows and has heard of the topic, and when it last heard it.
 pub spec fn shows(
   areas: [Standing],
   drill: Drill,
@@ -24,6 +24,7 @@ pub spec fn shows(
   areas.size == drill.places.area_count() and every area, standing in areas {
     standing.known == known(drill, topic, area, now)
       and standing.heard == heard(drill, lines, topic, area)
+      and standing.heard_at == last_heard_at(drill, lines, topic, area)
   }
 }
 
@@ -44,6 +45,7 @@ fn replay(drill: Drill, lines: [Line], topic: Int, now: Duration) -> List<Standi
     invariant has_learned(areas, drill, topic, arrived, now)
     invariant every area, standing in areas {
       standing.heard == heard(drill, lines[..index], topic, area)
+        and standing.heard_at == last_heard_at(drill, lines[..index], topic, area)
     }
 
     if line.outcome is :confirmed(heard_at) and line.sentence.topic == topic {
@@ -107,7 +109,9 @@ fn learn_reports(
   proved require until <= now and has_learned(areas, drill, topic, from, now)
   claim has_learned(areas, drill, topic, result, now)
   claim result == drill.reports.size or drill.reports[result].at > until
-  claim every area, standing in areas { standing.heard == (old areas)[area].heard }
+  claim every area, standing in areas {
+    standing.heard == (old areas)[area].heard and standing.heard_at == (old areas)[area].heard_at
+  }
 
   for index in from..drill.reports.size {
     report = drill.reports[index]
@@ -121,6 +125,7 @@ fn learn_reports(
 fn learn(edit areas: [Standing], drill: Drill, index: Size) {
   claim every area, standing in areas {
     standing.heard == (old areas)[area].heard
+      and standing.heard_at == (old areas)[area].heard_at
       and standing.known
         == if is_inside(drill.places, drill.reports[index].place, area) {
           drill.reports[index].figure
@@ -139,12 +144,11 @@ fn learn(edit areas: [Standing], drill: Drill, index: Size) {
 fn hear(edit areas: [Standing], drill: Drill, sentence: Sentence, heard_at: Duration) {
   claim every area, standing in areas {
     standing.known == (old areas)[area].known
-      and standing.heard
-        == if reaches(drill, sentence, area) {
-          stated(sentence.statement)
-        } else {
-          (old areas)[area].heard
-        }
+      and if reaches(drill, sentence, area) {
+        standing.heard == stated(sentence.statement) and standing.heard_at == heard_at
+      } else {
+        standing == (old areas)[area]
+      }
   }
 
   figure = sentence.statement.figure()

@@ -6,7 +6,10 @@ import ./board { Board, is_board_of }
 import ./drill { Drill }
 import ./grouping
 import ./line { Line, Sentence, Statement }
-import ./meaning { is_all_told, is_true_throughout, is_urgent, is_urgent_news_waiting, tells_news }
+import ./meaning {
+  gives_due_repeat, is_nothing_owed, is_true_throughout, is_urgent, is_urgent_news_waiting,
+  tells_news,
+}
 import ./standing { Standing }
 import ./topic { Topic }
 
@@ -38,14 +41,19 @@ data Need {
 // The lowest goes first in its queue.
 fn Need.rank(self) -> (Int, Duration, Int) { (@topics_heard, 0s - @overdue, @report) }
 
-// Anything but a reminder brings some area up to date, and nothing goes ahead of urgent news.
+// A reminder is due in some area, anything else brings some area up to date, and nothing goes ahead
+// of urgent news.
 pub spec fn is_worth_saying(
   drill: Drill,
   lines: [Line],
   sentence: Sentence,
   now: Duration,
 ) -> Bool {
-  (sentence.statement is :reminder(_) or tells_news(drill, lines, sentence, now))
+  (if sentence.statement is :reminder(_) {
+    gives_due_repeat(drill, lines, sentence, now)
+  } else {
+    tells_news(drill, lines, sentence, now)
+  })
     and if is_urgent_news_waiting(drill, lines, now) {
       is_urgent(drill, sentence.topic) and tells_news(drill, lines, sentence, now)
     }
@@ -54,7 +62,7 @@ pub spec fn is_worth_saying(
 // Returns none if nothing is due.
 pub fn next_sentence(drill: Drill, lines: [Line], board: Board, now: Duration) -> Sentence? {
   proved require is_board_of(board, drill, lines, now)
-  claim if result is none { is_all_told(drill, lines, now) }
+  claim if result is none { is_nothing_owed(drill, lines, now) }
   claim if result is some(sentence) {
     is_true_throughout(drill, lines, sentence, now) and is_worth_saying(drill, lines, sentence, now)
   }
@@ -98,18 +106,21 @@ fn last_turn(drill: Drill, lines: [Line], queue: Queue) -> Int {
   ) else -1
 }
 
-spec fn describes(need: Need, drill: Drill, board: Board) -> Bool {
-  need.topic < board.size
+spec fn describes(need: Need, drill: Drill, board: Board, now: Duration) -> Bool {
+  need.topic < board.size == drill.topics.size
     and need.area < board[need.topic].size
     and board[need.topic][need.area].statement() == need.statement
     and need.queue == queue_for(is_urgent(drill, need.topic), need.statement)
+    and time_overdue(drill.topics[need.topic], board[need.topic][need.area], now) == need.overdue
 }
 
 fn list_needs(drill: Drill, board: Board, now: Duration) -> List<Need> {
-  claim every need in result { describes(need, drill, board) }
+  proved require board.size == drill.topics.size
+  claim every need in result { describes(need, drill, board, now) }
   claim every topic, areas in board {
     every area, standing in areas {
-      if standing.is_waiting() {
+      if standing.statement() is not none
+          and time_overdue(drill.topics[topic], standing, now) is not none {
         any need in result { need.topic == topic and need.area == area }
       }
     }

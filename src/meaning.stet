@@ -53,6 +53,18 @@ pub spec fn heard(drill: Drill, lines: [Line], topic: Int, area: Int) -> Figure?
   heard(drill, lines[..lines.size - 1], topic, area)
 }
 
+// When the last confirmed line that reached the area was confirmed.
+pub spec fn last_heard_at(drill: Drill, lines: [Line], topic: Int, area: Int) -> Duration? {
+  last = lines.last() else return none
+  if last.outcome is :confirmed(at)
+      and last.sentence.topic == topic
+      and reaches(drill, last.sentence, area) {
+    return at
+  }
+
+  last_heard_at(drill, lines[..lines.size - 1], topic, area)
+}
+
 // Whether a statement is true for an area: it gives the figure that's known, and it's right about
 // what was heard. So only a correction or a withdrawal can contradict an earlier line.
 pub spec fn is_true(statement: Statement, known_figure: Figure?, heard_figure: Figure?) -> Bool {
@@ -89,9 +101,29 @@ pub spec fn is_urgent(drill: Drill, topic: Int) -> Bool {
   0 <= topic < drill.topics.size and drill.topics[topic].urgent is not none
 }
 
-pub spec fn is_all_told(drill: Drill, lines: [Line], now: Duration) -> Bool {
+// Whether the area has an urgent instruction that still stands, and hasn't heard it for as long as
+// the trainer allows.
+pub spec fn is_repeat_due(
+  drill: Drill,
+  lines: [Line],
+  topic: Int,
+  area: Int,
+  now: Duration,
+) -> Bool {
+  drill.topics.get(topic)?.urgent is some(urgent)
+    and known(drill, topic, area, now) is not none
+    and not is_behind(drill, lines, topic, area, now)
+    and last_heard_at(drill, lines, topic, area) is some(at)
+    and now - at >= urgent.repeat_after
+}
+
+pub spec fn is_owed(drill: Drill, lines: [Line], topic: Int, area: Int, now: Duration) -> Bool {
+  is_behind(drill, lines, topic, area, now) or is_repeat_due(drill, lines, topic, area, now)
+}
+
+pub spec fn is_nothing_owed(drill: Drill, lines: [Line], now: Duration) -> Bool {
   every topic in 0..drill.topics.size {
-    every area in 0..drill.places.area_count() { not is_behind(drill, lines, topic, area, now) }
+    every area in 0..drill.places.area_count() { not is_owed(drill, lines, topic, area, now) }
   }
 }
 
@@ -106,6 +138,18 @@ pub spec fn is_urgent_news_waiting(drill: Drill, lines: [Line], now: Duration) -
 pub spec fn tells_news(drill: Drill, lines: [Line], sentence: Sentence, now: Duration) -> Bool {
   any area in 0..drill.places.area_count() {
     reaches(drill, sentence, area) and is_behind(drill, lines, sentence.topic, area, now)
+  }
+}
+
+// Whether the sentence reaches an area that's due a repeat on its topic.
+pub spec fn gives_due_repeat(
+  drill: Drill,
+  lines: [Line],
+  sentence: Sentence,
+  now: Duration,
+) -> Bool {
+  any area in 0..drill.places.area_count() {
+    reaches(drill, sentence, area) and is_repeat_due(drill, lines, sentence.topic, area, now)
   }
 }
 

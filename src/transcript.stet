@@ -5,7 +5,7 @@ import ./board
 import ./choice
 import ./drill { Drill }
 import ./line { Line, Sentence }
-import ./meaning { is_all_told, is_true, is_true_throughout, reaches }
+import ./meaning { is_nothing_owed, is_true, is_true_throughout, reaches }
 import ./standing { Standing }
 
 const max_lines = 5_000
@@ -46,7 +46,7 @@ pub fn Transcript.cue(edit self, drill: Drill, now: Duration) -> Cue {
       :superseded => @lines.last() is some(last)
         and last.outcome is :open
         and not is_true_throughout(drill, @lines, last.sentence, now)
-      :nothing => is_all_told(drill, @lines, now)
+      :nothing => is_nothing_owed(drill, @lines, now)
     }
   }
 
