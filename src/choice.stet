@@ -12,6 +12,10 @@ import ./meaning {
 }
 import ./standing { Standing }
 import ./topic { Topic }
+import ./turns {
+  awaits_first_news, is_anyone_in, is_in_turn, puts_unmentioned_first, turn_owed, turn_used,
+  latest_turn,
+}
 
 // Among queues that haven't had a turn yet, this is the order.
 pub type Queue = urgent | corrections | reminders | news
@@ -67,20 +71,59 @@ pub fn next_sentence(drill: Drill, lines: [Line], board: Board, now: Duration) -
     is_true_throughout(drill, lines, sentence, now) and is_worth_saying(drill, lines, sentence, now)
   }
 
+  claim if result is some(sentence) {
+    is_in_turn(drill, lines, sentence, now) and puts_unmentioned_first(drill, lines, sentence, now)
+  }
+
   needs = list_needs(drill, board, now)
   due = needs.filter(need => need.queue is not :reminders or need.overdue >= 0s)
+  prove every need in due {
+    turn_owed(drill, lines, need.topic, need.area, now) == need.queue
+  }
+
+  prove every topic in 0..drill.topics.size {
+    every area in 0..drill.places.area_count() {
+      if turn_owed(drill, lines, topic, area, now) is not none {
+        any need in due { need.topic == topic and need.area == area }
+      }
+    }
+  }
+
   queue = try next_queue(drill, lines, due)
   lead = due.filter(need => need.queue == queue).min_by(need => need.rank()) else {
     panic("the queue that was chosen is empty")
   }
 
   prove if is_urgent_news_waiting(drill, lines, now) { queue is :urgent }
+  prove every waiting: Queue {
+    if queue is not :urgent and is_anyone_in(waiting, drill, lines, now) {
+      latest_turn(drill, lines, queue) <= latest_turn(drill, lines, waiting)
+    }
+  }
+
+  prove every need in due {
+    if need.queue is :news {
+      (need.topics_heard == 0) == awaits_first_news(drill, lines, need.area, now)
+    }
+  }
+
+  prove every need in due {
+    if need.queue == queue { lead.topics_heard <= need.topics_heard }
+  }
+
+  prove every area in 0..drill.places.area_count() {
+    if queue is :news and awaits_first_news(drill, lines, area, now) {
+      awaits_first_news(drill, lines, lead.area, now)
+    }
+  }
 
   // This takes in reminders that aren't due yet, so that one instruction isn't repeated piecemeal.
   alike = needs.filter(need => need.topic == lead.topic and need.statement == lead.statement)
   wanted = [lead.area] + alike.sorted_by(need => need.rank()).map(need => need.area)
   places = grouping.name_areas(drill, board[lead.topic], lead.statement, wanted)
-  Sentence { topic: lead.topic, statement: lead.statement, places }
+  sentence = Sentence { topic: lead.topic, statement: lead.statement, places }
+  prove turn_used(drill, sentence) == queue
+  sentence
 }
 
 fn next_queue(drill: Drill, lines: [Line], due: [Need]) -> Queue? {
@@ -90,7 +133,7 @@ fn next_queue(drill: Drill, lines: [Line], due: [Need]) -> Queue? {
   // Otherwise it's a waiting queue whose last turn was no later than any other's.
   claim if result is some(chosen) and chosen is not :urgent {
     every need in due {
-      last_turn(drill, lines, chosen) <= last_turn(drill, lines, need.queue)
+      latest_turn(drill, lines, chosen) <= latest_turn(drill, lines, need.queue)
     }
   }
 
@@ -101,6 +144,8 @@ fn next_queue(drill: Drill, lines: [Line], due: [Need]) -> Queue? {
 
 // The position of the queue's last confirmed line, or -1 if it has none.
 fn last_turn(drill: Drill, lines: [Line], queue: Queue) -> Int {
+  claim result == latest_turn(drill, lines, queue)
+
   lines.find_last_where(
     line => line.outcome is :confirmed(_) and queue_of(drill, line.sentence) == queue
   ) else -1
@@ -112,6 +157,9 @@ spec fn describes(need: Need, drill: Drill, board: Board, now: Duration) -> Bool
     and board[need.topic][need.area].statement() == need.statement
     and need.queue == queue_for(is_urgent(drill, need.topic), need.statement)
     and time_overdue(drill.topics[need.topic], board[need.topic][need.area], now) == need.overdue
+    and if need.queue is :news {
+      (need.topics_heard == 0) == every areas in board { areas.get(need.area)?.heard_at is none }
+    }
 }
 
 fn list_needs(drill: Drill, board: Board, now: Duration) -> List<Need> {

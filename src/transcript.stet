@@ -7,6 +7,7 @@ import ./drill { Drill }
 import ./line { Line, Sentence }
 import ./meaning { is_nothing_owed, is_true, is_true_throughout, reaches }
 import ./standing { Standing }
+import ./turns { is_in_turn, puts_unmentioned_first }
 
 const max_lines = 5_000
 
@@ -50,11 +51,14 @@ pub fn Transcript.cue(edit self, drill: Drill, now: Duration) -> Cue {
     }
   }
 
-  // At most a new open line is added, and it's urgent if any urgent news is waiting.
+  // At most a new open line is added. It's urgent if any urgent news is waiting, and otherwise it's
+  // one whose turn has come.
   claim if succeeds {
     if result is :read(sentence) and not had_open_line {
       @lines == old @lines + [Line { sentence, offered_at: now }]
         and choice.is_worth_saying(drill, old @lines, sentence, now)
+        and is_in_turn(drill, old @lines, sentence, now)
+        and puts_unmentioned_first(drill, old @lines, sentence, now)
     } else {
       @lines == old @lines
     }

@@ -1,0 +1,104 @@
+// What it means for lines to take turns, defined for claims. Like meaning.stet, none of this runs,
+// and it doesn't use the code's own way of sorting lines into queues.
+import ./choice { Queue }
+import ./drill { Drill }
+import ./line { Line, Sentence }
+import ./meaning { heard, is_behind, is_repeat_due, is_urgent, last_heard_at, reaches }
+
+// The queue whose turn the sentence uses.
+pub spec fn turn_used(drill: Drill, sentence: Sentence) -> Queue {
+  if sentence.statement is :reminder(_) { return :reminders }
+  if is_urgent(drill, sentence.topic) { return :urgent }
+  if sentence.statement is :news(_) { :news } else { :corrections }
+}
+
+// The queue that the area is waiting in, if it's owed anything on the topic.
+pub spec fn turn_owed(drill: Drill, lines: [Line], topic: Int, area: Int, now: Duration) -> Queue? {
+  if is_repeat_due(drill, lines, topic, area, now) { return :reminders }
+  if not is_behind(drill, lines, topic, area, now) { return none }
+  if is_urgent(drill, topic) { return :urgent }
+  if heard(drill, lines, topic, area) is none { :news } else { :corrections }
+}
+
+pub spec fn is_anyone_in(queue: Queue, drill: Drill, lines: [Line], now: Duration) -> Bool {
+  any topic in 0..drill.topics.size {
+    any area in 0..drill.places.area_count() { turn_owed(drill, lines, topic, area, now) == queue }
+  }
+}
+
+pub spec fn was_turn_of(queue: Queue, drill: Drill, line: Line) -> Bool {
+  line.outcome is :confirmed(_) and turn_used(drill, line.sentence) == queue
+}
+
+// The position of the last line that used the queue's turn, or -1 if none has.
+pub spec fn latest_turn(drill: Drill, lines: [Line], queue: Queue) -> Int {
+  claim result == -1 or (0 <= result < lines.size and was_turn_of(queue, drill, lines[result]))
+  claim every index, line in lines {
+    if was_turn_of(queue, drill, line) { index <= result }
+  }
+
+  lines.find_last_where(line => was_turn_of(queue, drill, line)) else -1
+}
+
+// Urgent news apart, no queue gets two turns without one between them for each that's waiting.
+pub spec fn is_in_turn(drill: Drill, lines: [Line], sentence: Sentence, now: Duration) -> Bool {
+  used = turn_used(drill, sentence)
+  used is :urgent or every waiting: Queue {
+    if waiting != used and is_anyone_in(waiting, drill, lines, now) {
+      every earlier in 0..lines.size {
+        if was_turn_of(used, drill, lines[earlier]) {
+          any later in earlier..lines.size { was_turn_of(waiting, drill, lines[later]) }
+        }
+      }
+    }
+  }
+}
+
+// Whether the area is owed ordinary news, and no line has reached it yet on any topic.
+pub spec fn awaits_first_news(drill: Drill, lines: [Line], area: Int, now: Duration) -> Bool {
+  (every topic in 0..drill.topics.size { last_heard_at(drill, lines, topic, area) is none })
+    and any topic in 0..drill.topics.size { turn_owed(drill, lines, topic, area, now) == :news }
+}
+
+// While any area awaits its first news, each turn for news goes to such an area.
+pub spec fn puts_unmentioned_first(
+  drill: Drill,
+  lines: [Line],
+  sentence: Sentence,
+  now: Duration,
+) -> Bool {
+  areas = drill.places.area_count()
+  if turn_used(drill, sentence) is :news
+      and any area in 0..areas { awaits_first_news(drill, lines, area, now) } {
+    any area in 0..areas {
+      reaches(drill, sentence, area) and awaits_first_news(drill, lines, area, now)
+    }
+  }
+}
+
+// The harm: reminders can't hold off corrections or news, and nor can either of those hold off the
+// rest. Urgent news apart, if three lines are confirmed while a queue is waiting, it has had a
+// turn.
+pub proof fn no_queue_waits_for_three_lines(
+  drill: Drill,
+  lines: [Line],
+  waiting: Queue,
+  first: Int,
+  second: Int,
+  third: Int,
+) {
+  require 0 <= first < second < third < lines.size and waiting is not :urgent
+  require was_chosen_while(waiting, drill, lines, first)
+  require was_chosen_while(waiting, drill, lines, second)
+  require was_chosen_while(waiting, drill, lines, third)
+  claim any index in first..=third { was_turn_of(waiting, drill, lines[index]) }
+}
+
+// Whether a confirmed line, other than urgent news, was chosen while the queue was waiting.
+spec fn was_chosen_while(waiting: Queue, drill: Drill, lines: [Line], index: Int) -> Bool {
+  line = lines.get(index) else return false
+  line.outcome is :confirmed(_)
+    and turn_used(drill, line.sentence) is not :urgent
+    and is_anyone_in(waiting, drill, lines[..index], line.offered_at)
+    and is_in_turn(drill, lines[..index], line.sentence, line.offered_at)
+}
