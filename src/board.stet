@@ -1,9 +1,14 @@
 // Compares what's known with what's been heard. Neither is stored: both are worked out from the
 // drill's reports and the rehearsal's lines, so they can't drift from those.
-import ./drill { Drill }
+part proofs/board
+
+import ./drill { Drill, Report }
 import ./line { Line, Sentence }
 import ./meaning { heard, is_inside, known, last_heard_at, latest_figure, reaches, stated }
-import ./standing { Standing }
+import ./standing { Standing, Waits }
+import ./waiting {
+  Tick, are_waits_of, confirmed_by, first_wait, last_wait, longest_wait, ticks_until, total_wait,
+}
 
 // Where every area stands at one time, by topic and then by area.
 pub type Board = List<List<Standing>>
@@ -31,15 +36,29 @@ pub spec fn shows(
 // The lines have to be in order, and none may have been confirmed after `now`.
 pub fn at(drill: Drill, lines: [Line], now: Duration) -> Board {
   claim is_board_of(result, drill, lines, now)
+  claim every topic, areas in result { has_waits(areas, drill, lines, topic, now) }
 
   List.filled_by(drill.topics.size, topic => replay(drill, lines, topic, now))
+}
+
+// Whether `areas` has how long each area has waited for the topic.
+pub spec fn has_waits(
+  areas: [Standing],
+  drill: Drill,
+  lines: [Line],
+  topic: Int,
+  now: Duration,
+) -> Bool {
+  every area, standing in areas { are_waits_of(standing.waits, drill, lines, topic, area, now) }
 }
 
 // Goes through one topic's reports and confirmed lines in order of time.
 fn replay(drill: Drill, lines: [Line], topic: Int, now: Duration) -> List<Standing> {
   claim shows(result, drill, lines, topic, now)
+  claim has_waits(result, drill, lines, topic, now)
 
   var areas = List.filled(drill.places.area_count(), Standing {}), arrived: Size = 0
+  proof start_is_timed(areas, drill, lines, topic)
   for index, line in lines {
     // The reports before `arrived` are known, and the lines before `index` have been heard.
     invariant has_learned(areas, drill, topic, arrived, now)
@@ -48,19 +67,41 @@ fn replay(drill: Drill, lines: [Line], topic: Int, now: Duration) -> List<Standi
         and standing.heard_at == last_heard_at(drill, lines[..index], topic, area)
     }
 
+    invariant are_timed(areas, drill, arrived, lines[..index], topic)
+
     if line.outcome is :confirmed(heard_at) and line.sentence.topic == topic {
       if heard_at > now { panic("a line was confirmed in the future") }
-      arrived = learn_reports(edit areas, drill, topic, arrived, heard_at, proof_only(now))
+      arrived = learn_reports(
+        edit areas,
+        drill,
+        topic,
+        arrived,
+        heard_at,
+        proof_only(now),
+        proof_only(lines[..index]),
+      )
+      spec before = areas
       hear(edit areas, drill, line.sentence, heard_at)
+      proof line_keeps_all_timed(before, areas, drill, arrived, lines, index, topic)
+    } else {
+      proof line_keeps_all_timed(areas, areas, drill, arrived, lines, index, topic)
     }
   }
 
-  arrived = learn_reports(edit areas, drill, topic, arrived, now, proof_only(now))
+  arrived =
+    learn_reports(edit areas, drill, topic, arrived, now, proof_only(now), proof_only(lines))
   prove every area in 0..areas.size { areas[area].known == known(drill, topic, area, now) } by {
     later_reports_are_unknown(drill, arrived, drill.reports.size, topic, area, now)
   }
 
-  for edit area in areas { area.stop(now) }
+  spec running = areas
+  stop(edit areas, now)
+  prove every area in 0..areas.size {
+    are_waits_of(areas[area].waits, drill, lines, topic, area, now)
+  } by {
+    stop_gives_waits(running[area], areas[area], drill, arrived, lines, topic, area, now)
+  }
+
   areas
 }
 
@@ -77,25 +118,6 @@ spec fn has_learned(
   }
 }
 
-proof fn later_reports_are_unknown(
-  drill: Drill,
-  arrived: Int,
-  count: Int,
-  topic: Int,
-  area: Int,
-  now: Duration,
-) {
-  require 0 <= arrived <= count <= drill.reports.size
-  require if arrived < count { drill.reports[arrived].at > now }
-  claim if arrived < count { drill.reports[count - 1].at > now }
-  claim latest_figure(drill.places, drill.reports[..count], topic, area, now)
-    == latest_figure(drill.places, drill.reports[..arrived], topic, area, now)
-
-  if arrived < count {
-    later_reports_are_unknown(drill, arrived, count - 1, topic, area, now)
-  }
-}
-
 // Applies the reports from position `from` on that have arrived by `until`. Returns the position of
 // the first that hasn't.
 fn learn_reports(
@@ -105,18 +127,25 @@ fn learn_reports(
   from: Size,
   until: Duration,
   now: ProofOnly<Duration>,
+  said: ProofOnly<[Line]>,
 ) -> Size {
   proved require until <= now and has_learned(areas, drill, topic, from, now)
+  proved require are_timed(areas, drill, from, said, topic)
   claim has_learned(areas, drill, topic, result, now)
+  claim are_timed(areas, drill, result, said, topic)
   claim result == drill.reports.size or drill.reports[result].at > until
   claim every area, standing in areas {
     standing.heard == (old areas)[area].heard and standing.heard_at == (old areas)[area].heard_at
   }
 
   for index in from..drill.reports.size {
+    invariant are_timed(areas, drill, index, said, topic)
+
     report = drill.reports[index]
     if report.at > until { return index }
+    spec before = areas
     if report.topic == topic { learn(edit areas, drill, index) }
+    proof report_keeps_all_timed(before, areas, drill, index, said, topic)
   }
 
   drill.reports.size
@@ -124,14 +153,11 @@ fn learn_reports(
 
 fn learn(edit areas: [Standing], drill: Drill, index: Size) {
   claim every area, standing in areas {
-    standing.heard == (old areas)[area].heard
-      and standing.heard_at == (old areas)[area].heard_at
-      and standing.known
-        == if is_inside(drill.places, drill.reports[index].place, area) {
-          drill.reports[index].figure
-        } else {
-          (old areas)[area].known
-        }
+    if is_inside(drill.places, drill.reports[index].place, area) {
+      has_taken_report((old areas)[area], standing, drill.reports[index])
+    } else {
+      standing == (old areas)[area]
+    }
   }
 
   report = drill.reports[index]
@@ -143,12 +169,11 @@ fn learn(edit areas: [Standing], drill: Drill, index: Size) {
 
 fn hear(edit areas: [Standing], drill: Drill, sentence: Sentence, heard_at: Duration) {
   claim every area, standing in areas {
-    standing.known == (old areas)[area].known
-      and if reaches(drill, sentence, area) {
-        standing.heard == stated(sentence.statement) and standing.heard_at == heard_at
-      } else {
-        standing == (old areas)[area]
-      }
+    if reaches(drill, sentence, area) {
+      has_taken_line((old areas)[area], standing, sentence, heard_at)
+    } else {
+      standing == (old areas)[area]
+    }
   }
 
   figure = sentence.statement.figure()
@@ -156,4 +181,10 @@ fn hear(edit areas: [Standing], drill: Drill, sentence: Sentence, heard_at: Dura
     place = drill.places.all[named]
     for area in place.first_area..place.end_area { areas[area].hear(figure, heard_at) }
   }
+}
+
+fn stop(edit areas: [Standing], now: Duration) {
+  claim every area, standing in areas { has_stopped((old areas)[area], standing, now) }
+
+  for edit area in areas { area.stop(now) }
 }

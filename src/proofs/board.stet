@@ -1,0 +1,314 @@
+// Why a replay arrives at the right waits. It takes in one report or line at a time, and each area
+// stays timed against those that it has taken in so far.
+part of board
+
+spec fn measures(waits: Waits, ticks: [Tick]) -> Bool {
+  waits.total.micros() == total_wait(ticks)
+    and waits.first.micros() == first_wait(ticks)
+    and waits.longest.micros() == longest_wait(ticks)
+    and waits.current.micros() == last_wait(ticks)
+}
+
+// Whether the waits are right up to `timed_to`, and these reports and lines change nothing after
+// it.
+spec fn is_timed(
+  standing: Standing,
+  drill: Drill,
+  reports: [Report],
+  lines: [Line],
+  topic: Int,
+  area: Int,
+) -> Bool {
+  opaque
+  standing.timed_to >= 0s
+    and measures(standing.waits, ticks_until(drill, reports, lines, topic, area, standing.timed_to))
+    and every time: Duration {
+      if time >= standing.timed_to {
+        standing.known == latest_figure(drill.places, reports, topic, area, time)
+          and standing.heard == heard(drill, confirmed_by(lines, time), topic, area)
+          and standing.heard_at == last_heard_at(drill, confirmed_by(lines, time), topic, area)
+      }
+    }
+}
+
+spec fn are_timed(areas: [Standing], drill: Drill, count: Int, lines: [Line], topic: Int) -> Bool {
+  0 <= count <= drill.reports.size and every area, standing in areas {
+    is_timed(standing, drill, drill.reports[..count], lines, topic, area)
+  }
+}
+
+// What a stretch of equal ticks, from `start` to the end, adds to each wait.
+proof fn steady_stretch(ticks: [Tick], start: Int, tick: Tick) {
+  require 0 <= start <= ticks.size
+  require every index in start..ticks.size { ticks[index] == tick }
+
+  spec before = ticks[..start]
+  spec waited = if tick.is_waiting { ticks.size - start } else { 0 }
+  claim total_wait(ticks) == total_wait(before) + waited
+  claim first_wait(ticks) == first_wait(before) + if tick.has_heard { 0 } else { waited }
+  claim last_wait(ticks)
+    == if tick.is_waiting or start == ticks.size { last_wait(before) + waited } else { 0 }
+  claim longest_wait(ticks) == max(longest_wait(before), last_wait(ticks))
+
+  if start < ticks.size { steady_stretch(ticks[..ticks.size - 1], start, tick) }
+}
+
+// The waits that a standing has at a later time, if nothing changes meanwhile.
+spec fn waits_at(standing: Standing, time: Duration) -> Waits {
+  (was, passed) = (standing.waits, time - standing.timed_to)
+  if passed == 0s { return was }
+  if standing.heard == standing.known { return Waits { ..was, current: 0s } }
+  Waits {
+    first: if standing.heard_at is none { was.first + passed } else { was.first },
+    current: was.current + passed,
+    longest: max(was.longest, was.current + passed),
+    total: was.total + passed,
+  }
+}
+
+spec fn has_waited_on(before: Standing, after: Standing) -> Bool {
+  before.timed_to <= after.timed_to and after.waits == waits_at(before, after.timed_to)
+}
+
+proof fn time_passes(
+  standing: Standing,
+  time: Duration,
+  drill: Drill,
+  reports: [Report],
+  lines: [Line],
+  topic: Int,
+  area: Int,
+) {
+  require is_timed(standing, drill, reports, lines, topic, area) and standing.timed_to <= time
+
+  spec ticks = ticks_until(drill, reports, lines, topic, area, time)
+  claim measures(waits_at(standing, time), ticks)
+
+  spec start = standing.timed_to.micros()
+  prove ticks[..start] == ticks_until(drill, reports, lines, topic, area, standing.timed_to)
+  steady_stretch(ticks, start, Tick {
+    is_waiting: standing.heard != standing.known,
+    has_heard: standing.heard_at is not none,
+  })
+}
+
+spec fn has_stopped(before: Standing, after: Standing, now: Duration) -> Bool {
+  waits = waits_at(before, now)
+  before.timed_to <= now
+    and (after.known, after.heard, after.heard_at) == (before.known, before.heard, before.heard_at)
+    and after.waits
+      == if before.heard == before.known { Waits { ..waits, current: 0s } } else { waits }
+}
+
+// Whether `after` is `before` once the report has arrived for it.
+spec fn has_taken_report(before: Standing, after: Standing, report: Report) -> Bool {
+  has_waited_on(before, after)
+    and after.timed_to == report.at
+    and after.known == report.figure
+    and after.heard == before.heard
+    and after.heard_at == before.heard_at
+}
+
+proof fn report_keeps_time(
+  before: Standing,
+  after: Standing,
+  drill: Drill,
+  index: Int,
+  lines: [Line],
+  topic: Int,
+  area: Int,
+) {
+  require 0 <= index < drill.reports.size
+
+  spec report = drill.reports[index]
+
+  require is_timed(before, drill, drill.reports[..index], lines, topic, area)
+  require if report.topic == topic and is_inside(drill.places, report.place, area) {
+    has_taken_report(before, after, report)
+  } else {
+    after == before
+  }
+
+  claim is_timed(after, drill, drill.reports[..index + 1], lines, topic, area)
+
+  time_passes(before, after.timed_to, drill, drill.reports[..index], lines, topic, area)
+  prove ticks_until(drill, drill.reports[..index + 1], lines, topic, area, after.timed_to)
+    == ticks_until(drill, drill.reports[..index], lines, topic, area, after.timed_to)
+}
+
+// Whether `after` is `before` once it has heard the sentence.
+spec fn has_taken_line(
+  before: Standing,
+  after: Standing,
+  sentence: Sentence,
+  at: Duration,
+) -> Bool {
+  has_waited_on(before, after)
+    and after.timed_to == at
+    and after.known == before.known
+    and after.heard == stated(sentence.statement)
+    and after.heard_at == at
+}
+
+proof fn line_keeps_time(
+  before: Standing,
+  after: Standing,
+  drill: Drill,
+  reports: [Report],
+  lines: [Line],
+  index: Int,
+  topic: Int,
+  area: Int,
+) {
+  require 0 <= index < lines.size
+
+  spec line = lines[index]
+
+  require is_timed(before, drill, reports, lines[..index], topic, area)
+  require if line.outcome is :confirmed(at)
+      and line.sentence.topic == topic
+      and reaches(drill, line.sentence, area) {
+    has_taken_line(before, after, line.sentence, at)
+  } else {
+    after == before
+  }
+
+  claim is_timed(after, drill, reports, lines[..index + 1], topic, area)
+
+  time_passes(before, after.timed_to, drill, reports, lines[..index], topic, area)
+  prove every time: Duration {
+    confirmed_by(lines[..index + 1], time)
+      == confirmed_by(lines[..index], time)
+        + if line.outcome is :confirmed(at) and at <= time { [line] } else { [] }
+  }
+
+  prove ticks_until(drill, reports, lines[..index + 1], topic, area, after.timed_to)
+    == ticks_until(drill, reports, lines[..index], topic, area, after.timed_to)
+}
+
+proof fn start_is_timed(areas: [Standing], drill: Drill, lines: [Line], topic: Int) {
+  require every standing in areas { standing == Standing {} }
+  claim are_timed(areas, drill, 0, lines[..0], topic)
+}
+
+proof fn report_keeps_all_timed(
+  before: [Standing],
+  after: [Standing],
+  drill: Drill,
+  index: Int,
+  lines: [Line],
+  topic: Int,
+) {
+  require 0 <= index < drill.reports.size and after.size == before.size
+
+  spec report = drill.reports[index]
+
+  require are_timed(before, drill, index, lines, topic)
+  require every area, standing in after {
+    if report.topic == topic and is_inside(drill.places, report.place, area) {
+      has_taken_report(before[area], standing, report)
+    } else {
+      standing == before[area]
+    }
+  }
+
+  claim are_timed(after, drill, index + 1, lines, topic)
+
+  prove every area in 0..after.size {
+    is_timed(after[area], drill, drill.reports[..index + 1], lines, topic, area)
+  } by {
+    report_keeps_time(before[area], after[area], drill, index, lines, topic, area)
+  }
+}
+
+proof fn line_keeps_all_timed(
+  before: [Standing],
+  after: [Standing],
+  drill: Drill,
+  count: Int,
+  lines: [Line],
+  index: Int,
+  topic: Int,
+) {
+  require 0 <= index < lines.size and after.size == before.size
+
+  spec line = lines[index]
+
+  require are_timed(before, drill, count, lines[..index], topic)
+  require every area, standing in after {
+    if line.outcome is :confirmed(at)
+        and line.sentence.topic == topic
+        and reaches(drill, line.sentence, area) {
+      has_taken_line(before[area], standing, line.sentence, at)
+    } else {
+      standing == before[area]
+    }
+  }
+
+  claim are_timed(after, drill, count, lines[..index + 1], topic)
+
+  prove every area in 0..after.size {
+    is_timed(after[area], drill, drill.reports[..count], lines[..index + 1], topic, area)
+  } by {
+    line_keeps_time(
+      before[area],
+      after[area],
+      drill,
+      drill.reports[..count],
+      lines,
+      index,
+      topic,
+      area,
+    )
+  }
+}
+
+proof fn later_reports_are_unknown(
+  drill: Drill,
+  arrived: Int,
+  count: Int,
+  topic: Int,
+  area: Int,
+  now: Duration,
+) {
+  require 0 <= arrived <= count <= drill.reports.size
+  require if arrived < count { drill.reports[arrived].at > now }
+  claim if arrived < count { drill.reports[count - 1].at > now }
+  claim latest_figure(drill.places, drill.reports[..count], topic, area, now)
+    == latest_figure(drill.places, drill.reports[..arrived], topic, area, now)
+
+  if arrived < count {
+    later_reports_are_unknown(drill, arrived, count - 1, topic, area, now)
+  }
+}
+
+proof fn stop_gives_waits(
+  before: Standing,
+  after: Standing,
+  drill: Drill,
+  arrived: Int,
+  lines: [Line],
+  topic: Int,
+  area: Int,
+  now: Duration,
+) {
+  require 0 <= arrived <= drill.reports.size
+  require if arrived < drill.reports.size { drill.reports[arrived].at > now }
+  require is_timed(before, drill, drill.reports[..arrived], lines, topic, area)
+  require has_stopped(before, after, now)
+  claim are_waits_of(after.waits, drill, lines, topic, area, now)
+
+  spec so_far = drill.reports[..arrived]
+  time_passes(before, now, drill, so_far, lines, topic, area)
+  prove every time: Duration {
+    if time <= now {
+      latest_figure(drill.places, drill.reports, topic, area, time)
+        == latest_figure(drill.places, so_far, topic, area, time)
+    }
+  } by {
+    later_reports_are_unknown(drill, arrived, drill.reports.size, topic, area, time)
+  }
+
+  prove ticks_until(drill, drill.reports, lines, topic, area, now)
+    == ticks_until(drill, so_far, lines, topic, area, now)
+}
