@@ -2,10 +2,15 @@
 //
 // Areas are numbered in the order that the trainer listed them, so each place covers one unbroken
 // run of numbers.
+part proofs/places
+
 import json { Json }
 import unicode
 import server/store
 import ./input { Phrase, invalid }
+import ./nesting {
+  all_areas, all_places, are_distinct, areas_under, is_map_of, places_under, stand_for, stands_for,
+}
 
 const max_places = 2_000
 const max_levels = 20
@@ -24,6 +29,8 @@ pub type Places {
 pub Places is store.Row
 
 pub fn Places.new(roots: [NewPlace]) -> Places {
+  claim if succeeds { is_map_of(result, roots) }
+
   if roots.is_empty() { fail invalid("places", "can't be empty") }
   var places = Places {}, names = Set<Text>()
   places.add(roots, "places", 1, edit names)
@@ -31,7 +38,15 @@ pub fn Places.new(roots: [NewPlace]) -> Places {
 }
 
 fn Places.add(edit self, new_places: [NewPlace], path: Str, level: Int, edit names: Set<Text>) {
+  claim if succeeds { has_added(old self, self, new_places) }
+  claim if succeeds { has_taken_names(old self, self, old names, names) }
+
   for index, place in new_places {
+    invariant has_added(old self, self, new_places[..index])
+    invariant has_taken_names(old self, self, old names, names)
+
+    spec (before, names_before) = (self, names)
+
     // Listeners couldn't tell two places with one name apart.
     if not names.add(unicode.name_key(place.name)) {
       fail invalid("{path}[{index}].name", "is already the name of another place")
@@ -47,8 +62,12 @@ fn Places.add(edit self, new_places: [NewPlace], path: Str, level: Int, edit nam
 
     first_area = @area_names.size
     if place.places.is_empty() { @area_names.push(place.name) }
+    spec (entered, names_entered) = (self, names)
     @add(place.places, "{path}[{index}].places", level + 1, edit names)
+    spec filled = self
     @all.push(Place { name: place.name, first_area, end_area: @area_names.size })
+    proof adds_one(before, entered, filled, self, place)
+    proof adds_more(old self, before, self, new_places, index)
   }
 }
 
