@@ -1,10 +1,15 @@
 // A drill is one imagined earthquake. The trainer sends it as a Script, and it never changes after
 // that, so rehearsals can refer to its parts by their positions.
+part proofs/drill
+
 import json { Json }
 import server/store
 import ./input { Phrase, invalid }
+import ./meaning { is_inside, known, latest_figure }
 import ./name_list { NameList }
+import ./nesting { are_distinct, inside_is_nested, is_map_of }
 import ./places { NewPlace, Places }
+import ./scripted { applies, are_topics_of, is_drill_of, is_scripted, spells, wins }
 import ./topic { NewTopic, Topic }
 
 const max_topics = 20
@@ -44,19 +49,34 @@ pub Drill is store.Row
 
 // Fails with a 400 that names the first mistake in the script.
 pub fn Drill.new(script: Script) -> Drill {
+  claim if succeeds { is_drill_of(result, script) }
+
   (places, topics) = (Places(script.places), read_topics(script.topics))
   (figures, reports) = read_reports(script.reports, places, topics)
-  Drill {
+  drill = Drill {
     title: script.title,
     places,
     topics,
     figures,
-    reports: reports.sorted_by(it => it.at),
+    reports: in_order_of_time(reports),
     name_list: script.name_list,
   }
+
+  proof reads_as_scripted(drill, reports, script)
+  drill
+}
+
+fn in_order_of_time(reports: [Report]) -> List<Report> {
+  claim is_stably_sorted(result, reports)
+
+  reports.sorted_by(it => it.at)
 }
 
 fn read_topics(new_topics: [NewTopic]) -> List<Topic> {
+  claim if succeeds {
+    are_topics_of(result, new_topics) and are_distinct(result.map(topic => topic.name))
+  }
+
   if not 1 <= new_topics.size <= max_topics {
     fail invalid("topics", "must have 1 to {max_topics}")
   }
@@ -79,15 +99,23 @@ fn read_reports(
   places: Places,
   topics: [Topic],
 ) -> (List<Text>, List<Report>) {
+  claim if succeeds {
+    are_distinct(result.0) and are_reports_of(result.1, new_reports, places, topics, result.0)
+  }
+
   if not 1 <= new_reports.size <= max_reports {
     fail invalid("reports", "must have 1 to {max_reports}")
   }
 
   var places_by_name = Map<Text, Size>()
   for index, place in places.all { places_by_name[place.name] = index }
+  prove every name, place in places_by_name { places.all.get(place)?.name == name }
 
   var figures = Map<Text, Figure>(), reports = List<Report>()
   for index, new in new_reports {
+    invariant every position, text in figures.keys() { figures.get(text) == position }
+    invariant are_reports_of(reports, new_reports[..index], places, topics, figures.keys())
+
     topic = topics.find_where(topic => topic.name == new.topic)
       else fail invalid("reports[{index}].topic", "isn't one of the drill's topics")
 

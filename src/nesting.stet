@@ -1,4 +1,5 @@
 // What the trainer's nested places mean, defined for claims. None of this runs.
+import ./meaning { is_inside }
 import ./places { NewPlace, Place, Places }
 
 // The names of the areas that make up a place, at any depth. An area makes up itself.
@@ -42,4 +43,16 @@ pub spec fn is_map_of(places: Places, roots: [NewPlace]) -> Bool {
     and stand_for(places.all, all_places(roots), places.area_names)
     and are_distinct(places.area_names)
     and are_distinct(places.all.map(place => place.name))
+}
+
+// An area's number is in a place's run just if the trainer wrote it inside the place of that name.
+pub proof fn inside_is_nested(places: Places, roots: [NewPlace], place: Int, area: Int) {
+  require is_map_of(places, roots)
+  require 0 <= place < places.all.size and 0 <= area < places.area_names.size
+  claim is_inside(places, place, area) == any written in all_places(roots) {
+    written.name == places.all[place].name and areas_under(written).has(places.area_names[area])
+  }
+
+  prove is_inside(places, place, area)
+    == areas_under(all_places(roots)[place]).has(places.area_names[area])
 }
