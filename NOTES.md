@@ -43,6 +43,7 @@ SPEC.md is a short brief, so these were decided here. The owner may want them ot
 - A verdict can be sent again, but not changed. None is taken once the rehearsal has finished.
 - A rehearsal can't be paused, and its time passes while the server is down. If the machine's clock is
   set back, its time may stand still for a while.
+- Showing a running rehearsal's waits saves its time, so that's refused while the disk is full.
 - A drill can't be edited, nor deleted while it has rehearsals.
 - Drills and rehearsals belong to the trainer, and go with their account. A rehearsal outlasts its
   announcer's account, with a null name.

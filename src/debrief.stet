@@ -13,7 +13,7 @@ import ./state { database }
 pub fn add_routes(edit router: http.Router<Text>) {
   router.write("POST /rehearsals/:id/finish", finish)
   router.read("GET /rehearsals/:id/lines", list_lines)
-  router.read("GET /rehearsals/:id/waits", list_waits)
+  router.write("GET /rehearsals/:id/waits", list_waits)
 }
 
 // A line that's still open stays so, and counts as unheard.
@@ -78,11 +78,21 @@ data TopicWaits {
 TopicWaits is Json { writes_null = true }
 
 fn list_waits(caller: SignedIn<Text>, request: Request, id: Str, page: Page) -> WaitReport {
-  now = Moment.from_ms(Clock.now().ms())  // in whole milliseconds, as every saved time is
+  // The time is saved before it's shown. Otherwise a clock that was set back could return the
+  // rehearsal to a figure that this reply had shown to be superseded.
+  database.change(caller, (state, tx) => {
+    seat = access.seat(state, access.writer_for(tx), id)
+    var stopwatch = copy seat.rehearsal.stopwatch
+    if stopwatch.stage is :running {
+      stopwatch.run(tx.now)
+      seat.save_stopwatch(edit state, stopwatch)
+    }
+  })
+
   database.read(request, state => {
     seat = access.seat(state, access.viewer_for(caller), id)
     seat.rehearsal.stopwatch.require_started()  // Or this would give away the opening reports.
-    (drill, elapsed) = (seat.drill(state), seat.rehearsal.stopwatch.time_at(now))
+    (drill, elapsed) = (seat.drill(state), seat.rehearsal.stopwatch.elapsed)
     standings = board.at(drill, seat.transcript(state).lines, elapsed)
     var areas = List<AreaWaits>()
     for area in page.from..page.end(drill.places.area_count()) {

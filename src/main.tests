@@ -4,7 +4,8 @@ import tasks
 import server/access_test { Customer }
 import server/request_search
 import server/scenarios {
-  Reply, TestClient, becomes_true, day, kill, move_clock, power_loss, start, wait, wait_for,
+  Reply, TestClient, becomes_true, day, kill, move_clock, power_loss, set_disk_fault, start, wait,
+  wait_for,
 }
 import ./clients { log_in, sign_up }
 import ./samples
@@ -247,6 +248,34 @@ test "the report says how long each area waited, and stands still once the rehea
     expect page.text_at("areas.0.name") == "Cape" and page.int_at("next") == 4
     expect tom.get("{rehearsal}/waits?from=4&limit=2").json_at("next") == "null"
     expect tom.get("{rehearsal}/waits?from=9").int_at("areas.size") == 0
+  })
+}
+
+test "a figure that the waits have shown to be superseded stays so when the clock is set back" {
+  with_server(() => {
+    (tom, ann) = (sign_up("tom"), sign_up("ann"))
+    rehearsal = assign(tom, "ann")
+    _ = ann.post("{rehearsal}/next", "")
+    wait(12s)
+    expect each(tom, ann).get("{rehearsal}/waits").text_at("areas.0.topics.0.known") == "6"
+    move_clock(0s - 1h)
+    expect ann.post("{rehearsal}/next", "").text_at("status") == "superseded"
+    expect whole_seconds(ann.get("{rehearsal}/waits"), "elapsed_seconds") == 12
+  })
+}
+
+test "on a full disk, the waits are shown only for a rehearsal that has finished" {
+  with_server(() => {
+    ann = sign_up("ann")
+    (running, finished) = (assign(ann, "ann"), assign(ann, "ann"))
+    for path in ["{running}/next", "{finished}/next", "{finished}/finish"] {
+      _ = ann.post(path, "")
+    }
+
+    wait(12s)
+    set_disk_fault(:full)
+    expect ann.get("{running}/waits").status() == 507
+    expect ann.get("{finished}/waits").status() == 200
   })
 }
 
