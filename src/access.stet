@@ -83,8 +83,17 @@ pub fn Seat.require_announcer(self) {
   }
 }
 
-// This has the reports that are still to come, which an announcer mustn't be shown.
-pub fn Seat.drill(self, state: State) -> Frozen<Drill> {
+// The drill without the reports that are still to come, which an announcer mustn't learn of. It
+// goes by the stopwatch in `state`, so save that first.
+pub fn Seat.drill(self, state: State) -> Drill {
+  stored = state.rehearsals.get(@key) else panic("a seat is in a rehearsal")
+  stopwatch = (stored.read(@trainers_rows) else panic("a rehearsal is its trainer's")).stopwatch
+  @whole_drill(state).so_far(if stopwatch.stage is :ready { none } else { stopwatch.elapsed })
+}
+
+pub fn Seat.title(self, state: State) -> Text { @whole_drill(state).title }
+
+fn Seat.whole_drill(self, state: State) -> Frozen<Drill> {
   stored = state.drills.get((@trainer_id(), @rehearsal.drill_id))
     else panic("a drill outlasts its rehearsals")
   (stored.read(@trainers_rows) else panic("a drill is its trainer's")).drill

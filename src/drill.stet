@@ -10,6 +10,7 @@ import ./name_list { NameList }
 import ./nesting { are_distinct, inside_is_nested, is_map_of }
 import ./places { NewPlace, Places }
 import ./scripted { applies, are_topics_of, is_drill_of, is_scripted, spells, wins }
+import ./secrecy { is_so_far }
 import ./topic { NewTopic, Topic }
 
 const max_topics = 20
@@ -64,6 +65,23 @@ pub fn Drill.new(script: Script) -> Drill {
 
   proof reads_as_scripted(drill, reports, script)
   drill
+}
+
+// The drill as the announcer may know it at `elapsed`, which is none before the start. It has only
+// the reports that have arrived, and only their figures. Those keep their positions, which lines
+// refer to, so any other figure among them is left blank.
+pub fn Drill.so_far(self, elapsed: Duration?) -> Drill {
+  claim is_so_far(result, self, elapsed)
+
+  reports = @reports.filter(report => elapsed is some(now) and report.at <= now)
+  var figures = List<Text>()
+  for report in reports {
+    figure = report.figure else continue
+    if figure >= figures.size { figures.grow_to(figure + 1, "") }
+    figures[figure] = @figures[figure]
+  }
+
+  Drill { title: @title, places: @places, topics: @topics, figures, reports, name_list: @name_list }
 }
 
 fn in_order_of_time(reports: [Report]) -> List<Report> {

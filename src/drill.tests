@@ -59,3 +59,18 @@ test "reports are put in order of time, and a tie keeps the trainer's order" {
     (9s, "Bay", 0, none),
   ]
 }
+
+test "the drill so far has the reports that have arrived, and only their figures" {
+  drill = samples.drill_with([
+    report(9, "shaking", "Bay", "7"),
+    report(0, "shaking", "Hill", "5"),
+    report(4, "shaking", "Hill", none),
+    report(12, "tsunami", "Bay", "3 m"),
+  ])
+
+  expect drill.so_far(none).reports.is_empty() and drill.so_far(none).figures.is_empty()
+  expect drill.so_far(8_999ms).reports == drill.reports[..2]
+  expect drill.so_far(8_999ms).figures == ["", "5"]
+  expect drill.so_far(9s).figures == ["7", "5"]
+  expect drill.so_far(12s) == drill
+}

@@ -26,6 +26,19 @@ claim never uses private_rows.read_as except [
   state.State.rules,
 ]
 
+// Only these open a row. So the one way to another member's drill is `Seat.whole_drill`, and the
+// only ways to that give its title, or the drill as far as it has gone.
+claim never uses private_rows.Private.read except [
+  access.read_drill,
+  access.seat,
+  access.Seat.drill,
+  access.Seat.title,
+  access.Seat.transcript,
+  state.State.rules,
+]
+
+claim never uses private_rows.Private.read_for_index except [state.RehearsalIndexes.add_keys]
+
 fn add_routes(edit router: http.Router<Text>) {
   accounts.add_routes(edit router)
   drills.add_routes(edit router)

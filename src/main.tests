@@ -7,7 +7,9 @@ import server/scenarios {
   Reply, TestClient, becomes_true, day, kill, move_clock, power_loss, set_disk_fault, start, wait,
   wait_for,
 }
+import server/two_worlds
 import ./clients { log_in, sign_up }
+import ./drill { NewReport, Script }
 import ./samples
 
 with scenarios
@@ -290,6 +292,48 @@ test "the transcript has the words of every line but an open one" {
     expect lines.text_at("lines.1.outcome") == "open" and lines.json_at("lines.1.text") == "null"
     expect tom.get("{rehearsal}/lines?limit=1").int_at("next") == 1
     expect tom.get("{rehearsal}/lines?from=1").int_at("lines.0.number") == 2
+  })
+}
+
+// Two scripts that agree for their first minute. What differs is listed first, so that it would
+// change the positions of the other reports and figures.
+fn script_with_ending(ending: [NewReport]) -> Text {
+  opening = samples.script().reports + [samples.report(5, "tsunami", "the coast", "1 m")]
+  json.encode_deep(Script { ..samples.script(), reports: ending + opening }) catch _ {
+    panic("the sample is shallow")
+  }
+}
+
+test "nothing that the announcer is sent depends on reports that are still to come" {
+  // After these steps the rehearsal hasn't started, has an open line, is caught up, or is finished.
+  steps = [
+    "next", "wait", "next", "lines/1/confirm", "next", "lines/2/confirm", "next",
+    "lines/3/interrupt", "next", "lines/4/confirm", "next", "finish",
+  ][..each(0, 3, 11, 12)]
+  two_worlds.run(with_server, worlds => {
+    (tom, ann) = (sign_up("tom"), sign_up("ann"))
+    calm = script_with_ending([samples.report(60, "tsunami", "the coast", none)])
+    grave = script_with_ending([
+      samples.report(60, "tsunami", "the province", "9 m"),
+      samples.report(60, "shaking", "Vale", "6"),
+      samples.report(900, "shaking", "Port", "7"),
+    ])
+
+    drill = worlds.secretly_either(
+      tom,
+      [ann],
+      () => tom.post("/drills", calm),
+      () => tom.post("/drills", grave),
+    )
+    body = json.object().put("drill", drill.text_at("id")).put("announcer", "ann").finish()
+    rehearsal = "/rehearsals/{tom.post("/rehearsals", body).text_at("id")}"
+    for step in steps {
+      if step == "wait" {
+        wait(12s)
+      } else {
+        expect ann.post("{rehearsal}/{step}", "").status() < 300
+      }
+    }
   })
 }
 

@@ -68,11 +68,11 @@ fn next(caller: SignedIn<Text>, request: Request, id: Str) -> Response {
   database.write(request, rules.caller(caller).ignore_idempotency_key(), (state, tx) => {
     seat = access.seat(state, access.writer_for(tx), id)
     seat.require_announcer()
-    drill = seat.drill(state)
     var stopwatch = copy seat.rehearsal.stopwatch, transcript = seat.transcript(state)
     stopwatch.run(tx.now)
-    cue = transcript.cue(drill, stopwatch.elapsed)
     seat.save_stopwatch(edit state, stopwatch)
+    drill = seat.drill(state)
+    cue = transcript.cue(drill, stopwatch.elapsed)
     seat.save_transcript(edit state, transcript)
 
     last = transcript.lines.last().map(line => view_line(drill, transcript.lines.size, line))

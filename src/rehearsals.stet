@@ -33,7 +33,7 @@ fn view(state: State, accounts: Members, seat: Seat) -> RehearsalView {
   RehearsalView {
     id: seat.key.1,
     drill: seat.rehearsal.drill_id,
-    title: seat.drill(state).title,
+    title: seat.title(state),
     trainer: accounts.get(seat.trainer_id())?.name,
     announcer: accounts.get(seat.rehearsal.announcer_id)?.name,
     stage: seat.rehearsal.stopwatch.stage,
