@@ -3,12 +3,13 @@ import json { Json }
 import time
 import server/http { Request, Response, SignedIn }
 import server/verbs { Verbs }
-import ./access
+import ./access { Viewer }
 import ./board { Board }
 import ./drill { Drill }
 import ./prompter { LineView, view_line }
 import ./standing { Standing }
-import ./state { database }
+import ./state { database, State }
+import ./transcript { Transcript }
 
 pub fn add_routes(edit router: http.Router<Text>) {
   router.write("POST /rehearsals/:id/finish", finish)
@@ -28,7 +29,7 @@ fn finish(caller: SignedIn<Text>, request: Request, id: Str) -> Response {
 }
 
 type PageSize = Int where 1 <= it <= 200
-data Page is http.Query { from: Size = 0, limit: PageSize = 200 }
+pub data Page is http.Query { from: Size = 0, limit: PageSize = 200 }
 
 // Where the page ends in a list of `size` items.
 fn Page.end(self, size: Int) -> Int { min(@from + @limit, size) }
@@ -38,24 +39,29 @@ fn Page.next(self, size: Int) -> Int? {
   if @end(size) < size { @end(size) } else { none }
 }
 
-data LineList { lines: List<LineView>, next: Int? }
-LineList is Json { writes_null = true }
+pub data LineList { lines: List<LineView>, next: Int? }
+pub LineList is Json { writes_null = true }
 
 fn list_lines(caller: SignedIn<Text>, request: Request, id: Str, page: Page) -> LineList {
-  database.read(request, state => {
-    seat = access.seat(state, access.viewer_for(caller), id)
-    (drill, transcript) = (seat.drill(state), seat.transcript(state))
-    var lines = List<LineView>()
-    for index in page.from..page.end(transcript.lines.size) {
-      lines.push(view_line(drill, index + 1, transcript.lines[index]))
-    }
-
-    LineList { lines, next: page.next(transcript.lines.size) }
-  })
+  database.read(request, state => lines_reply(state, access.viewer_for(caller), id, page))
 }
 
-data WaitReport { elapsed_seconds: time.Seconds, areas: List<AreaWaits>, next: Int? }
-WaitReport is Json { writes_null = true }
+pub fn lines_reply(state: State, viewer: Viewer, id: Str, page: Page) -> LineList {
+  seat = access.seat(state, viewer, id)
+  view_lines(seat.drill(state), seat.transcript(state), page)
+}
+
+fn view_lines(drill: Drill, transcript: Transcript, page: Page) -> LineList {
+  var lines = List<LineView>()
+  for index in page.from..page.end(transcript.lines.size) {
+    lines.push(view_line(drill, index + 1, transcript.lines[index]))
+  }
+
+  LineList { lines, next: page.next(transcript.lines.size) }
+}
+
+pub data WaitReport { elapsed_seconds: time.Seconds, areas: List<AreaWaits>, next: Int? }
+pub WaitReport is Json { writes_null = true }
 
 data AreaWaits is Json {
   name: Text,
@@ -89,18 +95,23 @@ fn list_waits(caller: SignedIn<Text>, request: Request, id: Str, page: Page) -> 
     }
   })
 
-  database.read(request, state => {
-    seat = access.seat(state, access.viewer_for(caller), id)
-    seat.rehearsal.stopwatch.require_started()  // Or this would give away the opening reports.
-    (drill, elapsed) = (seat.drill(state), seat.rehearsal.stopwatch.elapsed)
-    standings = board.at(drill, seat.transcript(state).lines, elapsed)
-    var areas = List<AreaWaits>()
-    for area in page.from..page.end(drill.places.area_count()) {
-      areas.push(view_area(drill, standings, area))
-    }
+  database.read(request, state => waits_reply(state, access.viewer_for(caller), id, page))
+}
 
-    WaitReport { elapsed_seconds: elapsed, areas, next: page.next(drill.places.area_count()) }
-  })
+pub fn waits_reply(state: State, viewer: Viewer, id: Str, page: Page) -> WaitReport {
+  seat = access.seat(state, viewer, id)
+  seat.rehearsal.stopwatch.require_started()  // Or this would give away the opening reports.
+  view_waits(seat.drill(state), seat.transcript(state), seat.rehearsal.stopwatch.elapsed, page)
+}
+
+fn view_waits(drill: Drill, transcript: Transcript, elapsed: Duration, page: Page) -> WaitReport {
+  standings = board.at(drill, transcript.lines, elapsed)
+  var areas = List<AreaWaits>()
+  for area in page.from..page.end(drill.places.area_count()) {
+    areas.push(view_area(drill, standings, area))
+  }
+
+  WaitReport { elapsed_seconds: elapsed, areas, next: page.next(drill.places.area_count()) }
 }
 
 fn view_area(drill: Drill, standings: Board, area: Int) -> AreaWaits {

@@ -14,6 +14,7 @@ import ./access
 import ./accounts
 import ./debrief
 import ./drills
+import ./privacy
 import ./prompter
 import ./rehearsals
 import ./state { database }
@@ -38,6 +39,13 @@ claim never uses private_rows.Private.read except [
 ]
 
 claim never uses private_rows.Private.read_for_index except [state.RehearsalIndexes.add_keys]
+
+// privacy.stet's proof covers each of these. Add to it any other reply that needs the drill.
+claim never uses access.Seat.drill except [
+  prompter.cue_reply,
+  debrief.lines_reply,
+  debrief.waits_reply,
+]
 
 fn add_routes(edit router: http.Router<Text>) {
   accounts.add_routes(edit router)

@@ -4,11 +4,11 @@ import time
 import server/http { Request, Response, SignedIn }
 import server/rules
 import server/verbs { Verbs }
-import ./access
+import ./access { Viewer }
 import ./drill { Drill }
 import ./line { Line }
-import ./state { database }
-import ./transcript { Verdict }
+import ./state { database, State }
+import ./transcript { Transcript, Verdict }
 
 pub fn add_routes(edit router: http.Router<Text>) {
   router.write("POST /rehearsals/:id/next", next)
@@ -58,32 +58,42 @@ pub fn view_line(drill: Drill, number: Int, line: Line) -> LineView {
   }
 }
 
-type Status = read | superseded | nothing
-data CueView { status: Status, elapsed_seconds: time.Seconds, line: LineView? }
-CueView is Json { writes_null = true }
+pub type Status = read | superseded | nothing
+pub data CueView { status: Status, elapsed_seconds: time.Seconds, line: LineView? }
+pub CueView is Json { writes_null = true }
 
 fn next(caller: SignedIn<Text>, request: Request, id: Str) -> Response {
   // A stored response could hold a figure that has since been superseded. A retry is safe without
   // one, as it finds the line that's already open.
   database.write(request, rules.caller(caller).ignore_idempotency_key(), (state, tx) => {
-    seat = access.seat(state, access.writer_for(tx), id)
+    viewer = access.writer_for(tx)
+    seat = access.seat(state, viewer, id)
     seat.require_announcer()
-    var stopwatch = copy seat.rehearsal.stopwatch, transcript = seat.transcript(state)
+    var stopwatch = copy seat.rehearsal.stopwatch
     stopwatch.run(tx.now)
     seat.save_stopwatch(edit state, stopwatch)
-    drill = seat.drill(state)
-    cue = transcript.cue(drill, stopwatch.elapsed)
+    (reply, transcript) = cue_reply(state, viewer, id)
     seat.save_transcript(edit state, transcript)
-
-    last = transcript.lines.last().map(line => view_line(drill, transcript.lines.size, line))
-    (status, line): (Status, LineView?) = match cue {
-      :read(sentence) => (:read, last.map(view => LineView { ..view, text: sentence.words(drill) }))
-      :superseded => (:superseded, last)
-      :nothing => (:nothing, none)
-    }
-
-    http.json_of(200, CueView { status, elapsed_seconds: stopwatch.elapsed, line })
+    http.json_of(200, reply)
   })
+}
+
+// The reply at the rehearsal's saved time, and the transcript with any line that it adds.
+pub fn cue_reply(state: State, viewer: Viewer, id: Str) -> (CueView, Transcript) {
+  seat = access.seat(state, viewer, id)
+  prompt(seat.drill(state), seat.transcript(state), seat.rehearsal.stopwatch.elapsed)
+}
+
+fn prompt(drill: Drill, take transcript: Transcript, elapsed: Duration) -> (CueView, Transcript) {
+  cue = transcript.cue(drill, elapsed)
+  last = transcript.lines.last().map(line => view_line(drill, transcript.lines.size, line))
+  (status, line): (Status, LineView?) = match cue {
+    :read(sentence) => (:read, last.map(view => LineView { ..view, text: sentence.words(drill) }))
+    :superseded => (:superseded, last)
+    :nothing => (:nothing, none)
+  }
+
+  (CueView { status, elapsed_seconds: elapsed, line }, transcript)
 }
 
 fn confirm(caller: SignedIn<Text>, request: Request, id: Str, number: Int) -> Response {

@@ -50,6 +50,7 @@ pub proof fn what_is_to_come_is_hidden(
 ) {
   require agree_so_far(a, b, elapsed)
   require is_so_far(part_of_a, a, elapsed) and is_so_far(part_of_b, b, elapsed)
+
   claim identical(part_of_a, part_of_b)
 
   prove part_of_a.figures.size == part_of_b.figures.size
