@@ -1,205 +1,250 @@
-// Checks generated rehearsals of the sample drill against a plain model of its listeners. The model
-// has its own map of the places, sees only the words on the prompter, and counts second by second.
+// A plain model of a rehearsal's listeners, and a check of generated rehearsals against it. The
+// model has its own map of the places, and sees only the words on the prompter.
 import ./board
-import ./drill { Drill, Script }
-import ./input { Phrase }
-import ./name_list { NameList }
-import ./samples
+import ./drawn { Scene, Step }
+import ./drill { Drill }
+import ./standing { Waits }
 import ./transcript { Transcript, Verdict }
 
-const areas: List<Text> = ["Port", "Bay", "Cape", "Hill", "Vale"]
-const topics: List<Text> = ["shaking", "tsunami"]
-const values: List<Text> = ["#1", "#2", "#3"]
-
-table Spot | words: Str     | reach: Str {
-  province | "the province" | "Port Bay Cape Hill Vale"
-  coast    | "the coast"    | "Port Bay Cape"
-  uplands  | "the uplands"  | "Hill Vale"
-  port     | "Port"         | "Port"
-  bay      | "Bay"          | "Bay"
-  cape     | "Cape"         | "Cape"
-  hill     | "Hill"         | "Hill"
-  vale     | "Vale"         | "Vale"
-}
-
-type Second = u16 where it <= 40
-type Pause = u16 where it <= 12
-type ValueNumber = Size where it < 3
-type NameCount = Int where 1 <= it <= 3
-
-data Event { at: Second, is_tsunami: Bool, spot: Spot, value: ValueNumber? }
-type Step = pause(Pause) | ask | confirm | interrupt | read_for(Pause)
-
-fn Event.topic(self) -> Str {
-  if @is_tsunami { "tsunami" } else { "shaking" }
-}
-
-fn Event.words(self) -> Text? { @value.map(number => values[number]) }
-
-// What a listener makes of a line.
-data Meaning { topic: Text, areas: List<Text>, value: Text?, previous: Text?, is_repeat: Bool }
+// What a listener makes of a line. `places` are positions in the scene's outline.
+data Meaning { kind: Text, topic: Int, places: List<Int>, value: Text?, previous: Text? }
 
 fn understand(text: Str) -> Meaning {
-  var said =
-    values.filter(value => text.contains(value)).sorted_by(value => text.find_bytes(value) else 0)
-  is_lifted = text.contains("lifted") or text.contains("withdrawn")
-  previous = if is_lifted or text.starts_with("Correction") { said.pop() } else { none }
-  expect said.size == if is_lifted { 0 } else { 1 }
-  named = Spot.all.filter(spot => text.contains(spot.words))
-  for area in areas { expect named.count(spot => spot.reach.contains(area)) <= 1 }
+  [kind, topic, names, value, previous] = text.split(';').list() else panic("it has five parts")
   Meaning {
-    topic: if text.contains("waves") { "tsunami" } else { "shaking" },
-    areas: areas.filter(area => named.any(spot => spot.reach.contains(area))),
-    value: said.pop(),
-    previous,
-    is_repeat: text.starts_with("Again"),
+    kind,
+    topic: drawn.number_in(topic),
+    places: names.replace(" and ", ", ").split(',').map(name => drawn.number_in(name)),
+    value: if value == "" { none } else { value },
+    previous: if previous == "" { none } else { previous },
   }
 }
 
-data Listener {
-  topic: Text,
-  area: Text,
+data Span { start: Duration, end: Duration }
+
+// One area's listeners, on one topic.
+pub data Listener {
+  topic: Int,
+  area: Int,
+  known: Text? = none,
   heard: Text? = none,
-  heard_at: Int? = none,
-  first_heard_at: Int? = none,
-  waited: List<Bool> = [],  // for each second so far
+  heard_at: Duration? = none,
+  first_heard_at: Duration? = none,
+  waited: List<Span> = [],
 }
 
-type Model { events: List<Event>, listeners: List<Listener>, now: Int = 0, open: Meaning? = none }
+pub fn Listener.is_behind(self) -> Bool { @heard != @known }
 
-fn Model.known(self, listener: Listener) -> Text? {
-  var latest: Event? = none
-  for event in @events {
-    applies = event.topic() == listener.topic and event.spot.reach.contains(listener.area)
-    if applies and (latest?.at else 0) <= event.at <= @now { latest = event }
+// Whether the line is true for these listeners.
+fn Listener.accepts(self, meaning: Meaning) -> Bool {
+  @known == meaning.value and match meaning.kind {
+    "news" => @heard is none or @heard == meaning.value
+    "reminder" => @heard == meaning.value
+    else => @heard == meaning.previous and @is_behind()
+  }
+}
+
+// Whether it's just the line for them.
+fn Listener.needs(self, meaning: Meaning) -> Bool {
+  @accepts(meaning) and (@is_behind() or meaning.kind == "reminder")
+}
+
+pub fn Listener.waits(self, now: Duration) -> Waits {
+  var waits = Waits {}
+  for span in @waited {
+    waits.total += span.end - span.start
+    waits.longest = max(waits.longest, span.end - span.start)
+    waits.first += max(min(span.end, @first_heard_at else now) - span.start, 0s)
+    if span.end == now and @is_behind() { waits.current = span.end - span.start }
   }
 
-  (try latest).words()
+  waits
 }
 
-fn Model.is_behind(self, listener: Listener) -> Bool { listener.heard != @known(listener) }
-
-fn Model.is_owed_repeat(self, listener: Listener) -> Bool {
-  listener.topic == "tsunami"
-    and listener.heard is not none
-    and listener.heard_at is some(at)
-    and @now - at >= 30
+pub type Model {
+  scene: Scene,
+  pub readonly listeners: List<Listener>,  // by topic, and then by area
+  pub readonly now: Duration = 0s,
+  open: Meaning? = none,
+  turns: List<Text> = [],  // the queue of each confirmed line
 }
 
-fn Meaning.reaches(self, listener: Listener) -> Bool {
-  listener.topic == @topic and @areas.has(listener.area)
+pub fn Model.new(scene: Scene) -> Model {
+  var model = Model { scene, listeners: [] }
+  for topic in 0..scene.topics.size {
+    for area in scene.areas() { model.listeners.push(Listener { topic, area }) }
+  }
+
+  model.take_reports()
+  model
+}
+
+fn Model.take_reports(edit self) {
+  for report in @scene.reports {
+    if report.at != @now { continue }
+    for edit listener in @listeners {
+      if listener.topic == report.topic and @scene.contains(report.place, listener.area) {
+        listener.known = report.value
+      }
+    }
+  }
+}
+
+pub fn Model.wait_until(edit self, time: Duration) {
+  expect time >= @now
+  while @now < time {
+    end = min(time, @now.round_down(1s) + 1s)  // Reports come on whole seconds.
+    for edit listener in @listeners {
+      if not listener.is_behind() { continue }
+      start = if listener.waited.last()?.end == @now { listener.waited.pop()?.start } else { none }
+      listener.waited.push(Span { start: start else @now, end })
+    }
+
+    @now = end
+    @take_reports()
+  }
+}
+
+// The listeners under any of these names.
+fn Model.under(self, topic: Int, places: [Int]) -> List<Listener> {
+  @listeners.filter(
+    it => it.topic == topic and places.any(place => @scene.contains(place, it.area))
+  )
 }
 
 fn Model.is_true(self, meaning: Meaning) -> Bool {
-  @listeners.all(listener => not meaning.reaches(listener) or @known(listener) == meaning.value)
+  @under(meaning.topic, meaning.places).all(listener => listener.accepts(meaning))
 }
 
-fn Model.pause(edit self, seconds: Int) {
-  for _ in 0..seconds {
-    behind = @listeners.map(listener => @is_behind(listener))
-    for index, is_behind in behind { @listeners[index].waited.push(is_behind) }
-    @now += 1
+fn Model.queue_of(self, meaning: Meaning) -> Text {
+  if meaning.kind == "reminder" { return "reminder" }
+  if @scene.topics[meaning.topic] is not none { return "urgent" }
+  if meaning.kind == "news" { "news" } else { "correction" }
+}
+
+// `rank` is lowest for whoever should be first in the queue.
+data Debt { queue: Text, rank: (Int, Duration) }
+
+fn Model.debt(self, listener: Listener) -> Debt? {
+  repeat_after = @scene.topics[listener.topic]
+  if not listener.is_behind() {
+    due = (try listener.heard_at) + (try repeat_after)
+    if listener.heard is none or due > @now { return none }
+    return Debt { queue: "reminder", rank: (0, due) }
   }
+
+  since = max(@now - listener.waits(@now).current, listener.heard_at else 0s)
+  if repeat_after is not none { return Debt { queue: "urgent", rank: (0, since) } }
+  if listener.heard is not none { return Debt { queue: "correction", rank: (0, since) } }
+  mentions = @listeners.count(it => it.area == listener.area and it.heard_at is not none)
+  Debt { queue: "news", rank: (mentions, since) }
 }
 
-fn Model.check_new_line(self, meaning: Meaning) {
-  reached = @listeners.filter(listener => meaning.reaches(listener))
-  for listener in reached {
-    if meaning.previous is not none {
-      expect listener.heard == meaning.previous and meaning.previous != meaning.value
-    } else {
-      expect listener.heard == meaning.value or (listener.heard is none and not meaning.is_repeat)
+// The line is from the queue whose turn it is, and reaches whoever is first in that queue.
+fn Model.check_order(self, meaning: Meaning) {
+  debts = @listeners.filter_map(listener => @debt(listener))
+  queues = ["urgent", "correction", "reminder", "news"].filter(
+    queue => debts.any(debt => debt.queue == queue)
+  )
+  queue = @queue_of(meaning)
+  expect queues.min_by(waiting => {
+    if waiting == "urgent" { -2 } else { @turns.find_last_where(turn => turn == waiting) else -1 }
+  }) == queue
+
+  first = debts.filter(debt => debt.queue == queue).min_by(debt => debt.rank)
+  expect @under(meaning.topic, meaning.places).any(listener => @debt(listener) == first)
+}
+
+fn Model.needing(self, meaning: Meaning, places: [Int]) -> Int {
+  @under(meaning.topic, places).count(listener => listener.needs(meaning))
+}
+
+// The line reaches all who need it, if there's room, by as few names as it can.
+fn Model.check_names(self, meaning: Meaning) {
+  everywhere = List.filled_by(@scene.place_count(), place => place)
+  reach = @needing(meaning, meaning.places)
+  expect meaning.places.size <= @scene.max_names
+  expect meaning.places.size == @scene.max_names or reach == @needing(meaning, everywhere)
+  for named in meaning.places {
+    own = @needing(meaning, [named])
+    expect own > 0 and meaning.places.count(place => @scene.contains(place, named)) == 1
+    for other in everywhere.filter(place => place != named) {
+      if @scene.contains(named, other) { expect @needing(meaning, [other]) < own }
+      if @scene.contains(other, named) and @is_true(Meaning { ..meaning, places: [other] }) {
+        expect @needing(meaning, [other]) == own
+      }
     }
   }
+}
 
-  expect reached.any(listener => if meaning.is_repeat {
-    @is_owed_repeat(listener)
+// Checks what the prompter shows: a `status`, and the line's words if it's "read".
+pub fn Model.see(edit self, status: Str, text: Str?) {
+  expect (text is not none) == (status == "read")
+  if text is some(words) {
+    meaning = understand(words)
+    expect @is_true(meaning) and (@open is none or @open == meaning)
+    if @open is none {
+      @check_order(meaning)
+      @check_names(meaning)
+    }
+
+    @open = meaning
+  } else if @open is some(meaning) {
+    expect status == "superseded" and not @is_true(meaning)
   } else {
-    @is_behind(listener)
-  })
-
-  if @listeners.any(listener => listener.topic == "tsunami" and @is_behind(listener)) {
-    expect meaning.topic == "tsunami" and not meaning.is_repeat
+    expect status == "nothing" and @listeners.all(listener => @debt(listener) is none)
   }
 }
 
-fn Model.ask(edit self, edit transcript: Transcript, drill: Drill) {
-  match transcript.cue(drill, Duration.from_seconds(@now)) {
-    :read(sentence) => {
-      meaning = understand(sentence.words(drill))
-      expect @is_true(meaning) and sentence.places.size <= drill.name_list.max_names
-      if @open is none { @check_new_line(meaning) } else { expect @open == meaning }
-      @open = meaning
-    }
-    :superseded => expect @open is some(meaning) and not @is_true(meaning)
-    :nothing => {
-      expect @open is none
-      expect not @listeners.any(listener => @is_behind(listener) or @is_owed_repeat(listener))
-    }
-  }
-}
+pub fn Model.has_open_line(self) -> Bool { @open is not none }
 
-fn Model.settle(edit self, edit transcript: Transcript, verdict: Verdict) {
-  meaning = @open.take() else return
-  transcript.settle(transcript.lines.size, verdict, Duration.from_seconds(@now))
+pub fn Model.settle(edit self, verdict: Verdict) {
+  meaning = @open.take() else panic("no line is open")
   if verdict is :interrupted { return }
+  @turns.push(@queue_of(meaning))
   for edit listener in @listeners {
-    if not meaning.reaches(listener) { continue }
+    is_named = meaning.places.any(place => @scene.contains(place, listener.area))
+    if listener.topic != meaning.topic or not is_named { continue }
     listener.heard = meaning.value
     listener.heard_at = @now
     if listener.first_heard_at is none { listener.first_heard_at = @now }
   }
 }
 
-fn Model.check_waits(self, transcript: Transcript, drill: Drill) {
-  standings =
-    board.at(drill, transcript.lines, Duration.from_seconds(@now)).flat_map(row => copy row)
-  for index, listener in @listeners {
-    runs = listener.waited.split_where(was_waiting => not was_waiting).map(run => run.size)
-    waits = standings[index].waits
-    expect waits.total.seconds() == runs.sum() and waits.longest.seconds() == (runs.max() else 0)
-    expect waits.current.seconds() == if @is_behind(listener) { runs.last() else 0 } else { 0 }
-    before_hearing = listener.waited[..(listener.first_heard_at else @now)]
-    expect waits.first.seconds() == before_hearing.count(was_waiting => was_waiting)
-  }
-}
-
-test "every line and every wait agrees with a plain model" (
-  first: Event,
-  more: List<Event>,
-  steps: List<Step>,
-  max_names: NameCount,
-) {
-  events = [first] + more
-  reports = events.map(event => {
-    samples.report(
-      event.at,
-      event.topic(),
-      event.spot.words,
-      event.words().map(words => Phrase(words)),
-    )
-  })
-
-  drill = Drill(Script { ..samples.script(), reports, name_list: NameList { max_names } })
-  listeners = topics.flat_map(topic => areas.map(area => Listener { topic, area }))
-  var model = Model { events, listeners }, transcript = Transcript()
-
-  // The lines at the end take every run past its last report, and show that it catches up.
-  for step in steps + List.filled(40, Step.read_for(2)) {
-    match step {
-      :pause(seconds) => model.pause(seconds)
-      :ask => model.ask(edit transcript, drill)
-      :confirm => model.settle(edit transcript, :confirmed)
-      :interrupt => model.settle(edit transcript, :interrupted)
-      :read_for(seconds) => {
-        model.ask(edit transcript, drill)
-        model.pause(seconds)
-        model.settle(edit transcript, :confirmed)
+fn Model.take_step(edit self, edit transcript: Transcript, whole: Drill, step: Step) {
+  for action in step.actions() {
+    drill = whole.so_far(@now)
+    match action {
+      :pause(length) => @wait_until(@now + length)
+      :ask => match transcript.cue(drill, @now) {
+        :read(sentence) => @see("read", sentence.words(drill))
+        :superseded => @see("superseded", none)
+        :nothing => @see("nothing", none)
+      }
+      :settle(verdict) => if @has_open_line() {
+        transcript.settle(transcript.lines.size, verdict, @now)
+        @settle(verdict)
       }
     }
-
-    model.check_waits(transcript, drill)
   }
 
-  expect not model.listeners.any(listener => model.is_behind(listener))
+  standings = board.at(whole.so_far(@now), transcript.lines, @now).flat_map(row => copy row)
+  expect standings.map(it => it.waits) == @listeners.map(listener => listener.waits(@now))
+}
+
+test "every line and every wait agrees with a plain model" (plan: drawn.Plan, steps: List<Step>) {
+  scene = plan.scene()
+  drill = Drill(scene.script())
+  var model = Model(scene), transcript = Transcript()
+  for step in steps { model.take_step(edit transcript, drill, step) }
+
+  // These lines take every run past its last report. From then on, at least one line in three
+  // brings someone up to date, however often reminders fall due.
+  steady = Step.read_for(drawn.Pause { seconds: 2 })
+  while model.now <= drawn.last_second * 1s + 2s { model.take_step(edit transcript, drill, steady) }
+  for _ in 0..3 * model.listeners.count(listener => listener.is_behind()) {
+    model.take_step(edit transcript, drill, steady)
+  }
+
+  expect not model.listeners.any(listener => listener.is_behind())
 }
