@@ -9,7 +9,9 @@ import server/scenarios {
 }
 import server/two_worlds
 import ./clients { log_in, sign_up }
+import ./drawn
 import ./drill { NewReport, Script }
+import ./replies { Session }
 import ./samples
 
 with scenarios
@@ -292,6 +294,23 @@ test "the transcript has the words of every line but an open one" {
     expect lines.text_at("lines.1.outcome") == "open" and lines.json_at("lines.1.text") == "null"
     expect tom.get("{rehearsal}/lines?limit=1").int_at("next") == 1
     expect tom.get("{rehearsal}/lines?from=1").int_at("lines.0.number") == 2
+  })
+}
+
+type Steps = List<drawn.Step> where it.size <= 20
+
+test "every reply in a generated rehearsal agrees with a plain model" (
+  plan: drawn.Plan,
+  steps: Steps,
+) {
+  with_server(() => {
+    (tom, ann, scene) = (sign_up("tom"), sign_up("ann"), plan.scene())
+    var session = Session(ann, assign(tom, "ann", json.encode_deep(scene.script())), scene)
+
+    // The last lines take it past its last report.
+    for step in steps + List.filled(11, drawn.Step.read_for(drawn.Pause { seconds: 4 })) {
+      session.take_step(step)
+    }
   })
 }
 
