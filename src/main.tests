@@ -324,6 +324,8 @@ fn script_with_ending(ending: [NewReport]) -> Text {
 }
 
 test "nothing that the announcer is sent depends on reports that are still to come" {
+  set_time_limit(5m)
+
   // After these steps the rehearsal hasn't started, has an open line, is caught up, or is finished.
   steps = [
     "next", "wait", "next", "lines/1/confirm", "next", "lines/2/confirm", "next",

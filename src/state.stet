@@ -81,6 +81,7 @@ pub State is saved_state.Stored {
       (tx.user_id == trainer or tx.user_id == earlier.announcer_id)
         and later == Rehearsal { ..earlier, stopwatch: later.stopwatch }
         and later.stopwatch.elapsed >= earlier.stopwatch.elapsed
+        and (earlier.stopwatch.stage is not :finished or later == earlier)
     })
 
     tx.guard_rule("only a rehearsal's time changes, forward and for those in it", only_time_passes)
@@ -101,6 +102,17 @@ pub State is saved_state.Stored {
       "only its announcer adds to a transcript, and nobody rewrites one",
       record_is_kept,
     )
+
+    // The waits are worked out from these times, and the drill is cut at the stopwatch's.
+    times_are_true = transcripts.all_changes(before.transcripts, (key, was, now) => {
+      reader = private_rows.read_as(key.0)
+      (some(earlier), some(later)) = (was?.read(reader), now?.read(reader)) else return true
+      rehearsal = rehearsals.get(key)?.read(reader) else return false
+      rehearsal.stopwatch.stage is :running
+        and later.changed_at(earlier, rehearsal.stopwatch.elapsed)
+    })
+
+    tx.guard_rule("a line is offered and settled at its running rehearsal's time", times_are_true)
 
     none_orphaned = drills.all_changes(before.drills, (key, _, now) => {
       now is not none or rehearsals.count_by(it => it.drill, key) == 0

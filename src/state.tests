@@ -100,6 +100,28 @@ test "only its announcer adds to a transcript, and nobody rewrites one" {
   expect not is_allowed(user_id, state => state.transcripts.remove(("tom", "tom 0")))
 }
 
+test "a line is offered and settled at its running rehearsal's time" {
+  (settled_at, offered_at, is_finished) = (each(9s, 10s, 11s), each(10s, 11s), each(false, true))
+  var transcript = transcript_of([:confirmed]), rehearsal = anns_rehearsal(10s)
+  transcript.settle(2, :interrupted, settled_at)
+  _ = transcript.cue(samples.drill(), offered_at)
+  if is_finished { rehearsal.stopwatch.finish(Moment.epoch() + 10s) }
+  expect is_allowed("ann", state => {
+    state.rehearsals.put(("tom", "tom 0"), Private("tom", rehearsal))
+    state.transcripts.put(("tom", "tom 0"), Private("tom", transcript))
+  }) == (settled_at == 10s and offered_at == 10s and not is_finished)
+}
+
+test "a finished rehearsal is never started again" {
+  var before = State {}, finished = anns_rehearsal(10s)
+  finished.stopwatch.finish(Moment.epoch() + 10s)
+  before.rehearsals.put(("tom", "tom 0"), Private("tom", finished))
+  var after = copy before, tx = saved_state.fake_tx("ann", Moment.epoch())
+  after.rehearsals.put(("tom", "tom 0"), Private("tom", anns_rehearsal(11s)))
+  saved_state.run_rules(before, after, edit tx)
+  expect tx.broken_rule is not none
+}
+
 test "a drill outlasts its rehearsals" {
   expect not is_allowed("tom", state => state.drills.remove(("tom", "1")))
 }

@@ -31,6 +31,17 @@ pub fn Transcript.continues(self, earlier: Transcript) -> Bool {
   }
 }
 
+// Whether each line that's been added or settled since `earlier` says that it was at `now`.
+pub fn Transcript.changed_at(self, earlier: Transcript, now: Duration) -> Bool {
+  every index, line in @lines {
+    earlier.lines.get(index) == line
+      or ((index < earlier.lines.size or line.offered_at == now) and match line.outcome {
+        :open => true
+        :confirmed(at) | :interrupted(at) => at == now
+      })
+  }
+}
+
 // Says what the announcer should do at `now`, and records a line that's offered for the first time.
 //
 // An open line is never replaced, because it may have been read out already. Its confirmation is
