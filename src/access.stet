@@ -50,7 +50,10 @@ pub check Seat {
 
 // Anyone but the rehearsal's trainer and its announcer gets 404, as if it didn't exist.
 pub fn seat(state: State, viewer: Viewer, id: Str) -> Seat {
-  claim if succeeds { result.member_id == viewer.id() }
+  claim if succeeds {
+    result.member_id == viewer.id() and result.key.0 == result.trainer_id()
+  }
+
   claim if succeeds {
     viewer.id() == result.trainer_id() or viewer.id() == result.rehearsal.announcer_id
   }
@@ -62,6 +65,7 @@ pub fn seat(state: State, viewer: Viewer, id: Str) -> Seat {
   }
 
   (key, stored) = error.found(state.rehearsals.find(it => it.participant, (viewer.id(), id)))
+  if key.0 != stored.owner { panic("a rehearsal is under another's key") }
   trainers_rows = private_rows.read_as(stored.owner)
   rehearsal = stored.read(trainers_rows) else panic("a row's owner can read it")
   if viewer.id() != stored.owner and viewer.id() != rehearsal.announcer_id {
@@ -86,8 +90,7 @@ pub fn Seat.require_announcer(self) {
 // The drill without the reports that are still to come, which an announcer mustn't learn of. It
 // goes by the stopwatch in `state`, so save that first.
 pub fn Seat.drill(self, state: State) -> Drill {
-  stored = state.rehearsals.get(@key) else panic("a seat is in a rehearsal")
-  stopwatch = (stored.read(@trainers_rows) else panic("a rehearsal is its trainer's")).stopwatch
+  stopwatch = @saved_stopwatch(state)
   @whole_drill(state).so_far(if stopwatch.stage is :ready { none } else { stopwatch.elapsed })
 }
 
@@ -97,6 +100,12 @@ fn Seat.whole_drill(self, state: State) -> Frozen<Drill> {
   stored = state.drills.get((@trainer_id(), @rehearsal.drill_id))
     else panic("a drill outlasts its rehearsals")
   (stored.read(@trainers_rows) else panic("a drill is its trainer's")).drill
+}
+
+// Unlike the one in `rehearsal`, this has any change that was made since the seat was found.
+pub fn Seat.saved_stopwatch(self, state: State) -> Stopwatch {
+  stored = state.rehearsals.get(@key) else panic("a seat is in a rehearsal")
+  (stored.read(@trainers_rows) else panic("a rehearsal is its trainer's")).stopwatch
 }
 
 pub fn Seat.transcript(self, state: State) -> Transcript {

@@ -33,6 +33,7 @@ claim never uses private_rows.Private.read except [
   access.read_drill,
   access.seat,
   access.Seat.drill,
+  access.Seat.saved_stopwatch,
   access.Seat.title,
   access.Seat.transcript,
   state.State.rules,

@@ -44,8 +44,8 @@ pub fn replies_hide_what_is_to_come(
     what_is_to_come_is_hidden(a.drill, b.drill, part_of_a, part_of_b, elapsed)
   }
 
-  cue_a = outcome(() => prompter.cue_reply(with_a, viewer, id))
-  cue_b = outcome(() => prompter.cue_reply(with_b, viewer, id))
+  cue_a = outcome(() => prompter.cue_reply(with_a, seat))
+  cue_b = outcome(() => prompter.cue_reply(with_b, seat))
   lines_a = outcome(() => debrief.lines_reply(with_a, viewer, id, page))
   lines_b = outcome(() => debrief.lines_reply(with_b, viewer, id, page))
   waits_a = outcome(() => debrief.waits_reply(with_a, viewer, id, page))

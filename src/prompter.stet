@@ -4,7 +4,7 @@ import time
 import server/http { Request, Response, SignedIn }
 import server/rules
 import server/verbs { Verbs }
-import ./access { Viewer }
+import ./access { Seat }
 import ./drill { Drill }
 import ./line { Line }
 import ./state { database, State }
@@ -66,25 +66,31 @@ fn next(caller: SignedIn<Text>, request: Request, id: Str) -> Response {
   // A stored response could hold a figure that has since been superseded. A retry is safe without
   // one, as it finds the line that's already open.
   database.write(request, rules.caller(caller).ignore_idempotency_key(), (state, tx) => {
-    viewer = access.writer_for(tx)
-    seat = access.seat(state, viewer, id)
+    seat = access.seat(state, access.writer_for(tx), id)
     seat.require_announcer()
     var stopwatch = copy seat.rehearsal.stopwatch
     stopwatch.run(tx.now)
     seat.save_stopwatch(edit state, stopwatch)
-    (reply, transcript) = cue_reply(state, viewer, id)
+    (reply, transcript) = cue_reply(state, seat)
     seat.save_transcript(edit state, transcript)
     http.json_of(200, reply)
   })
 }
 
 // The reply at the rehearsal's saved time, and the transcript with any line that it adds.
-pub fn cue_reply(state: State, viewer: Viewer, id: Str) -> (CueView, Transcript) {
-  seat = access.seat(state, viewer, id)
-  prompt(seat.drill(state), seat.transcript(state), seat.rehearsal.stopwatch.elapsed)
+pub fn cue_reply(state: State, seat: Seat) -> (CueView, Transcript) {
+  prompt(seat.drill(state), seat.transcript(state), seat.saved_stopwatch(state).elapsed)
 }
 
 fn prompt(drill: Drill, take transcript: Transcript, elapsed: Duration) -> (CueView, Transcript) {
+  claim if succeeds {
+    result.1.lines == old transcript.lines
+      or (result.1.lines.last() is some(line)
+        and line.outcome is :open
+        and line.offered_at == elapsed
+        and result.1.lines == old transcript.lines + [line])
+  }
+
   cue = transcript.cue(drill, elapsed)
   last = transcript.lines.last().map(line => view_line(drill, transcript.lines.size, line))
   (status, line): (Status, LineView?) = match cue {

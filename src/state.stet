@@ -84,7 +84,11 @@ pub State is saved_state.Stored {
         and (earlier.stopwatch.stage is not :finished or later == earlier)
     })
 
-    tx.guard_rule("only a rehearsal's time changes, forward and for those in it", only_time_passes)
+    kept_only_time_passes = tx.keeps_rule(
+      "only a rehearsal's time changes, forward and for those in it",
+      only_time_passes,
+    )
+    proved require kept_only_time_passes
 
     record_is_kept = transcripts.all_changes(before.transcripts, (key, was, now) => {
       reader = private_rows.read_as(key.0)
@@ -98,10 +102,11 @@ pub State is saved_state.Stored {
       }
     })
 
-    tx.guard_rule(
+    kept_record_is_kept = tx.keeps_rule(
       "only its announcer adds to a transcript, and nobody rewrites one",
       record_is_kept,
     )
+    proved require kept_record_is_kept
 
     // The waits are worked out from these times, and the drill is cut at the stopwatch's.
     times_are_true = transcripts.all_changes(before.transcripts, (key, was, now) => {
@@ -112,7 +117,9 @@ pub State is saved_state.Stored {
         and later.changed_at(earlier, rehearsal.stopwatch.elapsed)
     })
 
-    tx.guard_rule("a line is offered and settled at its running rehearsal's time", times_are_true)
+    kept_times_are_true =
+      tx.keeps_rule("a line is offered and settled at its running rehearsal's time", times_are_true)
+    proved require kept_times_are_true
 
     none_orphaned = drills.all_changes(before.drills, (key, _, now) => {
       now is not none or rehearsals.count_by(it => it.drill, key) == 0

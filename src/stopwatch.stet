@@ -25,6 +25,7 @@ pub fn Stopwatch.time_at(self, now: Moment) -> Duration {
 // Brings `elapsed` up to date, and starts the stopwatch if it hasn't started.
 pub fn Stopwatch.run(edit self, now: Moment) {
   claim @elapsed >= old @elapsed
+  claim if old @stage is :finished { fails } else { succeeds and @stage is :running }
 
   if @stage is :finished {
     fail error.conflict("the rehearsal has finished", code: "finished")
