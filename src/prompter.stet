@@ -7,6 +7,7 @@ import server/verbs { Verbs }
 import ./access { Seat }
 import ./drill { Drill }
 import ./line { Line }
+import ./meaning { is_nothing_owed, is_true_throughout }
 import ./state { database, State }
 import ./transcript { Transcript, Verdict }
 
@@ -83,6 +84,20 @@ pub fn cue_reply(state: State, seat: Seat) -> (CueView, Transcript) {
 }
 
 fn prompt(drill: Drill, take transcript: Transcript, elapsed: Duration) -> (CueView, Transcript) {
+  // Words are sent only for the open line, and only while it's true.
+  claim if succeeds and result.0.line?.text is some(text) {
+    result.1.lines.last() is some(line)
+      and line.outcome is :open
+      and is_true_throughout(drill, result.1.lines, line.sentence, elapsed)
+      and text == line.sentence.words(drill)
+  }
+
+  claim if succeeds and result.0.status is :read { result.0.line?.text is not none }
+  claim if succeeds and result.0.status is :nothing {
+    is_nothing_owed(drill, result.1.lines, elapsed)
+  }
+
+  // At most one line is added, which is open.
   claim if succeeds {
     result.1.lines == old transcript.lines
       or (result.1.lines.last() is some(line)
