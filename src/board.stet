@@ -58,7 +58,6 @@ fn replay(drill: Drill, lines: [Line], topic: Int, now: Duration) -> List<Standi
   claim has_waits(result, drill, lines, topic, now)
 
   var areas = List.filled(drill.places.area_count(), Standing {}), arrived: Size = 0
-  proof start_is_timed(areas, drill, lines, topic)
   for index, line in lines {
     // The reports before `arrived` are known, and the lines before `index` have been heard.
     invariant has_learned(areas, drill, topic, arrived, now)
@@ -67,6 +66,7 @@ fn replay(drill: Drill, lines: [Line], topic: Int, now: Duration) -> List<Standi
         and standing.heard_at == last_heard_at(drill, lines[..index], topic, area)
     }
 
+    // The waits are right for just those reports and lines.
     invariant are_timed(areas, drill, arrived, lines[..index], topic)
 
     if line.outcome is :confirmed(heard_at) and line.sentence.topic == topic {
@@ -139,6 +139,7 @@ fn learn_reports(
   }
 
   for index in from..drill.reports.size {
+    // The waits are right for the reports before `index`.
     invariant are_timed(areas, drill, index, said, topic)
 
     report = drill.reports[index]

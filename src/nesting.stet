@@ -52,7 +52,4 @@ pub proof fn inside_is_nested(places: Places, roots: [NewPlace], place: Int, are
   claim is_inside(places, place, area) == any written in all_places(roots) {
     written.name == places.all[place].name and areas_under(written).has(places.area_names[area])
   }
-
-  prove is_inside(places, place, area)
-    == areas_under(all_places(roots)[place]).has(places.area_names[area])
 }

@@ -85,7 +85,6 @@ proof fn time_passes(
   claim measures(waits_at(standing, time), ticks)
 
   spec start = standing.timed_to.micros()
-  prove ticks[..start] == ticks_until(drill, reports, lines, topic, area, standing.timed_to)
   steady_stretch(ticks, start, Tick {
     is_waiting: standing.heard != standing.known,
     has_heard: standing.heard_at is not none,
@@ -184,11 +183,6 @@ proof fn line_keeps_time(
 
   prove ticks_until(drill, reports, lines[..index + 1], topic, area, after.timed_to)
     == ticks_until(drill, reports, lines[..index], topic, area, after.timed_to)
-}
-
-proof fn start_is_timed(areas: [Standing], drill: Drill, lines: [Line], topic: Int) {
-  require every standing in areas { standing == Standing {} }
-  claim are_timed(areas, drill, 0, lines[..0], topic)
 }
 
 proof fn report_keeps_all_timed(

@@ -23,20 +23,12 @@ proof fn adds_one(before: Places, entered: Places, filled: Places, after: Places
       },
     ]
   claim has_added(before, after, [place])
-
-  prove all_areas([place]) == areas_under(place)
-  prove all_places([place]) == all_places(place.places) + [place]
-  prove after.area_names == before.area_names + areas_under(place)
 }
 
 proof fn adds_more(start: Places, before: Places, after: Places, added: [NewPlace], index: Int) {
   require 0 <= index < added.size
   require has_added(start, before, added[..index]) and has_added(before, after, [added[index]])
   claim has_added(start, after, added[..index + 1])
-
-  prove all_areas(added[..index + 1]) == all_areas(added[..index]) + all_areas([added[index]])
-  prove all_places(added[..index + 1]) == all_places(added[..index]) + all_places([added[index]])
-  prove stand_for(before.all[start.all.size..], all_places(added[..index]), after.area_names)
 }
 
 // Whether the names that were added differ from each other, and were all free before.
