@@ -314,8 +314,8 @@ test "every reply in a generated rehearsal agrees with a plain model" (
   })
 }
 
-// Two scripts that agree for their first minute. What differs is listed first, so that it would
-// change the positions of the other reports and figures.
+// A script whose first minute is always the same. Its ending is listed first, so that it changes
+// the positions of the other reports and figures.
 fn script_with_ending(ending: [NewReport]) -> Text {
   opening = samples.script().reports + [samples.report(5, "tsunami", "the coast", "1 m")]
   json.encode_deep(Script { ..samples.script(), reports: ending + opening }) catch _ {
@@ -355,6 +355,19 @@ test "nothing that the announcer is sent depends on reports that are still to co
         expect ann.post("{rehearsal}/{step}", "").status() < 300
       }
     }
+  })
+}
+
+test "a report is still hidden a moment before its time" {
+  with_server(() => {
+    (tom, ann) = (sign_up("tom"), sign_up("ann"))
+    rehearsal = assign(tom, "ann")
+    _ = ann.post("{rehearsal}/next", "")
+    wait(9_900ms)
+    expect ann.post("{rehearsal}/next", "").text_at("status") == "read"
+    expect not ann.get("{rehearsal}/waits").body.contains(`"6"`)
+    wait(100ms)
+    expect ann.get("{rehearsal}/waits").text_at("areas.0.topics.0.known") == "6"
   })
 }
 
