@@ -22,7 +22,8 @@ SPEC.md is a short brief, so these were decided here. The owner may want them ot
 3. A region is named only when the sentence is true of every area in it.
 4. A line that was interrupted counts as unheard.
 5. A new urgent instruction never waits behind other news, and I'm never told that there's nothing
-   to say while an area is still owed news or a repeat.
+   to say while an area is still owed news or a repeat. A repeat is offered only when it's due, and
+   repeats, corrections and other news never shut each other out.
 6. An area's wait runs for exactly as long as what it has heard differs from what's known.
 7. Only I can say what I read, and that record is never rewritten. Only my trainer and I can see it,
    and only the trainer can see the reports ahead of time.
