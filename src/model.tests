@@ -232,19 +232,38 @@ fn Model.take_step(edit self, edit transcript: Transcript, whole: Drill, step: S
   expect standings.map(it => it.waits) == @listeners.map(listener => listener.waits(@now))
 }
 
-test "every line and every wait agrees with a plain model" (plan: drawn.Plan, steps: List<Step>) {
-  scene = plan.scene()
+fn check_rehearsal(scene: Scene, steps: [Step]) {
   drill = Drill(scene.script())
   var model = Model(scene), transcript = Transcript()
   for step in steps { model.take_step(edit transcript, drill, step) }
 
-  // These lines take every run past its last report. From then on, at least one line in three
-  // brings someone up to date, however often reminders fall due.
+  // These lines take every run past its last report, and settle any line from before it. From then
+  // on, at least one line in three brings someone up to date, however often reminders fall due.
   steady = Step.read_for(drawn.Pause { seconds: 2 })
-  while model.now <= drawn.last_second * 1s + 2s { model.take_step(edit transcript, drill, steady) }
+  while model.now <= drawn.last_second * 1s + 2s or model.has_open_line() {
+    model.take_step(edit transcript, drill, steady)
+  }
+
   for _ in 0..3 * model.listeners.count(listener => listener.is_behind()) {
     model.take_step(edit transcript, drill, steady)
   }
 
   expect not model.listeners.any(listener => listener.is_behind())
+}
+
+test "every line and every wait agrees with a plain model" (plan: drawn.Plan, steps: List<Step>) {
+  check_rehearsal(plan.scene(), steps)
+}
+
+test "everyone catches up after a withdrawn warning is left open past the last report" {
+  reports = [
+    drawn.Report { at: 0s, topic: 0, place: 0, value: "#0" },
+    drawn.Report { at: 0s, topic: 1, place: 0, value: "#0" },
+    drawn.Report { at: 1s, topic: 1, place: 1, value: "#0" },
+    drawn.Report { at: 21s, topic: 1, place: 1, value: none },
+  ]
+
+  pause = Step.pause(drawn.Pause { seconds: 11 })
+  scene = Scene { depths: [0, 0], topics: [none, some(1s)], reports, max_names: 1 }
+  check_rehearsal(scene, [:ask, :confirm, pause, :ask, pause, pause, pause])
 }
