@@ -1,3 +1,5 @@
+import ./drill { NewReport }
+import ./input { Phrase }
 import ./samples { report }
 
 fn Transcript.prompt(edit self, drill: Drill, now: Duration) -> Text {
@@ -43,6 +45,73 @@ test "a superseded line that was interrupted needs no correction" {
   expect transcript.prompt(drill, 12s) == "Intensity 5 in Bay and Cape."
   transcript.settle(2, :confirmed, 17s)
   expect transcript.prompt(drill, 17s) == "Intensity 6 in Port."
+}
+
+// What listeners hear in the first `seconds`, if each line takes five, and the announcer breaks off
+// any that's superseded.
+fn heard_when_breaking_off(seconds: Int, reports: [NewReport]) -> List<Text> {
+  drill = samples.drill_with(reports)
+  var transcript = Transcript(), heard = List<Text>()
+  for second in 0..seconds by 5 {
+    now = Duration.from_seconds(second)
+    :read(sentence) = transcript.cue(drill, now) else continue
+    verdict: Verdict = if transcript.cue(drill, now + 5s) is :superseded {
+      :interrupted
+    } else {
+      heard.push("{second} {sentence.words(drill)}")
+      :confirmed
+    }
+
+    transcript.settle(transcript.lines.size, verdict, now + 5s)
+  }
+
+  heard
+}
+
+// A new figure for Port every four seconds, from `start` on.
+fn changing_in_port(topic: Str, start: Int) -> List<NewReport> {
+  List.filled_by(30, i => report(u16(start + 4 * i), topic, "Port", Phrase("{i}")))
+}
+
+test "a warning that's superseded at every try doesn't keep another area from being warned" {
+  reports = changing_in_port("tsunami", 0) + [report(1, "tsunami", "Bay", "3 m")]
+  expect heard_when_breaking_off(30, reports) == ["5 Leave Bay: waves of 3 m."]
+}
+
+test "a correction that's superseded at every try doesn't shut out news or a reminder" {
+  reports = changing_in_port("shaking", 15) + [
+    report(0, "tsunami", "Bay", "3 m"),
+    report(0, "shaking", "Port", "weak"),
+    report(16, "shaking", "Hill", "4"),
+  ]
+
+  expect heard_when_breaking_off(60, reports) == [
+    "0 Leave Bay: waves of 3 m.",
+    "5 Intensity weak in Port.",
+    "20 Intensity 4 in Hill.",
+    "35 Again, leave Bay: waves of 3 m.",
+  ]
+}
+
+test "first news that's superseded at every try doesn't shut out an area that's been mentioned" {
+  reports = changing_in_port("shaking", 0)
+    + [report(0, "tsunami", "Bay", "3 m"), report(1, "shaking", "Bay", "weak")]
+  expect heard_when_breaking_off(30, reports)
+    == ["0 Leave Bay: waves of 3 m.", "10 Intensity weak in Bay."]
+}
+
+test "a line that's interrupted while it's still true keeps its turn" {
+  drill = samples.drill_with([
+    report(0, "shaking", "Port", "5"),
+    report(1, "shaking", "Hill", "4"),
+    report(2, "shaking", "Port", "5"),
+    report(2, "shaking", "Bay", "6"),
+  ])
+
+  var transcript = Transcript()
+  _ = transcript.cue(drill, 0s)
+  transcript.settle(1, :interrupted, 3s)
+  expect transcript.prompt(drill, 3s) == "Intensity 5 in Port."
 }
 
 test "a verdict can be repeated but not changed" {
