@@ -198,6 +198,8 @@ pub fn Model.see(edit self, status: Str, text: Str?) {
 
 pub fn Model.has_open_line(self) -> Bool { @open is not none }
 
+pub fn Model.has_superseded_line(self) -> Bool { @open is some(meaning) and not @is_true(meaning) }
+
 pub fn Model.settle(edit self, verdict: Verdict) {
   meaning = @open.take() else panic("no line is open")
   if verdict is :interrupted { return }
@@ -211,7 +213,7 @@ pub fn Model.settle(edit self, verdict: Verdict) {
   }
 }
 
-fn Model.take_step(edit self, edit transcript: Transcript, whole: Drill, step: Step) {
+pub fn Model.take_step(edit self, edit transcript: Transcript, whole: Drill, step: Step) {
   for action in step.actions() {
     drill = whole.so_far(@now)
     match action {

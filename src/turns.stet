@@ -1,9 +1,12 @@
 // What it means for lines to take turns, defined for claims. Like meaning.stet, none of this runs,
 // and it doesn't use the code's own way of sorting lines into queues.
 import ./choice { Queue }
-import ./drill { Drill }
+import ./drill { Drill, Report }
 import ./line { Line, Sentence }
-import ./meaning { heard, is_behind, is_repeat_due, is_urgent, last_heard_at, reaches }
+import ./meaning {
+  heard, is_behind, is_inside, is_repeat_due, is_true_throughout, is_urgent, known, last_heard_at,
+  latest_figure, reaches, stated,
+}
 
 // The queue whose turn the sentence uses.
 pub spec fn turn_used(drill: Drill, sentence: Sentence) -> Queue {
@@ -26,8 +29,26 @@ pub spec fn is_anyone_in(queue: Queue, drill: Drill, lines: [Line], now: Duratio
   }
 }
 
+// Whether the report gives another figure than the sentence does, for some area that it names.
+pub spec fn disagrees(drill: Drill, report: Report, sentence: Sentence) -> Bool {
+  report.topic == sentence.topic and report.figure != stated(sentence.statement) and any area: Int {
+    is_inside(drill.places, report.place, area) and reaches(drill, sentence, area)
+  }
+}
+
+// Whether the line was interrupted after such a report arrived while it was open.
+pub spec fn was_overtaken(drill: Drill, line: Line) -> Bool {
+  line.outcome is :interrupted(at) and any report in drill.reports {
+    line.offered_at < report.at <= at and disagrees(drill, report, line.sentence)
+  }
+}
+
+pub spec fn took_a_turn(drill: Drill, line: Line) -> Bool {
+  line.outcome is :confirmed(_) or was_overtaken(drill, line)
+}
+
 pub spec fn was_turn_of(queue: Queue, drill: Drill, line: Line) -> Bool {
-  line.outcome is :confirmed(_) and turn_used(drill, line.sentence) == queue
+  took_a_turn(drill, line) and turn_used(drill, line.sentence) == queue
 }
 
 // The position of the last line that used the queue's turn, or -1 if none has.
@@ -77,8 +98,8 @@ pub spec fn puts_unmentioned_first(
 }
 
 // The harm: reminders can't hold off corrections or news, and nor can either of those hold off the
-// rest. Urgent news apart, if three lines are confirmed while a queue is waiting, it has had a
-// turn.
+// rest. Urgent news apart, if three lines are confirmed or overtaken while a queue is waiting, it
+// has had a turn.
 pub proof fn no_queue_waits_for_three_lines(
   drill: Drill,
   lines: [Line],
@@ -94,11 +115,69 @@ pub proof fn no_queue_waits_for_three_lines(
   claim any index in first..=third { was_turn_of(waiting, drill, lines[index]) }
 }
 
-// Whether a confirmed line, other than urgent news, was chosen while the queue was waiting.
+// Whether a line that took a turn, other than urgent news, was chosen while the queue was waiting.
 spec fn was_chosen_while(waiting: Queue, drill: Drill, lines: [Line], index: Int) -> Bool {
   line = lines.get(index) else return false
-  line.outcome is :confirmed(_)
+  took_a_turn(drill, line)
     and turn_used(drill, line.sentence) is not :urgent
     and is_anyone_in(waiting, drill, lines[..index], line.offered_at)
     and is_in_turn(drill, lines[..index], line.sentence, line.offered_at)
+}
+
+// The harm: reports that change faster than they can be read can't keep the turn for one queue. If
+// the prompter could show a line as superseded at any time, it takes a turn whatever its verdict.
+pub proof fn a_superseded_line_takes_its_turn(
+  drill: Drill,
+  earlier: [Line],
+  line: Line,
+  superseded_at: Duration,
+) {
+  require is_true_throughout(drill, earlier, line.sentence, line.offered_at)
+  require not is_true_throughout(drill, earlier, line.sentence, superseded_at)
+  require match line.outcome {
+    :open => false
+    :confirmed(at) | :interrupted(at) => line.offered_at <= superseded_at <= at
+  }
+
+  claim took_a_turn(drill, line)
+
+  prove every area in 0..drill.places.area_count() {
+    if known(drill, line.sentence.topic, area, line.offered_at)
+        != known(drill, line.sentence.topic, area, superseded_at) {
+      any report in drill.reports {
+        line.offered_at < report.at <= superseded_at
+          and report.topic == line.sentence.topic
+          and is_inside(drill.places, report.place, area)
+          and report.figure == known(drill, line.sentence.topic, area, superseded_at)
+      }
+    }
+  } by {
+    a_change_has_a_report(
+      drill, drill.reports, line.sentence.topic, area, line.offered_at, superseded_at,
+    )
+  }
+}
+
+proof fn a_change_has_a_report(
+  drill: Drill,
+  reports: [Report],
+  topic: Int,
+  area: Int,
+  start: Duration,
+  end: Duration,
+) {
+  require start <= end
+
+  spec figure = latest_figure(drill.places, reports, topic, area, end)
+  claim figure == latest_figure(drill.places, reports, topic, area, start)
+    or any report in reports {
+      start < report.at <= end
+        and report.topic == topic
+        and is_inside(drill.places, report.place, area)
+        and report.figure == figure
+    }
+
+  if not reports.is_empty() {
+    a_change_has_a_report(drill, reports[..reports.size - 1], topic, area, start, end)
+  }
 }
