@@ -23,7 +23,8 @@ SPEC.md is a short brief, so these were decided here. The owner may want them ot
 4. A line that was interrupted counts as unheard.
 5. A new urgent instruction never waits behind other news, and I'm never told that there's nothing
    to say while an area is still owed news or a repeat. A repeat is offered only when it's due, and
-   repeats, corrections and other news never shut each other out.
+   repeats, corrections and other news never shut each other out. Nor does an area whose figure keeps
+   changing keep the turn from others that wait for the same kind of line, even if I break its lines off.
 6. An area's wait runs for exactly as long as what it has heard differs from what's known.
 7. Only I can say what I read, and that record is never rewritten. Only my trainer and I can see it,
    and only the trainer can see the reports ahead of time.
@@ -40,7 +41,7 @@ SPEC.md is a short brief, so these were decided here. The owner may want them ot
   areas with the same instruction, even if theirs isn't due yet.
 - A wait ends when a line is confirmed, and not when it's offered. A line that's out of date by then
   doesn't end it.
-- An interrupted line uses up no turn. A line that's still open at the finish counts as unheard.
+- A line that's still open at the finish counts as unheard.
 - A verdict can be sent again, but not changed. None is taken once the rehearsal has finished.
 - A rehearsal can't be paused, and its time passes while the server is down. If the machine's clock is
   set back, its time may stand still for a while.

@@ -6,6 +6,7 @@ import ./drill { Drill, Report }
 import ./line { Line, Sentence }
 import ./meaning { heard, is_inside, known, last_heard_at, latest_figure, reaches, stated }
 import ./standing { Standing, Waits }
+import ./turns { had_line_overtaken }
 import ./waiting {
   Tick, are_waits_of, confirmed_by, first_wait, last_wait, longest_wait, ticks_until, total_wait,
 }
@@ -18,7 +19,8 @@ pub spec fn is_board_of(board: Board, drill: Drill, lines: [Line], now: Duration
     and every topic, areas in board { shows(areas, drill, lines, topic, now) }
 }
 
-// Whether `areas` has what each area knows and has heard of the topic, and when it last heard it.
+// Whether `areas` has what each area knows and has heard of the topic, when it last heard it, and
+// whether a line for it was overtaken.
 pub spec fn shows(
   areas: [Standing],
   drill: Drill,
@@ -30,6 +32,7 @@ pub spec fn shows(
     standing.known == known(drill, topic, area, now)
       and standing.heard == heard(drill, lines, topic, area)
       and standing.heard_at == last_heard_at(drill, lines, topic, area)
+      and (standing.overtaken_at is not none) == had_line_overtaken(drill, lines, topic, area)
   }
 }
 
@@ -102,6 +105,7 @@ fn replay(drill: Drill, lines: [Line], topic: Int, now: Duration) -> List<Standi
     stop_gives_waits(running[area], areas[area], drill, arrived, lines, topic, area, now)
   }
 
+  note_overtaken(edit areas, drill, lines, topic)
   areas
 }
 
@@ -181,6 +185,24 @@ fn hear(edit areas: [Standing], drill: Drill, sentence: Sentence, heard_at: Dura
   for named in sentence.places {
     place = drill.places.all[named]
     for area in place.first_area..place.end_area { areas[area].hear(figure, heard_at) }
+  }
+}
+
+fn note_overtaken(edit areas: [Standing], drill: Drill, lines: [Line], topic: Int) {
+  claim every area, standing in areas {
+    standing == Standing { ..(old areas)[area], overtaken_at: standing.overtaken_at }
+      and (standing.overtaken_at is not none)
+        == ((old areas)[area].overtaken_at is not none
+          or had_line_overtaken(drill, lines, topic, area))
+  }
+
+  for line in lines {
+    if line.sentence.topic != topic { continue }
+    overtaken_at = line.overtaken_at(drill) else continue
+    for named in line.sentence.places {
+      place = drill.places.all[named]
+      for area in place.first_area..place.end_area { areas[area].overtaken_at = overtaken_at }
+    }
   }
 }
 

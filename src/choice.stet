@@ -13,8 +13,8 @@ import ./meaning {
 import ./standing { Standing }
 import ./topic { Topic }
 import ./turns {
-  awaits_first_news, is_anyone_in, is_in_turn, puts_unmentioned_first, turn_owed, turn_used,
-  latest_turn,
+  awaits_first_news, awaits_first_turn, is_anyone_in, is_in_turn, puts_unmentioned_first, turn_owed,
+  turn_used, latest_turn,
 }
 
 // Among queues that haven't had a turn yet, this is the order.
@@ -37,13 +37,30 @@ data Need {
   area: Size,
   statement: Statement,
   queue: Queue,
-  topics_heard: Size,  // how many topics the area has been mentioned on, which only ranks news
-  overdue: Duration,   // negative for a reminder that isn't due yet
+  topics_heard: Size,     // how many topics the area has been mentioned on, which only ranks news
+  overdue: Duration,      // negative for a reminder that isn't due yet
+  since_turn: Duration?,  // since the area last had a turn on this topic
   report: Size,
 }
 
+// A turn that leaves the area waiting sends it to the back of the queue. Otherwise one whose figure
+// keeps changing would be first for ever.
+fn Need.time_in_queue(self) -> Duration { min(@overdue, @since_turn else @overdue) }
+
 // The lowest goes first in its queue.
-fn Need.rank(self) -> (Int, Duration, Int) { (@topics_heard, 0s - @overdue, @report) }
+fn Need.rank(self) -> (Int, Duration, Int) { (@topics_heard, 0s - @time_in_queue(), @report) }
+
+// Whatever its rank, no need gets a second turn ahead of one that was waiting before its first.
+fn first_in_queue(queued: [Need]) -> Need {
+  claim queued.has(result)
+  claim every need in queued {
+    if need.since_turn is none { result.topics_heard <= need.topics_heard }
+  }
+
+  longest = queued.map(need => need.time_in_queue()).max() else panic("the queue is empty")
+  queued.filter(need => (need.since_turn else longest) >= longest).min_by(need => need.rank())
+    else panic("the longest in the queue has had no turn since it joined")
+}
 
 // A reminder is due in some area, anything else brings some area up to date, and nothing goes ahead
 // of urgent news.
@@ -90,9 +107,7 @@ pub fn next_sentence(drill: Drill, lines: [Line], board: Board, now: Duration) -
   }
 
   queue = try next_queue(drill, lines, due)
-  lead = due.filter(need => need.queue == queue).min_by(need => need.rank()) else {
-    panic("the queue that was chosen is empty")
-  }
+  lead = first_in_queue(due.filter(need => need.queue == queue))
 
   prove if is_urgent_news_waiting(drill, lines, now) { queue is :urgent }
   prove every waiting: Queue {
@@ -108,11 +123,11 @@ pub fn next_sentence(drill: Drill, lines: [Line], board: Board, now: Duration) -
   }
 
   prove every need in due {
-    if need.queue == queue { lead.topics_heard <= need.topics_heard }
+    if need.queue == queue and need.since_turn is none { lead.topics_heard <= need.topics_heard }
   }
 
   prove every area in 0..drill.places.area_count() {
-    if queue is :news and awaits_first_news(drill, lines, area, now) {
+    if queue is :news and awaits_first_turn(drill, lines, area, now) {
       awaits_first_news(drill, lines, lead.area, now)
     }
   }
@@ -142,13 +157,14 @@ fn next_queue(drill: Drill, lines: [Line], due: [Need]) -> Queue? {
   waiting.min_by(queue => last_turn(drill, lines, queue))
 }
 
-// The position of the queue's last confirmed line, or -1 if it has none.
+// The position of the queue's last confirmed or overtaken line, or -1 if it has none.
 fn last_turn(drill: Drill, lines: [Line], queue: Queue) -> Int {
   claim result == latest_turn(drill, lines, queue)
 
-  lines.find_last_where(
-    line => line.outcome is :confirmed(_) and queue_of(drill, line.sentence) == queue
-  ) else -1
+  lines.find_last_where(line => {
+    queue_of(drill, line.sentence) == queue
+      and (line.outcome is :confirmed(_) or line.overtaken_at(drill) is not none)
+  }) else -1
 }
 
 spec fn describes(need: Need, drill: Drill, board: Board, now: Duration) -> Bool {
@@ -157,6 +173,7 @@ spec fn describes(need: Need, drill: Drill, board: Board, now: Duration) -> Bool
     and board[need.topic][need.area].statement() == need.statement
     and need.queue == queue_for(is_urgent(drill, need.topic), need.statement)
     and time_overdue(drill.topics[need.topic], board[need.topic][need.area], now) == need.overdue
+    and (need.since_turn is none) == (board[need.topic][need.area].turn_at() is none)
     and if need.queue is :news {
       (need.topics_heard == 0) == every areas in board { areas.get(need.area)?.heard_at is none }
     }
@@ -191,6 +208,7 @@ fn list_needs(drill: Drill, board: Board, now: Duration) -> List<Need> {
         queue,
         topics_heard: if queue is :news { topics_heard[area] } else { 0 },
         overdue,
+        since_turn: standing.turn_at().map(turn_at => now - turn_at),
         report: standing.report,
       })
     }
@@ -202,13 +220,6 @@ fn list_needs(drill: Drill, board: Board, now: Duration) -> List<Need> {
 // How long the area has been owed a sentence on this topic, or none if it never will be as things
 // stand.
 fn time_overdue(topic: Topic, standing: Standing, now: Duration) -> Duration? {
-  silence = standing.heard_at.map(heard_at => now - heard_at)
-  if not standing.is_waiting() { return (try silence) - (try topic.urgent).repeat_after }
-
-  // A line that was out of date by its end doesn't end the wait, but it does send the area to the
-  // back of the queue. Otherwise one whose figure keeps changing would be first for ever.
-  match silence {
-    some(since_heard) => min(standing.waits.current, since_heard)
-    none => standing.waits.current
-  }
+  if standing.is_waiting() { return standing.waits.current }
+  now - (try standing.heard_at) - (try topic.urgent).repeat_after
 }

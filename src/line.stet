@@ -1,5 +1,6 @@
 // A sentence for the announcer, and what became of it.
-import ./drill { Drill, Figure }
+import ./drill { Drill, Figure, Report }
+import ./turns { disagrees, was_overtaken }
 
 pub type Statement =
   | news(Figure)
@@ -22,6 +23,30 @@ pub data Sentence { topic: Size, statement: Statement, places: List<Size> }
 pub type Outcome = open | confirmed(at: Duration) | interrupted(at: Duration)
 
 pub data Line { sentence: Sentence, offered_at: Duration, outcome: Outcome = :open }
+
+// When the line was interrupted, if a report had disagreed with it since it was offered. Such a
+// line is unheard, but it has had its turn. Otherwise a figure that changes faster than it can be
+// read would be offered for ever, and nothing else would.
+pub fn Line.overtaken_at(self, drill: Drill) -> Duration? {
+  claim (result is not none) == was_overtaken(drill, self)
+
+  :interrupted(at) = @outcome else return none
+  from = drill.reports.partition_point(report => report.at <= @offered_at)
+  for report in drill.reports[from..] {
+    if report.at > at { break }
+    if @sentence.disagrees_with(drill, report) { return at }
+  }
+
+  none
+}
+
+fn Sentence.disagrees_with(self, drill: Drill, report: Report) -> Bool {
+  claim result == disagrees(drill, report, self)
+
+  report.topic == @topic
+    and report.figure != @statement.figure()
+    and @places.any(place => drill.places.overlap(place, report.place))
+}
 
 // The words to read out, which come from the trainer's script alone.
 pub fn Sentence.words(self, drill: Drill) -> Text {

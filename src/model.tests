@@ -30,6 +30,7 @@ pub data Listener {
   heard: Text? = none,
   heard_at: Duration? = none,
   first_heard_at: Duration? = none,
+  turn_at: Duration = 0s,  // when a line for them last took a turn
   waited: List<Span> = [],
 }
 
@@ -66,7 +67,8 @@ pub type Model {
   pub readonly listeners: List<Listener>,  // by topic, and then by area
   pub readonly now: Duration = 0s,
   open: Meaning? = none,
-  turns: List<Text> = [],  // the queue of each confirmed line
+  is_overtaken: Bool = false,  // whether a report has disagreed with the open line
+  turns: List<Text> = [],      // the queue of each line that took a turn
 }
 
 pub fn Model.new(scene: Scene) -> Model {
@@ -86,6 +88,11 @@ fn Model.take_reports(edit self) {
       if listener.topic == report.topic and @scene.contains(report.place, listener.area) {
         listener.known = report.value
       }
+    }
+
+    if @open is some(meaning) and meaning.topic == report.topic and meaning.value != report.value {
+      named = @under(meaning.topic, meaning.places)
+      if named.any(it => @scene.contains(report.place, it.area)) { @is_overtaken = true }
     }
   }
 }
@@ -122,22 +129,22 @@ fn Model.queue_of(self, meaning: Meaning) -> Text {
   if meaning.kind == "news" { "news" } else { "correction" }
 }
 
-// `rank` is lowest for whoever should be first in the queue.
-data Debt { queue: Text, rank: (Int, Duration) }
+// `since` is when they joined the queue. `mentions` counts only for news.
+data Debt { queue: Text, mentions: Int = 0, since: Duration, turn_at: Duration }
 
 fn Model.debt(self, listener: Listener) -> Debt? {
-  repeat_after = @scene.topics[listener.topic]
+  (repeat_after, turn_at) = (@scene.topics[listener.topic], listener.turn_at)
   if not listener.is_behind() {
     due = (try listener.heard_at) + (try repeat_after)
     if listener.heard is none or due > @now { return none }
-    return Debt { queue: "reminder", rank: (0, due) }
+    return Debt { queue: "reminder", since: max(due, turn_at), turn_at }
   }
 
-  since = max(@now - listener.waits(@now).current, listener.heard_at else 0s)
-  if repeat_after is not none { return Debt { queue: "urgent", rank: (0, since) } }
-  if listener.heard is not none { return Debt { queue: "correction", rank: (0, since) } }
+  since = max(@now - listener.waits(@now).current, turn_at)
+  if repeat_after is not none { return Debt { queue: "urgent", since, turn_at } }
+  if listener.heard is not none { return Debt { queue: "correction", since, turn_at } }
   mentions = @listeners.count(it => it.area == listener.area and it.heard_at is not none)
-  Debt { queue: "news", rank: (mentions, since) }
+  Debt { queue: "news", mentions, since, turn_at }
 }
 
 // The line is from the queue whose turn it is, and reaches whoever is first in that queue.
@@ -151,8 +158,13 @@ fn Model.check_order(self, meaning: Meaning) {
     if waiting == "urgent" { -2 } else { @turns.find_last_where(turn => turn == waiting) else -1 }
   }) == queue
 
-  first = debts.filter(debt => debt.queue == queue).min_by(debt => debt.rank)
-  expect @under(meaning.topic, meaning.places).any(listener => @debt(listener) == first)
+  queued = debts.filter(debt => debt.queue == queue)
+  contenders = queued.filter(debt => queued.all(other => debt.turn_at <= other.since))
+  firsts = contenders.filter(
+    debt => contenders.all(other => (debt.mentions, debt.since) <= (other.mentions, other.since))
+  )
+  expect @under(meaning.topic, meaning.places)
+    .any(it => @debt(it) is some(debt) and firsts.has(debt))
 }
 
 fn Model.needing(self, meaning: Meaning, places: [Int]) -> Int {
@@ -202,11 +214,14 @@ pub fn Model.has_superseded_line(self) -> Bool { @open is some(meaning) and not 
 
 pub fn Model.settle(edit self, verdict: Verdict) {
   meaning = @open.take() else panic("no line is open")
-  if verdict is :interrupted { return }
+  was_overtaken = replace(edit @is_overtaken, false)
+  if verdict is :interrupted and not was_overtaken { return }
   @turns.push(@queue_of(meaning))
   for edit listener in @listeners {
     is_named = meaning.places.any(place => @scene.contains(place, listener.area))
     if listener.topic != meaning.topic or not is_named { continue }
+    listener.turn_at = @now
+    if verdict is :interrupted { continue }
     listener.heard = meaning.value
     listener.heard_at = @now
     if listener.first_heard_at is none { listener.first_heard_at = @now }

@@ -8,6 +8,7 @@ import json { Json }
 import unicode
 import server/store
 import ./input { Phrase, invalid }
+import ./meaning { is_inside }
 import ./nesting {
   all_areas, all_places, are_distinct, areas_under, is_map_of, places_under, stand_for, stands_for,
 }
@@ -72,6 +73,19 @@ fn Places.add(edit self, new_places: [NewPlace], path: Str, level: Int, edit nam
 }
 
 pub fn Places.area_count(self) -> Size { @area_names.size }
+
+// Whether two places, given as indexes into `all`, have an area in common.
+pub fn Places.overlap(self, one: Size, other: Size) -> Bool {
+  claim result == any area: Int { is_inside(self, one, area) and is_inside(self, other, area) }
+
+  (a, b) = (@all[one], @all[other])
+  spec first = max(a.first_area, b.first_area)
+  prove if first < min(a.end_area, b.end_area) {
+    is_inside(self, one, first) and is_inside(self, other, first)
+  }
+
+  max(a.first_area, b.first_area) < min(a.end_area, b.end_area)
+}
 
 // Whether the area is the place, or lies inside it. `place` is an index into `all`.
 pub fn Places.covers(self, place: Int, area: Int) -> Bool {

@@ -34,18 +34,16 @@ fn has_heard_since(listener: Listener, time: Duration) -> Bool {
   listener.heard_at is some(at) and at > time
 }
 
-test "figures that never stop changing don't keep other areas from their lines" (
-  plan: drawn.Plan,
-  first: Restless,
-  more: MoreRestless,
+// `breaks_off` says whether the announcer interrupts a line that's superseded, or reads on.
+fn check_steady_areas(
+  take scene: Scene,
+  places: [Restless],
   line_seconds: Seconds,
   breaks_off: Bool,
 ) {
-  var scene = plan.scene()
-
   // There's time for every repeat to fall due, and then for four lines to each area on each topic.
   end = drawn.last_second + 40 + 4 * scene.areas().size * scene.topics.size * line_seconds
-  changes = ([first] + more).flat_map(restless => restless.reports(scene, end))
+  changes = places.flat_map(restless => restless.reports(scene, end))
   scene.reports.extend(changes)
   drill = Drill(scene.script())
   var model = Model(scene), transcript = Transcript()
@@ -78,4 +76,21 @@ test "figures that never stop changing don't keep other areas from their lines" 
     is_broken_off = breaks_off and model.has_superseded_line()
     model.take_step(edit transcript, drill, if is_broken_off { :interrupt } else { :confirm })
   }
+}
+
+test "figures that never stop changing don't keep other areas from their lines" (
+  plan: drawn.Plan,
+  first: Restless,
+  more: MoreRestless,
+  line_seconds: Seconds,
+  breaks_off: Bool,
+) {
+  check_steady_areas(plan.scene(), [first] + more, line_seconds, breaks_off)
+}
+
+test "a figure that keeps being withdrawn doesn't shut out an area that's been mentioned more" {
+  reports = List.filled_by(3, topic => Report { at: 0s, topic, place: 0, value: "#0" })
+  scene = Scene { depths: [0, 0], topics: [none, none, none], reports, max_names: 1 }
+  restless = Restless { topic: 0, place: 1, period: 1, values: [some(0), none] }
+  check_steady_areas(scene, [restless], line_seconds: 1, breaks_off: false)
 }

@@ -17,11 +17,20 @@ pub data Standing {
   report: Size = 0,  // the position of the report that `known` came from
   heard: Figure? = none,
   heard_at: Duration? = none,
+  overtaken_at: Duration? = none,  // when a line for it was last overtaken by a report
   waits: Waits = Waits {},
   timed_to: Duration = 0s,  // `waits` covers the time up to here
 }
 
 pub fn Standing.is_waiting(self) -> Bool { @heard != @known }
+
+// When it last had a turn on the topic, whether or not it heard the line.
+pub fn Standing.turn_at(self) -> Duration? {
+  match (@heard_at, @overtaken_at) {
+    (some(heard_at), some(overtaken_at)) => max(heard_at, overtaken_at)
+    else => @heard_at else @overtaken_at
+  }
+}
 
 // This includes news that was withdrawn before anyone heard it.
 pub fn Standing.has_had_news(self) -> Bool {

@@ -81,7 +81,23 @@ pub spec fn awaits_first_news(drill: Drill, lines: [Line], area: Int, now: Durat
     and any topic in 0..drill.topics.size { turn_owed(drill, lines, topic, area, now) == :news }
 }
 
-// While any area awaits its first news, each turn for news goes to such an area.
+pub spec fn had_line_overtaken(drill: Drill, lines: [Line], topic: Int, area: Int) -> Bool {
+  any line in lines {
+    line.sentence.topic == topic
+      and reaches(drill, line.sentence, area)
+      and was_overtaken(drill, line)
+  }
+}
+
+// Whether it's also owed some of that news on a topic where it hasn't had a line overtaken.
+pub spec fn awaits_first_turn(drill: Drill, lines: [Line], area: Int, now: Duration) -> Bool {
+  awaits_first_news(drill, lines, area, now) and any topic in 0..drill.topics.size {
+    turn_owed(drill, lines, topic, area, now) == :news
+      and not had_line_overtaken(drill, lines, topic, area)
+  }
+}
+
+// While any area awaits its first turn, each turn for news goes to one that awaits its first news.
 pub spec fn puts_unmentioned_first(
   drill: Drill,
   lines: [Line],
@@ -90,7 +106,7 @@ pub spec fn puts_unmentioned_first(
 ) -> Bool {
   areas = drill.places.area_count()
   if turn_used(drill, sentence) is :news
-      and any area in 0..areas { awaits_first_news(drill, lines, area, now) } {
+      and any area in 0..areas { awaits_first_turn(drill, lines, area, now) } {
     any area in 0..areas {
       reaches(drill, sentence, area) and awaits_first_news(drill, lines, area, now)
     }
