@@ -4,10 +4,16 @@
 SPEC.md is a short brief, so these were decided here. The owner may want them otherwise.
 - **How are the three demands balanced?** An urgent instruction that's new, changed or withdrawn
   always goes first. After those, corrections, repeats and other news take turns. So urgent reports
-  that keep changing faster than they can be read do hold up everything else.
-- **What if a figure is superseded while its line is on the prompter?** The line isn't shown again,
-  but the announcer may already have read it, so they still have to say whether they did. If they
-  confirm it, it counts as heard, and a correction follows.
+  that keep changing faster than they can be read do hold up everything else, even the repeat of
+  another area's warning. The alternative is for an instruction that has only changed to take turns.
+- **Should an urgent instruction cut into the line on the prompter?** It doesn't, and the announcer
+  isn't told of it until they confirm or interrupt that line. `next` could say that one is waiting.
+- **Should a steady area get a line to itself, if those that it shares keep being superseded?** It
+  doesn't, since that would split up regions. So while neighbours keep taking its figure and leaving
+  it again, an announcer who breaks off every superseded line never finishes that area's.
+- **What if a figure is superseded while its line is on the prompter?** The line isn't shown again
+  unless the figure comes back, but the announcer may already have read it, so they still have to say
+  whether they did. If they confirm it, it counts as heard, and a correction follows.
 - **What if a line is interrupted after its figure was said?** It counts as wholly unheard, as
   SPEC.md says, so that figure gets no correction.
 - **May a correction say the superseded figure?** Yes, and it has to, as the thing that was wrong.
@@ -21,10 +27,10 @@ SPEC.md is a short brief, so these were decided here. The owner may want them ot
    never replaced silently.
 3. A region is named only when the sentence is true of every area in it.
 4. A line that was interrupted counts as unheard.
-5. A new urgent instruction never waits behind other news, and I'm never told that there's nothing
-   to say while an area is still owed news or a repeat. A repeat is offered only when it's due, and
-   repeats, corrections and other news never shut each other out. Nor does an area whose figure keeps
-   changing keep the turn from others that wait for the same kind of line, even if I break its lines off.
+5. No other news is started while a new urgent instruction waits, and I'm never told that there's
+   nothing to say while an area is still owed news or a repeat. A repeat is offered only when it's
+   due, and repeats, corrections and other news never shut each other out. Nor does an area whose
+   figure keeps changing take every turn of its kind, even if I break off each of its lines.
 6. An area's wait runs for exactly as long as what it has heard differs from what's known.
 7. Only I can say what I read, and that record is never rewritten. Only my trainer and I can see it,
    and only the trainer can see the reports ahead of time.
@@ -44,7 +50,7 @@ SPEC.md is a short brief, so these were decided here. The owner may want them ot
 - A line that's still open at the finish counts as unheard.
 - A verdict can be sent again, but not changed. None is taken once the rehearsal has finished.
 - A rehearsal can't be paused, and its time passes while the server is down. If the machine's clock is
-  set back, its time may stand still for a while.
+  set back, its time may stand still for a while. If it's set forward, even to undo that, it jumps.
 - Showing a running rehearsal's waits saves its time, so that's refused while the disk is full.
 - A drill can't be edited, nor deleted while it has rehearsals.
 - Drills and rehearsals belong to the trainer, and go with their account. A rehearsal outlasts its
