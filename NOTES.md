@@ -11,14 +11,6 @@ SPEC.md is a short brief, so these were decided here. The owner may want them ot
 - **Should a steady area get a line to itself, if those that it shares keep being superseded?** It
   doesn't, since that would split up regions. So while neighbours keep taking its figure and leaving
   it again, an announcer who breaks off every superseded line never finishes that area's.
-- **What if a figure is superseded while its line is on the prompter?** The line isn't shown again
-  unless the figure comes back, but the announcer may already have read it, so they still have to say
-  whether they did. If they confirm it, it counts as heard, and a correction follows.
-- **What if a line is interrupted after its figure was said?** It counts as wholly unheard, as
-  SPEC.md says, so that figure gets no correction.
-- **May a correction say the superseded figure?** Yes, and it has to, as the thing that was wrong.
-- **Who may train whom?** Anyone who can reach the server may join, and may name any member as an
-  announcer, who isn't asked first. That suits a newsroom's own network, and not the open internet.
 
 ## Rules that must always hold
 1. I'm never offered a figure that a later report has replaced or withdrawn, or one that hasn't been
@@ -40,6 +32,11 @@ SPEC.md is a short brief, so these were decided here. The owner may want them ot
   the area or its region. When two areas have waited equally, the one whose report came first leads.
 - Figures are text, and are compared exactly, so "5" and "5.0" differ. A report has to spell its place
   and its topic exactly too.
+- A line that's superseded on the prompter isn't shown again unless its figure comes back. The
+  announcer still has to say whether they read it. If they confirm it, it counts as heard, and a
+  correction follows.
+- An interrupted line is wholly unheard, even if its figure was said, so that gets no correction.
+- A correction says the old figure, as the thing that was wrong.
 - A figure that changes and changes back before its correction is offered needs none.
 - A region is named only if that saves a name. Its news may include areas that have heard the same
   figure already, but a correction includes only areas that heard the wrong one.
@@ -52,6 +49,8 @@ SPEC.md is a short brief, so these were decided here. The owner may want them ot
 - A rehearsal can't be paused, and its time passes while the server is down. If the machine's clock is
   set back, its time may stand still for a while. If it's set forward, even to undo that, it jumps.
 - Showing a running rehearsal's waits saves its time, so that's refused while the disk is full.
+- Anyone who can reach the server may join, and may name any member as an announcer, who isn't asked
+  first.
 - A drill can't be edited, nor deleted while it has rehearsals.
 - Drills and rehearsals belong to the trainer, and go with their account. A rehearsal outlasts its
   announcer's account, with a null name.
