@@ -1,0 +1,77 @@
+// The owner's own rehearsals, on a coast of three towns and Hilltop.
+import ./drill { Drill, NewReport, Script }
+import ./input { Phrase }
+import ./places { NewPlace }
+import ./samples { report }
+import ./template { TemplateText }
+import ./topic { NewTopic, NewUrgency }
+import ./transcript { Transcript, Verdict }
+
+fn new_topic(name: Phrase, urgent: NewUrgency?) -> NewTopic {
+  NewTopic {
+    name,
+    news: TemplateText("{name} \{value} in \{places}."),
+    correction: TemplateText("{name} \{value} not \{previous} in \{places}."),
+    withdrawal: TemplateText("No {name} \{previous} in \{places}."),
+    urgent,
+  }
+}
+
+fn script(reports: [NewReport], repeat_seconds: u8 = 60) -> Script {
+  towns: List<Phrase> = ["Portsea", "Gull Bay", "Cape Wren"]
+  urgency = NewUrgency { repeat_seconds, reminder: `Again tsunami {value} in {places}.` }
+  Script {
+    title: "Cases",
+    places: [
+      NewPlace { name: "the coast", places: towns.map(name => NewPlace { name }) },
+      NewPlace { name: "Hilltop" },
+    ],
+    topics: [new_topic("tsunami", urgency), new_topic("shaking", none)],
+    reports,
+  }
+}
+
+// A tsunami report for the place at every second from 0 to 14.
+fn every_second(place: Str, figure: fn(Int) -> Int) -> List<NewReport> {
+  List.filled_by(15, second => report(u16(second), "tsunami", place, Phrase("{figure(second)}")))
+}
+
+// The first `count` lines, if each is settled 1.1 seconds after it's offered. One that's superseded
+// by then is marked so, and gets the verdict `if_superseded`. The others are confirmed.
+fn bulletin(written: Script, count: Int, if_superseded: Verdict) -> List<Text> {
+  drill = Drill(written)
+  var transcript = Transcript(), said = List<Text>(), now = 0s
+  for number in 1..=count {
+    :read(sentence) = transcript.cue(drill, now) else return said + ["nothing"]
+    now += 1_100ms
+    is_superseded = transcript.cue(drill, now) is :superseded
+    said.push(sentence.words(drill) + if is_superseded { " (superseded)" } else { "" })
+    transcript.settle(number, if is_superseded { if_superseded } else { :confirmed }, now)
+  }
+
+  said
+}
+
+test "a town hears its warning though two others keep taking its figure and leaving it" {
+  reports = [report(0, "tsunami", "Gull Bay", "5")]
+    + every_second("Portsea", second => 5 + second % 2)
+    + every_second("Hilltop", second => 6 - second % 2)
+  expect bulletin(script(reports), 2, :interrupted)
+    == ["tsunami 5 in Portsea and Gull Bay. (superseded)", "tsunami 5 in Gull Bay."]
+}
+
+test "two towns keep their place when a report about a third overtakes their line" {
+  reports = [
+    report(0, "shaking", "the coast", "5"),
+    report(0, "shaking", "Hilltop", "4"),
+    report(1, "shaking", "Portsea", "6"),
+  ]
+
+  expect bulletin(script(reports), 5, :interrupted) == [
+    "shaking 5 in the coast. (superseded)",
+    "shaking 5 in Gull Bay and Cape Wren.",
+    "shaking 4 in Hilltop.",
+    "shaking 6 in Portsea.",
+    "nothing",
+  ]
+}
