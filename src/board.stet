@@ -6,7 +6,7 @@ import ./drill { Drill, Report }
 import ./line { Line, Sentence }
 import ./meaning { heard, is_inside, known, last_heard_at, latest_figure, reaches, stated }
 import ./standing { Standing, Waits }
-import ./turns { had_line_overtaken }
+import ./turns { has_lost_turn }
 import ./waiting {
   Tick, are_waits_of, confirmed_by, first_wait, last_wait, longest_wait, ticks_until, total_wait,
 }
@@ -20,7 +20,7 @@ pub spec fn is_board_of(board: Board, drill: Drill, lines: [Line], now: Duration
 }
 
 // Whether `areas` has what each area knows and has heard of the topic, when it last heard it, and
-// whether a line for it was overtaken.
+// whether it has lost a turn.
 pub spec fn shows(
   areas: [Standing],
   drill: Drill,
@@ -32,7 +32,7 @@ pub spec fn shows(
     standing.known == known(drill, topic, area, now)
       and standing.heard == heard(drill, lines, topic, area)
       and standing.heard_at == last_heard_at(drill, lines, topic, area)
-      and (standing.overtaken_at is not none) == had_line_overtaken(drill, lines, topic, area)
+      and (standing.overtaken_at is not none) == has_lost_turn(drill, lines, topic, area, now)
   }
 }
 
@@ -105,7 +105,7 @@ fn replay(drill: Drill, lines: [Line], topic: Int, now: Duration) -> List<Standi
     stop_gives_waits(running[area], areas[area], drill, arrived, lines, topic, area, now)
   }
 
-  note_overtaken(edit areas, drill, lines, topic)
+  note_overtaken(edit areas, drill, lines, topic, proof_only(now))
   areas
 }
 
@@ -188,12 +188,18 @@ fn hear(edit areas: [Standing], drill: Drill, sentence: Sentence, heard_at: Dura
   }
 }
 
-fn note_overtaken(edit areas: [Standing], drill: Drill, lines: [Line], topic: Int) {
+fn note_overtaken(
+  edit areas: [Standing],
+  drill: Drill,
+  lines: [Line],
+  topic: Int,
+  now: ProofOnly<Duration>,
+) {
   claim every area, standing in areas {
     standing == Standing { ..(old areas)[area], overtaken_at: standing.overtaken_at }
       and (standing.overtaken_at is not none)
         == ((old areas)[area].overtaken_at is not none
-          or had_line_overtaken(drill, lines, topic, area))
+          or has_lost_turn(drill, lines, topic, area, now))
   }
 
   for line in lines {

@@ -14,7 +14,7 @@ import ./standing { Standing }
 import ./topic { Topic }
 import ./turns {
   awaits_first_news, awaits_first_turn, is_anyone_in, is_in_turn, puts_unmentioned_first, turn_owed,
-  turn_used, latest_turn,
+  turn_used, latest_turn, shields_steady_areas,
 }
 
 // Among queues that haven't had a turn yet, this is the order.
@@ -91,6 +91,8 @@ pub fn next_sentence(drill: Drill, lines: [Line], board: Board, now: Duration) -
   claim if result is some(sentence) {
     is_in_turn(drill, lines, sentence, now) and puts_unmentioned_first(drill, lines, sentence, now)
   }
+
+  claim if result is some(sentence) { shields_steady_areas(drill, lines, sentence, now) }
 
   needs = list_needs(drill, board, now)
   due = needs.filter(need => need.queue is not :reminders or need.overdue >= 0s)

@@ -8,10 +8,14 @@ import ./transcript { Transcript }
 type Seconds = u8 where 1 <= it <= 3
 type Values = List<u8?> where it.size <= 4
 
-// A place whose figure goes round `values`, or is always new if there are none. It's never one of
-// the plan's figures, so it shares no line with an area that's steady.
-data Restless { topic: u8, place: u8, period: Seconds, values: Values }
+// A place whose figure goes round `values`, or is always new if there are none. If those are among
+// the plan's figures, it may share a line with an area that's steady.
+data Restless { topic: u8, place: u8, period: Seconds, values: Values, has_plan_figures: Bool }
 type MoreRestless = List<Restless> where it.size <= 2
+
+fn Restless.figure(self, value: u8) -> Text {
+  if @has_plan_figures { "#{value % 3}" } else { "~{value}" }
+}
 
 fn Restless.reports(self, scene: Scene, until: Int) -> List<Report> {
   List.filled_by(until / @period + 1, index => Report {
@@ -21,7 +25,7 @@ fn Restless.reports(self, scene: Scene, until: Int) -> List<Report> {
     value: if @values.is_empty() {
       "~{index}"
     } else {
-      @values[index % @values.size].map(value => "~{value}")
+      @values[index % @values.size].map(value => @figure(value))
     },
   })
 }
@@ -88,9 +92,47 @@ test "figures that never stop changing don't keep other areas from their lines" 
   check_steady_areas(plan.scene(), [first] + more, line_seconds, breaks_off)
 }
 
+type Neighbours = List<u8> where 2 <= it.size <= 3
+
+test "neighbours that pass a steady area's figure between them don't keep it from its line" (
+  plan: drawn.Plan,
+  topic: u8,
+  neighbours: Neighbours,
+  other_value: u8?,
+  line_seconds: Seconds,
+  breaks_off: Bool,
+) {
+  var scene = plan.scene()
+  for place in scene.areas() {
+    at = drawn.last_second * 1s
+    scene.reports.push(Report { at, topic: Int(topic) % scene.topics.size, place, value: "#0" })
+  }
+
+  places = List.filled_by(neighbours.size, index => Restless {
+    topic,
+    place: neighbours[index],
+    period: line_seconds,
+    values: Values(List.filled_by(neighbours.size, turn => if turn == index {
+      some(0)
+    } else {
+      other_value
+    })),
+    has_plan_figures: true,
+  })
+
+  check_steady_areas(scene, places, line_seconds, breaks_off)
+}
+
 test "a figure that keeps being withdrawn doesn't shut out an area that's been mentioned more" {
   reports = List.filled_by(3, topic => Report { at: 0s, topic, place: 0, value: "#0" })
   scene = Scene { depths: [0, 0], topics: [none, none, none], reports, max_names: 1 }
-  restless = Restless { topic: 0, place: 1, period: 1, values: [some(0), none] }
+  restless = Restless {
+    topic: 0,
+    place: 1,
+    period: 1,
+    values: [some(0), none],
+    has_plan_figures: false,
+  }
+
   check_steady_areas(scene, [restless], line_seconds: 1, breaks_off: false)
 }

@@ -7,7 +7,7 @@ import ./drill { Drill }
 import ./line { Line, Sentence }
 import ./meaning { is_nothing_owed, is_true, is_true_throughout, reaches }
 import ./standing { Standing }
-import ./turns { is_in_turn, puts_unmentioned_first }
+import ./turns { is_in_turn, puts_unmentioned_first, shields_steady_areas }
 
 const max_lines = 5_000
 
@@ -70,6 +70,7 @@ pub fn Transcript.cue(edit self, drill: Drill, now: Duration) -> Cue {
         and choice.is_worth_saying(drill, old @lines, sentence, now)
         and is_in_turn(drill, old @lines, sentence, now)
         and puts_unmentioned_first(drill, old @lines, sentence, now)
+        and shields_steady_areas(drill, old @lines, sentence, now)
     } else {
       @lines == old @lines
     }

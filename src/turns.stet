@@ -81,19 +81,55 @@ pub spec fn awaits_first_news(drill: Drill, lines: [Line], area: Int, now: Durat
     and any topic in 0..drill.topics.size { turn_owed(drill, lines, topic, area, now) == :news }
 }
 
-pub spec fn had_line_overtaken(drill: Drill, lines: [Line], topic: Int, area: Int) -> Bool {
-  any line in lines {
-    line.sentence.topic == topic
-      and reaches(drill, line.sentence, area)
-      and was_overtaken(drill, line)
+// Whether the area's figure has been the same at every moment from `since` to `now`. A rehearsal
+// has no time before zero.
+pub spec fn has_stood_still(
+  drill: Drill,
+  topic: Int,
+  area: Int,
+  since: Duration,
+  now: Duration,
+) -> Bool {
+  since >= 0s and every time: Duration {
+    if since <= time <= now {
+      known(drill, topic, area, time) == known(drill, topic, area, now)
+    }
   }
 }
 
-// Whether it's also owed some of that news on a topic where it hasn't had a line overtaken.
+pub spec fn is_line_for(drill: Drill, line: Line, topic: Int, area: Int) -> Bool {
+  line.sentence.topic == topic and reaches(drill, line.sentence, area)
+}
+
+// Whether the line was overtaken, and counts as the area's turn since its own figure has changed.
+pub spec fn lost_turn_on(drill: Drill, line: Line, topic: Int, area: Int, now: Duration) -> Bool {
+  is_line_for(drill, line, topic, area)
+    and was_overtaken(drill, line)
+    and not has_stood_still(drill, topic, area, line.offered_at, now)
+}
+
+// Whether the line was overtaken, though the area's own figure has stood still.
+pub spec fn is_steady_in(drill: Drill, line: Line, topic: Int, area: Int, now: Duration) -> Bool {
+  is_line_for(drill, line, topic, area)
+    and was_overtaken(drill, line)
+    and has_stood_still(drill, topic, area, line.offered_at, now)
+}
+
+pub spec fn has_lost_turn(
+  drill: Drill,
+  lines: [Line],
+  topic: Int,
+  area: Int,
+  now: Duration,
+) -> Bool {
+  any line in lines { lost_turn_on(drill, line, topic, area, now) }
+}
+
+// Whether it awaits its first news, and is owed some on a topic where it hasn't lost a turn.
 pub spec fn awaits_first_turn(drill: Drill, lines: [Line], area: Int, now: Duration) -> Bool {
   awaits_first_news(drill, lines, area, now) and any topic in 0..drill.topics.size {
     turn_owed(drill, lines, topic, area, now) == :news
-      and not had_line_overtaken(drill, lines, topic, area)
+      and not has_lost_turn(drill, lines, topic, area, now)
   }
 }
 
@@ -111,6 +147,63 @@ pub spec fn puts_unmentioned_first(
       reaches(drill, sentence, area) and awaits_first_news(drill, lines, area, now)
     }
   }
+}
+
+// Whether the area is steady in the line, and has heard nothing on the topic since.
+pub spec fn is_left_waiting_by(
+  drill: Drill,
+  lines: [Line],
+  line: Line,
+  topic: Int,
+  area: Int,
+  now: Duration,
+) -> Bool {
+  is_steady_in(drill, line, topic, area, now)
+    and if last_heard_at(drill, lines, topic, area) is some(at) { at <= line.offered_at }
+}
+
+// An area that a line left waiting shares the sentence with none whose figure has changed since.
+pub spec fn shields_steady_areas(
+  drill: Drill,
+  lines: [Line],
+  sentence: Sentence,
+  now: Duration,
+) -> Bool {
+  every area in 0..drill.places.area_count() {
+    every other in 0..drill.places.area_count() {
+      every line in lines {
+        if reaches(drill, sentence, area)
+            and reaches(drill, sentence, other)
+            and is_left_waiting_by(drill, lines, line, sentence.topic, area, now) {
+          has_stood_still(drill, sentence.topic, other, line.offered_at, now)
+        }
+      }
+    }
+  }
+}
+
+// The harm: no neighbour supersedes two of the lines that a steady area is waiting for, so the area
+// runs out of neighbours that could. The neighbour's figure changed while `spoiled` was open.
+pub proof fn no_neighbour_spoils_two_lines(
+  drill: Drill,
+  lines: [Line],
+  spoiled: Line,
+  changed_at: Duration,
+  area: Int,
+  neighbour: Int,
+  sentence: Sentence,
+  now: Duration,
+) {
+  spec topic = sentence.topic
+
+  require 0 <= area < drill.places.area_count() and 0 <= neighbour < drill.places.area_count()
+  require lines.has(spoiled) and is_left_waiting_by(drill, lines, spoiled, topic, area, now)
+  require spoiled.offered_at <= changed_at <= now
+  require known(drill, topic, neighbour, changed_at)
+    != known(drill, topic, neighbour, spoiled.offered_at)
+  require shields_steady_areas(drill, lines, sentence, now)
+
+  claim not (reaches(drill, sentence, area) and reaches(drill, sentence, neighbour))
 }
 
 // The harm: reminders can't hold off corrections or news, and nor can either of those hold off the
