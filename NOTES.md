@@ -8,9 +8,6 @@ SPEC.md is a short brief, so these were decided here. The owner may want them ot
   another area's warning. The alternative is for an instruction that has only changed to take turns.
 - **Should an urgent instruction cut into the line on the prompter?** It doesn't, and the announcer
   isn't told of it until they confirm or interrupt that line. `next` could say that one is waiting.
-- **Should a steady area get a line to itself, if those that it shares keep being superseded?** It
-  doesn't, since that would split up regions. So while neighbours keep taking its figure and leaving
-  it again, an announcer who breaks off every superseded line never finishes that area's.
 
 ## Rules that must always hold
 1. I'm never offered a figure that a later report has replaced or withdrawn, or one that hasn't been
@@ -26,10 +23,17 @@ SPEC.md is a short brief, so these were decided here. The owner may want them ot
 6. An area's wait runs for exactly as long as what it has heard differs from what's known.
 7. Only I can say what I read, and that record is never rewritten. Only my trainer and I can see it,
    and only the trainer can see the reports ahead of time.
+8. An area whose own figure stands still gets to hear it, however its neighbours' figures change, so
+   long as I read each first warning to the end.
 
 ## Other rules
 - Of two reports for an area at the same time, the later in the drill's list wins, whether it names
-  the area or its region. When two areas have waited equally, the one whose report came first leads.
+  the area or its region. When two areas have waited equally, the one whose latest report came first
+  leads, even if that report only repeated the figure.
+- An area's figure has changed if it's first reported, replaced or withdrawn, even if it then comes
+  back. A report that repeats it, or that's overridden at the same instant, is no change.
+- An area that could share a line with either a steady area or one that has changed goes with
+  whichever the line takes in first.
 - Figures are text, and are compared exactly, so "5" and "5.0" differ. A report has to spell its place
   and its topic exactly too.
 - A line that's superseded on the prompter isn't shown again unless its figure comes back. The

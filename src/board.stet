@@ -207,7 +207,9 @@ fn note_overtaken(
     overtaken_at = line.overtaken_at(drill) else continue
     for named in line.sentence.places {
       place = drill.places.all[named]
-      for area in place.first_area..place.end_area { areas[area].overtaken_at = overtaken_at }
+      for area in place.first_area..place.end_area {
+        areas[area].miss(line.offered_at, overtaken_at)
+      }
     }
   }
 }

@@ -75,3 +75,34 @@ test "two towns keep their place when a report about a third overtakes their lin
     "nothing",
   ]
 }
+
+test "a steady town is grouped with the rest, but not under a region with one that has changed" {
+  reports = [
+    report(0, "shaking", "Gull Bay", "5"),
+    report(0, "shaking", "Cape Wren", "5"),
+    report(0, "shaking", "Hilltop", "5"),
+    report(1, "shaking", "Hilltop", "6"),
+    report(1, "shaking", "the coast", "5"),
+  ]
+
+  expect bulletin(script(reports), 2, :interrupted) == [
+    "shaking 5 in Gull Bay, Cape Wren and Hilltop. (superseded)",
+    "shaking 5 in Gull Bay and Cape Wren.",
+  ]
+}
+
+test "a town is still steady if its region's report is overridden at the same instant" {
+  reports = [
+    report(0, "shaking", "the coast", "5"),
+    report(1, "shaking", "Hilltop", "4"),
+    report(1, "shaking", "the coast", "6"),
+    report(1, "shaking", "Gull Bay", "5"),
+  ]
+
+  expect bulletin(script(reports), 4, :interrupted) == [
+    "shaking 5 in the coast. (superseded)",
+    "shaking 5 in Gull Bay.",
+    "shaking 4 in Hilltop.",
+    "shaking 6 in Portsea and Cape Wren.",
+  ]
+}

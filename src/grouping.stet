@@ -5,8 +5,27 @@ import ./meaning { is_inside, is_true }
 import ./places { Places }
 import ./standing { Standing }
 
-// Names as many of the `wanted` areas as fit in one sentence, from the first on. `areas` is where
-// each area stands on the sentence's topic, and each wanted one has to need the statement.
+// What decides whether some areas may share a sentence: the latest change to any of their figures,
+// and the earliest time since which any of them has been steady.
+data Company { changed_at: Duration = 0s, steady_since: Duration = forever }
+
+fn Company.joined_by(self, areas: [Standing]) -> Company {
+  var joined = self
+  for standing in areas {
+    joined.changed_at = max(joined.changed_at, standing.known_since())
+    if standing.steady_since is some(since) {
+      joined.steady_since = min(joined.steady_since, since)
+    }
+  }
+
+  joined
+}
+
+// An area whose figure has changed may change again, and cost a steady one another line.
+fn Company.may_share(self) -> Bool { @changed_at <= @steady_since }
+
+// Names as many of the `wanted` areas as may share one sentence and fit in it, from the first on.
+// `areas` is where each area stands on the topic, and each wanted one has to need the statement.
 pub fn name_areas(
   drill: Drill,
   areas: [Standing],
@@ -20,11 +39,15 @@ pub fn name_areas(
 
   claim result.size <= drill.name_list.max_names
 
-  var named = List<Size>()
+  var named = List<Size>(), company = Company {}
   for area in wanted {
     if named.size == drill.name_list.max_names { break }
     if named.any(place => drill.places.covers(place, area)) { continue }
-    named.push(best_name(drill.places, areas, statement, area))
+    if not company.joined_by(areas[area..area + 1]).may_share() { continue }
+    best = best_name(drill.places, areas, statement, area, company)
+    place = drill.places.all[best]
+    company = company.joined_by(areas[place.first_area..place.end_area])
+    named.push(best)
   }
 
   named.sorted()
@@ -41,10 +64,16 @@ pub spec fn is_true_of(
   }
 }
 
-// Of the places around `area` that the statement is true of throughout, returns the one that
-// reaches the most areas that need it. In a tie that's the smallest, so a region is only named if
-// that saves a name.
-fn best_name(places: Places, areas: [Standing], statement: Statement, area: Size) -> Size {
+// Of the places around `area` that the statement is true of throughout, and that may join the
+// company, returns the one that reaches the most areas that need it. In a tie that's the smallest,
+// so a region is only named if that saves a name.
+fn best_name(
+  places: Places,
+  areas: [Standing],
+  statement: Statement,
+  area: Size,
+  company: Company,
+) -> Size {
   claim is_inside(places, result, area) and is_true_of(places, result, areas, statement)
 
   var best: Size? = none, best_reach = 0
@@ -52,6 +81,7 @@ fn best_name(places: Places, areas: [Standing], statement: Statement, area: Size
     if not places.covers(index, area) { continue }
     inside = areas[place.first_area..place.end_area]
     if not inside.all(standing => standing.allows(statement)) { continue }
+    if not company.joined_by(inside).may_share() { continue }
     reach = inside.count(standing => standing.statement() == statement)
     if reach > best_reach {
       best = index

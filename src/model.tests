@@ -22,19 +22,41 @@ fn understand(text: Str) -> Meaning {
 
 data Span { start: Duration, end: Duration }
 
+// A line that took its kind's turn, as one of its areas saw it.
+data Attempt { offered_at: Duration, settled_at: Duration, is_heard: Bool }
+
 // One area's listeners, on one topic.
 pub data Listener {
   topic: Int,
   area: Int,
   known: Text? = none,
+  changes: List<Duration> = [],  // each time that `known` changed
   heard: Text? = none,
   heard_at: Duration? = none,
   first_heard_at: Duration? = none,
-  turn_at: Duration = 0s,  // when a line for them last took a turn
+  attempts: List<Attempt> = [],
   waited: List<Span> = [],
 }
 
 pub fn Listener.is_behind(self) -> Bool { @heard != @known }
+
+fn Listener.has_changed_since(self, time: Duration) -> Bool { @changes.any(at => at > time) }
+
+fn Listener.turns(self) -> List<Attempt> {
+  @attempts.filter(attempt => attempt.is_heard or @has_changed_since(attempt.offered_at))
+}
+
+// Since they last heard a line, this is the first overtaken one in which they're steady.
+fn Listener.first_steady_line(self) -> Attempt? {
+  unheard_from = (@attempts.find_last_where(attempt => attempt.is_heard) else -1) + 1
+  @attempts[unheard_from..].first_where(attempt => not @has_changed_since(attempt.offered_at))
+}
+
+fn may_share(listeners: [Listener]) -> Bool {
+  listeners.filter_map(listener => listener.first_steady_line()).all(line => {
+    not listeners.any(other => other.has_changed_since(line.offered_at))
+  })
+}
 
 // Whether the line is true for these listeners.
 fn Listener.accepts(self, meaning: Meaning) -> Bool {
@@ -67,6 +89,7 @@ pub type Model {
   pub readonly listeners: List<Listener>,  // by topic, and then by area
   pub readonly now: Duration = 0s,
   open: Meaning? = none,
+  offered_at: Duration = 0s,
   is_overtaken: Bool = false,  // whether a report has disagreed with the open line
   turns: List<Text> = [],      // the queue of each line that took a turn
 }
@@ -82,6 +105,7 @@ pub fn Model.new(scene: Scene) -> Model {
 }
 
 fn Model.take_reports(edit self) {
+  before = @listeners.map(listener => listener.known)
   for report in @scene.reports {
     if report.at != @now { continue }
     for edit listener in @listeners {
@@ -94,6 +118,10 @@ fn Model.take_reports(edit self) {
       named = @under(meaning.topic, meaning.places)
       if named.any(it => @scene.contains(report.place, it.area)) { @is_overtaken = true }
     }
+  }
+
+  for index in 0..before.size {
+    if @listeners[index].known != before[index] { @listeners[index].changes.push(@now) }
   }
 }
 
@@ -133,7 +161,8 @@ fn Model.queue_of(self, meaning: Meaning) -> Text {
 data Debt { queue: Text, mentions: Int = 0, since: Duration, turn_at: Duration }
 
 fn Model.debt(self, listener: Listener) -> Debt? {
-  (repeat_after, turn_at) = (@scene.topics[listener.topic], listener.turn_at)
+  (repeat_after, turn_at) =
+    (@scene.topics[listener.topic], listener.turns().last()?.settled_at else 0s)
   if not listener.is_behind() {
     due = (try listener.heard_at) + (try repeat_after)
     if listener.heard is none or due > @now { return none }
@@ -171,18 +200,23 @@ fn Model.needing(self, meaning: Meaning, places: [Int]) -> Int {
   @under(meaning.topic, places).count(listener => listener.needs(meaning))
 }
 
-// The line reaches all who need it, if there's room, by as few names as it can.
+// The line reaches all who need it and may share it, if there's room, by as few names as it can.
 fn Model.check_names(self, meaning: Meaning) {
   everywhere = List.filled_by(@scene.place_count(), place => place)
-  reach = @needing(meaning, meaning.places)
-  expect meaning.places.size <= @scene.max_names
-  expect meaning.places.size == @scene.max_names or reach == @needing(meaning, everywhere)
+  reached = @under(meaning.topic, meaning.places)
+  expect meaning.places.size <= @scene.max_names and may_share(reached)
+  expect meaning.places.size == @scene.max_names or @under(meaning.topic, everywhere).all(it => {
+    not it.needs(meaning) or reached.has(it) or not may_share(reached + [it])
+  })
+
   for named in meaning.places {
     own = @needing(meaning, [named])
     expect own > 0 and meaning.places.count(place => @scene.contains(place, named)) == 1
     for other in everywhere.filter(place => place != named) {
       if @scene.contains(named, other) { expect @needing(meaning, [other]) < own }
-      if @scene.contains(other, named) and @is_true(Meaning { ..meaning, places: [other] }) {
+      if @scene.contains(other, named)
+          and @is_true(Meaning { ..meaning, places: [other] })
+          and may_share(reached + @under(meaning.topic, [other])) {
         expect @needing(meaning, [other]) == own
       }
     }
@@ -198,6 +232,7 @@ pub fn Model.see(edit self, status: Str, text: Str?) {
     if @open is none {
       @check_order(meaning)
       @check_names(meaning)
+      @offered_at = @now
     }
 
     @open = meaning
@@ -220,8 +255,9 @@ pub fn Model.settle(edit self, verdict: Verdict) {
   for edit listener in @listeners {
     is_named = meaning.places.any(place => @scene.contains(place, listener.area))
     if listener.topic != meaning.topic or not is_named { continue }
-    listener.turn_at = @now
-    if verdict is :interrupted { continue }
+    is_heard = verdict is :confirmed
+    listener.attempts.push(Attempt { offered_at: @offered_at, settled_at: @now, is_heard })
+    if not is_heard { continue }
     listener.heard = meaning.value
     listener.heard_at = @now
     if listener.first_heard_at is none { listener.first_heard_at = @now }

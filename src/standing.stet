@@ -14,15 +14,24 @@ pub data Waits {
 
 pub data Standing {
   known: Figure? = none,
-  report: Size = 0,  // the position of the report that `known` came from
+  report: Size = 0,         // the position of the report that `known` came from
+  earlier: Figure? = none,  // what was known just before `timed_to`
+  earlier_since: Duration = 0s,
   heard: Figure? = none,
   heard_at: Duration? = none,
-  overtaken_at: Duration? = none,  // when a line for it was last overtaken by a report
+  overtaken_at: Duration? = none,  // when it last lost a turn to a line that was overtaken
+  steady_since: Duration? = none,  // when the first line that has left it waiting was offered
   waits: Waits = Waits {},
   timed_to: Duration = 0s,  // `waits` covers the time up to here
 }
 
 pub fn Standing.is_waiting(self) -> Bool { @heard != @known }
+
+// When its figure last changed. A report that repeats the figure is no change, and nor is one
+// that's overridden at the same instant.
+pub fn Standing.known_since(self) -> Duration {
+  if @known == @earlier { @earlier_since } else { @timed_to }
+}
 
 // When it last had a turn on the topic, whether or not it heard the line.
 pub fn Standing.turn_at(self) -> Duration? {
@@ -71,6 +80,16 @@ pub fn Standing.hear(edit self, figure: Figure?, at: Duration) {
   @heard_at = at
 }
 
+// Takes in a line for this area that was overtaken, once it's up to date with all else. That line
+// was its turn only if its own figure has changed. If not, it's steady, and keeps its place.
+pub fn Standing.miss(edit self, offered_at: Duration, overtaken_at: Duration) {
+  if @known_since() > offered_at {
+    @overtaken_at = overtaken_at
+  } else if (@heard_at else offered_at) <= offered_at {
+    @steady_since = min(@steady_since else offered_at, offered_at)
+  }
+}
+
 // Brings the waits up to `now`, which is the last step.
 pub fn Standing.stop(edit self, now: Duration) {
   @pass_time(now)
@@ -84,6 +103,8 @@ fn Standing.pass_time(edit self, now: Duration) {
 
   if now == @timed_to { return }
   passed = now - @timed_to
+  @earlier_since = @known_since()
+  @earlier = @known
   @timed_to = now
   if not @is_waiting() {
     @waits.current = 0s
