@@ -106,3 +106,49 @@ test "a town is still steady if its region's report is overridden at the same in
     "shaking 6 in Portsea and Cape Wren.",
   ]
 }
+
+fn changing_in_portsea() -> List<NewReport> { every_second("Portsea", second => second) }
+
+fn warning_beside_a_changing_one() -> Script {
+  steady = [report(0, "tsunami", "Gull Bay", "A"), report(0, "shaking", "Hilltop", "5")]
+  script(steady + changing_in_portsea(), repeat_seconds: 3)
+}
+
+test "a warning that keeps changing lets news and another's repeat through" {
+  expect bulletin(warning_beside_a_changing_one(), 8, :confirmed) == [
+    "tsunami A in Gull Bay.",
+    "tsunami 1 in Portsea. (superseded)",
+    "tsunami 2 not 1 in Portsea. (superseded)",
+    "shaking 5 in Hilltop.",
+    "tsunami 4 not 2 in Portsea. (superseded)",
+    "tsunami 5 not 4 in Portsea. (superseded)",
+    "Again tsunami A in Gull Bay.",
+    "tsunami 7 not 5 in Portsea. (superseded)",
+  ]
+}
+
+test "a first warning goes first however often it's broken off" {
+  expect bulletin(warning_beside_a_changing_one(), 6, :interrupted)[1..]
+    == List.filled_by(5, index => "tsunami {index + 1} in Portsea. (superseded)")
+}
+
+test "a change doesn't wait if no ordinary line is owed" {
+  expect bulletin(script(changing_in_portsea(), repeat_seconds: 3), 4, :confirmed) == [
+    "tsunami 0 in Portsea. (superseded)",
+    "tsunami 1 not 0 in Portsea. (superseded)",
+    "tsunami 2 not 1 in Portsea. (superseded)",
+    "tsunami 3 not 2 in Portsea. (superseded)",
+  ]
+}
+
+test "a first warning that's never finished doesn't bury another town's change" {
+  reports = [
+    report(0, "shaking", "Hilltop", "5"),
+    report(0, "tsunami", "Gull Bay", "A"),
+    report(2, "tsunami", "Gull Bay", "B"),
+    report(4, "tsunami", "Gull Bay", "C"),
+  ]
+
+  expect bulletin(script(reports + changing_in_portsea()), 6, :interrupted)
+    .has("tsunami C not B in Gull Bay.")
+}
