@@ -6,16 +6,14 @@ import ./board { Board, is_board_of }
 import ./drill { Drill }
 import ./grouping
 import ./line { Line, Sentence, Statement }
-import ./meaning {
-  gives_due_repeat, is_nothing_owed, is_true_throughout, is_urgent, is_urgent_news_waiting,
-  tells_news,
-}
+import ./meaning { gives_due_repeat, is_nothing_owed, is_true_throughout, is_urgent, tells_news }
 import ./standing { Standing }
 import ./topic { Topic }
 import ./turns {
   awaits_first_news, awaits_first_turn, is_anyone_in, is_in_turn, puts_unmentioned_first, turn_owed,
   turn_used, latest_turn, shields_steady_areas,
 }
+import ./urgency { heeds_urgency }
 
 // Among queues that haven't had a turn yet, this is the order.
 pub type Queue = urgent | corrections | reminders | news
@@ -62,22 +60,18 @@ fn first_in_queue(queued: [Need]) -> Need {
     else panic("the longest in the queue has had no turn since it joined")
 }
 
-// A reminder is due in some area, anything else brings some area up to date, and nothing goes ahead
-// of urgent news.
+// A reminder is due in some area, and anything else brings some area up to date.
 pub spec fn is_worth_saying(
   drill: Drill,
   lines: [Line],
   sentence: Sentence,
   now: Duration,
 ) -> Bool {
-  (if sentence.statement is :reminder(_) {
+  if sentence.statement is :reminder(_) {
     gives_due_repeat(drill, lines, sentence, now)
   } else {
     tells_news(drill, lines, sentence, now)
-  })
-    and if is_urgent_news_waiting(drill, lines, now) {
-      is_urgent(drill, sentence.topic) and tells_news(drill, lines, sentence, now)
-    }
+  }
 }
 
 // Returns none if nothing is due.
@@ -92,6 +86,7 @@ pub fn next_sentence(drill: Drill, lines: [Line], board: Board, now: Duration) -
     is_in_turn(drill, lines, sentence, now) and puts_unmentioned_first(drill, lines, sentence, now)
   }
 
+  claim if result is some(sentence) { heeds_urgency(drill, lines, sentence, now) }
   claim if result is some(sentence) { shields_steady_areas(drill, lines, sentence, now) }
 
   needs = list_needs(drill, board, now)
@@ -111,7 +106,6 @@ pub fn next_sentence(drill: Drill, lines: [Line], board: Board, now: Duration) -
   queue = try next_queue(drill, lines, due)
   lead = first_in_queue(due.filter(need => need.queue == queue))
 
-  prove if is_urgent_news_waiting(drill, lines, now) { queue is :urgent }
   prove every waiting: Queue {
     if queue is not :urgent and is_anyone_in(waiting, drill, lines, now) {
       latest_turn(drill, lines, queue) <= latest_turn(drill, lines, waiting)

@@ -127,13 +127,6 @@ pub spec fn is_nothing_owed(drill: Drill, lines: [Line], now: Duration) -> Bool 
   }
 }
 
-pub spec fn is_urgent_news_waiting(drill: Drill, lines: [Line], now: Duration) -> Bool {
-  any topic in 0..drill.topics.size {
-    is_urgent(drill, topic)
-      and any area in 0..drill.places.area_count() { is_behind(drill, lines, topic, area, now) }
-  }
-}
-
 // Whether the sentence reaches an area that's behind on its topic.
 pub spec fn tells_news(drill: Drill, lines: [Line], sentence: Sentence, now: Duration) -> Bool {
   any area in 0..drill.places.area_count() {

@@ -245,6 +245,12 @@ pub fn Model.see(edit self, status: Str, text: Str?) {
 
 pub fn Model.has_open_line(self) -> Bool { @open is not none }
 
+pub fn Model.has_urgent_line(self) -> Bool {
+  @open is some(meaning) and @queue_of(meaning) == "urgent"
+}
+
+pub fn Model.has_first_warning(self) -> Bool { @has_urgent_line() and @open?.kind == "news" }
+
 pub fn Model.has_superseded_line(self) -> Bool { @open is some(meaning) and not @is_true(meaning) }
 
 pub fn Model.settle(edit self, verdict: Verdict) {

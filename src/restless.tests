@@ -38,47 +38,67 @@ fn has_heard_since(listener: Listener, time: Duration) -> Bool {
   listener.heard_at is some(at) and at > time
 }
 
-// `breaks_off` says whether the announcer interrupts a line that's superseded, or reads on.
-fn check_steady_areas(
-  take scene: Scene,
-  places: [Restless],
-  line_seconds: Seconds,
-  breaks_off: Bool,
-) {
+// What the announcer does with a line that's superseded.
+type Habit = reads_on | breaks_off | finishes_first_warnings
+
+fn Habit.breaks_off_line(self, model: Model) -> Bool {
+  match self {
+    :reads_on => false
+    :breaks_off => model.has_superseded_line()
+    :finishes_first_warnings => model.has_superseded_line() and not model.has_first_warning()
+  }
+}
+
+fn check_steady_areas(take scene: Scene, places: [Restless], line_seconds: Seconds, habit: Habit) {
   // There's time for every repeat to fall due, and then for four lines to each area on each topic.
-  end = drawn.last_second + 40 + 4 * scene.areas().size * scene.topics.size * line_seconds
-  changes = places.flat_map(restless => restless.reports(scene, end))
+  lines_for_all = 4 * scene.areas().size * scene.topics.size
+  end = drawn.last_second + 40 + lines_for_all * line_seconds
+  changes = places.flat_map(restless => restless.reports(scene, 2 * end))
   scene.reports.extend(changes)
   drill = Drill(scene.script())
   var model = Model(scene), transcript = Transcript()
 
-  // Urgent news goes ahead of all else, so while it keeps changing only urgent news is promised.
-  is_urgent_only = changes.any(report => scene.topics[report.topic] is not none)
+  // A first warning goes ahead of all that's ordinary, for as long as it's never finished.
+  has_restless_warning = changes.any(report => scene.topics[report.topic] is not none)
+  is_urgent_only = has_restless_warning and habit is :breaks_off
   is_steady =
     model.listeners.map(listener => not changes.any(report => is_about(scene, report, listener)))
 
+  // Once every repeat is due, changing warnings put off the deadline for ordinary lines, but only
+  // so many may come in a row.
+  var ordinary_end = end, urgent_run = 0
   last_report = drawn.last_second * 1s
   loop {
-    var is_anyone_left = false
+    var is_urgent_left = false, is_ordinary_left = false
     for index, listener in model.listeners {
+      if not is_steady[index] { continue }
       is_urgent = scene.topics[listener.topic] is not none
-      is_owed_news = listener.is_behind() and (is_urgent or not is_urgent_only)
-      is_owed_repeat = is_urgent
-        and not is_urgent_only
-        and listener.known is not none
-        and not has_heard_since(listener, last_report)
-      if is_steady[index] and (is_owed_news or is_owed_repeat) { is_anyone_left = true }
+      is_owed_repeat =
+        is_urgent and listener.known is not none and not has_heard_since(listener, last_report)
+      if listener.is_behind() and is_urgent {
+        is_urgent_left = true
+      } else if (listener.is_behind() or is_owed_repeat) and not is_urgent_only {
+        is_ordinary_left = true
+      }
     }
 
-    if model.now > last_report and not is_anyone_left { break }
-    expect model.now < end * 1s
+    if model.now > last_report and not is_urgent_left and not is_ordinary_left { break }
+    expect model.now < if is_urgent_left { end * 1s } else { ordinary_end * 1s }
+    expect urgent_run <= lines_for_all
 
     for step in [drawn.Step.ask, :pause(Pause { seconds: line_seconds }), :ask] {
       model.take_step(edit transcript, drill, step)
     }
 
-    is_broken_off = breaks_off and model.has_superseded_line()
-    model.take_step(edit transcript, drill, if is_broken_off { :interrupt } else { :confirm })
+    if has_restless_warning and model.has_urgent_line() and model.now > last_report + 30s {
+      ordinary_end += line_seconds
+      if not is_urgent_only { urgent_run += 1 }
+    } else {
+      urgent_run = 0
+    }
+
+    verdict: drawn.Step = if habit.breaks_off_line(model) { :interrupt } else { :confirm }
+    model.take_step(edit transcript, drill, verdict)
   }
 }
 
@@ -87,9 +107,9 @@ test "figures that never stop changing don't keep other areas from their lines" 
   first: Restless,
   more: MoreRestless,
   line_seconds: Seconds,
-  breaks_off: Bool,
+  habit: Habit,
 ) {
-  check_steady_areas(plan.scene(), [first] + more, line_seconds, breaks_off)
+  check_steady_areas(plan.scene(), [first] + more, line_seconds, habit)
 }
 
 type Neighbours = List<u8> where 2 <= it.size <= 3
@@ -100,7 +120,7 @@ test "neighbours that pass a steady area's figure between them don't keep it fro
   neighbours: Neighbours,
   other_value: u8?,
   line_seconds: Seconds,
-  breaks_off: Bool,
+  habit: Habit,
 ) {
   var scene = plan.scene()
   for place in scene.areas() {
@@ -120,7 +140,7 @@ test "neighbours that pass a steady area's figure between them don't keep it fro
     has_plan_figures: true,
   })
 
-  check_steady_areas(scene, places, line_seconds, breaks_off)
+  check_steady_areas(scene, places, line_seconds, habit)
 }
 
 test "a figure that keeps being withdrawn doesn't shut out an area that's been mentioned more" {
@@ -134,5 +154,5 @@ test "a figure that keeps being withdrawn doesn't shut out an area that's been m
     has_plan_figures: false,
   }
 
-  check_steady_areas(scene, [restless], line_seconds: 1, breaks_off: false)
+  check_steady_areas(scene, [restless], line_seconds: 1, habit: :reads_on)
 }

@@ -8,6 +8,7 @@ import ./line { Line, Sentence }
 import ./meaning { is_nothing_owed, is_true, is_true_throughout, reaches }
 import ./standing { Standing }
 import ./turns { is_in_turn, puts_unmentioned_first, shields_steady_areas }
+import ./urgency { heeds_urgency }
 
 const max_lines = 5_000
 
@@ -62,12 +63,13 @@ pub fn Transcript.cue(edit self, drill: Drill, now: Duration) -> Cue {
     }
   }
 
-  // At most a new open line is added. It's urgent if any urgent news is waiting, and otherwise it's
+  // At most a new open line is added. It's urgent if an urgent line is ready, and otherwise it's
   // one whose turn has come.
   claim if succeeds {
     if result is :read(sentence) and not had_open_line {
       @lines == old @lines + [Line { sentence, offered_at: now }]
         and choice.is_worth_saying(drill, old @lines, sentence, now)
+        and heeds_urgency(drill, old @lines, sentence, now)
         and is_in_turn(drill, old @lines, sentence, now)
         and puts_unmentioned_first(drill, old @lines, sentence, now)
         and shields_steady_areas(drill, old @lines, sentence, now)

@@ -65,7 +65,7 @@ pub spec fn latest_turn(drill: Drill, lines: [Line], queue: Queue) -> Int {
 pub spec fn is_in_turn(drill: Drill, lines: [Line], sentence: Sentence, now: Duration) -> Bool {
   used = turn_used(drill, sentence)
   used is :urgent or every waiting: Queue {
-    if waiting != used and is_anyone_in(waiting, drill, lines, now) {
+    if waiting != used and waiting is not :urgent and is_anyone_in(waiting, drill, lines, now) {
       every earlier in 0..lines.size {
         if was_turn_of(used, drill, lines[earlier]) {
           any later in earlier..lines.size { was_turn_of(waiting, drill, lines[later]) }

@@ -1,0 +1,111 @@
+// When an urgent line goes first and when it waits, defined for claims. None of this runs.
+//
+// An urgent line is an instruction that's new, changed or withdrawn. Any other is ordinary.
+import ./drill { Drill }
+import ./line { Line, Sentence }
+import ./meaning { heard, is_behind, is_owed, is_urgent, reaches }
+import ./turns { is_line_for, lost_turn_on, took_a_turn, turn_owed, turn_used, was_overtaken }
+
+pub spec fn was_ordinary_turn(drill: Drill, line: Line) -> Bool {
+  took_a_turn(drill, line) and turn_used(drill, line.sentence) is not :urgent
+}
+
+// The position of the first line after the last ordinary one that took a turn.
+pub spec fn urgent_run_start(drill: Drill, lines: [Line]) -> Int {
+  (lines.find_last_where(line => was_ordinary_turn(drill, line)) else -1) + 1
+}
+
+pub spec fn was_turn_for(drill: Drill, line: Line, topic: Int, area: Int, now: Duration) -> Bool {
+  (is_line_for(drill, line, topic, area) and line.outcome is :confirmed(_))
+    or lost_turn_on(drill, line, topic, area, now)
+}
+
+// How many turns the area has had on the topic since an ordinary line last took one.
+pub spec fn urgent_turns(drill: Drill, lines: [Line], topic: Int, area: Int, now: Duration) -> Int {
+  lines[urgent_run_start(drill, lines)..].count(line => was_turn_for(drill, line, topic, area, now))
+}
+
+pub spec fn is_ordinary_line_owed(drill: Drill, lines: [Line], now: Duration) -> Bool {
+  any topic in 0..drill.topics.size {
+    any area in 0..drill.places.area_count() {
+      turn_owed(drill, lines, topic, area, now) is some(queue) and queue is not :urgent
+    }
+  }
+}
+
+pub spec fn is_first_warning_owed(drill: Drill, lines: [Line], now: Duration) -> Bool {
+  any topic in 0..drill.topics.size {
+    any area in 0..drill.places.area_count() {
+      is_urgent(drill, topic)
+        and is_behind(drill, lines, topic, area, now)
+        and heard(drill, lines, topic, area) is none
+    }
+  }
+}
+
+pub spec fn was_unfinished_warning(drill: Drill, line: Line) -> Bool {
+  is_urgent(drill, line.sentence.topic)
+    and line.sentence.statement is :news(_)
+    and was_overtaken(drill, line)
+}
+
+// Whether the last two turns both went to first warnings that were overtaken.
+pub spec fn are_warnings_stalled(drill: Drill, lines: [Line]) -> Bool {
+  last = lines.find_last_where(line => took_a_turn(drill, line)) else return false
+  previous = lines[..last].find_last_where(line => took_a_turn(drill, line)) else return false
+  was_unfinished_warning(drill, lines[last]) and was_unfinished_warning(drill, lines[previous])
+}
+
+// Whether the area is owed an urgent line that doesn't have to wait.
+pub spec fn goes_first(drill: Drill, lines: [Line], topic: Int, area: Int, now: Duration) -> Bool {
+  turn_owed(drill, lines, topic, area, now) == :urgent
+    and (heard(drill, lines, topic, area) is none
+      or urgent_turns(drill, lines, topic, area, now) < 2
+      or not is_ordinary_line_owed(drill, lines, now)
+      or (is_first_warning_owed(drill, lines, now) and are_warnings_stalled(drill, lines)))
+}
+
+pub spec fn is_urgent_line_ready(drill: Drill, lines: [Line], now: Duration) -> Bool {
+  any topic in 0..drill.topics.size {
+    any area in 0..drill.places.area_count() { goes_first(drill, lines, topic, area, now) }
+  }
+}
+
+// An urgent line is for some area that goes first, and an ordinary one is started only if none
+// does.
+pub spec fn heeds_urgency(drill: Drill, lines: [Line], sentence: Sentence, now: Duration) -> Bool {
+  if turn_used(drill, sentence) is :urgent {
+    any area in 0..drill.places.area_count() {
+      reaches(drill, sentence, area) and goes_first(drill, lines, sentence.topic, area, now)
+    }
+  } else {
+    not is_urgent_line_ready(drill, lines, now)
+  }
+}
+
+// The harm: an area that hasn't been warned never waits behind the start of an ordinary line.
+pub proof fn nothing_ordinary_precedes_a_first_warning(
+  drill: Drill,
+  lines: [Line],
+  sentence: Sentence,
+  now: Duration,
+) {
+  require heeds_urgency(drill, lines, sentence, now) and is_first_warning_owed(drill, lines, now)
+  claim is_urgent(drill, sentence.topic) and sentence.statement is not :reminder(_)
+}
+
+// The harm: warnings that only change can't shut out the rest. While an ordinary line is owed and
+// nobody is owed a first warning, each urgent line is for an area that has had at most one turn
+// since the last ordinary line's, so they run out.
+pub proof fn changes_run_out_of_turns(
+  drill: Drill,
+  lines: [Line],
+  sentence: Sentence,
+  now: Duration,
+) {
+  require heeds_urgency(drill, lines, sentence, now) and turn_used(drill, sentence) is :urgent
+  require is_ordinary_line_owed(drill, lines, now) and not is_first_warning_owed(drill, lines, now)
+  claim any area in 0..drill.places.area_count() {
+    reaches(drill, sentence, area) and urgent_turns(drill, lines, sentence.topic, area, now) <= 1
+  }
+}
