@@ -2,10 +2,6 @@
 
 ## Open questions
 SPEC.md is a short brief, so these were decided here. The owner may want them otherwise.
-- **How are the three demands balanced?** An urgent instruction that's new, changed or withdrawn
-  always goes first. After those, corrections, repeats and other news take turns. So urgent reports
-  that keep changing faster than they can be read do hold up everything else, even the repeat of
-  another area's warning. The alternative is for an instruction that has only changed to take turns.
 - **Should an urgent instruction cut into the line on the prompter?** It doesn't, and the announcer
   isn't told of it until they confirm or interrupt that line. `next` could say that one is waiting.
 
@@ -16,10 +12,11 @@ SPEC.md is a short brief, so these were decided here. The owner may want them ot
    never replaced silently.
 3. A region is named only when the sentence is true of every area in it.
 4. A line that was interrupted counts as unheard.
-5. No other news is started while a new urgent instruction waits, and I'm never told that there's
-   nothing to say while an area is still owed news or a repeat. A repeat is offered only when it's
-   due, and repeats, corrections and other news never shut each other out. Nor does an area whose
-   figure keeps changing take every turn of its kind, even if I break off each of its lines.
+5. No ordinary line is started while an area is owed its first warning, and I'm never told that
+   there's nothing to say while an area is still owed news or a repeat. A repeat is offered only when
+   it's due. Repeats, corrections and other news never shut each other out, and a warning that only
+   changes never shuts them out. Nor does an area whose figure keeps changing take every turn of its
+   kind, even if I break off each of its lines.
 6. An area's wait runs for exactly as long as what it has heard differs from what's known.
 7. Only I can say what I read, and that record is never rewritten. Only my trainer and I can see it,
    and only the trainer can see the reports ahead of time.
@@ -34,6 +31,8 @@ SPEC.md is a short brief, so these were decided here. The owner may want them ot
   back. A report that repeats it, or that's overridden at the same instant, is no change.
 - An area that could share a line with either a steady area or one that has changed goes with
   whichever the line takes in first.
+- A warning that follows a withdrawal which the area heard is a first warning again.
+- Every area under a line's names has a turn when it's confirmed, even one that had heard it before.
 - Figures are text, and are compared exactly, so "5" and "5.0" differ. A report has to spell its place
   and its topic exactly too.
 - A line that's superseded on the prompter isn't shown again unless its figure comes back. The

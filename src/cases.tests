@@ -149,6 +149,32 @@ test "a first warning that's never finished doesn't bury another town's change" 
     report(4, "tsunami", "Gull Bay", "C"),
   ]
 
-  expect bulletin(script(reports + changing_in_portsea()), 6, :interrupted)
-    .has("tsunami C not B in Gull Bay.")
+  expect bulletin(script(reports + changing_in_portsea()), 7, :interrupted) == [
+    "tsunami A in Gull Bay.",
+    "tsunami 1 in Portsea. (superseded)",
+    "tsunami B not A in Gull Bay.",
+    "tsunami 3 in Portsea. (superseded)",
+    "tsunami 4 in Portsea. (superseded)",
+    "tsunami C not B in Gull Bay.",
+    "tsunami 6 in Portsea. (superseded)",
+  ]
+}
+
+test "a change that has to wait still shares another town's line" {
+  reports = [
+    report(0, "shaking", "Hilltop", "5"),
+    report(0, "tsunami", "Portsea", "A"),
+    report(1, "tsunami", "Portsea", "B"),
+    report(2, "tsunami", "Gull Bay", "B"),
+    report(3, "tsunami", "Portsea", none),
+    report(3, "tsunami", "Gull Bay", none),
+  ]
+
+  expect bulletin(script(reports), 5, :confirmed) == [
+    "tsunami A in Portsea. (superseded)",
+    "tsunami B not A in Portsea.",
+    "tsunami B in Gull Bay. (superseded)",
+    "No tsunami B in Portsea and Gull Bay.",
+    "shaking 5 in Hilltop.",
+  ]
 }

@@ -1,7 +1,8 @@
 // Chooses the announcer's next sentence.
 //
-// Everything that an area is owed waits in one of four queues. The urgent queue always goes first,
-// and the others take turns, so that a stream of corrections can't keep an area from its news.
+// Everything that an area is owed waits in one of four queues. The urgent queue goes first, and the
+// others take turns, so that a stream of corrections can't keep an area from its news. Nor can a
+// stream of changes to a warning, since each area's third in a row waits for an ordinary line.
 import ./board { Board, is_board_of }
 import ./drill { Drill }
 import ./grouping
@@ -14,6 +15,7 @@ import ./turns {
   turn_used, latest_turn, shields_steady_areas,
 }
 import ./urgency { heeds_urgency }
+import ./urgent_run
 
 // Among queues that haven't had a turn yet, this is the order.
 pub type Queue = urgent | corrections | reminders | news
@@ -40,6 +42,8 @@ data Need {
   since_turn: Duration?,  // since the area last had a turn on this topic
   report: Size,
 }
+
+fn Need.is_first_warning(self) -> Bool { @queue is :urgent and @statement is :news(_) }
 
 // A turn that leaves the area waiting sends it to the back of the queue. Otherwise one whose figure
 // keeps changing would be first for ever.
@@ -90,7 +94,7 @@ pub fn next_sentence(drill: Drill, lines: [Line], board: Board, now: Duration) -
   claim if result is some(sentence) { shields_steady_areas(drill, lines, sentence, now) }
 
   needs = list_needs(drill, board, now)
-  due = needs.filter(need => need.queue is not :reminders or need.overdue >= 0s)
+  due = ready_needs(drill, lines, board, needs)
   prove every need in due {
     turn_owed(drill, lines, need.topic, need.area, now) == need.queue
   }
@@ -128,13 +132,34 @@ pub fn next_sentence(drill: Drill, lines: [Line], board: Board, now: Duration) -
     }
   }
 
-  // This takes in reminders that aren't due yet, so that one instruction isn't repeated piecemeal.
+  // This takes in reminders that aren't due yet, so that one instruction isn't repeated piecemeal,
+  // and changes that have to wait, since they cost no line of their own.
   alike = needs.filter(need => need.topic == lead.topic and need.statement == lead.statement)
   wanted = [lead.area] + alike.sorted_by(need => need.rank()).map(need => need.area)
   places = grouping.name_areas(drill, board[lead.topic], lead.statement, wanted)
   sentence = Sentence { topic: lead.topic, statement: lead.statement, places }
   prove turn_used(drill, sentence) == queue
   sentence
+}
+
+// The needs that may lead the next line: those that are due, less any change or withdrawal that has
+// to wait for an ordinary line.
+fn ready_needs(drill: Drill, lines: [Line], board: Board, needs: [Need]) -> List<Need> {
+  var due = needs.filter(need => need.queue is not :reminders or need.overdue >= 0s)
+  if due.all(need => need.queue is :urgent) { return due }
+
+  // No ordinary line can start until the first warnings are finished. If those keep being broken
+  // off, a change that waited for one would never be heard.
+  if due.any(need => need.is_first_warning()) and urgent_run.is_stalled(drill, lines) { return due }
+
+  run = lines[urgent_run.start(drill, lines)..]
+  turns =
+    List.filled_by(board.size, topic => urgent_run.count_turns(drill, run, topic, board[topic]))
+  due.retain(need => {
+    need.queue is not :urgent or need.is_first_warning() or turns[need.topic][need.area] < 2
+  })
+
+  due
 }
 
 fn next_queue(drill: Drill, lines: [Line], due: [Need]) -> Queue? {
@@ -157,10 +182,8 @@ fn next_queue(drill: Drill, lines: [Line], due: [Need]) -> Queue? {
 fn last_turn(drill: Drill, lines: [Line], queue: Queue) -> Int {
   claim result == latest_turn(drill, lines, queue)
 
-  lines.find_last_where(line => {
-    queue_of(drill, line.sentence) == queue
-      and (line.outcome is :confirmed(_) or line.overtaken_at(drill) is not none)
-  }) else -1
+  lines.find_last_where(line => queue_of(drill, line.sentence) == queue and line.took_turn(drill))
+    else -1
 }
 
 spec fn describes(need: Need, drill: Drill, board: Board, now: Duration) -> Bool {

@@ -1,6 +1,6 @@
 // A sentence for the announcer, and what became of it.
 import ./drill { Drill, Figure, Report }
-import ./turns { disagrees, was_overtaken }
+import ./turns { disagrees, took_a_turn, was_overtaken }
 
 pub type Statement =
   | news(Figure)
@@ -38,6 +38,12 @@ pub fn Line.overtaken_at(self, drill: Drill) -> Duration? {
   }
 
   none
+}
+
+pub fn Line.took_turn(self, drill: Drill) -> Bool {
+  claim result == took_a_turn(drill, self)
+
+  @outcome is :confirmed(_) or @overtaken_at(drill) is not none
 }
 
 fn Sentence.disagrees_with(self, drill: Drill, report: Report) -> Bool {

@@ -22,8 +22,9 @@ fn understand(text: Str) -> Meaning {
 
 data Span { start: Duration, end: Duration }
 
-// A line that took its kind's turn, as one of its areas saw it.
-data Attempt { offered_at: Duration, settled_at: Duration, is_heard: Bool }
+// A line that took its kind's turn, as one of its areas saw it. `turn` is its place in
+// `Model.turns`.
+data Attempt { turn: Int, offered_at: Duration, settled_at: Duration, is_heard: Bool }
 
 // One area's listeners, on one topic.
 pub data Listener {
@@ -90,8 +91,9 @@ pub type Model {
   pub readonly now: Duration = 0s,
   open: Meaning? = none,
   offered_at: Duration = 0s,
-  is_overtaken: Bool = false,  // whether a report has disagreed with the open line
-  turns: List<Text> = [],      // the queue of each line that took a turn
+  is_overtaken: Bool = false,    // whether a report has disagreed with the open line
+  turns: List<Text> = [],        // the queue of each line that took a turn
+  unfinished_warnings: Int = 0,  // how many of the last turns went to first warnings, unheard
 }
 
 pub fn Model.new(scene: Scene) -> Model {
@@ -176,9 +178,23 @@ fn Model.debt(self, listener: Listener) -> Debt? {
   Debt { queue: "news", mentions, since, turn_at }
 }
 
+// Whether they're owed a change or a withdrawal that has to wait for an ordinary line.
+fn Model.has_to_wait(self, listener: Listener) -> Bool {
+  if @debt(listener)?.queue != "urgent" or listener.heard is none { return false }
+  is_warning_owed = @listeners.any(it => @debt(it)?.queue == "urgent" and it.heard is none)
+  if is_warning_owed and @unfinished_warnings >= 2 { return false }
+  last_ordinary = @turns.find_last_where(turn => turn != "urgent") else -1
+  listener.turns().count(attempt => attempt.turn > last_ordinary) >= 2
+    and @listeners.any(it => @debt(it) is some(debt) and debt.queue != "urgent")
+}
+
+fn Model.ready_debt(self, listener: Listener) -> Debt? {
+  if @has_to_wait(listener) { none } else { @debt(listener) }
+}
+
 // The line is from the queue whose turn it is, and reaches whoever is first in that queue.
 fn Model.check_order(self, meaning: Meaning) {
-  debts = @listeners.filter_map(listener => @debt(listener))
+  debts = @listeners.filter_map(listener => @ready_debt(listener))
   queues = ["urgent", "correction", "reminder", "news"].filter(
     queue => debts.any(debt => debt.queue == queue)
   )
@@ -193,7 +209,7 @@ fn Model.check_order(self, meaning: Meaning) {
     debt => contenders.all(other => (debt.mentions, debt.since) <= (other.mentions, other.since))
   )
   expect @under(meaning.topic, meaning.places)
-    .any(it => @debt(it) is some(debt) and firsts.has(debt))
+    .any(it => @ready_debt(it) is some(debt) and firsts.has(debt))
 }
 
 fn Model.needing(self, meaning: Meaning, places: [Int]) -> Int {
@@ -254,15 +270,23 @@ pub fn Model.has_first_warning(self) -> Bool { @has_urgent_line() and @open?.kin
 pub fn Model.has_superseded_line(self) -> Bool { @open is some(meaning) and not @is_true(meaning) }
 
 pub fn Model.settle(edit self, verdict: Verdict) {
+  is_unfinished_warning = @has_first_warning() and verdict is :interrupted
   meaning = @open.take() else panic("no line is open")
   was_overtaken = replace(edit @is_overtaken, false)
   if verdict is :interrupted and not was_overtaken { return }
   @turns.push(@queue_of(meaning))
+  @unfinished_warnings = if is_unfinished_warning { @unfinished_warnings + 1 } else { 0 }
   for edit listener in @listeners {
     is_named = meaning.places.any(place => @scene.contains(place, listener.area))
     if listener.topic != meaning.topic or not is_named { continue }
     is_heard = verdict is :confirmed
-    listener.attempts.push(Attempt { offered_at: @offered_at, settled_at: @now, is_heard })
+    listener.attempts.push(Attempt {
+      turn: @turns.size - 1,
+      offered_at: @offered_at,
+      settled_at: @now,
+      is_heard,
+    })
+
     if not is_heard { continue }
     listener.heard = meaning.value
     listener.heard_at = @now
