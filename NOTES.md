@@ -1,10 +1,5 @@
 # Notes
 
-## Open questions
-SPEC.md is a short brief, so these were decided here. The owner may want them otherwise.
-- **Should an urgent instruction cut into the line on the prompter?** It doesn't, and the announcer
-  isn't told of it until they confirm or interrupt that line. `next` could say that one is waiting.
-
 ## Rules that must always hold
 1. I'm never offered a figure that a later report has replaced or withdrawn, or one that hasn't been
    reported yet.
@@ -22,6 +17,8 @@ SPEC.md is a short brief, so these were decided here. The owner may want them ot
    and only the trainer can see the reports ahead of time.
 8. An area whose own figure stands still gets to hear it, however its neighbours' figures change, so
    long as I read each first warning to the end.
+9. I'm told to break off only for a report that has arrived, and if I do at once, my next line is
+   urgent.
 
 ## Other rules
 - Of two reports for an area at the same time, the later in the drill's list wins, whether it names

@@ -17,7 +17,7 @@ fn new_topic(name: Phrase, urgent: NewUrgency?) -> NewTopic {
   }
 }
 
-fn script(reports: [NewReport], repeat_seconds: u8 = 60) -> Script {
+pub fn script(reports: [NewReport], repeat_seconds: u8 = 60) -> Script {
   towns: List<Phrase> = ["Portsea", "Gull Bay", "Cape Wren"]
   urgency = NewUrgency { repeat_seconds, reminder: `Again tsunami {value} in {places}.` }
   Script {
@@ -37,16 +37,26 @@ fn every_second(place: Str, figure: fn(Int) -> Int) -> List<NewReport> {
 }
 
 // The first `count` lines, if each is settled 1.1 seconds after it's offered. One that's superseded
-// by then is marked so, and gets the verdict `if_superseded`. The others are confirmed.
+// by then is marked so, and gets the verdict `if_superseded`. The others are confirmed. A line is
+// also marked if an urgent one is waiting by then.
 fn bulletin(written: Script, count: Int, if_superseded: Verdict) -> List<Text> {
   drill = Drill(written)
   var transcript = Transcript(), said = List<Text>(), now = 0s
   for number in 1..=count {
-    :read(sentence) = transcript.cue(drill, now) else return said + ["nothing"]
+    offer = transcript.cue(drill, now)
+    expect not offer.is_urgent_waiting
+    :read(sentence) = offer.prompt else return said + ["nothing"]
     now += 1_100ms
-    is_superseded = transcript.cue(drill, now) is :superseded
-    said.push(sentence.words(drill) + if is_superseded { " (superseded)" } else { "" })
-    transcript.settle(number, if is_superseded { if_superseded } else { :confirmed }, now)
+    cue = transcript.cue(drill, now)
+    var words = sentence.words(drill)
+    if cue.prompt is :superseded { words.add(" (superseded)") }
+    if cue.is_urgent_waiting { words.add(" (urgent waiting)") }
+    said.push(words)
+    transcript.settle(
+      number,
+      if cue.prompt is :superseded { if_superseded } else { :confirmed },
+      now,
+    )
   }
 
   said
@@ -176,5 +186,14 @@ test "a change that has to wait still shares another town's line" {
     "tsunami B in Gull Bay. (superseded)",
     "No tsunami B in Portsea and Gull Bay.",
     "shaking 5 in Hilltop.",
+  ]
+}
+
+test "a change is signalled once no ordinary line is left for it to wait for" {
+  reports = [report(0, "shaking", "Hilltop", "5"), report(3, "shaking", "Hilltop", none)]
+  expect bulletin(script(reports + changing_in_portsea()), 3, :confirmed) == [
+    "tsunami 0 in Portsea. (superseded)",
+    "tsunami 1 not 0 in Portsea. (superseded)",
+    "shaking 5 in Hilltop. (superseded) (urgent waiting)",
   ]
 }

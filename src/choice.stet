@@ -14,7 +14,7 @@ import ./turns {
   awaits_first_news, awaits_first_turn, is_anyone_in, is_in_turn, puts_unmentioned_first, turn_owed,
   turn_used, latest_turn, shields_steady_areas,
 }
-import ./urgency { heeds_urgency }
+import ./urgency { heeds_urgency, is_urgent_line_ready }
 import ./urgent_run
 
 // Among queues that haven't had a turn yet, this is the order.
@@ -140,6 +140,14 @@ pub fn next_sentence(drill: Drill, lines: [Line], board: Board, now: Duration) -
   sentence = Sentence { topic: lead.topic, statement: lead.statement, places }
   prove turn_used(drill, sentence) == queue
   sentence
+}
+
+// Whether some area is owed an urgent line that doesn't have to wait.
+pub fn has_urgent_line(drill: Drill, lines: [Line], board: Board, now: Duration) -> Bool {
+  proved require is_board_of(board, drill, lines, now)
+  claim result == is_urgent_line_ready(drill, lines, now)
+
+  ready_needs(drill, lines, board, list_needs(drill, board, now)).any(need => need.queue is :urgent)
 }
 
 // The needs that may lead the next line: those that are due, less any change or withdrawal that has

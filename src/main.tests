@@ -8,6 +8,7 @@ import server/scenarios {
   wait_for,
 }
 import server/two_worlds
+import ./cases
 import ./clients { log_in, sign_up }
 import ./drawn
 import ./drill { NewReport, Script }
@@ -154,6 +155,35 @@ test "a figure that changes while it's being read is withheld, and then correcte
     }
 
     expect ann.post("{rehearsal}/next", "").text_at("status") == "nothing"
+  })
+}
+
+test "a warning that arrives during an ordinary line is signalled, and comes next" {
+  with_server(() => {
+    ann = sign_up("ann")
+    reports = [
+      samples.report(0, "shaking", "Hilltop", "5"),
+      samples.report(1, "tsunami", "Gull Bay", "A"),
+    ]
+    rehearsal = assign(ann, "ann", json.encode_deep(cases.script(reports)))
+    for (pause, is_waiting) in [(0ms, false), (500ms, false), (600ms, true)] {
+      wait(pause)
+      cue = ann.post("{rehearsal}/next", "")
+      expect cue.text_at("status") == "read" and cue.int_at("line.number") == 1
+      expect cue.text_at("line.text") == "shaking 5 in Hilltop."
+      expect cue.json_at("is_urgent_waiting") == "{is_waiting}"
+    }
+
+    expect ann.post("{rehearsal}/lines/1/interrupt", "").status() == 204
+    for (number, text) in [(2, "tsunami A in Gull Bay."), (3, "shaking 5 in Hilltop.")] {
+      cue = ann.post("{rehearsal}/next", "")
+      expect cue.text_at("line.text") == text and cue.json_at("is_urgent_waiting") == "false"
+      wait(1_100ms)
+      expect ann.post("{rehearsal}/lines/{number}/confirm", "").status() == 204
+    }
+
+    last = ann.post("{rehearsal}/next", "")
+    expect last.text_at("status") == "nothing" and last.json_at("is_urgent_waiting") == "false"
   })
 }
 

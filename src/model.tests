@@ -4,7 +4,7 @@ import ./board
 import ./drawn { Scene, Step }
 import ./drill { Drill }
 import ./standing { Waits }
-import ./transcript { Transcript, Verdict }
+import ./transcript { Cue, Transcript, Verdict }
 
 // What a listener makes of a line. `places` are positions in the scene's outline.
 data Meaning { kind: Text, topic: Int, places: List<Int>, value: Text?, previous: Text? }
@@ -91,9 +91,10 @@ pub type Model {
   pub readonly now: Duration = 0s,
   open: Meaning? = none,
   offered_at: Duration = 0s,
-  is_overtaken: Bool = false,    // whether a report has disagreed with the open line
-  turns: List<Text> = [],        // the queue of each line that took a turn
-  unfinished_warnings: Int = 0,  // how many of the last turns went to first warnings, unheard
+  signalled_at: Duration? = none,  // when the last reply was, if it said to break off
+  is_overtaken: Bool = false,      // whether a report has disagreed with the open line
+  turns: List<Text> = [],          // the queue of each line that took a turn
+  unfinished_warnings: Int = 0,    // how many of the last turns went to first warnings, unheard
 }
 
 pub fn Model.new(scene: Scene) -> Model {
@@ -239,14 +240,15 @@ fn Model.check_names(self, meaning: Meaning) {
   }
 }
 
-// Checks what the prompter shows: a `status`, and the line's words if it's "read".
-pub fn Model.see(edit self, status: Str, text: Str?) {
+// Checks what the prompter shows: a `status`, the line's words if it's "read", and the signal.
+pub fn Model.see(edit self, status: Str, text: Str?, is_urgent_waiting: Bool) {
   expect (text is not none) == (status == "read")
   if text is some(words) {
     meaning = understand(words)
     expect @is_true(meaning) and (@open is none or @open == meaning)
     if @open is none {
       @check_order(meaning)
+      if @signalled_at == @now { expect @queue_of(meaning) == "urgent" }
       @check_names(meaning)
       @offered_at = @now
     }
@@ -257,6 +259,10 @@ pub fn Model.see(edit self, status: Str, text: Str?) {
   } else {
     expect status == "nothing" and @listeners.all(listener => @debt(listener) is none)
   }
+
+  is_urgent_ready = @listeners.any(listener => @ready_debt(listener)?.queue == "urgent")
+  expect is_urgent_waiting == (@has_open_line() and not @has_urgent_line() and is_urgent_ready)
+  @signalled_at = if is_urgent_waiting { @now } else { none }
 }
 
 pub fn Model.has_open_line(self) -> Bool { @open is not none }
@@ -266,6 +272,8 @@ pub fn Model.has_urgent_line(self) -> Bool {
 }
 
 pub fn Model.has_first_warning(self) -> Bool { @has_urgent_line() and @open?.kind == "news" }
+
+pub fn Model.was_signalled(self) -> Bool { @signalled_at is not none }
 
 pub fn Model.has_superseded_line(self) -> Bool { @open is some(meaning) and not @is_true(meaning) }
 
@@ -299,10 +307,13 @@ pub fn Model.take_step(edit self, edit transcript: Transcript, whole: Drill, ste
     drill = whole.so_far(@now)
     match action {
       :pause(length) => @wait_until(@now + length)
-      :ask => match transcript.cue(drill, @now) {
-        :read(sentence) => @see("read", sentence.words(drill))
-        :superseded => @see("superseded", none)
-        :nothing => @see("nothing", none)
+      :ask => {
+        Cue { prompt, is_urgent_waiting } = transcript.cue(drill, @now)
+        match prompt {
+          :read(sentence) => @see("read", sentence.words(drill), is_urgent_waiting)
+          :superseded => @see("superseded", none, is_urgent_waiting)
+          :nothing => @see("nothing", none, is_urgent_waiting)
+        }
       }
       :settle(verdict) => if @has_open_line() {
         transcript.settle(transcript.lines.size, verdict, @now)

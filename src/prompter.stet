@@ -10,6 +10,7 @@ import ./line { Line }
 import ./meaning { is_nothing_owed, is_true_throughout }
 import ./state { database, State }
 import ./transcript { Transcript, Verdict }
+import ./urgency { should_break_off }
 
 pub fn add_routes(edit router: http.Router<Text>) {
   router.write("POST /rehearsals/:id/next", next)
@@ -60,7 +61,14 @@ pub fn view_line(drill: Drill, number: Int, line: Line) -> LineView {
 }
 
 pub type Status = read | superseded | nothing
-pub data CueView { status: Status, elapsed_seconds: time.Seconds, line: LineView? }
+
+pub data CueView {
+  status: Status,
+  elapsed_seconds: time.Seconds,
+  line: LineView?,
+  is_urgent_waiting: Bool,
+}
+
 pub CueView is Json { writes_null = true }
 
 fn next(caller: SignedIn<Text>, request: Request, id: Str) -> Response {
@@ -97,6 +105,10 @@ fn prompt(drill: Drill, take transcript: Transcript, elapsed: Duration) -> (CueV
     is_nothing_owed(drill, result.1.lines, elapsed)
   }
 
+  claim if succeeds {
+    result.0.is_urgent_waiting == should_break_off(drill, result.1.lines, elapsed)
+  }
+
   // At most one line is added, which is open.
   claim if succeeds {
     result.1.lines == old transcript.lines
@@ -108,13 +120,16 @@ fn prompt(drill: Drill, take transcript: Transcript, elapsed: Duration) -> (CueV
 
   cue = transcript.cue(drill, elapsed)
   last = transcript.lines.last().map(line => view_line(drill, transcript.lines.size, line))
-  (status, line): (Status, LineView?) = match cue {
+  (status, line): (Status, LineView?) = match cue.prompt {
     :read(sentence) => (:read, last.map(view => LineView { ..view, text: sentence.words(drill) }))
     :superseded => (:superseded, last)
     :nothing => (:nothing, none)
   }
 
-  (CueView { status, elapsed_seconds: elapsed, line }, transcript)
+  (
+    CueView { status, elapsed_seconds: elapsed, line, is_urgent_waiting: cue.is_urgent_waiting },
+    transcript,
+  )
 }
 
 fn confirm(caller: SignedIn<Text>, request: Request, id: Str, number: Int) -> Response {

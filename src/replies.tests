@@ -18,7 +18,13 @@ data SentLine is Json {
   settled_at_seconds: time.Seconds?,
 }
 
-data SentCue is Json { status: Text, elapsed_seconds: time.Seconds, line: SentLine? }
+data SentCue is Json {
+  status: Text,
+  elapsed_seconds: time.Seconds,
+  line: SentLine?,
+  is_urgent_waiting: Bool,
+}
+
 data SentLines is Json { lines: List<SentLine> }
 
 data SentTopic is Json {
@@ -68,7 +74,7 @@ fn Session.ask(edit self) {
   cue = json.decode<SentCue>(@announcer.post("{@path}/next", "").body)
   was_open = @model.has_open_line()
   @catch_up(cue.elapsed_seconds)
-  @model.see(cue.status, cue.line?.text)
+  @model.see(cue.status, cue.line?.text, cue.is_urgent_waiting)
   expect (cue.line is none) == (cue.status == "nothing")
   line = cue.line else return
   if was_open {

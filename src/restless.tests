@@ -38,14 +38,16 @@ fn has_heard_since(listener: Listener, time: Duration) -> Bool {
   listener.heard_at is some(at) and at > time
 }
 
-// What the announcer does with a line that's superseded.
-type Habit = reads_on | breaks_off | finishes_first_warnings
+// What the announcer does with a line that's superseded. One who heeds signals finishes first
+// warnings too, but also breaks off whenever an urgent line is waiting.
+type Habit = reads_on | breaks_off | finishes_first_warnings | heeds_signals
 
 fn Habit.breaks_off_line(self, model: Model) -> Bool {
   match self {
     :reads_on => false
     :breaks_off => model.has_superseded_line()
     :finishes_first_warnings => model.has_superseded_line() and not model.has_first_warning()
+    :heeds_signals => model.was_signalled() or Habit.finishes_first_warnings.breaks_off_line(model)
   }
 }
 

@@ -8,7 +8,7 @@ import ./line { Line, Sentence }
 import ./meaning { is_nothing_owed, is_true, is_true_throughout, reaches }
 import ./standing { Standing }
 import ./turns { is_in_turn, puts_unmentioned_first, shields_steady_areas }
-import ./urgency { heeds_urgency }
+import ./urgency { heeds_urgency, should_break_off }
 
 const max_lines = 5_000
 
@@ -18,10 +18,13 @@ pub Transcript is store.Row
 
 pub fn Transcript.new() -> Transcript { Transcript {} }
 
-pub type Cue =
+pub type Prompt =
   | read(Sentence)
   | superseded  // The open line is no longer true, and the announcer has to say if they read it.
   | nothing
+
+// `is_urgent_waiting` tells the announcer that they may want to break off an ordinary line.
+pub data Cue { prompt: Prompt, is_urgent_waiting: Bool = false }
 
 // Whether this has all of `earlier`, changed at most by an outcome for its open line.
 pub fn Transcript.continues(self, earlier: Transcript) -> Bool {
@@ -51,7 +54,7 @@ pub fn Transcript.cue(edit self, drill: Drill, now: Duration) -> Cue {
   spec had_open_line = (old @lines).last() is some(last) and last.outcome is :open
   claim if fails { @lines == old @lines and @lines.size >= 5_000 }
   claim if succeeds {
-    match result {
+    match result.prompt {
       :read(sentence) => is_true_throughout(drill, @lines, sentence, now)
         and @lines.last() is some(last)
         and last.sentence == sentence
@@ -63,10 +66,14 @@ pub fn Transcript.cue(edit self, drill: Drill, now: Duration) -> Cue {
     }
   }
 
+  claim if succeeds {
+    result.is_urgent_waiting == should_break_off(drill, @lines, now)
+  }
+
   // At most a new open line is added. It's urgent if an urgent line is ready, and otherwise it's
   // one whose turn has come.
   claim if succeeds {
-    if result is :read(sentence) and not had_open_line {
+    if result.prompt is :read(sentence) and not had_open_line {
       @lines == old @lines + [Line { sentence, offered_at: now }]
         and choice.is_worth_saying(drill, old @lines, sentence, now)
         and heeds_urgency(drill, old @lines, sentence, now)
@@ -81,16 +88,21 @@ pub fn Transcript.cue(edit self, drill: Drill, now: Duration) -> Cue {
   standings = board.at(drill, @lines, now)
   if @lines.last() is some(line) and line.outcome is :open {
     is_current = is_allowed(drill, standings[line.sentence.topic], line.sentence)
-    return if is_current { :read(line.sentence) } else { :superseded }
+    return Cue {
+      prompt: if is_current { :read(line.sentence) } else { :superseded },
+      is_urgent_waiting: choice.queue_of(drill, line.sentence) is not :urgent
+        and choice.has_urgent_line(drill, @lines, standings, now),
+    }
   }
 
-  sentence = choice.next_sentence(drill, @lines, standings, now) else return :nothing
+  sentence = choice.next_sentence(drill, @lines, standings, now)
+    else return Cue { prompt: :nothing }
   if @lines.size >= max_lines {
     fail error.conflict("a rehearsal can have at most {max_lines} lines", code: "too_many_lines")
   }
 
   @lines.push(Line { sentence, offered_at: now })
-  :read(sentence)
+  Cue { prompt: :read(sentence) }
 }
 
 fn is_allowed(drill: Drill, areas: [Standing], sentence: Sentence) -> Bool {

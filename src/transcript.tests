@@ -3,7 +3,7 @@ import ./input { Phrase }
 import ./samples { report }
 
 fn Transcript.prompt(edit self, drill: Drill, now: Duration) -> Text {
-  match @cue(drill, now) {
+  match @cue(drill, now).prompt {
     :read(sentence) => sentence.words(drill)
     :superseded => "superseded"
     :nothing => "nothing"
@@ -54,8 +54,8 @@ fn heard_when_breaking_off(seconds: Int, reports: [NewReport]) -> List<Text> {
   var transcript = Transcript(), heard = List<Text>()
   for second in 0..seconds by 5 {
     now = Duration.from_seconds(second)
-    :read(sentence) = transcript.cue(drill, now) else continue
-    verdict: Verdict = if transcript.cue(drill, now + 5s) is :superseded {
+    :read(sentence) = transcript.cue(drill, now).prompt else continue
+    verdict: Verdict = if transcript.cue(drill, now + 5s).prompt is :superseded {
       :interrupted
     } else {
       heard.push("{second} {sentence.words(drill)}")
@@ -131,7 +131,7 @@ test "a rehearsal has at most 5,000 lines" {
   sentence = Sentence { topic: 0, statement: :news(0), places: [0] }
   line = Line { sentence, offered_at: 0s, outcome: :interrupted(0s) }
   var transcript = Transcript { lines: List.filled(4_999, line) }
-  expect transcript.cue(revised_drill(), 0s) is :read(_)
+  expect transcript.cue(revised_drill(), 0s).prompt is :read(_)
   transcript.settle(5_000, :interrupted, 1s)
   expect transcript.cue(revised_drill(), 1s) fails error.Error { status: 409, .. }
 }

@@ -83,6 +83,14 @@ pub spec fn heeds_urgency(drill: Drill, lines: [Line], sentence: Sentence, now: 
   }
 }
 
+// Whether the open line is ordinary, and an urgent one is ready to follow it.
+pub spec fn should_break_off(drill: Drill, lines: [Line], now: Duration) -> Bool {
+  lines.last() is some(line)
+    and line.outcome is :open
+    and turn_used(drill, line.sentence) is not :urgent
+    and is_urgent_line_ready(drill, lines, now)
+}
+
 // The harm: an area that hasn't been warned never waits behind the start of an ordinary line.
 pub proof fn nothing_ordinary_precedes_a_first_warning(
   drill: Drill,
