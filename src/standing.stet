@@ -14,7 +14,6 @@ pub data Waits {
 
 pub data Standing {
   known: Figure? = none,
-  report: Size = 0,         // the position of the report that `known` came from
   earlier: Figure? = none,  // what was known just before `timed_to`
   earlier_since: Duration = 0s,
   heard: Figure? = none,
@@ -22,6 +21,9 @@ pub data Standing {
   overtaken_at: Duration? = none,  // when it last lost a turn to a line that was overtaken
   steady_since: Duration? = none,  // when the first line that has left it waiting was offered
   waits: Waits = Waits {},
+
+  // Every report touches these two and `known`, which is quicker while they're last and together.
+  report: Size = 0,         // the position of the report that `known` came from
   timed_to: Duration = 0s,  // `waits` covers the time up to here
 }
 
