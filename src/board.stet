@@ -1,12 +1,12 @@
 // Compares what's known with what's been heard. Neither is stored: both are worked out from the
 // drill's reports and the rehearsal's lines, so they can't drift from those.
-part proofs/board
+part proofs/board, proofs/steady
 
 import ./drill { Drill, Report }
 import ./line { Line, Sentence }
 import ./meaning { heard, is_inside, known, last_heard_at, latest_figure, reaches, stated }
 import ./standing { Standing, Waits }
-import ./turns { has_lost_turn }
+import ./turns { has_lost_turn, has_stood_still, is_left_waiting_by, is_line_for, was_overtaken }
 import ./waiting {
   Tick, are_waits_of, confirmed_by, first_wait, last_wait, longest_wait, ticks_until, total_wait,
 }
@@ -19,8 +19,8 @@ pub spec fn is_board_of(board: Board, drill: Drill, lines: [Line], now: Duration
     and every topic, areas in board { shows(areas, drill, lines, topic, now) }
 }
 
-// Whether `areas` has what each area knows and has heard of the topic, when it last heard it, and
-// whether it has lost a turn.
+// Whether `areas` has what each area knows and has heard of the topic, since when, and what
+// overtaken lines have meant for it.
 pub spec fn shows(
   areas: [Standing],
   drill: Drill,
@@ -32,7 +32,40 @@ pub spec fn shows(
     standing.known == known(drill, topic, area, now)
       and standing.heard == heard(drill, lines, topic, area)
       and standing.heard_at == last_heard_at(drill, lines, topic, area)
+      and is_last_change(standing.known_since(), drill, topic, area, now)
       and (standing.overtaken_at is not none) == has_lost_turn(drill, lines, topic, area, now)
+      and is_steady_since(standing.steady_since, drill, lines, topic, area, now)
+  }
+}
+
+// Whether the area's figure has stood still since `at`, and for no longer.
+pub spec fn is_last_change(
+  at: Duration,
+  drill: Drill,
+  topic: Int,
+  area: Int,
+  now: Duration,
+) -> Bool {
+  opaque
+  every since: Duration {
+    has_stood_still(drill, topic, area, since, now) == (at <= since)
+  }
+}
+
+// Whether no line that has left the area waiting was offered before `since`.
+pub spec fn is_steady_since(
+  since: Duration?,
+  drill: Drill,
+  lines: [Line],
+  topic: Int,
+  area: Int,
+  now: Duration,
+) -> Bool {
+  opaque
+  every line in lines {
+    if is_left_waiting_by(drill, lines, line, topic, area, now) {
+      since is some(at) and at <= line.offered_at
+    }
   }
 }
 
@@ -105,7 +138,23 @@ fn replay(drill: Drill, lines: [Line], topic: Int, now: Duration) -> List<Standi
     stop_gives_waits(running[area], areas[area], drill, arrived, lines, topic, area, now)
   }
 
-  note_overtaken(edit areas, drill, lines, topic, proof_only(now))
+  prove every area in 0..areas.size {
+    is_last_change(areas[area].known_since(), drill, topic, area, now)
+      and areas[area].overtaken_at is none
+      and areas[area].steady_since is none
+  } by {
+    stop_gives_last_change(running[area], areas[area], drill, arrived, lines, topic, area, now)
+  }
+
+  spec stopped = areas
+  note_overtaken(edit areas, drill, lines, topic)
+  prove every area in 0..areas.size {
+    (areas[area].overtaken_at is not none) == has_lost_turn(drill, lines, topic, area, now)
+      and is_steady_since(areas[area].steady_since, drill, lines, topic, area, now)
+  } by {
+    misses_are_as_meant(stopped[area], areas[area], drill, lines, topic, area, now)
+  }
+
   areas
 }
 
@@ -188,29 +237,34 @@ fn hear(edit areas: [Standing], drill: Drill, sentence: Sentence, heard_at: Dura
   }
 }
 
-fn note_overtaken(
-  edit areas: [Standing],
-  drill: Drill,
-  lines: [Line],
-  topic: Int,
-  now: ProofOnly<Duration>,
-) {
+fn note_overtaken(edit areas: [Standing], drill: Drill, lines: [Line], topic: Int) {
   claim every area, standing in areas {
-    standing == Standing { ..(old areas)[area], overtaken_at: standing.overtaken_at }
-      and (standing.overtaken_at is not none)
-        == ((old areas)[area].overtaken_at is not none
-          or has_lost_turn(drill, lines, topic, area, now))
+    has_missed((old areas)[area], standing, drill, lines, topic, area)
   }
 
-  for line in lines {
+  for index, line in lines {
+    invariant every area, standing in areas {
+      has_missed((old areas)[area], standing, drill, lines[..index], topic, area)
+    }
+
     if line.sentence.topic != topic { continue }
     overtaken_at = line.overtaken_at(drill) else continue
-    for named in line.sentence.places {
-      place = drill.places.all[named]
-      for area in place.first_area..place.end_area {
-        areas[area].miss(line.offered_at, overtaken_at)
-      }
+    miss(edit areas, drill, line, overtaken_at)
+  }
+}
+
+fn miss(edit areas: [Standing], drill: Drill, line: Line, overtaken_at: Duration) {
+  claim every area, standing in areas {
+    if reaches(drill, line.sentence, area) {
+      has_missed_line((old areas)[area], standing, line)
+    } else {
+      standing == (old areas)[area]
     }
+  }
+
+  for named in line.sentence.places {
+    place = drill.places.all[named]
+    for area in place.first_area..place.end_area { areas[area].miss(line.offered_at, overtaken_at) }
   }
 }
 

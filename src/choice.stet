@@ -3,18 +3,23 @@
 // Everything that an area is owed waits in one of four queues. The urgent queue goes first, and the
 // others take turns, so that a stream of corrections can't keep an area from its news. Nor can a
 // stream of changes to a warning, since each area's third in a row waits for an ordinary line.
-import ./board { Board, is_board_of }
+import ./board { Board, is_board_of, shows }
 import ./drill { Drill }
 import ./grouping
 import ./line { Line, Sentence, Statement }
-import ./meaning { gives_due_repeat, is_nothing_owed, is_true_throughout, is_urgent, tells_news }
+import ./meaning {
+  gives_due_repeat, heard, is_nothing_owed, is_true_throughout, is_urgent, tells_news,
+}
 import ./standing { Standing }
 import ./topic { Topic }
 import ./turns {
   awaits_first_news, awaits_first_turn, is_anyone_in, is_in_turn, puts_unmentioned_first, turn_owed,
   turn_used, latest_turn, shields_steady_areas,
 }
-import ./urgency { heeds_urgency, is_urgent_line_ready }
+import ./urgency {
+  goes_first, heeds_urgency, is_first_warning_owed, is_ordinary_line_owed, is_urgent_line_ready,
+  urgent_turns,
+}
 import ./urgent_run
 
 // Among queues that haven't had a turn yet, this is the order.
@@ -94,24 +99,14 @@ pub fn next_sentence(drill: Drill, lines: [Line], board: Board, now: Duration) -
   claim if result is some(sentence) { shields_steady_areas(drill, lines, sentence, now) }
 
   needs = list_needs(drill, board, now)
-  due = ready_needs(drill, lines, board, needs)
-  prove every need in due {
-    turn_owed(drill, lines, need.topic, need.area, now) == need.queue
-  }
-
-  prove every topic in 0..drill.topics.size {
-    every area in 0..drill.places.area_count() {
-      if turn_owed(drill, lines, topic, area, now) is not none {
-        any need in due { need.topic == topic and need.area == area }
-      }
-    }
-  }
-
+  due = ready_needs(drill, lines, board, needs, proof_only(now))
   queue = try next_queue(drill, lines, due)
   lead = first_in_queue(due.filter(need => need.queue == queue))
 
   prove every waiting: Queue {
-    if queue is not :urgent and is_anyone_in(waiting, drill, lines, now) {
+    if queue is not :urgent
+        and waiting is not :urgent
+        and is_anyone_in(waiting, drill, lines, now) {
       latest_turn(drill, lines, queue) <= latest_turn(drill, lines, waiting)
     }
   }
@@ -139,7 +134,20 @@ pub fn next_sentence(drill: Drill, lines: [Line], board: Board, now: Duration) -
   places = grouping.name_areas(drill, board[lead.topic], lead.statement, wanted)
   sentence = Sentence { topic: lead.topic, statement: lead.statement, places }
   prove turn_used(drill, sentence) == queue
+  proof sharing_shields(drill, lines, board[lead.topic], sentence, now)
   sentence
+}
+
+proof fn sharing_shields(
+  drill: Drill,
+  lines: [Line],
+  areas: [Standing],
+  sentence: Sentence,
+  now: Duration,
+) {
+  require shows(areas, drill, lines, sentence.topic, now)
+  require grouping.may_all_share(drill.places, sentence.places, areas)
+  claim shields_steady_areas(drill, lines, sentence, now)
 }
 
 // Whether some area is owed an urgent line that doesn't have to wait.
@@ -147,27 +155,75 @@ pub fn has_urgent_line(drill: Drill, lines: [Line], board: Board, now: Duration)
   proved require is_board_of(board, drill, lines, now)
   claim result == is_urgent_line_ready(drill, lines, now)
 
-  ready_needs(drill, lines, board, list_needs(drill, board, now)).any(need => need.queue is :urgent)
+  needs = list_needs(drill, board, now)
+  ready_needs(drill, lines, board, needs, proof_only(now)).any(need => need.queue is :urgent)
+}
+
+// Whether the area is owed a line on the topic, and doesn't have to wait for an ordinary one.
+spec fn is_ready(drill: Drill, lines: [Line], topic: Int, area: Int, now: Duration) -> Bool {
+  turn_owed(drill, lines, topic, area, now) is some(queue)
+    and (queue is not :urgent or goes_first(drill, lines, topic, area, now))
 }
 
 // The needs that may lead the next line: those that are due, less any change or withdrawal that has
 // to wait for an ordinary line.
-fn ready_needs(drill: Drill, lines: [Line], board: Board, needs: [Need]) -> List<Need> {
-  var due = needs.filter(need => need.queue is not :reminders or need.overdue >= 0s)
+fn ready_needs(
+  drill: Drill,
+  lines: [Line],
+  board: Board,
+  needs: [Need],
+  now: ProofOnly<Duration>,
+) -> List<Need> {
+  proved require is_board_of(board, drill, lines, now) and are_all_needs(needs, drill, board, now)
+  claim every need in result {
+    describes(need, drill, board, now)
+      and turn_owed(drill, lines, need.topic, need.area, now) == need.queue
+      and is_ready(drill, lines, need.topic, need.area, now)
+  }
+
+  claim every topic in 0..drill.topics.size {
+    every area in 0..drill.places.area_count() {
+      if is_ready(drill, lines, topic, area, now) {
+        any need in result { need.topic == topic and need.area == area }
+      }
+    }
+  }
+
+  due = needs.filter(need => need.queue is not :reminders or need.overdue >= 0s)
+  prove every need in due {
+    turn_owed(drill, lines, need.topic, need.area, now) == need.queue
+      and need.is_first_warning()
+        == (need.queue is :urgent and heard(drill, lines, need.topic, need.area) is none)
+  }
+
+  prove every topic in 0..drill.topics.size {
+    every area in 0..drill.places.area_count() {
+      if turn_owed(drill, lines, topic, area, now) is not none {
+        any need in due { need.topic == topic and need.area == area }
+      }
+    }
+  }
+
+  prove due.all(need => need.queue is :urgent) == not is_ordinary_line_owed(drill, lines, now)
   if due.all(need => need.queue is :urgent) { return due }
 
   // No ordinary line can start until the first warnings are finished. If those keep being broken
   // off, a change that waited for one would never be heard.
+  prove due.any(need => need.is_first_warning()) == is_first_warning_owed(drill, lines, now)
   if due.any(need => need.is_first_warning()) and urgent_run.is_stalled(drill, lines) { return due }
 
-  run = lines[urgent_run.start(drill, lines)..]
-  turns =
-    List.filled_by(board.size, topic => urgent_run.count_turns(drill, run, topic, board[topic]))
-  due.retain(need => {
+  from = urgent_run.start(drill, lines)
+  turns = List.filled_by(
+    board.size,
+    topic => urgent_run.count_turns(drill, lines, from, topic, board[topic], now),
+  )
+  prove every need in due {
+    turns[need.topic][need.area] == urgent_turns(drill, lines, need.topic, need.area, now)
+  }
+
+  due.filter(need => {
     need.queue is not :urgent or need.is_first_warning() or turns[need.topic][need.area] < 2
   })
-
-  due
 }
 
 fn next_queue(drill: Drill, lines: [Line], due: [Need]) -> Queue? {
@@ -206,17 +262,22 @@ spec fn describes(need: Need, drill: Drill, board: Board, now: Duration) -> Bool
     }
 }
 
-fn list_needs(drill: Drill, board: Board, now: Duration) -> List<Need> {
-  proved require board.size == drill.topics.size
-  claim every need in result { describes(need, drill, board, now) }
-  claim every topic, areas in board {
-    every area, standing in areas {
-      if standing.statement() is not none
-          and time_overdue(drill.topics[topic], standing, now) is not none {
-        any need in result { need.topic == topic and need.area == area }
+spec fn are_all_needs(needs: [Need], drill: Drill, board: Board, now: Duration) -> Bool {
+  board.size == drill.topics.size
+    and (every need in needs { describes(need, drill, board, now) })
+    and every topic, areas in board {
+      every area, standing in areas {
+        if standing.statement() is not none
+            and time_overdue(drill.topics[topic], standing, now) is not none {
+          any need in needs { need.topic == topic and need.area == area }
+        }
       }
     }
-  }
+}
+
+fn list_needs(drill: Drill, board: Board, now: Duration) -> List<Need> {
+  proved require board.size == drill.topics.size
+  claim are_all_needs(result, drill, board, now)
 
   topics_heard = List.filled_by(drill.places.area_count(), area => {
     board.count(areas => areas[area].heard_at is not none)

@@ -9,7 +9,15 @@ import ./standing { Standing }
 // and the earliest time since which any of them has been steady.
 data Company { changed_at: Duration = 0s, steady_since: Duration = forever }
 
+spec fn takes_in(company: Company, standing: Standing) -> Bool {
+  standing.known_since() <= company.changed_at
+    and if standing.steady_since is some(since) { company.steady_since <= since }
+}
+
 fn Company.joined_by(self, areas: [Standing]) -> Company {
+  claim result.changed_at >= @changed_at and result.steady_since <= @steady_since
+  claim every standing in areas { takes_in(result, standing) }
+
   var joined = self
   for standing in areas {
     joined.changed_at = max(joined.changed_at, standing.known_since())
@@ -38,12 +46,25 @@ pub fn name_areas(
   }
 
   claim result.size <= drill.name_list.max_names
+  claim may_all_share(drill.places, result, areas)
 
   var named = List<Size>(), company = Company {}
   for area in wanted {
+    invariant named.is_empty() or company.may_share()
+    invariant every place in named {
+      every inner, standing in areas {
+        if is_inside(drill.places, place, inner) { takes_in(company, standing) }
+      }
+    }
+
     if named.size == drill.name_list.max_names { break }
     if named.any(place => drill.places.covers(place, area)) { continue }
-    if not company.joined_by(areas[area..area + 1]).may_share() { continue }
+
+    // The first area has nobody to be kept from.
+    if not named.is_empty() and not company.joined_by(areas[area..area + 1]).may_share() {
+      continue
+    }
+
     best = best_name(drill.places, areas, statement, area, company)
     place = drill.places.all[best]
     company = company.joined_by(areas[place.first_area..place.end_area])
@@ -51,6 +72,19 @@ pub fn name_areas(
   }
 
   named.sorted()
+}
+
+// Under these names, no area is steady from before another's figure changed.
+pub spec fn may_all_share(places: Places, named: [Size], areas: [Standing]) -> Bool {
+  every area, standing in areas {
+    every other, neighbour in areas {
+      if standing.steady_since is some(since)
+          and (any place in named { is_inside(places, place, area) })
+          and (any place in named { is_inside(places, place, other) }) {
+        neighbour.known_since() <= since
+      }
+    }
+  }
 }
 
 pub spec fn is_true_of(
@@ -75,6 +109,8 @@ fn best_name(
   company: Company,
 ) -> Size {
   claim is_inside(places, result, area) and is_true_of(places, result, areas, statement)
+  claim company.joined_by(areas[places.all[result].first_area..places.all[result].end_area])
+    .may_share()
 
   var best: Size? = none, best_reach = 0
   for index, place in places.all {

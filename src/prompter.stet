@@ -118,6 +118,11 @@ fn prompt(drill: Drill, take transcript: Transcript, elapsed: Duration) -> (CueV
         and result.1.lines == old transcript.lines + [line])
   }
 
+  // That's what the store's rules ask of a transcript.
+  claim if succeeds {
+    result.1.continues(old transcript) and result.1.changed_at(old transcript, elapsed)
+  }
+
   cue = transcript.cue(drill, elapsed)
   last = transcript.lines.last().map(line => view_line(drill, transcript.lines.size, line))
   (status, line): (Status, LineView?) = match cue.prompt {

@@ -8,7 +8,7 @@ import ./line { Line, Sentence }
 import ./meaning { is_nothing_owed, is_true, is_true_throughout, reaches }
 import ./standing { Standing }
 import ./turns { is_in_turn, puts_unmentioned_first, shields_steady_areas }
-import ./urgency { heeds_urgency, should_break_off }
+import ./urgency { heeds_urgency, line_without_turn_changes_nothing, should_break_off }
 
 const max_lines = 5_000
 
@@ -101,7 +101,9 @@ pub fn Transcript.cue(edit self, drill: Drill, now: Duration) -> Cue {
     fail error.conflict("a rehearsal can have at most {max_lines} lines", code: "too_many_lines")
   }
 
-  @lines.push(Line { sentence, offered_at: now })
+  line = Line { sentence, offered_at: now }
+  proof line_without_turn_changes_nothing(drill, @lines, line, now)
+  @lines.push(line)
   Cue { prompt: :read(sentence) }
 }
 

@@ -3,7 +3,7 @@
 // An urgent line is an instruction that's new, changed or withdrawn. Any other is ordinary.
 import ./drill { Drill }
 import ./line { Line, Sentence }
-import ./meaning { heard, is_behind, is_owed, is_urgent, reaches }
+import ./meaning { heard, is_behind, is_urgent, reaches }
 import ./turns { is_line_for, lost_turn_on, took_a_turn, turn_owed, turn_used, was_overtaken }
 
 pub spec fn was_ordinary_turn(drill: Drill, line: Line) -> Bool {
@@ -85,6 +85,7 @@ pub spec fn heeds_urgency(drill: Drill, lines: [Line], sentence: Sentence, now: 
 
 // Whether the open line is ordinary, and an urgent one is ready to follow it.
 pub spec fn should_break_off(drill: Drill, lines: [Line], now: Duration) -> Bool {
+  opaque
   lines.last() is some(line)
     and line.outcome is :open
     and turn_used(drill, line.sentence) is not :urgent
@@ -115,5 +116,75 @@ pub proof fn changes_run_out_of_turns(
   require is_ordinary_line_owed(drill, lines, now) and not is_first_warning_owed(drill, lines, now)
   claim any area in 0..drill.places.area_count() {
     reaches(drill, sentence, area) and urgent_turns(drill, lines, sentence.topic, area, now) <= 1
+  }
+}
+
+// The harm: an announcer is never told to break off in vain. If they interrupt the line then and
+// there, the next is urgent, whether or not the one that they broke off took a turn.
+pub proof fn breaking_off_brings_an_urgent_line(
+  drill: Drill,
+  earlier: [Line],
+  open: Line,
+  next: Sentence,
+  now: Duration,
+) {
+  spec broken = Line { ..open, outcome: :interrupted(now) }
+
+  require should_break_off(drill, earlier + [open], now)
+  require heeds_urgency(drill, earlier + [broken], next, now)
+
+  claim turn_used(drill, next) is :urgent
+
+  line_without_turn_changes_nothing(drill, earlier, open, now)
+  if took_a_turn(drill, broken) {
+    unheard_line_leaves_debts(drill, earlier, broken, now)
+    prove urgent_run_start(drill, earlier + [broken]) == earlier.size + 1
+    prove every topic in 0..drill.topics.size {
+      every area in 0..drill.places.area_count() {
+        if goes_first(drill, earlier, topic, area, now) {
+          goes_first(drill, earlier + [broken], topic, area, now)
+        }
+      }
+    }
+  } else {
+    line_without_turn_changes_nothing(drill, earlier, broken, now)
+  }
+}
+
+proof fn unheard_line_leaves_debts(drill: Drill, lines: [Line], line: Line, now: Duration) {
+  require line.outcome is not :confirmed(_)
+  claim every topic: Int {
+    every area: Int {
+      heard(drill, lines + [line], topic, area) == heard(drill, lines, topic, area)
+        and turn_owed(drill, lines + [line], topic, area, now)
+          == turn_owed(drill, lines, topic, area, now)
+    }
+  }
+
+  prove (lines + [line])[..lines.size] == lines
+}
+
+pub proof fn line_without_turn_changes_nothing(
+  drill: Drill,
+  lines: [Line],
+  line: Line,
+  now: Duration,
+) {
+  require not took_a_turn(drill, line)
+
+  spec longer = lines + [line]
+  claim is_urgent_line_ready(drill, longer, now) == is_urgent_line_ready(drill, lines, now)
+
+  unheard_line_leaves_debts(drill, lines, line, now)
+  spec start = urgent_run_start(drill, lines)
+  prove urgent_run_start(drill, longer) == start
+  prove longer[start..] == lines[start..] + [line]
+  prove are_warnings_stalled(drill, longer) == are_warnings_stalled(drill, lines)
+  prove is_ordinary_line_owed(drill, longer, now) == is_ordinary_line_owed(drill, lines, now)
+  prove is_first_warning_owed(drill, longer, now) == is_first_warning_owed(drill, lines, now)
+  prove every topic in 0..drill.topics.size {
+    every area in 0..drill.places.area_count() {
+      goes_first(drill, longer, topic, area, now) == goes_first(drill, lines, topic, area, now)
+    }
   }
 }

@@ -1,11 +1,19 @@
 // Looks back over the urgent lines since an ordinary one last took a turn.
+import ./board { is_last_change, shows }
 import ./choice { queue_of }
 import ./drill { Drill }
 import ./line { Line }
+import ./meaning { reaches }
 import ./standing { Standing }
+import ./turns { has_stood_still }
+import ./urgency {
+  are_warnings_stalled, urgent_run_start, urgent_turns, was_turn_for, was_unfinished_warning,
+}
 
 // The position of the first line after that ordinary one.
 pub fn start(drill: Drill, lines: [Line]) -> Size {
+  claim result == urgent_run_start(drill, lines)
+
   last_ordinary = lines.find_last_where(line => {
     queue_of(drill, line.sentence) is not :urgent and line.took_turn(drill)
   })
@@ -13,32 +21,81 @@ pub fn start(drill: Drill, lines: [Line]) -> Size {
   (last_ordinary else -1) + 1
 }
 
-// How many of the lines were a turn for each area on the topic. `areas` is where each stands on it.
-pub fn count_turns(drill: Drill, run: [Line], topic: Int, areas: [Standing]) -> List<Int> {
+// How many turns each area has had on the topic in the run. `areas` is where each stands on it.
+pub fn count_turns(
+  drill: Drill,
+  lines: [Line],
+  from: Size,
+  topic: Int,
+  areas: [Standing],
+  now: ProofOnly<Duration>,
+) -> List<Int> {
+  proved require from == urgent_run_start(drill, lines) and shows(areas, drill, lines, topic, now)
+  claim result.size == areas.size
+  claim every area, count in result { count == urgent_turns(drill, lines, topic, area, now) }
+
   var turns = List.filled(areas.size, 0)
-  for line in run {
-    if line.sentence.topic != topic or not line.took_turn(drill) { continue }
-    for named in line.sentence.places {
-      place = drill.places.all[named]
-      for area in place.first_area..place.end_area {
-        if line.outcome is :confirmed(_) or areas[area].known_since() > line.offered_at {
-          turns[area] += 1
-        }
-      }
+  run = lines[from..]
+  for index, line in run {
+    invariant turns.size == areas.size and every area, count in turns {
+      count == run[..index].count(line => was_turn_for(drill, line, topic, area, now))
+    }
+
+    prove every area in 0..areas.size {
+      has_stood_still(drill, topic, area, line.offered_at, now)
+        == (areas[area].known_since() <= line.offered_at)
+    } by {
+      unfold is_last_change(areas[area].known_since(), drill, topic, area, now) 1
+    }
+
+    if line.sentence.topic == topic and line.took_turn(drill) {
+      turns = with_turn(turns, drill, line, areas)
     }
   }
 
   turns
 }
 
+// Adds a line that took a turn. If it was overtaken, that isn't a steady area's.
+fn with_turn(turns: [Int], drill: Drill, line: Line, areas: [Standing]) -> List<Int> {
+  claim result.size == turns.size
+  claim every area, count in result {
+    count
+      == turns[area]
+        + if reaches(drill, line.sentence, area)
+            and (line.outcome is :confirmed(_)
+              or areas.get(area) is some(standing) and standing.known_since() > line.offered_at) {
+                1
+              } else {
+                0
+              }
+  }
+
+  var after = copy turns
+  for named in line.sentence.places {
+    place = drill.places.all[named]
+    for area in place.first_area..place.end_area {
+      if line.outcome is :confirmed(_) or areas[area].known_since() > line.offered_at {
+        after[area] = turns[area] + 1
+      }
+    }
+  }
+
+  after
+}
+
 // Whether the last two turns both went to first warnings that were overtaken.
 pub fn is_stalled(drill: Drill, lines: [Line]) -> Bool {
+  claim result == are_warnings_stalled(drill, lines)
+
   last = lines.find_last_where(line => line.took_turn(drill)) else return false
   previous = lines[..last].find_last_where(line => line.took_turn(drill)) else return false
   is_unfinished_warning(drill, lines[last]) and is_unfinished_warning(drill, lines[previous])
 }
 
 fn is_unfinished_warning(drill: Drill, line: Line) -> Bool {
+  claim result == was_unfinished_warning(drill, line)
+
   queue_of(drill, line.sentence) is :urgent
     and line.sentence.statement is :news(_)
     and line.overtaken_at(drill) is not none

@@ -21,6 +21,9 @@ spec fn is_timed(
 ) -> Bool {
   opaque
   standing.timed_to >= 0s
+    and is_dated(standing, drill, reports, topic, area)
+    and standing.overtaken_at is none
+    and standing.steady_since is none
     and measures(standing.waits, ticks_until(drill, reports, lines, topic, area, standing.timed_to))
     and every time: Duration {
       if time >= standing.timed_to {
@@ -67,7 +70,9 @@ spec fn waits_at(standing: Standing, time: Duration) -> Waits {
 }
 
 spec fn has_waited_on(before: Standing, after: Standing) -> Bool {
-  before.timed_to <= after.timed_to and after.waits == waits_at(before, after.timed_to)
+  before.timed_to <= after.timed_to
+    and after.waits == waits_at(before, after.timed_to)
+    and has_dated_on(before, after)
 }
 
 proof fn time_passes(
@@ -94,6 +99,8 @@ proof fn time_passes(
 spec fn has_stopped(before: Standing, after: Standing, now: Duration) -> Bool {
   waits = waits_at(before, now)
   before.timed_to <= now
+    and after.timed_to == now
+    and has_dated_on(before, after)
     and (after.known, after.heard, after.heard_at) == (before.known, before.heard, before.heard_at)
     and after.waits
       == if before.heard == before.known { Waits { ..waits, current: 0s } } else { waits }

@@ -1,0 +1,128 @@
+// Why a replay knows when each figure last changed, and so which areas are steady.
+part of board
+
+// Whether `earlier` is the figure from `earlier_since` until just before `timed_to`, and no longer.
+spec fn is_dated(
+  standing: Standing,
+  drill: Drill,
+  reports: [Report],
+  topic: Int,
+  area: Int,
+) -> Bool {
+  (since, end) = (standing.earlier_since, standing.timed_to)
+  (0s == since == end or 0s <= since < end)
+    and (since == 0s
+      or latest_figure(drill.places, reports, topic, area, since - 1us) != standing.earlier)
+    and every time: Duration {
+      if since <= time < end {
+        latest_figure(drill.places, reports, topic, area, time) == standing.earlier
+      }
+    }
+}
+
+// What the passing of time does to those fields. It also leaves overtaken lines for later.
+spec fn has_dated_on(before: Standing, after: Standing) -> Bool {
+  (after.overtaken_at, after.steady_since) == (before.overtaken_at, before.steady_since)
+    and (after.earlier, after.earlier_since)
+      == if after.timed_to == before.timed_to {
+        (before.earlier, before.earlier_since)
+      } else {
+        (before.known, before.known_since())
+      }
+}
+
+proof fn stop_gives_last_change(
+  before: Standing,
+  after: Standing,
+  drill: Drill,
+  arrived: Int,
+  lines: [Line],
+  topic: Int,
+  area: Int,
+  now: Duration,
+) {
+  require 0 <= arrived <= drill.reports.size
+  require if arrived < drill.reports.size { drill.reports[arrived].at > now }
+  require is_timed(before, drill, drill.reports[..arrived], lines, topic, area)
+  require has_stopped(before, after, now)
+  claim is_last_change(after.known_since(), drill, topic, area, now)
+  claim after.overtaken_at is none and after.steady_since is none
+
+  prove every time: Duration {
+    if time <= now {
+      known(drill, topic, area, time)
+        == latest_figure(drill.places, drill.reports[..arrived], topic, area, time)
+    }
+  } by {
+    later_reports_are_unknown(drill, arrived, drill.reports.size, topic, area, time)
+  }
+
+  spec at = before.known_since()
+  prove after.known_since() == at and 0s <= at <= now
+  prove has_stood_still(drill, topic, area, at, now)
+  prove at == 0s or known(drill, topic, area, at - 1us) != known(drill, topic, area, now)
+}
+
+spec fn is_same_but_for_misses(before: Standing, after: Standing) -> Bool {
+  after == Standing { ..before, overtaken_at: after.overtaken_at, steady_since: after.steady_since }
+}
+
+spec fn is_left_waiting(standing: Standing, line: Line) -> Bool {
+  standing.known_since() <= line.offered_at
+    and if standing.heard_at is some(at) { at <= line.offered_at }
+}
+
+// Whether `after` is `before` once it has taken in one overtaken line.
+spec fn has_missed_line(before: Standing, after: Standing, line: Line) -> Bool {
+  is_same_but_for_misses(before, after)
+    and (after.overtaken_at is not none)
+      == (before.overtaken_at is not none or before.known_since() > line.offered_at)
+    and after.steady_since
+      == if is_left_waiting(before, line) {
+        some(min(before.steady_since else line.offered_at, line.offered_at))
+      } else {
+        before.steady_since
+      }
+}
+
+spec fn was_missed(drill: Drill, line: Line, topic: Int, area: Int) -> Bool {
+  is_line_for(drill, line, topic, area) and was_overtaken(drill, line)
+}
+
+// Whether `after` is `before` once it has taken in all of them.
+spec fn has_missed(
+  before: Standing,
+  after: Standing,
+  drill: Drill,
+  lines: [Line],
+  topic: Int,
+  area: Int,
+) -> Bool {
+  is_same_but_for_misses(before, after)
+    and (after.overtaken_at is not none)
+      == (before.overtaken_at is not none or any line in lines {
+        was_missed(drill, line, topic, area) and before.known_since() > line.offered_at
+      })
+    and (every line in lines {
+      if was_missed(drill, line, topic, area) and is_left_waiting(before, line) {
+        after.steady_since is some(since) and since <= line.offered_at
+      }
+    })
+}
+
+proof fn misses_are_as_meant(
+  before: Standing,
+  after: Standing,
+  drill: Drill,
+  lines: [Line],
+  topic: Int,
+  area: Int,
+  now: Duration,
+) {
+  require before.overtaken_at is none
+    and before.heard_at == last_heard_at(drill, lines, topic, area)
+  require is_last_change(before.known_since(), drill, topic, area, now)
+  require has_missed(before, after, drill, lines, topic, area)
+  claim (after.overtaken_at is not none) == has_lost_turn(drill, lines, topic, area, now)
+  claim is_steady_since(after.steady_since, drill, lines, topic, area, now)
+}
