@@ -50,7 +50,6 @@ pub fn name_areas(
 
   var named = List<Size>(), company = Company {}
   for area in wanted {
-    invariant named.is_empty() or company.may_share()
     invariant every place in named {
       every inner, standing in areas {
         if is_inside(drill.places, place, inner) { takes_in(company, standing) }

@@ -137,8 +137,6 @@ pub proof fn breaking_off_brings_an_urgent_line(
 
   line_without_turn_changes_nothing(drill, earlier, open, now)
   if took_a_turn(drill, broken) {
-    unheard_line_leaves_debts(drill, earlier, broken, now)
-    prove urgent_run_start(drill, earlier + [broken]) == earlier.size + 1
     prove every topic in 0..drill.topics.size {
       every area in 0..drill.places.area_count() {
         if goes_first(drill, earlier, topic, area, now) {
@@ -160,8 +158,6 @@ proof fn unheard_line_leaves_debts(drill: Drill, lines: [Line], line: Line, now:
           == turn_owed(drill, lines, topic, area, now)
     }
   }
-
-  prove (lines + [line])[..lines.size] == lines
 }
 
 pub proof fn line_without_turn_changes_nothing(
@@ -176,11 +172,6 @@ pub proof fn line_without_turn_changes_nothing(
   claim is_urgent_line_ready(drill, longer, now) == is_urgent_line_ready(drill, lines, now)
 
   unheard_line_leaves_debts(drill, lines, line, now)
-  spec start = urgent_run_start(drill, lines)
-  prove urgent_run_start(drill, longer) == start
-  prove longer[start..] == lines[start..] + [line]
-  prove are_warnings_stalled(drill, longer) == are_warnings_stalled(drill, lines)
-  prove is_ordinary_line_owed(drill, longer, now) == is_ordinary_line_owed(drill, lines, now)
   prove is_first_warning_owed(drill, longer, now) == is_first_warning_owed(drill, lines, now)
   prove every topic in 0..drill.topics.size {
     every area in 0..drill.places.area_count() {

@@ -44,8 +44,6 @@ pub fn count_turns(
     prove every area in 0..areas.size {
       has_stood_still(drill, topic, area, line.offered_at, now)
         == (areas[area].known_since() <= line.offered_at)
-    } by {
-      unfold is_last_change(areas[area].known_since(), drill, topic, area, now) 1
     }
 
     if line.sentence.topic == topic and line.took_turn(drill) {

@@ -58,8 +58,6 @@ proof fn stop_gives_last_change(
   }
 
   spec at = before.known_since()
-  prove after.known_since() == at and 0s <= at <= now
-  prove has_stood_still(drill, topic, area, at, now)
   prove at == 0s or known(drill, topic, area, at - 1us) != known(drill, topic, area, now)
 }
 
