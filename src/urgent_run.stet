@@ -1,5 +1,5 @@
 // Looks back over the urgent lines since an ordinary one last took a turn.
-import ./board { is_last_change, shows }
+import ./board { shows }
 import ./choice { queue_of }
 import ./drill { Drill }
 import ./line { Line }
@@ -54,32 +54,32 @@ pub fn count_turns(
   turns
 }
 
-// Adds a line that took a turn. If it was overtaken, that isn't a steady area's.
+// Adds a line that took a turn.
 fn with_turn(turns: [Int], drill: Drill, line: Line, areas: [Standing]) -> List<Int> {
+  proved require turns.size == areas.size
   claim result.size == turns.size
-  claim every area, count in result {
-    count
-      == turns[area]
-        + if reaches(drill, line.sentence, area)
-            and (line.outcome is :confirmed(_)
-              or areas.get(area) is some(standing) and standing.known_since() > line.offered_at) {
-                1
-              } else {
-                0
-              }
+  claim every area, standing in areas {
+    if reaches(drill, line.sentence, area) and counts_for(line, standing) {
+      result[area] == turns[area] + 1
+    } else {
+      result[area] == turns[area]
+    }
   }
 
   var after = copy turns
   for named in line.sentence.places {
     place = drill.places.all[named]
     for area in place.first_area..place.end_area {
-      if line.outcome is :confirmed(_) or areas[area].known_since() > line.offered_at {
-        after[area] = turns[area] + 1
-      }
+      if counts_for(line, areas[area]) { after[area] = turns[area] + 1 }
     }
   }
 
   after
+}
+
+// A line that was overtaken isn't a steady area's turn.
+fn counts_for(line: Line, standing: Standing) -> Bool {
+  line.outcome is :confirmed(_) or standing.known_since() > line.offered_at
 }
 
 // Whether the last two turns both went to first warnings that were overtaken.
