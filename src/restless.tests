@@ -158,3 +158,12 @@ test "a figure that keeps being withdrawn doesn't shut out an area that's been m
 
   check_steady_areas(scene, [restless], line_seconds: 1, habit: :reads_on)
 }
+
+test "reports that are overridden at once don't let a changing warning cut off every repeat" {
+  reports = [Report { at: 0s, topic: 2, place: 0, value: "#0" }]
+  scene = Scene { depths: [0], topics: [some(1s), some(1s), some(1s)], reports, max_names: 1 }
+  changing = Restless { topic: 1, place: 0, period: 2, values: [], has_plan_figures: false }
+  overridden = Restless { ..changing, topic: 0, period: 1 }
+  places = [changing, overridden, Restless { ..overridden, values: [some(0)] }]
+  check_steady_areas(scene, places, line_seconds: 1, habit: :heeds_signals)
+}
