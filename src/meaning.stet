@@ -162,7 +162,7 @@ pub proof fn only_the_last_report_is_told(
   claim stated(sentence.statement) == drill.reports[last].figure
 }
 
-spec fn is_last_about(
+pub spec fn is_last_about(
   places: Places,
   reports: [Report],
   last: Int,

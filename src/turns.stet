@@ -4,8 +4,8 @@ import ./choice { Queue }
 import ./drill { Drill, Report }
 import ./line { Line, Sentence }
 import ./meaning {
-  heard, is_behind, is_inside, is_repeat_due, is_true_throughout, is_urgent, known, last_heard_at,
-  latest_figure, reaches, stated,
+  heard, is_behind, is_inside, is_last_about, is_repeat_due, is_true_throughout, is_urgent, known,
+  last_heard_at, latest_figure, reaches, stated,
 }
 
 // The queue whose turn the sentence uses.
@@ -31,15 +31,35 @@ pub spec fn is_anyone_in(queue: Queue, drill: Drill, lines: [Line], now: Duratio
 
 // Whether the report gives another figure than the sentence does, for some area that it names.
 pub spec fn disagrees(drill: Drill, report: Report, sentence: Sentence) -> Bool {
-  report.topic == sentence.topic and report.figure != stated(sentence.statement) and any area: Int {
-    is_inside(drill.places, report.place, area) and reaches(drill, sentence, area)
+  report.figure != stated(sentence.statement)
+    and any area: Int { concerns(drill, report, sentence, area) }
+}
+
+// Whether the report and the sentence are both about the area, on one topic.
+pub spec fn concerns(drill: Drill, report: Report, sentence: Sentence, area: Int) -> Bool {
+  report.topic == sentence.topic
+    and is_inside(drill.places, report.place, area)
+    and reaches(drill, sentence, area)
+}
+
+// Whether the report at `index` gives some area of the sentence another figure, and isn't
+// overridden there at the same instant.
+pub spec fn contradicts(drill: Drill, index: Int, sentence: Sentence) -> Bool {
+  report = drill.reports.get(index) else return false
+  report.figure != stated(sentence.statement) and any area: Int {
+    concerns(drill, report, sentence, area) and every later in index + 1..drill.reports.size {
+      if drill.reports[later].at == report.at {
+        not concerns(drill, drill.reports[later], sentence, area)
+      }
+    }
   }
 }
 
 // Whether the line was interrupted after such a report arrived while it was open.
 pub spec fn was_overtaken(drill: Drill, line: Line) -> Bool {
-  line.outcome is :interrupted(at) and any report in drill.reports {
-    line.offered_at < report.at <= at and disagrees(drill, report, line.sentence)
+  opaque
+  line.outcome is :interrupted(at) and any index, report in drill.reports {
+    line.offered_at < report.at <= at and contradicts(drill, index, line.sentence)
   }
 }
 
@@ -250,20 +270,55 @@ pub proof fn a_superseded_line_takes_its_turn(
 
   claim took_a_turn(drill, line)
 
+  spec topic = line.sentence.topic
   prove every area in 0..drill.places.area_count() {
-    if known(drill, line.sentence.topic, area, line.offered_at)
-        != known(drill, line.sentence.topic, area, superseded_at) {
-      any report in drill.reports {
-        line.offered_at < report.at <= superseded_at
-          and report.topic == line.sentence.topic
-          and is_inside(drill.places, report.place, area)
-          and report.figure == known(drill, line.sentence.topic, area, superseded_at)
+    if reaches(drill, line.sentence, area)
+        and known(drill, topic, area, line.offered_at) != known(drill, topic, area, superseded_at) {
+      any index, report in drill.reports {
+        line.offered_at < report.at <= superseded_at and contradicts(drill, index, line.sentence)
       }
     }
   } by {
-    a_change_has_a_report(
-      drill, drill.reports, line.sentence.topic, area, line.offered_at, superseded_at,
-    )
+    a_change_has_a_report(drill, drill.reports, topic, area, line.offered_at, superseded_at)
+  }
+}
+
+// The harm: a line that stayed true can't be overtaken, or breaking it off would give up its kind's
+// turn again and again while its areas kept their place.
+pub proof fn an_overtaken_line_was_superseded(drill: Drill, line: Line, at: Duration) {
+  require line.outcome == :interrupted(at) and was_overtaken(drill, line)
+  claim any area: Int {
+    reaches(drill, line.sentence, area) and any time: Duration {
+      line.offered_at < time <= at
+        and known(drill, line.sentence.topic, area, time) != stated(line.sentence.statement)
+    }
+  }
+
+  prove every index, report in drill.reports {
+    every area: Int {
+      if is_last_about(drill.places, drill.reports, index, line.sentence.topic, area, report.at) {
+        known(drill, line.sentence.topic, area, report.at) == report.figure
+      }
+    }
+  } by {
+    the_last_report_is_known(drill, drill.reports, index, line.sentence.topic, area, report.at)
+  }
+
+  prove every index, report in drill.reports {
+    every later in index..drill.reports.size { report.at <= drill.reports[later].at }
+  }
+}
+
+proof fn the_last_report_is_known(
+  drill: Drill,
+  reports: [Report],
+  last: Int,
+  topic: Int,
+  area: Int,
+  now: Duration,
+) {
+  claim if is_last_about(drill.places, reports, last, topic, area, now) {
+    latest_figure(drill.places, reports, topic, area, now) == reports[last].figure
   }
 }
 
@@ -279,11 +334,10 @@ proof fn a_change_has_a_report(
 
   spec figure = latest_figure(drill.places, reports, topic, area, end)
   claim figure == latest_figure(drill.places, reports, topic, area, start)
-    or any report in reports {
-      start < report.at <= end
-        and report.topic == topic
-        and is_inside(drill.places, report.place, area)
+    or any index, report in reports {
+      start < report.at
         and report.figure == figure
+        and is_last_about(drill.places, reports, index, topic, area, end)
     }
 
   if not reports.is_empty() {
