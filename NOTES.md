@@ -25,7 +25,8 @@
   the area or its region. When two areas have waited equally, the one whose latest report came first
   leads, even if that report only repeated the figure.
 - An area's figure has changed if it's first reported, replaced or withdrawn, even if it then comes
-  back. A report that repeats it, or that's overridden at the same instant, is no change.
+  back. A report that repeats it, or that's overridden at the same instant, is no change, and
+  overtakes no line.
 - An area that could share a line with either a steady area or one that has changed goes with
   whichever the line takes in first.
 - A warning that follows a withdrawal which the area heard is a first warning again.

@@ -92,7 +92,7 @@ pub type Model {
   open: Meaning? = none,
   offered_at: Duration = 0s,
   signalled_at: Duration? = none,  // when the last reply was, if it said to break off
-  is_overtaken: Bool = false,      // whether a report has disagreed with the open line
+  is_overtaken: Bool = false,      // whether the open line has been untrue at any time
   turns: List<Text> = [],          // the queue of each line that took a turn
   unfinished_warnings: Int = 0,    // how many of the last turns went to first warnings, unheard
 }
@@ -116,16 +116,13 @@ fn Model.take_reports(edit self) {
         listener.known = report.value
       }
     }
-
-    if @open is some(meaning) and meaning.topic == report.topic and meaning.value != report.value {
-      named = @under(meaning.topic, meaning.places)
-      if named.any(it => @scene.contains(report.place, it.area)) { @is_overtaken = true }
-    }
   }
 
   for index in 0..before.size {
     if @listeners[index].known != before[index] { @listeners[index].changes.push(@now) }
   }
+
+  if @has_superseded_line() { @is_overtaken = true }
 }
 
 pub fn Model.wait_until(edit self, time: Duration) {

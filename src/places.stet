@@ -74,17 +74,16 @@ fn Places.add(edit self, new_places: [NewPlace], path: Str, level: Int, edit nam
 
 pub fn Places.area_count(self) -> Size { @area_names.size }
 
-// Whether two places, given as indexes into `all`, have an area in common.
-pub fn Places.overlap(self, one: Size, other: Size) -> Bool {
-  claim result == any area: Int { is_inside(self, one, area) and is_inside(self, other, area) }
-
-  (a, b) = (@all[one], @all[other])
-  spec first = max(a.first_area, b.first_area)
-  prove if first < min(a.end_area, b.end_area) {
-    is_inside(self, one, first) and is_inside(self, other, first)
+// The run of areas that two places, given as indexes into `all`, have in common. It may be empty.
+pub fn Places.overlap(self, one: Size, other: Size) -> (Size, Size) {
+  claim result.0 <= result.1
+  claim every area: Int {
+    (result.0 <= area < result.1) == (is_inside(self, one, area) and is_inside(self, other, area))
   }
 
-  max(a.first_area, b.first_area) < min(a.end_area, b.end_area)
+  (a, b) = (@all[one], @all[other])
+  first = max(a.first_area, b.first_area)
+  (first, max(first, min(a.end_area, b.end_area)))
 }
 
 // Whether the area is the place, or lies inside it. `place` is an index into `all`.

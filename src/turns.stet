@@ -29,12 +29,6 @@ pub spec fn is_anyone_in(queue: Queue, drill: Drill, lines: [Line], now: Duratio
   }
 }
 
-// Whether the report gives another figure than the sentence does, for some area that it names.
-pub spec fn disagrees(drill: Drill, report: Report, sentence: Sentence) -> Bool {
-  report.figure != stated(sentence.statement)
-    and any area: Int { concerns(drill, report, sentence, area) }
-}
-
 // Whether the report and the sentence are both about the area, on one topic.
 pub spec fn concerns(drill: Drill, report: Report, sentence: Sentence, area: Int) -> Bool {
   report.topic == sentence.topic
