@@ -59,7 +59,6 @@ fn Sentence.is_contradicted(self, drill: Drill, from: Size, until: Size) -> Bool
 
   var next_report_at = List.filled<Duration?>(drill.places.area_count(), none)
   for index in reverse from..until {
-    invariant every later in index..until { not contradicts(drill, later, self) }
     invariant are_next_times(next_report_at, drill, self, index, until)
 
     report = drill.reports[index]

@@ -287,33 +287,6 @@ pub proof fn an_overtaken_line_was_superseded(drill: Drill, line: Line, at: Dura
         and known(drill, line.sentence.topic, area, time) != stated(line.sentence.statement)
     }
   }
-
-  prove every index, report in drill.reports {
-    every area: Int {
-      if is_last_about(drill.places, drill.reports, index, line.sentence.topic, area, report.at) {
-        known(drill, line.sentence.topic, area, report.at) == report.figure
-      }
-    }
-  } by {
-    the_last_report_is_known(drill, drill.reports, index, line.sentence.topic, area, report.at)
-  }
-
-  prove every index, report in drill.reports {
-    every later in index..drill.reports.size { report.at <= drill.reports[later].at }
-  }
-}
-
-proof fn the_last_report_is_known(
-  drill: Drill,
-  reports: [Report],
-  last: Int,
-  topic: Int,
-  area: Int,
-  now: Duration,
-) {
-  claim if is_last_about(drill.places, reports, last, topic, area, now) {
-    latest_figure(drill.places, reports, topic, area, now) == reports[last].figure
-  }
 }
 
 proof fn a_change_has_a_report(

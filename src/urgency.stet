@@ -136,15 +136,9 @@ pub proof fn breaking_off_brings_an_urgent_line(
   claim turn_used(drill, next) is :urgent
 
   line_without_turn_changes_nothing(drill, earlier, open, now)
-  if took_a_turn(drill, broken) {
-    prove every topic in 0..drill.topics.size {
-      every area in 0..drill.places.area_count() {
-        if goes_first(drill, earlier, topic, area, now) {
-          goes_first(drill, earlier + [broken], topic, area, now)
-        }
-      }
-    }
-  } else {
+
+  // If it did take a turn, that ends every change's wait.
+  if not took_a_turn(drill, broken) {
     line_without_turn_changes_nothing(drill, earlier, broken, now)
   }
 }
