@@ -49,10 +49,15 @@ pub spec fn was_unfinished_warning(drill: Drill, line: Line) -> Bool {
     and was_overtaken(drill, line)
 }
 
+// The position of the last line that took a turn, of any kind.
+pub spec fn latest_turn_taken(drill: Drill, lines: [Line]) -> Int? {
+  lines.find_last_where(line => took_a_turn(drill, line))
+}
+
 // Whether the last two turns both went to first warnings that were overtaken.
 pub spec fn are_warnings_stalled(drill: Drill, lines: [Line]) -> Bool {
-  last = lines.find_last_where(line => took_a_turn(drill, line)) else return false
-  previous = lines[..last].find_last_where(line => took_a_turn(drill, line)) else return false
+  last = latest_turn_taken(drill, lines) else return false
+  previous = latest_turn_taken(drill, lines[..last]) else return false
   was_unfinished_warning(drill, lines[last]) and was_unfinished_warning(drill, lines[previous])
 }
 

@@ -7,7 +7,8 @@ import ./meaning { reaches }
 import ./standing { Standing }
 import ./turns { has_stood_still }
 import ./urgency {
-  are_warnings_stalled, urgent_run_start, urgent_turns, was_turn_for, was_unfinished_warning,
+  are_warnings_stalled, latest_turn_taken, urgent_run_start, urgent_turns, was_turn_for,
+  was_unfinished_warning,
 }
 
 // The position of the first line after that ordinary one.
@@ -86,9 +87,15 @@ fn counts_for(line: Line, standing: Standing) -> Bool {
 pub fn is_stalled(drill: Drill, lines: [Line]) -> Bool {
   claim result == are_warnings_stalled(drill, lines)
 
-  last = lines.find_last_where(line => line.took_turn(drill)) else return false
-  previous = lines[..last].find_last_where(line => line.took_turn(drill)) else return false
+  last = find_last_turn(drill, lines) else return false
+  previous = find_last_turn(drill, lines[..last]) else return false
   is_unfinished_warning(drill, lines[last]) and is_unfinished_warning(drill, lines[previous])
+}
+
+fn find_last_turn(drill: Drill, lines: [Line]) -> Size? {
+  claim result == latest_turn_taken(drill, lines)
+
+  lines.find_last_where(line => line.took_turn(drill))
 }
 
 fn is_unfinished_warning(drill: Drill, line: Line) -> Bool {
