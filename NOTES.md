@@ -19,6 +19,12 @@
    long as I read each first warning to the end.
 9. I'm told to break off only for a report that has arrived, and if I do at once, my next line is
    urgent.
+10. While an area is owed a line at a new high, I'm never started on a milder line of the same kind
+    and topic, except ordinary news for an area mentioned on fewer topics. A warning at a new high
+    never waits for an ordinary line.
+11. Graver figures can delay a mild area's line, or a repeat, but never shut it out.
+12. `understated_seconds` counts exactly the time in which an area's known figure was above the one
+    that it had heard, and never exceeds its total wait.
 
 ## Other rules
 - Of two reports for an area at the same time, the later in the drill's list wins, whether it names
@@ -31,8 +37,11 @@
   whichever the line takes in first.
 - A warning that follows a withdrawal which the area heard is a first warning again.
 - Every area under a line's names has a turn when it's confirmed, even one that had heard it before.
-- Figures are text, and are compared exactly, so "5" and "5.0" differ. A report has to spell its place
-  and its topic exactly too.
+- An area that its last turn put behind another can't take the lead even if that one is waiting on a
+  different topic. A change that has to wait for an ordinary line holds nobody back.
+- Figures are text, and are compared exactly, so "5" and "5.0" differ, in a scale as well. A report
+  has to spell its place and its topic exactly too.
+- A null `scale`, `raised` or `lowered` is the same as none. An empty scale is refused.
 - A line that's superseded on the prompter isn't shown again unless its figure comes back. The
   announcer still has to say whether they read it. If they confirm it, it counts as heard, and a
   correction follows.
