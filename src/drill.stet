@@ -141,6 +141,10 @@ fn read_reports(
       else fail invalid("reports[{index}].place", "isn't one of the drill's places")
 
     value = new.value else fail invalid("reports[{index}].value", "is needed, or null to withdraw")
+    if value is some(text) and topics[topic].scale is some(scale) and not scale.figures.has(text) {
+      fail invalid("reports[{index}].value", "isn't on its topic's scale")
+    }
+
     figure = value.map(text => figures.get_or_insert(text, figures.size))
     reports.push(Report { at: Duration.from_seconds(new.at_seconds), topic, place, figure })
   }

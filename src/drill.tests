@@ -36,6 +36,28 @@ test "a report names a known topic and place, and has a value or null" {
   expect mistake(script => script.reports[1].value = some(none)) is none
 }
 
+fn numbers(count: Size) -> List<Phrase> { List.filled_by(count, i => Phrase("{i + 1}")) }
+
+test "a scale has 2 to 20 different figures" {
+  expect mistake(script => script.topics[1].scale = numbers(each(2, 20))) is none
+  expect mistake(script => script.topics[1].scale = numbers(each(0, 1, 21))) == "topics[1].scale"
+  expect mistake(script => script.topics[1].scale = ["3", "6", "3"]) == "topics[1].scale[2]"
+}
+
+// Shaking has the scale 1 to 7, and tsunami has none.
+fn mistake_in_report(topic: Str, value: Phrase?) -> Text? {
+  mistake(script => {
+    script.topics[0].scale = numbers(7)
+    script.reports.push(report(0, topic, "Bay", value))
+  })
+}
+
+test "a report gives a figure of its own topic's scale exactly, or null" {
+  expect mistake_in_report("shaking", "7") is none and mistake_in_report("shaking", none) is none
+  expect mistake_in_report("shaking", each("8", "7.0", " 7")) == "reports[2].value"
+  expect mistake_in_report("tsunami", "8") is none
+}
+
 test "a drill has 1 to 5,000 reports" {
   expect mistake(script => script.reports.grow_to(5_000, report(0, "shaking", "Bay", "4"))) is none
   expect mistake(script => script.reports.grow_to(5_001, report(0, "shaking", "Bay", "4")))

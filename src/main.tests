@@ -14,6 +14,8 @@ import ./drawn
 import ./drill { NewReport, Script }
 import ./replies { Session }
 import ./samples
+import ./scale_cases
+import ./input { Phrase }
 
 with scenarios
 
@@ -35,6 +37,36 @@ test "a mistake in a script is refused, with the field that has it" {
     reply = sign_up("tom").post("/drills", samples.script_json().replace("Vale", "Hill"))
     expect reply.status() == 400
     expect reply.text_at("field") == "places[0].places[1].places[1].name"
+  })
+}
+
+fn scaled_json(reports: [NewReport], title: Phrase = "Cases") -> Text {
+  json.encode_deep(Script { ..scale_cases.script(reports), title }) catch _ {
+    panic("the sample is shallow")
+  }
+}
+
+test "a mistake to do with a scale is refused, and nothing is saved" {
+  with_server(() => {
+    tom = sign_up("tom")
+    good = scaled_json([samples.report(0, "tsunami", "Portsea", "1")])
+    scale = `["1","3","6","10"]`
+    mistakes: List<(Text, Text, Text)> = [
+      (scale, `["1"]`, "topics[0].scale"),
+      (scale, json.encode(List.filled_by(21, i => "{i}")), "topics[0].scale"),
+      (scale, `["1","3","3"]`, "topics[0].scale[2]"),
+      (scale, `["1"," "]`, "topics[0].scale[1]"),
+      (scale, `["1",3]`, "topics[0].scale[1]"),
+      (`"value":"1"`, `"value":"2"`, "reports[0].value"),
+    ]
+
+    for (right, wrong, field) in mistakes {
+      reply = tom.post("/drills", good.replace(right, wrong))
+      expect reply.status() == 400 and reply.text_at("field") == field
+    }
+
+    expect tom.get("/drills").int_at("drills.size") == 0
+    expect tom.get("/drills/{tom.post("/drills", good).text_at("id")}").body == good
   })
 }
 
@@ -404,6 +436,8 @@ test "a report is still hidden a moment before its time" {
 fn set_up_customer(name: Str) -> Customer {
   (trainer, spare) = (sign_up(name), log_in(name))
   expect trainer.post("/drills", samples.script_json("{name}'s quake")).status() == 201
+  scaled = scaled_json([samples.report(0, "tsunami", "Portsea", "1")], "{name}'s scaled quake")
+  expect trainer.post("/drills", scaled).status() == 201
   rehearsal = assign(trainer, name, samples.script_json("{name}'s other quake"))
   for action in ["next", "lines/1/interrupt", "next", "lines/2/confirm"] {
     expect trainer.post("{rehearsal}/{action}", "").status() < 300

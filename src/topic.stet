@@ -1,7 +1,9 @@
 // A topic is one kind of news, such as shaking or a tsunami warning, with its approved sentences.
 import json { Json }
-import ./input { Phrase }
+import ./input { Phrase, invalid }
 import ./template { Template, TemplateText }
+
+const max_scale_figures = 20
 
 type RepeatSeconds = Int where 1 <= it <= 86_400
 
@@ -12,6 +14,7 @@ pub data NewTopic is Json {
   correction: TemplateText,
   withdrawal: TemplateText,
   urgent: NewUrgency? = none,
+  scale: List<Phrase>? = none,
 }
 
 pub data NewUrgency is Json { repeat_seconds: RepeatSeconds, reminder: TemplateText }
@@ -22,9 +25,13 @@ pub data Topic {
   correction: Template,
   withdrawal: Template,
   urgent: Urgency?,
+  scale: Scale? = none,
 }
 
 pub data Urgency { repeat_after: Duration, reminder: Template }
+
+// Every figure that the topic's reports may give, mildest first.
+pub data Scale { figures: List<Text> }
 
 // `path` is where the topic is in the script, for errors.
 pub fn Topic.new(new: NewTopic, path: Str) -> Topic {
@@ -37,5 +44,24 @@ pub fn Topic.new(new: NewTopic, path: Str) -> Topic {
       repeat_after: Duration.from_seconds(urgent.repeat_seconds),
       reminder: Template(urgent.reminder, [:places, :value], "{path}.urgent.reminder"),
     }),
+    scale: read_scale(new, path),
   }
+}
+
+fn read_scale(new: NewTopic, path: Str) -> Scale? {
+  written = try new.scale
+  if not 2 <= written.size <= max_scale_figures {
+    fail invalid("{path}.scale", "must have 2 to {max_scale_figures} figures")
+  }
+
+  var figures = List<Text>()
+  for index, figure in written {
+    if figures.has(figure) {
+      fail invalid("{path}.scale[{index}]", "is already on the scale")
+    }
+
+    figures.push(figure)
+  }
+
+  Scale { figures }
 }
