@@ -11,7 +11,7 @@ import ./nesting { are_distinct, inside_is_nested, is_map_of }
 import ./places { NewPlace, Places }
 import ./scripted { applies, are_topics_of, is_drill_of, is_scripted, spells, wins }
 import ./secrecy { is_so_far }
-import ./topic { NewTopic, Topic }
+import ./topic { Level, NewTopic, Topic }
 
 const max_topics = 20
 const max_reports = 5_000
@@ -82,6 +82,12 @@ pub fn Drill.so_far(self, elapsed: Duration?) -> Drill {
   }
 
   Drill { title: @title, places: @places, topics: @topics, figures, reports, name_list: @name_list }
+}
+
+pub fn Drill.level(self, topic: Int, figure: Figure?) -> Level {
+  (some(scale), some(given)) = (@topics[topic].scale, figure) else return 0
+  position = scale.figures.find(@figures[given]) else panic("every report is on its topic's scale")
+  Level(position + 1)
 }
 
 fn in_order_of_time(reports: [Report]) -> List<Report> {

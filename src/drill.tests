@@ -44,6 +44,12 @@ test "a scale has 2 to 20 different figures" {
   expect mistake(script => script.topics[1].scale = ["3", "6", "3"]) == "topics[1].scale[2]"
 }
 
+test "a template for a rise or a fall needs a scale" {
+  wording = `{value}, from {previous}, in {places}`
+  expect mistake(script => script.topics[0].raised = wording) == "topics[0].raised"
+  expect mistake(script => script.topics[1].lowered = wording) == "topics[1].lowered"
+}
+
 // Shaking has the scale 1 to 7, and tsunami has none.
 fn mistake_in_report(topic: Str, value: Phrase?) -> Text? {
   mistake(script => {

@@ -132,11 +132,15 @@ pub fn Sentence.words(self, drill: Drill) -> Text {
   names = drill.name_list.join(@places.map(place => drill.places.all[place].name))
   match @statement {
     :news(figure) => topic.news.fill([(:places, names), (:value, drill.figures[figure])])
-    :correction(previous, figure) => topic.correction.fill([
-      (:places, names),
-      (:value, drill.figures[figure]),
-      (:previous, drill.figures[previous]),
-    ])
+    :correction(previous, figure) => {
+      is_rise = drill.level(@topic, figure) > drill.level(@topic, previous)
+      directed = if is_rise { topic.scale?.raised } else { topic.scale?.lowered }
+      (directed else topic.correction).fill([
+        (:places, names),
+        (:value, drill.figures[figure]),
+        (:previous, drill.figures[previous]),
+      ])
+    }
     :withdrawal(previous) =>
       topic.withdrawal.fill([(:places, names), (:previous, drill.figures[previous])])
     :reminder(figure) => {

@@ -58,6 +58,9 @@ test "a mistake to do with a scale is refused, and nothing is saved" {
       (scale, `["1"," "]`, "topics[0].scale[1]"),
       (scale, `["1",3]`, "topics[0].scale[1]"),
       (`"value":"1"`, `"value":"2"`, "reports[0].value"),
+      (`up to {value} from {previous}`, `up to {value}`, "topics[0].raised"),
+      (`down to {value}`, `down to {height}`, "topics[0].lowered"),
+      (scale, "null", "topics[0].raised"),
     ]
 
     for (right, wrong, field) in mistakes {

@@ -10,6 +10,8 @@ pub fn script(reports: [NewReport], repeat_seconds: u8 = 60) -> Script {
   }
 
   written.topics[0].scale = ["1", "3", "6", "10"]
+  written.topics[0].raised = `tsunami up to {value} from {previous} in {places}.`
+  written.topics[0].lowered = `tsunami down to {value} from {previous} in {places}.`
   written.topics[1].scale = ["1", "2", "3", "4", "5", "6", "7"]
   written
 }

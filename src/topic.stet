@@ -1,9 +1,10 @@
 // A topic is one kind of news, such as shaking or a tsunami warning, with its approved sentences.
 import json { Json }
 import ./input { Phrase, invalid }
-import ./template { Template, TemplateText }
+import ./template { Slot, Template, TemplateText }
 
 const max_scale_figures = 20
+const correction_slots: List<Slot> = [:places, :value, :previous]
 
 type RepeatSeconds = Int where 1 <= it <= 86_400
 
@@ -15,6 +16,8 @@ pub data NewTopic is Json {
   withdrawal: TemplateText,
   urgent: NewUrgency? = none,
   scale: List<Phrase>? = none,
+  raised: TemplateText? = none,
+  lowered: TemplateText? = none,
 }
 
 pub data NewUrgency is Json { repeat_seconds: RepeatSeconds, reminder: TemplateText }
@@ -30,15 +33,20 @@ pub data Topic {
 
 pub data Urgency { repeat_after: Duration, reminder: Template }
 
-// Every figure that the topic's reports may give, mildest first.
-pub data Scale { figures: List<Text> }
+// `figures` has all that the topic's reports may give, mildest first. The templates word a rise and
+// a fall, in place of the topic's `correction`.
+pub data Scale { figures: List<Text>, raised: Template?, lowered: Template? }
+
+// How high a figure is on its topic's scale, from 1 up. Having no figure is 0, and so is every
+// figure of a topic with no scale, where none is above another.
+pub type Level = u8
 
 // `path` is where the topic is in the script, for errors.
 pub fn Topic.new(new: NewTopic, path: Str) -> Topic {
   Topic {
     name: new.name,
     news: Template(new.news, [:places, :value], "{path}.news"),
-    correction: Template(new.correction, [:places, :value, :previous], "{path}.correction"),
+    correction: Template(new.correction, correction_slots, "{path}.correction"),
     withdrawal: Template(new.withdrawal, [:places, :previous], "{path}.withdrawal"),
     urgent: new.urgent.map(urgent => Urgency {
       repeat_after: Duration.from_seconds(urgent.repeat_seconds),
@@ -49,7 +57,12 @@ pub fn Topic.new(new: NewTopic, path: Str) -> Topic {
 }
 
 fn read_scale(new: NewTopic, path: Str) -> Scale? {
-  written = try new.scale
+  written = new.scale else {
+    if new.raised is not none { fail invalid("{path}.raised", "needs a scale") }
+    if new.lowered is not none { fail invalid("{path}.lowered", "needs a scale") }
+    return none
+  }
+
   if not 2 <= written.size <= max_scale_figures {
     fail invalid("{path}.scale", "must have 2 to {max_scale_figures} figures")
   }
@@ -63,5 +76,9 @@ fn read_scale(new: NewTopic, path: Str) -> Scale? {
     figures.push(figure)
   }
 
-  Scale { figures }
+  Scale {
+    figures,
+    raised: new.raised.map(text => Template(text, correction_slots, "{path}.raised")),
+    lowered: new.lowered.map(text => Template(text, correction_slots, "{path}.lowered")),
+  }
 }
