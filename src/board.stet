@@ -216,8 +216,9 @@ fn learn(edit areas: [Standing], drill: Drill, index: Size) {
 
   report = drill.reports[index]
   place = drill.places.all[report.place]
+  level = drill.level(report.topic, report.figure)
   for area in place.first_area..place.end_area {
-    areas[area].learn(report.figure, index, report.at)
+    areas[area].learn(report.figure, level, index, report.at)
   }
 }
 
@@ -231,9 +232,10 @@ fn hear(edit areas: [Standing], drill: Drill, sentence: Sentence, heard_at: Dura
   }
 
   figure = sentence.statement.figure()
+  level = drill.level(sentence.topic, figure)
   for named in sentence.places {
     place = drill.places.all[named]
-    for area in place.first_area..place.end_area { areas[area].hear(figure, heard_at) }
+    for area in place.first_area..place.end_area { areas[area].hear(figure, level, heard_at) }
   }
 }
 

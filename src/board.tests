@@ -60,3 +60,25 @@ test "a wait ends if the reports come back to what was heard, but not for just a
   lines = [said(drill, "Port", :news(0), :confirmed(2s))]
   expect shaking_in_port(drill, lines, 30s).waits == Waits { first: 2s, longest: 5s, total: 7s }
 }
+
+test "a wait is understated while nothing, a withdrawal or a milder figure was the last heard" {
+  var script = samples.script()
+  script.topics[0].scale = ["weak", "strong"]
+  script.reports = [
+    report(1, "shaking", "Port", "strong"),
+    report(10, "shaking", "Port", "weak"),
+    report(20, "shaking", "Port", "strong"),
+    report(24, "shaking", "Port", none),
+    report(40, "shaking", "Port", "weak"),
+  ]
+
+  drill = Drill(script)
+  lines = [
+    said(drill, "Port", :news(0), :confirmed(3s)),
+    said(drill, "Port", :correction(0, 1), :confirmed(15s)),
+    said(drill, "Port", :withdrawal(1), :confirmed(30s)),
+  ]
+
+  waits = shaking_in_port(drill, lines, 48s).waits
+  expect waits.understated == 2s + 4s + 8s and waits.total == waits.understated + 5s + 6s
+}

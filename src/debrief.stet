@@ -79,6 +79,7 @@ data TopicWaits {
   current_wait_seconds: time.Seconds,
   longest_wait_seconds: time.Seconds,
   total_wait_seconds: time.Seconds,
+  understated_seconds: time.Seconds?,
 }
 
 TopicWaits is Json { writes_null = true }
@@ -143,5 +144,6 @@ fn view_topic(drill: Drill, topic: Int, standing: Standing) -> TopicWaits {
     current_wait_seconds: standing.waits.current,
     longest_wait_seconds: standing.waits.longest,
     total_wait_seconds: standing.waits.total,
+    understated_seconds: drill.topics[topic].scale.map(_ => standing.waits.understated),
   }
 }

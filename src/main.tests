@@ -307,6 +307,7 @@ test "the report says how long each area waited, and stands still once the rehea
     })
 
     expect waits == [4, 7, 7, 11]
+    expect report.json_at("areas.0.topics.0.understated_seconds") == "null"
     expect report.json_at("areas.1.is_mentioned") == "true"
       and report.json_at("areas.1.is_waiting") == "false"
     expect whole_seconds(report, "areas.1.longest_wait_seconds") == 4
@@ -317,6 +318,35 @@ test "the report says how long each area waited, and stands still once the rehea
     expect page.text_at("areas.0.name") == "Cape" and page.int_at("next") == 4
     expect tom.get("{rehearsal}/waits?from=4&limit=2").json_at("next") == "null"
     expect tom.get("{rehearsal}/waits?from=9").int_at("areas.size") == 0
+  })
+}
+
+test "the report says for how long listeners thought things were milder than they were" {
+  with_server(() => {
+    ann = sign_up("ann")
+    reports = [
+      samples.report(0, "shaking", "Hilltop", "3"),
+      samples.report(2, "shaking", "Hilltop", "5"),
+      samples.report(4, "shaking", "Hilltop", "4"),
+    ]
+
+    rehearsal = assign(ann, "ann", scaled_json(reports))
+    lines = [
+      ("shaking 3 in Hilltop.", 1s),
+      ("shaking 5 not 3 in Hilltop.", 1s),
+      ("shaking 4 not 5 in Hilltop.", 2s),
+    ]
+
+    for index, (text, length) in lines {
+      expect ann.post("{rehearsal}/next", "").text_at("line.text") == text
+      wait(length)
+      expect ann.post("{rehearsal}/lines/{index + 1}/confirm", "").status() == 204
+      wait(1s)
+    }
+
+    report = ann.get("{rehearsal}/waits")
+    expect whole_seconds(report, "areas.3.topics.0.total_wait_seconds") == 4
+    expect whole_seconds(report, "areas.3.topics.0.understated_seconds") == 2
   })
 }
 

@@ -3,6 +3,7 @@
 import ./drill { Figure }
 import ./line { Statement }
 import ./meaning { is_true }
+import ./topic { Level }
 
 // An area waits whenever what it has heard differs from what's known.
 pub data Waits {
@@ -10,6 +11,7 @@ pub data Waits {
   current: Duration = 0s,  // the wait that's still going on
   longest: Duration = 0s,
   total: Duration = 0s,
+  understated: Duration = 0s,  // all of its waiting while what's known was above what it had heard
 }
 
 pub data Standing {
@@ -21,8 +23,10 @@ pub data Standing {
   overtaken_at: Duration? = none,  // when it last lost a turn to a line that was overtaken
   steady_since: Duration? = none,  // when the first line that has left it waiting was offered
   waits: Waits = Waits {},
+  heard_level: Level = 0,
 
-  // Every report touches these two and `known`, which is quicker while they're last and together.
+  // Every report touches these three and `known`, which is quicker while they're last and together.
+  known_level: Level = 0,
   report: Size = 0,         // the position of the report that `known` came from
   timed_to: Duration = 0s,  // `waits` covers the time up to here
 }
@@ -70,15 +74,17 @@ pub fn Standing.allows(self, statement: Statement) -> Bool {
   @statement() == statement or (statement is :news(figure) and @statement() == :reminder(figure))
 }
 
-pub fn Standing.learn(edit self, figure: Figure?, report: Size, at: Duration) {
+pub fn Standing.learn(edit self, figure: Figure?, level: Level, report: Size, at: Duration) {
   @pass_time(at)
   @known = figure
+  @known_level = level
   @report = report
 }
 
-pub fn Standing.hear(edit self, figure: Figure?, at: Duration) {
+pub fn Standing.hear(edit self, figure: Figure?, level: Level, at: Duration) {
   @pass_time(at)
   @heard = figure
+  @heard_level = level
   @heard_at = at
 }
 
@@ -117,4 +123,5 @@ fn Standing.pass_time(edit self, now: Duration) {
   @waits.total += passed
   @waits.longest = max(@waits.longest, @waits.current)
   if @heard_at is none { @waits.first += passed }
+  if @known_level > @heard_level { @waits.understated += passed }
 }
