@@ -264,9 +264,12 @@ fn miss(edit areas: [Standing], drill: Drill, line: Line, overtaken_at: Duration
     }
   }
 
+  level = drill.level(line.sentence.topic, line.sentence.statement.figure())
   for named in line.sentence.places {
     place = drill.places.all[named]
-    for area in place.first_area..place.end_area { areas[area].miss(line.offered_at, overtaken_at) }
+    for area in place.first_area..place.end_area {
+      areas[area].miss(level, line.offered_at, overtaken_at)
+    }
   }
 }
 

@@ -39,7 +39,7 @@ fn every_second(place: Str, figure: fn(Int) -> Int) -> List<NewReport> {
 // The first `count` lines, if each is settled 1.1 seconds after it's offered. One that's superseded
 // by then is marked so, and gets the verdict `if_superseded`. The others are confirmed. A line is
 // also marked if an urgent one is waiting by then.
-fn bulletin(written: Script, count: Int, if_superseded: Verdict) -> List<Text> {
+pub fn bulletin(written: Script, count: Int, if_superseded: Verdict) -> List<Text> {
   drill = Drill(written)
   var transcript = Transcript(), said = List<Text>(), now = 0s
   for number in 1..=count {

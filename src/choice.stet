@@ -3,6 +3,8 @@
 // Everything that an area is owed waits in one of four queues. The urgent queue goes first, and the
 // others take turns, so that a stream of corrections can't keep an area from its news. Nor can a
 // stream of changes to a warning, since each area's third in a row waits for an ordinary line.
+//
+// Whoever is first in the queue picks the topic. If that has a scale, a graver area may then lead.
 import ./board { Board, is_board_of, shows }
 import ./drill { Drill }
 import ./grouping
@@ -11,7 +13,7 @@ import ./meaning {
   gives_due_repeat, heard, is_nothing_owed, is_true_throughout, is_urgent, tells_news,
 }
 import ./standing { Standing }
-import ./topic { Topic }
+import ./topic { Level, Topic }
 import ./turns {
   awaits_first_news, awaits_first_turn, is_anyone_in, is_in_turn, puts_unmentioned_first, turn_owed,
   turn_used, latest_turn, shields_steady_areas,
@@ -46,6 +48,8 @@ data Need {
   overdue: Duration,      // negative for a reminder that isn't due yet
   since_turn: Duration?,  // since the area last had a turn on this topic
   report: Size,
+  gravity: Level,
+  is_at_new_high: Bool,
 }
 
 fn Need.is_first_warning(self) -> Bool { @queue is :urgent and @statement is :news(_) }
@@ -57,6 +61,15 @@ fn Need.time_in_queue(self) -> Duration { min(@overdue, @since_turn else @overdu
 // The lowest goes first in its queue.
 fn Need.rank(self) -> (Int, Duration, Int) { (@topics_heard, 0s - @time_in_queue(), @report) }
 
+// Whether its last turn put it behind a need that has been in the queue for this long.
+fn Need.is_behind(self, time_in_queue: Duration) -> Bool {
+  @since_turn is some(since_turn) and since_turn < time_in_queue
+}
+
+fn longest_in_queue(queued: [Need]) -> Duration {
+  queued.map(need => need.time_in_queue()).max() else panic("the queue is empty")
+}
+
 // Whatever its rank, no need gets a second turn ahead of one that was waiting before its first.
 fn first_in_queue(queued: [Need]) -> Need {
   claim queued.has(result)
@@ -64,9 +77,25 @@ fn first_in_queue(queued: [Need]) -> Need {
     if need.since_turn is none { result.topics_heard <= need.topics_heard }
   }
 
-  longest = queued.map(need => need.time_in_queue()).max() else panic("the queue is empty")
-  queued.filter(need => (need.since_turn else longest) >= longest).min_by(need => need.rank())
+  longest = longest_in_queue(queued)
+  queued.filter(need => not need.is_behind(longest)).min_by(need => need.rank())
     else panic("the longest in the queue has had no turn since it joined")
+}
+
+// Passes the lead from the first in the queue to the gravest need on its topic that may take it.
+// Only a new high gets a second turn ahead of a need that's waiting, and a scale has few of those,
+// so a mild need's turn still comes.
+fn gravest_lead(queued: [Need], first: Need) -> Need {
+  longest = longest_in_queue(queued)
+  graver = queued.filter(need => {
+    need.topic == first.topic
+      and need.gravity > first.gravity
+      and need.topics_heard <= first.topics_heard
+      and (need.is_at_new_high or not need.is_behind(longest))
+  })
+
+  gravest = graver.map(need => need.gravity).max() else return first
+  first_in_queue(graver.filter(need => need.gravity == gravest))
 }
 
 // A reminder is due in some area, and anything else brings some area up to date.
@@ -101,7 +130,8 @@ pub fn next_sentence(drill: Drill, lines: [Line], board: Board, now: Duration) -
   needs = list_needs(drill, board, now)
   due = ready_needs(drill, lines, board, needs, proof_only(now))
   queue = try next_queue(drill, lines, due)
-  lead = first_in_queue(due.filter(need => need.queue == queue))
+  queued = due.filter(need => need.queue == queue)
+  lead = gravest_lead(queued, first_in_queue(queued))
 
   prove every waiting: Queue {
     if queue is not :urgent
@@ -298,6 +328,8 @@ fn list_needs(drill: Drill, board: Board, now: Duration) -> List<Need> {
         overdue,
         since_turn: standing.turn_at().map(turn_at => now - turn_at),
         report: standing.report,
+        gravity: standing.gravity(),
+        is_at_new_high: standing.is_at_new_high(),
       })
     }
   }

@@ -1,7 +1,11 @@
 // The owner's own rehearsals with scales, on the same coast and Hilltop.
-import ./cases
-import ./drill { NewReport, Script }
+import json
+import ./cases { bulletin }
+import ./drill { Drill, NewReport, Script }
+import ./prompter
+import ./samples { report }
 import ./template { TemplateText }
+import ./transcript { Transcript }
 
 pub fn script(reports: [NewReport], repeat_seconds: u8 = 60) -> Script {
   var written = cases.script(reports, repeat_seconds)
@@ -14,4 +18,122 @@ pub fn script(reports: [NewReport], repeat_seconds: u8 = 60) -> Script {
   written.topics[0].lowered = `tsunami down to {value} from {previous} in {places}.`
   written.topics[1].scale = ["1", "2", "3", "4", "5", "6", "7"]
   written
+}
+
+// Asks for `count` lines from `start` on, and confirms each 1.1 seconds after it's offered.
+fn read_from(edit transcript: Transcript, drill: Drill, start: Duration, count: Int) -> List<Text> {
+  var said = List<Text>()
+  for index in 0..count {
+    now = start + index * 1_100ms
+    :read(sentence) = transcript.cue(drill, now).prompt else panic("a line is owed")
+    said.push(sentence.words(drill))
+    transcript.settle(transcript.lines.size, :confirmed, now + 1_100ms)
+  }
+
+  said
+}
+
+test "the worst shaking is read first, but only if the topic has a scale" {
+  reports = [
+    report(0, "shaking", "Portsea", "2"),
+    report(0, "shaking", "Gull Bay", "6"),
+    report(0, "shaking", "Cape Wren", "4"),
+    report(0, "shaking", "Hilltop", "6"),
+  ]
+
+  (worst, middling, mild) =
+    ("shaking 6 in Gull Bay and Hilltop.", "shaking 4 in Cape Wren.", "shaking 2 in Portsea.")
+  expect bulletin(script(reports), 3, :confirmed) == [worst, middling, mild]
+  expect bulletin(cases.script(reports), 3, :confirmed) == [mild, worst, middling]
+}
+
+test "graver news doesn't pass a town that has been mentioned less" {
+  reports = [
+    report(0, "tsunami", "Portsea", "1"),
+    report(0, "shaking", "Portsea", "7"),
+    report(0, "shaking", "Hilltop", "2"),
+    report(0, "shaking", "Gull Bay", "5"),
+  ]
+
+  expect bulletin(script(reports), 4, :confirmed) == [
+    "tsunami 1 in Portsea.",
+    "shaking 5 in Gull Bay.",
+    "shaking 2 in Hilltop.",
+    "shaking 7 in Portsea.",
+  ]
+}
+
+test "rises and first warnings go by their figures, and falls and withdrawals come last" {
+  drill = Drill(script([
+    report(0, "tsunami", "Portsea", "1"),
+    report(0, "tsunami", "Gull Bay", "3"),
+    report(0, "tsunami", "Cape Wren", "6"),
+    report(4, "tsunami", "Cape Wren", "3"),
+    report(4, "tsunami", "Portsea", none),
+    report(4, "tsunami", "Hilltop", "1"),
+    report(4, "tsunami", "Gull Bay", "10"),
+  ]))
+
+  var transcript = Transcript()
+  said = read_from(edit transcript, drill, 0s, 3) + read_from(edit transcript, drill, 4_100ms, 4)
+  expect said == [
+    "tsunami 6 in Cape Wren.",
+    "tsunami 3 in Gull Bay.",
+    "tsunami 1 in Portsea.",
+    "tsunami up to 10 from 3 in Gull Bay.",
+    "tsunami 1 in Hilltop.",
+    "tsunami down to 3 from 6 in Cape Wren.",
+    "tsunami no 1 in Portsea.",
+  ]
+
+  views = List.filled_by(7, i => prompter.view_line(drill, i + 1, transcript.lines[i]))
+  expect views.filter_map(view => view.text) == said
+  expect json.encode(views[each(3, 5)]).contains(`"kind":"correction"`)
+}
+
+test "a town that has had its turn passes one that's waiting only at a new high" {
+  reports = [
+    report(0, "tsunami", "Gull Bay", "1"),
+    report(0, "tsunami", "Portsea", "3"),
+    report(1, "tsunami", "Portsea", "6"),
+    report(2, "tsunami", "Portsea", "10"),
+    report(3, "tsunami", "Portsea", "6"),
+  ]
+
+  expect bulletin(script(reports), 5, :interrupted) == [
+    "tsunami 3 in Portsea. (superseded)",
+    "tsunami 6 in Portsea. (superseded)",
+    "tsunami 10 in Portsea. (superseded)",
+    "tsunami 1 in Gull Bay.",
+    "tsunami 6 in Portsea.",
+  ]
+}
+
+test "the graver of two reminders that are due goes first" {
+  reports = [report(0, "tsunami", "Portsea", "1"), report(1, "tsunami", "Gull Bay", "6")]
+  drill = Drill(script(reports, repeat_seconds: 3))
+  var transcript = Transcript()
+  expect read_from(edit transcript, drill, 0s, 2)
+    == ["tsunami 1 in Portsea.", "tsunami 6 in Gull Bay."]
+
+  var early = copy transcript
+  expect read_from(edit early, drill, 5s, 1) == ["Again tsunami 1 in Portsea."]
+  expect read_from(edit transcript, drill, 6s, 2)
+    == ["Again tsunami 6 in Gull Bay.", "Again tsunami 1 in Portsea."]
+}
+
+test "a steady town is still at its new high after a neighbour has overtaken its line" {
+  reports = [
+    report(0, "shaking", "Hilltop", "2"),
+    report(0, "shaking", "Portsea", "5"),
+    report(0, "shaking", "Gull Bay", "5"),
+    report(1, "shaking", "Portsea", "4"),
+  ]
+
+  expect bulletin(script(reports), 4, :interrupted) == [
+    "shaking 5 in Portsea and Gull Bay. (superseded)",
+    "shaking 5 in Gull Bay.",
+    "shaking 2 in Hilltop.",
+    "shaking 4 in Portsea.",
+  ]
 }

@@ -24,6 +24,7 @@ pub data Standing {
   steady_since: Duration? = none,  // when the first line that has left it waiting was offered
   waits: Waits = Waits {},
   heard_level: Level = 0,
+  highest_turn: Level = 0,  // the highest that any line which counts as its turn has given
 
   // Every report touches these three and `known`, which is quicker while they're last and together.
   known_level: Level = 0,
@@ -45,6 +46,13 @@ pub fn Standing.turn_at(self) -> Duration? {
     (some(heard_at), some(overtaken_at)) => max(heard_at, overtaken_at)
     else => @heard_at else @overtaken_at
   }
+}
+
+pub fn Standing.is_at_new_high(self) -> Bool { @known_level > @highest_turn }
+
+// How grave its statement is. A fall or a withdrawal is milder than any other.
+pub fn Standing.gravity(self) -> Level {
+  if @known_level < @heard_level { 0 } else { @known_level }
 }
 
 // This includes news that was withdrawn before anyone heard it.
@@ -85,14 +93,16 @@ pub fn Standing.hear(edit self, figure: Figure?, level: Level, at: Duration) {
   @pass_time(at)
   @heard = figure
   @heard_level = level
+  @highest_turn = max(@highest_turn, level)
   @heard_at = at
 }
 
 // Takes in a line for this area that was overtaken, once it's up to date with all else. That line
 // was its turn only if its own figure has changed. If not, it's steady, and keeps its place.
-pub fn Standing.miss(edit self, offered_at: Duration, overtaken_at: Duration) {
+pub fn Standing.miss(edit self, level: Level, offered_at: Duration, overtaken_at: Duration) {
   if @known_since() > offered_at {
     @overtaken_at = overtaken_at
+    @highest_turn = max(@highest_turn, level)
   } else if (@heard_at else offered_at) <= offered_at {
     @steady_since = min(@steady_since else offered_at, offered_at)
   }
