@@ -2,7 +2,8 @@
 //
 // Everything that an area is owed waits in one of four queues. The urgent queue goes first, and the
 // others take turns, so that a stream of corrections can't keep an area from its news. Nor can a
-// stream of changes to a warning, since each area's third in a row waits for an ordinary line.
+// stream of changes to a warning, since each area's third in a row waits for an ordinary line,
+// unless it's a new high.
 //
 // Whoever is first in the queue picks the topic. If that has a scale, a graver area may then lead.
 import ./board { Board, is_board_of, shows }
@@ -252,7 +253,10 @@ fn ready_needs(
   }
 
   due.filter(need => {
-    need.queue is not :urgent or need.is_first_warning() or turns[need.topic][need.area] < 2
+    need.queue is not :urgent
+      or need.is_first_warning()
+      or need.is_at_new_high
+      or turns[need.topic][need.area] < 2
   })
 }
 

@@ -5,7 +5,7 @@ import ./drill { Drill, NewReport, Script }
 import ./prompter
 import ./samples { report }
 import ./template { TemplateText }
-import ./transcript { Transcript }
+import ./transcript { Transcript, Verdict }
 
 pub fn script(reports: [NewReport], repeat_seconds: u8 = 60) -> Script {
   var written = cases.script(reports, repeat_seconds)
@@ -136,4 +136,49 @@ test "a steady town is still at its new high after a neighbour has overtaken its
     "shaking 2 in Hilltop.",
     "shaking 4 in Portsea.",
   ]
+}
+
+fn rising_in_portsea() -> List<NewReport> {
+  [
+    report(0, "shaking", "Hilltop", "5"),
+    report(0, "tsunami", "Portsea", "1"),
+    report(1, "tsunami", "Portsea", "3"),
+    report(2, "tsunami", "Portsea", "6"),
+    report(3, "tsunami", "Portsea", "3"),
+  ]
+}
+
+test "a warning at a new high doesn't wait for an ordinary line, but a fall does" {
+  expect bulletin(script(rising_in_portsea()), 5, :confirmed) == [
+    "tsunami 1 in Portsea. (superseded)",
+    "tsunami up to 3 from 1 in Portsea. (superseded)",
+    "tsunami up to 6 from 3 in Portsea. (superseded)",
+    "shaking 5 in Hilltop.",
+    "tsunami down to 3 from 6 in Portsea.",
+  ]
+}
+
+test "a new high is signalled, however many turns the town has just had" {
+  drill = Drill(script(rising_in_portsea() + [report(4, "tsunami", "Portsea", "10")]))
+  var transcript = Transcript()
+  _ = read_from(edit transcript, drill, 0s, 3)
+  for (now, is_waiting) in [(3_300ms, false), (3_999ms, false), (4_200ms, true)] {
+    expect transcript.cue(drill, now).is_urgent_waiting == is_waiting
+  }
+
+  expect transcript.lines[3].sentence.words(drill) == "shaking 5 in Hilltop."
+  transcript.settle(4, each(Verdict.confirmed, Verdict.interrupted), 4_400ms)
+  expect read_from(edit transcript, drill, 4_400ms, 1) == ["tsunami up to 10 from 6 in Portsea."]
+}
+
+test "a rise to a figure that the town has had before waits like any other change" {
+  reports = [
+    report(0, "shaking", "Hilltop", "5"),
+    report(0, "tsunami", "Portsea", "6"),
+    report(1, "tsunami", "Portsea", "3"),
+    report(2, "tsunami", "Portsea", "6"),
+  ]
+
+  expect bulletin(script(reports), 4, :confirmed)[2..]
+    == ["shaking 5 in Hilltop.", "tsunami up to 6 from 3 in Portsea."]
 }
