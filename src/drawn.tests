@@ -1,5 +1,5 @@
 // Generated drills and rehearsals: any nesting of up to 12 places, up to 4 topics of which any may
-// be urgent, and pauses that fall just before, on and between whole seconds.
+// be urgent or have a scale, and pauses that fall just before, on and between whole seconds.
 import ./drill { NewReport, Script }
 import ./input { Phrase }
 import ./name_list { NameList }
@@ -15,8 +15,14 @@ type Depths = List<Depth> where it.size <= 11
 type Repeat = u8 where 1 <= it <= 30
 type Repeats = List<Repeat?> where it.size <= 3
 type Second = u8 where it <= last_second
-type ValueNumber = Size where it < 3
+type ValueNumber = Size where it < 6
 type NameCount = Int where 1 <= it <= 3
+
+// A scale starts at any of its figures, so that its order isn't that of their spelling.
+type ScaleSize = Size where 2 <= it <= 6
+data Ladder { size: ScaleSize, mildest: ValueNumber }
+
+fn Ladder.figures(self) -> List<Text> { List.filled_by(@size, i => "#{(@mildest + i) % @size}") }
 
 data Event { at: Second, topic: u8, place: u8, value: ValueNumber? }
 
@@ -28,6 +34,7 @@ pub data Plan {
   first_event: Event,
   more_events: List<Event>,
   max_names: NameCount,
+  ladders: [Ladder?; 4],
 }
 
 pub data Report { at: Duration, topic: Int, place: Int, value: Text? }
@@ -37,6 +44,12 @@ pub data Scene {
   topics: List<Duration?>,  // how often each is repeated, if it's urgent
   reports: List<Report>,
   max_names: NameCount,
+  scales: Map<Int, List<Text>> = Map(),  // by topic
+}
+
+// A topic with no scale has three figures, so that they often meet.
+pub fn Scene.figure(self, topic: Int, number: Int) -> Text {
+  "#{number % (@scales.get(topic)?.size else 3)}"
 }
 
 pub fn Plan.scene(self) -> Scene {
@@ -45,14 +58,19 @@ pub fn Plan.scene(self) -> Scene {
   topics = ([@first_topic] + @more_topics).map(
     repeat => repeat.map(seconds => Duration.from_seconds(seconds))
   )
+  var scene = Scene { depths, topics, reports: [], max_names: @max_names }
+  for topic in 0..topics.size {
+    if @ladders[topic] is some(ladder) { scene.scales[topic] = ladder.figures() }
+  }
+
   reports = ([@first_event] + @more_events).map(event => Report {
     at: Duration.from_seconds(event.at),
     topic: Int(event.topic) % topics.size,
     place: Int(event.place) % depths.size,
-    value: event.value.map(number => "#{number}"),
+    value: event.value.map(number => scene.figure(Int(event.topic) % topics.size, number)),
   })
 
-  Scene { depths, topics, reports, max_names: @max_names }
+  Scene { ..scene, reports }
 }
 
 pub fn Scene.place_count(self) -> Int { @depths.size }
@@ -106,6 +124,7 @@ pub fn Scene.script(self) -> Script {
       repeat_seconds: repeat.seconds(),
       reminder: template("reminder", topic, `{value};`),
     }),
+    scale: @scales.get(topic).map(figures => figures.map(figure => Phrase(figure))),
   })
 
   reports = @reports.map(report => NewReport {

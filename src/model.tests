@@ -24,12 +24,13 @@ data Span { start: Duration, end: Duration }
 
 // A line that took its kind's turn, as one of its areas saw it. `turn` is its place in
 // `Model.turns`.
-data Attempt { turn: Int, offered_at: Duration, settled_at: Duration, is_heard: Bool }
+data Attempt { turn: Int, offered_at: Duration, settled_at: Duration, is_heard: Bool, value: Text? }
 
 // One area's listeners, on one topic.
 pub data Listener {
   topic: Int,
   area: Int,
+  scale: List<Text>?,
   known: Text? = none,
   changes: List<Duration> = [],  // each time that `known` changed
   heard: Text? = none,
@@ -37,6 +38,7 @@ pub data Listener {
   first_heard_at: Duration? = none,
   attempts: List<Attempt> = [],
   waited: List<Span> = [],
+  understated: Duration = 0s,
 }
 
 pub fn Listener.is_behind(self) -> Bool { @heard != @known }
@@ -45,6 +47,25 @@ fn Listener.has_changed_since(self, time: Duration) -> Bool { @changes.any(at =>
 
 fn Listener.turns(self) -> List<Attempt> {
   @attempts.filter(attempt => attempt.is_heard or @has_changed_since(attempt.offered_at))
+}
+
+// Whether `figure` comes later in the scale than `other`, or than nothing at all.
+fn Listener.is_above(self, figure: Text?, other: Text?) -> Bool {
+  (some(scale), some(text)) = (@scale, figure) else return false
+  other is none or scale[..scale.find(text) else panic("it's on the scale")].any(it => other == it)
+}
+
+pub fn Listener.is_at_new_high(self) -> Bool {
+  @is_above(@known, none) and @turns().all(turn => @is_above(@known, turn.value))
+}
+
+// The figure that their line is as grave as, which is none for a fall or a withdrawal.
+fn Listener.grave_as(self) -> Text? {
+  if @is_above(@heard, @known) { none } else { @known }
+}
+
+fn Listener.is_graver_than(self, other: Listener) -> Bool {
+  @is_above(@grave_as(), other.grave_as())
 }
 
 // Since they last heard a line, this is the first overtaken one in which they're steady.
@@ -74,7 +95,7 @@ fn Listener.needs(self, meaning: Meaning) -> Bool {
 }
 
 pub fn Listener.waits(self, now: Duration) -> Waits {
-  var waits = Waits {}
+  var waits = Waits { understated: @understated }
   for span in @waited {
     waits.total += span.end - span.start
     waits.longest = max(waits.longest, span.end - span.start)
@@ -100,7 +121,9 @@ pub type Model {
 pub fn Model.new(scene: Scene) -> Model {
   var model = Model { scene, listeners: [] }
   for topic in 0..scene.topics.size {
-    for area in scene.areas() { model.listeners.push(Listener { topic, area }) }
+    for area in scene.areas() {
+      model.listeners.push(Listener { topic, area, scale: scene.scales.get(topic) })
+    }
   }
 
   model.take_reports()
@@ -130,6 +153,7 @@ pub fn Model.wait_until(edit self, time: Duration) {
   while @now < time {
     end = min(time, @now.round_down(1s) + 1s)  // Reports come on whole seconds.
     for edit listener in @listeners {
+      if listener.is_above(listener.known, listener.heard) { listener.understated += end - @now }
       if not listener.is_behind() { continue }
       start = if listener.waited.last()?.end == @now { listener.waited.pop()?.start } else { none }
       listener.waited.push(Span { start: start else @now, end })
@@ -179,6 +203,7 @@ fn Model.debt(self, listener: Listener) -> Debt? {
 // Whether they're owed a change or a withdrawal that has to wait for an ordinary line.
 fn Model.has_to_wait(self, listener: Listener) -> Bool {
   if @debt(listener)?.queue != "urgent" or listener.heard is none { return false }
+  if listener.is_at_new_high() { return false }
   is_warning_owed = @listeners.any(it => @debt(it)?.queue == "urgent" and it.heard is none)
   if is_warning_owed and @unfinished_warnings >= 2 { return false }
   last_ordinary = @turns.find_last_where(turn => turn != "urgent") else -1
@@ -190,24 +215,48 @@ fn Model.ready_debt(self, listener: Listener) -> Debt? {
   if @has_to_wait(listener) { none } else { @debt(listener) }
 }
 
-// The line is from the queue whose turn it is, and reaches whoever is first in that queue.
+data Waiter { listener: Listener, debt: Debt }
+
+fn Waiter.is_put_behind(self, queued: [Waiter]) -> Bool {
+  queued.any(other => @debt.turn_at > other.debt.since)
+}
+
+// Those who come first, scales apart. There are several in a tie.
+fn firsts_of(queued: [Waiter]) -> List<Waiter> {
+  contenders = queued.filter(it => not it.is_put_behind(queued))
+  contenders.filter(it => contenders.all(other => {
+    (it.debt.mentions, it.debt.since) <= (other.debt.mentions, other.debt.since)
+  }))
+}
+
+// Those who may lead the line once `picked` has been picked.
+fn leads_after(picked: Waiter, queued: [Waiter]) -> List<Waiter> {
+  allowed = queued.filter(it => {
+    it.listener.topic == picked.listener.topic
+      and it.debt.mentions <= picked.debt.mentions
+      and (it.listener.is_at_new_high() or not it.is_put_behind(queued))
+  })
+
+  gravest =
+    allowed.filter(it => not allowed.any(other => other.listener.is_graver_than(it.listener)))
+  if gravest.has(picked) { [picked] } else { firsts_of(gravest) }
+}
+
+// The line is from the queue whose turn it is, and reaches whoever leads in that queue.
 fn Model.check_order(self, meaning: Meaning) {
-  debts = @listeners.filter_map(listener => @ready_debt(listener))
+  waiters = @listeners.filter_map(listener => Waiter { listener, debt: try @ready_debt(listener) })
   queues = ["urgent", "correction", "reminder", "news"].filter(
-    queue => debts.any(debt => debt.queue == queue)
+    queue => waiters.any(it => it.debt.queue == queue)
   )
   queue = @queue_of(meaning)
   expect queues.min_by(waiting => {
     if waiting == "urgent" { -2 } else { @turns.find_last_where(turn => turn == waiting) else -1 }
   }) == queue
 
-  queued = debts.filter(debt => debt.queue == queue)
-  contenders = queued.filter(debt => queued.all(other => debt.turn_at <= other.since))
-  firsts = contenders.filter(
-    debt => contenders.all(other => (debt.mentions, debt.since) <= (other.mentions, other.since))
-  )
-  expect @under(meaning.topic, meaning.places)
-    .any(it => @ready_debt(it) is some(debt) and firsts.has(debt))
+  queued = waiters.filter(it => it.debt.queue == queue)
+  leads = firsts_of(queued).flat_map(picked => leads_after(picked, queued))
+  reached = @under(meaning.topic, meaning.places)
+  expect leads.any(lead => reached.has(lead.listener))
 }
 
 fn Model.needing(self, meaning: Meaning, places: [Int]) -> Int {
@@ -290,6 +339,7 @@ pub fn Model.settle(edit self, verdict: Verdict) {
       offered_at: @offered_at,
       settled_at: @now,
       is_heard,
+      value: meaning.value,
     })
 
     if not is_heard { continue }

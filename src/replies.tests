@@ -35,6 +35,7 @@ data SentTopic is Json {
   current_wait_seconds: time.Seconds,
   longest_wait_seconds: time.Seconds,
   total_wait_seconds: time.Seconds,
+  understated_seconds: time.Seconds?,
 }
 
 data SentArea is Json {
@@ -112,6 +113,7 @@ fn expected_topic(listener: Listener, now: Duration) -> SentTopic? {
     current_wait_seconds: waits.current,
     longest_wait_seconds: waits.longest,
     total_wait_seconds: waits.total,
+    understated_seconds: if listener.scale is none { none } else { waits.understated },
   }
 }
 

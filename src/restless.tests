@@ -9,23 +9,24 @@ type Seconds = u8 where 1 <= it <= 3
 type Values = List<u8?> where it.size <= 4
 
 // A place whose figure goes round `values`, or is always new if there are none. If those are among
-// the plan's figures, it may share a line with an area that's steady.
+// the plan's figures, it may share a line with an area that's steady. On a topic with a scale
+// it keeps to that, and goes round all of it if there are no `values`.
 data Restless { topic: u8, place: u8, period: Seconds, values: Values, has_plan_figures: Bool }
 type MoreRestless = List<Restless> where it.size <= 2
 
-fn Restless.figure(self, value: u8) -> Text {
-  if @has_plan_figures { "#{value % 3}" } else { "~{value}" }
-}
-
 fn Restless.reports(self, scene: Scene, until: Int) -> List<Report> {
+  topic = Int(@topic) % scene.topics.size
+  has_scale = scene.scales.has(topic)
   List.filled_by(until / @period + 1, index => Report {
     at: Duration.from_seconds(index * @period),
-    topic: Int(@topic) % scene.topics.size,
+    topic,
     place: Int(@place) % scene.place_count(),
     value: if @values.is_empty() {
-      "~{index}"
+      if has_scale { scene.figure(topic, index) } else { "~{index}" }
     } else {
-      @values[index % @values.size].map(value => @figure(value))
+      @values[index % @values.size].map(value => {
+        if has_scale or @has_plan_figures { scene.figure(topic, value) } else { "~{value}" }
+      })
     },
   })
 }
@@ -166,4 +167,22 @@ test "reports that are overridden at once don't let a changing warning cut off e
   overridden = Restless { ..changing, topic: 0, period: 1 }
   places = [changing, overridden, Restless { ..overridden, values: [some(0)] }]
   check_steady_areas(scene, places, line_seconds: 1, habit: :heeds_signals)
+}
+
+test "grave figures that keep changing don't shut out a mild area's line or its repeat" {
+  // The first two places stand still at the mildest figure, and the other two go round the rest.
+  scale = List.filled_by(each(3, 6), number => "#{number}")
+  reports = List.filled_by(2, place => Report { at: 10s, topic: 0, place, value: scale[0] })
+  scene = Scene {
+    depths: [0, 0, 0, 0],
+    topics: [each(none, some(1s))],
+    reports,
+    max_names: 1,
+    scales: Map.of_pairs([(0, scale)]),
+  }
+
+  values = Values([some(1), some(u8(scale.size - 1)), some(1), some(2)])
+  grave = Restless { topic: 0, place: 2, period: 1, values, has_plan_figures: true }
+  places = [grave, Restless { ..grave, place: 3, period: 2 }]
+  check_steady_areas(scene, places, line_seconds: 1, habit: each(Habit.all))
 }
