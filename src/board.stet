@@ -3,12 +3,14 @@
 part proofs/board, proofs/steady
 
 import ./drill { Drill, Report }
+import ./gravity { level_of }
 import ./line { Line, Sentence }
 import ./meaning { heard, is_inside, known, last_heard_at, latest_figure, reaches, stated }
 import ./standing { Standing, Waits }
 import ./turns { has_lost_turn, has_stood_still, is_left_waiting_by, is_line_for, was_overtaken }
 import ./waiting {
   Tick, are_waits_of, confirmed_by, first_wait, last_wait, longest_wait, ticks_until, total_wait,
+  understated_time,
 }
 
 // Where every area stands at one time, by topic and then by area.
@@ -208,7 +210,7 @@ fn learn_reports(
 fn learn(edit areas: [Standing], drill: Drill, index: Size) {
   claim every area, standing in areas {
     if is_inside(drill.places, drill.reports[index].place, area) {
-      has_taken_report((old areas)[area], standing, drill.reports[index])
+      has_taken_report((old areas)[area], standing, drill, drill.reports[index])
     } else {
       standing == (old areas)[area]
     }
@@ -225,7 +227,7 @@ fn learn(edit areas: [Standing], drill: Drill, index: Size) {
 fn hear(edit areas: [Standing], drill: Drill, sentence: Sentence, heard_at: Duration) {
   claim every area, standing in areas {
     if reaches(drill, sentence, area) {
-      has_taken_line((old areas)[area], standing, sentence, heard_at)
+      has_taken_line((old areas)[area], standing, drill, sentence, heard_at)
     } else {
       standing == (old areas)[area]
     }

@@ -4,12 +4,15 @@ part proofs/drill
 
 import json { Json }
 import server/store
+import ./gravity { level_of }
 import ./input { Phrase, invalid }
 import ./meaning { is_inside, known, latest_figure }
 import ./name_list { NameList }
 import ./nesting { are_distinct, inside_is_nested, is_map_of }
 import ./places { NewPlace, Places }
-import ./scripted { applies, are_topics_of, is_drill_of, is_scripted, spells, wins }
+import ./scripted {
+  applies, are_topics_of, is_drill_of, is_scripted, keeps_to_scales, spells, wins,
+}
 import ./secrecy { is_so_far }
 import ./topic { Level, NewTopic, Topic }
 
@@ -50,7 +53,7 @@ pub Drill is store.Row
 
 // Fails with a 400 that names the first mistake in the script.
 pub fn Drill.new(script: Script) -> Drill {
-  claim if succeeds { is_drill_of(result, script) }
+  claim if succeeds { is_drill_of(result, script) and keeps_to_scales(script) }
 
   (places, topics) = (Places(script.places), read_topics(script.topics))
   (figures, reports) = read_reports(script.reports, places, topics)
@@ -85,6 +88,8 @@ pub fn Drill.so_far(self, elapsed: Duration?) -> Drill {
 }
 
 pub fn Drill.level(self, topic: Int, figure: Figure?) -> Level {
+  claim result == level_of(self, topic, figure)
+
   (some(scale), some(given)) = (@topics[topic].scale, figure) else return 0
   position = scale.figures.find(@figures[given]) else panic("every report is on its topic's scale")
   Level(position + 1)

@@ -1,11 +1,12 @@
 // What a trainer's script says, defined for claims in its own names and words. The other claims are
 // about a Drill's numbers, and `is_drill_of` ties those to the script. None of this runs.
 import ./drill { Drill, NewReport, Script }
+import ./gravity { level_of }
 import ./line { Line, Sentence }
 import ./meaning { is_true_throughout, known, stated }
 import ./nesting { all_places, are_distinct, areas_under, is_map_of }
 import ./places { NewPlace }
-import ./topic { NewTopic, Topic }
+import ./topic { NewTopic, Scale, Topic }
 
 // Whether the report has arrived, and is about this topic and a place that takes in this area.
 pub spec fn applies(
@@ -58,8 +59,31 @@ pub spec fn is_scripted(
     }
 }
 
+pub spec fn has_scale_of(scale: Scale?, new: NewTopic) -> Bool {
+  match (scale, new.scale) {
+    (some(Scale { figures, .. }), some(written)) => are_distinct(figures)
+      and figures.size == written.size
+      and every position, figure in figures { figure == written[position] }
+    (none, none) => true
+    (some(_), none) | (none, some(_)) => false
+  }
+}
+
+// Whether every report on a topic with a scale gives one of its figures, or null.
+pub spec fn keeps_to_scales(script: Script) -> Bool {
+  every report in script.reports {
+    every topic in script.topics {
+      if topic.name == report.topic
+          and topic.scale is some(scale)
+          and report.value is some(some(value)) {
+        scale.has(value)
+      }
+    }
+  }
+}
+
 pub spec fn is_topic_of(topic: Topic, new: NewTopic) -> Bool {
-  topic.name == new.name and match (topic.urgent, new.urgent) {
+  topic.name == new.name and has_scale_of(topic.scale, new) and match (topic.urgent, new.urgent) {
     (some(urgent), some(written)) =>
       urgent.repeat_after == Duration.from_seconds(written.repeat_seconds)
     (none, none) => true
@@ -118,4 +142,20 @@ pub proof fn every_area_under_a_name_gets_its_own_value(
     area,
     now,
   )
+}
+
+// The harm: a figure's level is just where the trainer put it on that topic's scale, however it's
+// spelled or numbered, and whatever other scales it's on.
+pub proof fn levels_follow_the_written_scale(
+  script: Script,
+  drill: Drill,
+  topic: Int,
+  position: Int,
+  figure: Size,
+) {
+  require is_drill_of(drill, script)
+  require script.topics.get(topic)?.scale is some(written)
+    and written.get(position) is some(words)
+    and spells(drill.figures, figure, words)
+  claim level_of(drill, topic, figure) == position + 1
 }

@@ -1,5 +1,6 @@
 // What an announcer may know of a drill, defined for claims. None of this runs.
 import ./drill { Drill, Report }
+import ./gravity { level_of }
 import ./meaning { known, latest_figure }
 
 // `elapsed` is none until the rehearsal starts.
@@ -68,6 +69,9 @@ pub proof fn what_has_come_is_kept(
 ) {
   require is_so_far(part, drill, elapsed) and time <= elapsed
   claim known(part, topic, area, time) == known(drill, topic, area, time)
+  claim every report in part.reports {
+    level_of(part, topic, report.figure) == level_of(drill, topic, report.figure)
+  }
 
   later_reports_change_nothing(drill, drill.reports, elapsed, topic, area, time)
 }

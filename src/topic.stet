@@ -1,6 +1,7 @@
 // A topic is one kind of news, such as shaking or a tsunami warning, with its approved sentences.
 import json { Json }
 import ./input { Phrase, invalid }
+import ./scripted { has_scale_of }
 import ./template { Slot, Template, TemplateText }
 
 const max_scale_figures = 20
@@ -57,6 +58,8 @@ pub fn Topic.new(new: NewTopic, path: Str) -> Topic {
 }
 
 fn read_scale(new: NewTopic, path: Str) -> Scale? {
+  claim if succeeds { has_scale_of(result, new) }
+
   written = new.scale else {
     if new.raised is not none { fail invalid("{path}.raised", "needs a scale") }
     if new.lowered is not none { fail invalid("{path}.lowered", "needs a scale") }

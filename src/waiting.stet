@@ -1,12 +1,13 @@
 // What an area's waits mean, defined for claims. The rehearsal is cut into microseconds, which is
 // as fine as a Duration goes, and the waits are counts of those. None of this runs.
 import ./drill { Drill, Report }
+import ./gravity { level_of }
 import ./line { Line }
 import ./meaning { heard, is_behind, last_heard_at, latest_figure }
 import ./standing { Waits }
 
 // How one microsecond went for an area, on one topic.
-pub data Tick { is_waiting: Bool, has_heard: Bool }
+pub data Tick { is_waiting: Bool, has_heard: Bool, is_understated: Bool }
 
 pub spec fn confirmed_by(lines: [Line], time: Duration) -> [Line] {
   lines.filter(line => line.outcome is :confirmed(at) and at <= time)
@@ -21,10 +22,12 @@ pub spec fn tick_at(
   time: Duration,
 ) -> Tick {
   said = confirmed_by(lines, time)
+  (told, latest) =
+    (heard(drill, said, topic, area), latest_figure(drill.places, reports, topic, area, time))
   Tick {
-    is_waiting: heard(drill, said, topic, area)
-      != latest_figure(drill.places, reports, topic, area, time),
+    is_waiting: told != latest,
     has_heard: last_heard_at(drill, said, topic, area) is not none,
+    is_understated: level_of(drill, topic, latest) > level_of(drill, topic, told),
   }
 }
 
@@ -46,6 +49,8 @@ pub spec fn total_wait(ticks: [Tick]) -> Int { ticks.count(tick => tick.is_waiti
 pub spec fn first_wait(ticks: [Tick]) -> Int {
   ticks.count(tick => tick.is_waiting and not tick.has_heard)
 }
+
+pub spec fn understated_time(ticks: [Tick]) -> Int { ticks.count(tick => tick.is_understated) }
 
 // The unbroken wait that the ticks end with.
 pub spec fn last_wait(ticks: [Tick]) -> Int {
@@ -76,6 +81,7 @@ pub spec fn are_waits_of(
   waits.total.micros() == total_wait(ticks)
     and waits.first.micros() == first_wait(ticks)
     and waits.longest.micros() == longest_wait(ticks)
+    and waits.understated.micros() == understated_time(ticks)
     and waits.current.micros() == if is_waiting { last_wait(ticks) } else { 0 }
 }
 
@@ -105,6 +111,19 @@ pub proof fn no_wait_is_understated(
     start.micros(),
     end.micros(),
   )
+}
+
+// The harm: the debrief never shows listeners as misled for longer than they waited.
+pub proof fn understated_time_is_part_of_the_wait(
+  waits: Waits,
+  drill: Drill,
+  lines: [Line],
+  topic: Int,
+  area: Int,
+  now: Duration,
+) {
+  require are_waits_of(waits, drill, lines, topic, area, now)
+  claim 0s <= waits.understated <= waits.total
 }
 
 proof fn longest_covers(ticks: [Tick], start: Int, end: Int) {

@@ -7,6 +7,12 @@ spec fn measures(waits: Waits, ticks: [Tick]) -> Bool {
     and waits.first.micros() == first_wait(ticks)
     and waits.longest.micros() == longest_wait(ticks)
     and waits.current.micros() == last_wait(ticks)
+    and waits.understated.micros() == understated_time(ticks)
+}
+
+spec fn has_levels(standing: Standing, drill: Drill, topic: Int) -> Bool {
+  standing.known_level == level_of(drill, topic, standing.known)
+    and standing.heard_level == level_of(drill, topic, standing.heard)
 }
 
 // Whether the waits are right up to `timed_to`, and these reports and lines change nothing after
@@ -22,6 +28,7 @@ spec fn is_timed(
   opaque
   standing.timed_to >= 0s
     and is_dated(standing, drill, reports, topic, area)
+    and has_levels(standing, drill, topic)
     and standing.overtaken_at is none
     and standing.steady_since is none
     and measures(standing.waits, ticks_until(drill, reports, lines, topic, area, standing.timed_to))
@@ -49,6 +56,8 @@ proof fn steady_stretch(ticks: [Tick], start: Int, tick: Tick) {
   spec waited = if tick.is_waiting { ticks.size - start } else { 0 }
   claim total_wait(ticks) == total_wait(before) + waited
   claim first_wait(ticks) == first_wait(before) + if tick.has_heard { 0 } else { waited }
+  claim understated_time(ticks)
+    == understated_time(before) + if tick.is_understated { ticks.size - start } else { 0 }
   claim last_wait(ticks)
     == if tick.is_waiting or start == ticks.size { last_wait(before) + waited } else { 0 }
   claim longest_wait(ticks) == max(longest_wait(before), last_wait(ticks))
@@ -66,6 +75,11 @@ spec fn waits_at(standing: Standing, time: Duration) -> Waits {
     current: was.current + passed,
     longest: max(was.longest, was.current + passed),
     total: was.total + passed,
+    understated: if standing.known_level > standing.heard_level {
+      was.understated + passed
+    } else {
+      was.understated
+    },
   }
 }
 
@@ -93,6 +107,7 @@ proof fn time_passes(
   steady_stretch(ticks, start, Tick {
     is_waiting: standing.heard != standing.known,
     has_heard: standing.heard_at is not none,
+    is_understated: standing.known_level > standing.heard_level,
   })
 }
 
@@ -102,16 +117,19 @@ spec fn has_stopped(before: Standing, after: Standing, now: Duration) -> Bool {
     and after.timed_to == now
     and has_dated_on(before, after)
     and (after.known, after.heard, after.heard_at) == (before.known, before.heard, before.heard_at)
+    and (after.known_level, after.heard_level) == (before.known_level, before.heard_level)
     and after.waits
       == if before.heard == before.known { Waits { ..waits, current: 0s } } else { waits }
 }
 
 // Whether `after` is `before` once the report has arrived for it.
-spec fn has_taken_report(before: Standing, after: Standing, report: Report) -> Bool {
+spec fn has_taken_report(before: Standing, after: Standing, drill: Drill, report: Report) -> Bool {
   has_waited_on(before, after)
     and after.timed_to == report.at
     and after.known == report.figure
+    and after.known_level == level_of(drill, report.topic, report.figure)
     and after.heard == before.heard
+    and after.heard_level == before.heard_level
     and after.heard_at == before.heard_at
 }
 
@@ -130,7 +148,7 @@ proof fn report_keeps_time(
 
   require is_timed(before, drill, drill.reports[..index], lines, topic, area)
   require if report.topic == topic and is_inside(drill.places, report.place, area) {
-    has_taken_report(before, after, report)
+    has_taken_report(before, after, drill, report)
   } else {
     after == before
   }
@@ -146,13 +164,16 @@ proof fn report_keeps_time(
 spec fn has_taken_line(
   before: Standing,
   after: Standing,
+  drill: Drill,
   sentence: Sentence,
   at: Duration,
 ) -> Bool {
   has_waited_on(before, after)
     and after.timed_to == at
     and after.known == before.known
+    and after.known_level == before.known_level
     and after.heard == stated(sentence.statement)
+    and after.heard_level == level_of(drill, sentence.topic, after.heard)
     and after.heard_at == at
 }
 
@@ -174,7 +195,7 @@ proof fn line_keeps_time(
   require if line.outcome is :confirmed(at)
       and line.sentence.topic == topic
       and reaches(drill, line.sentence, area) {
-    has_taken_line(before, after, line.sentence, at)
+    has_taken_line(before, after, drill, line.sentence, at)
   } else {
     after == before
   }
@@ -207,7 +228,7 @@ proof fn report_keeps_all_timed(
   require are_timed(before, drill, index, lines, topic)
   require every area, standing in after {
     if report.topic == topic and is_inside(drill.places, report.place, area) {
-      has_taken_report(before[area], standing, report)
+      has_taken_report(before[area], standing, drill, report)
     } else {
       standing == before[area]
     }
@@ -240,7 +261,7 @@ proof fn line_keeps_all_timed(
     if line.outcome is :confirmed(at)
         and line.sentence.topic == topic
         and reaches(drill, line.sentence, area) {
-      has_taken_line(before[area], standing, line.sentence, at)
+      has_taken_line(before[area], standing, drill, line.sentence, at)
     } else {
       standing == before[area]
     }

@@ -14,6 +14,9 @@ spec fn is_report_of(
     and places.all.get(report.place)?.name == new.place
     and new.value is some(value)
     and spells(figures, report.figure, value)
+    and if value is some(text) and topics.get(report.topic)?.scale is some(scale) {
+      scale.figures.has(text)
+    }
 }
 
 spec fn are_reports_of(
@@ -154,7 +157,7 @@ proof fn known_is_scripted(
 proof fn reads_as_scripted(drill: Drill, listed: [Report], script: Script) {
   require is_read_from(drill, listed, script)
   require are_topics_of(drill.topics, script.topics) and are_distinct(drill.figures)
-  claim is_drill_of(drill, script)
+  claim is_drill_of(drill, script) and keeps_to_scales(script)
 
   prove every topic in 0..drill.topics.size {
     every area, name in drill.places.area_names {

@@ -62,7 +62,12 @@ proof fn stop_gives_last_change(
 }
 
 spec fn is_same_but_for_misses(before: Standing, after: Standing) -> Bool {
-  after == Standing { ..before, overtaken_at: after.overtaken_at, steady_since: after.steady_since }
+  after == Standing {
+    ..before,
+    overtaken_at: after.overtaken_at,
+    steady_since: after.steady_since,
+    highest_turn: after.highest_turn,
+  }
 }
 
 spec fn is_left_waiting(standing: Standing, line: Line) -> Bool {
