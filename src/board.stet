@@ -3,7 +3,7 @@
 part proofs/board, proofs/steady
 
 import ./drill { Drill, Report }
-import ./gravity { level_of }
+import ./gravity { is_at_new_high, level_given, level_of }
 import ./line { Line, Sentence }
 import ./meaning { heard, is_inside, known, last_heard_at, latest_figure, reaches, stated }
 import ./standing { Standing, Waits }
@@ -37,7 +37,15 @@ pub spec fn shows(
       and is_last_change(standing.known_since(), drill, topic, area, now)
       and (standing.overtaken_at is not none) == has_lost_turn(drill, lines, topic, area, now)
       and is_steady_since(standing.steady_since, drill, lines, topic, area, now)
+      and has_levels(standing, drill, topic)
+      and standing.is_at_new_high() == is_at_new_high(drill, lines, topic, area, now)
   }
+}
+
+pub spec fn has_levels(standing: Standing, drill: Drill, topic: Int) -> Bool {
+  standing.known_level == level_of(drill, topic, standing.known)
+    and standing.heard_level == level_of(drill, topic, standing.heard)
+    and standing.heard_level <= standing.highest_turn
 }
 
 // Whether the area's figure has stood still since `at`, and for no longer.
@@ -144,6 +152,8 @@ fn replay(drill: Drill, lines: [Line], topic: Int, now: Duration) -> List<Standi
     is_last_change(areas[area].known_since(), drill, topic, area, now)
       and areas[area].overtaken_at is none
       and areas[area].steady_since is none
+      and has_levels(areas[area], drill, topic)
+      and areas[area].highest_turn == highest_heard(drill, lines, topic, area)
   } by {
     stop_gives_last_change(running[area], areas[area], drill, arrived, lines, topic, area, now)
   }
@@ -153,6 +163,7 @@ fn replay(drill: Drill, lines: [Line], topic: Int, now: Duration) -> List<Standi
   prove every area in 0..areas.size {
     (areas[area].overtaken_at is not none) == has_lost_turn(drill, lines, topic, area, now)
       and is_steady_since(areas[area].steady_since, drill, lines, topic, area, now)
+      and areas[area].is_at_new_high() == is_at_new_high(drill, lines, topic, area, now)
   } by {
     misses_are_as_meant(stopped[area], areas[area], drill, lines, topic, area, now)
   }
@@ -260,7 +271,7 @@ fn note_overtaken(edit areas: [Standing], drill: Drill, lines: [Line], topic: In
 fn miss(edit areas: [Standing], drill: Drill, line: Line, overtaken_at: Duration) {
   claim every area, standing in areas {
     if reaches(drill, line.sentence, area) {
-      has_missed_line((old areas)[area], standing, line)
+      has_missed_line((old areas)[area], standing, drill, line)
     } else {
       standing == (old areas)[area]
     }

@@ -8,10 +8,11 @@
 // Whoever is first in the queue picks the topic. If that has a scale, a graver area may then lead.
 import ./board { Board, is_board_of, shows }
 import ./drill { Drill }
+import ./gravity { gravity_of, is_at_new_high, puts_new_highs_first, topics_mentioned }
 import ./grouping
 import ./line { Line, Sentence, Statement }
 import ./meaning {
-  gives_due_repeat, heard, is_nothing_owed, is_true_throughout, is_urgent, tells_news,
+  gives_due_repeat, heard, is_nothing_owed, is_true_throughout, is_urgent, reaches, tells_news,
 }
 import ./standing { Standing }
 import ./topic { Level, Topic }
@@ -83,10 +84,25 @@ fn first_in_queue(queued: [Need]) -> Need {
     else panic("the longest in the queue has had no turn since it joined")
 }
 
+// Whether leading with this would go ahead of a graver new high that's been mentioned no more.
+spec fn Need.passes_new_high(self, other: Need) -> Bool {
+  other.topic == @topic
+    and other.is_at_new_high
+    and other.gravity > @gravity
+    and other.topics_heard <= @topics_heard
+}
+
 // Passes the lead from the first in the queue to the gravest need on its topic that may take it.
 // Only a new high gets a second turn ahead of a need that's waiting, and a scale has few of those,
 // so a mild need's turn still comes.
 fn gravest_lead(queued: [Need], first: Need) -> Need {
+  proved require queued.has(first)
+  claim queued.has(result) and result.topics_heard <= first.topics_heard
+  claim every need in queued { not result.passes_new_high(need) }
+  claim if result != first and not result.is_at_new_high {
+    every need in queued { not result.is_behind(need.time_in_queue()) }
+  }
+
   longest = longest_in_queue(queued)
   graver = queued.filter(need => {
     need.topic == first.topic
@@ -127,6 +143,7 @@ pub fn next_sentence(drill: Drill, lines: [Line], board: Board, now: Duration) -
 
   claim if result is some(sentence) { heeds_urgency(drill, lines, sentence, now) }
   claim if result is some(sentence) { shields_steady_areas(drill, lines, sentence, now) }
+  claim if result is some(sentence) { puts_new_highs_first(drill, lines, sentence, now) }
 
   needs = list_needs(drill, board, now)
   due = ready_needs(drill, lines, board, needs, proof_only(now))
@@ -166,6 +183,7 @@ pub fn next_sentence(drill: Drill, lines: [Line], board: Board, now: Duration) -
   sentence = Sentence { topic: lead.topic, statement: lead.statement, places }
   prove turn_used(drill, sentence) == queue
   proof sharing_shields(drill, lines, board[lead.topic], sentence, now)
+  proof lead_passes_no_new_high(drill, lines, board, due, lead, sentence, now)
   sentence
 }
 
@@ -179,6 +197,39 @@ proof fn sharing_shields(
   require shows(areas, drill, lines, sentence.topic, now)
   require grouping.may_all_share(drill.places, sentence.places, areas)
   claim shields_steady_areas(drill, lines, sentence, now)
+}
+
+proof fn lead_passes_no_new_high(
+  drill: Drill,
+  lines: [Line],
+  board: Board,
+  due: [Need],
+  lead: Need,
+  sentence: Sentence,
+  now: Duration,
+) {
+  require is_board_of(board, drill, lines, now) and describes(lead, drill, board, now)
+  require every need in due {
+    describes(need, drill, board, now)
+      and turn_owed(drill, lines, need.topic, need.area, now) == need.queue
+      and if need.queue == lead.queue { not lead.passes_new_high(need) }
+  }
+
+  require every area in 0..drill.places.area_count() {
+    if is_ready(drill, lines, lead.topic, area, now) {
+      any need in due { need.topic == lead.topic and need.area == area }
+    }
+  }
+
+  require sentence.topic == lead.topic and sentence.statement == lead.statement
+  require reaches(drill, sentence, lead.area)
+  claim puts_new_highs_first(drill, lines, sentence, now)
+
+  prove turn_used(drill, sentence) == lead.queue and gravity_of(drill, sentence) == lead.gravity
+  prove every area in 0..drill.places.area_count() {
+    board.count(areas => areas.get(area)?.heard_at is not none)
+      == topics_mentioned(drill, lines, area)
+  }
 }
 
 // Whether some area is owed an urgent line that doesn't have to wait.
@@ -291,8 +342,14 @@ spec fn describes(need: Need, drill: Drill, board: Board, now: Duration) -> Bool
     and need.queue == queue_for(is_urgent(drill, need.topic), need.statement)
     and time_overdue(drill.topics[need.topic], board[need.topic][need.area], now) == need.overdue
     and (need.since_turn is none) == (board[need.topic][need.area].turn_at() is none)
+    and need.gravity == board[need.topic][need.area].gravity()
+    and need.is_at_new_high == board[need.topic][need.area].is_at_new_high()
     and if need.queue is :news {
-      (need.topics_heard == 0) == every areas in board { areas.get(need.area)?.heard_at is none }
+      need.topics_heard == board.count(areas => areas.get(need.area)?.heard_at is not none)
+        and (need.topics_heard == 0)
+          == every areas in board { areas.get(need.area)?.heard_at is none }
+    } else {
+      need.topics_heard == 0
     }
 }
 

@@ -1,5 +1,9 @@
-// What a scale means, defined for claims. None of this runs.
+// What a scale means, and which lines it puts first, defined for claims. None of this runs.
 import ./drill { Drill, Figure }
+import ./line { Line, Sentence }
+import ./meaning { is_behind, known, last_heard_at, reaches, stated }
+import ./turns { turn_owed, turn_used }
+import ./urgency { was_turn_for }
 
 // The figure's position on the topic's scale, counting from 1 for the mildest. Having no figure is
 // below all of those, and on a topic with no scale nothing is above anything else.
@@ -10,4 +14,79 @@ pub spec fn level_of(drill: Drill, topic: Int, figure: Figure?) -> Int {
   given = figure else return 0
   words = drill.figures.get(given) else return 0
   (scale.figures.find(words) else -1) + 1
+}
+
+// The level of the figure that a sentence gives.
+pub spec fn level_given(drill: Drill, sentence: Sentence) -> Int {
+  level_of(drill, sentence.topic, stated(sentence.statement))
+}
+
+// A sentence is as grave as the figure that it gives, unless it's a fall.
+pub spec fn gravity_of(drill: Drill, sentence: Sentence) -> Int {
+  if sentence.statement is :correction(previous, _)
+      and level_of(drill, sentence.topic, previous) > level_given(drill, sentence) {
+    return 0
+  }
+
+  level_given(drill, sentence)
+}
+
+// Whether the area has a figure on a scale, above that of every line that counts as its turn.
+pub spec fn is_at_new_high(
+  drill: Drill,
+  lines: [Line],
+  topic: Int,
+  area: Int,
+  now: Duration,
+) -> Bool {
+  opaque
+  level = level_of(drill, topic, known(drill, topic, area, now))
+  level > 0 and every line in lines {
+    if was_turn_for(drill, line, topic, area, now) { level_given(drill, line.sentence) < level }
+  }
+}
+
+pub spec fn topics_mentioned(drill: Drill, lines: [Line], area: Int) -> Int {
+  range_list(0, drill.topics.size)
+    .count(topic => last_heard_at(drill, lines, topic, area) is not none)
+}
+
+// If an area is owed a graver line of this kind and topic, at a new high, then the sentence is
+// ordinary news for one that has been mentioned on fewer topics.
+pub spec fn puts_new_highs_first(
+  drill: Drill,
+  lines: [Line],
+  sentence: Sentence,
+  now: Duration,
+) -> Bool {
+  (topic, kind) = (sentence.topic, turn_used(drill, sentence))
+  every area in 0..drill.places.area_count() {
+    if turn_owed(drill, lines, topic, area, now) == kind
+        and is_at_new_high(drill, lines, topic, area, now)
+        and level_of(drill, topic, known(drill, topic, area, now)) > gravity_of(drill, sentence) {
+      kind is :news and any other in 0..drill.places.area_count() {
+        reaches(drill, sentence, other)
+          and is_behind(drill, lines, topic, other, now)
+          and topics_mentioned(drill, lines, other) < topics_mentioned(drill, lines, area)
+      }
+    }
+  }
+}
+
+// The harm: new highs can't go first for ever. Once a line has been an area's turn, it's at a new
+// high again only further up the scale, and not at all after a turn at the top.
+pub proof fn new_highs_run_out(
+  drill: Drill,
+  lines: [Line],
+  turn: Line,
+  topic: Int,
+  area: Int,
+  now: Duration,
+) {
+  require lines.has(turn) and was_turn_for(drill, turn, topic, area, now)
+  require is_at_new_high(drill, lines, topic, area, now)
+  claim drill.topics.get(topic)?.scale is some(scale)
+    and level_given(drill, turn.sentence)
+      < level_of(drill, topic, known(drill, topic, area, now))
+      <= scale.figures.size
 }

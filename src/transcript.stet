@@ -4,6 +4,7 @@ import server/store
 import ./board
 import ./choice
 import ./drill { Drill }
+import ./gravity { puts_new_highs_first }
 import ./line { Line, Sentence }
 import ./meaning { is_nothing_owed, is_true, is_true_throughout, reaches }
 import ./standing { Standing }
@@ -80,6 +81,7 @@ pub fn Transcript.cue(edit self, drill: Drill, now: Duration) -> Cue {
         and is_in_turn(drill, old @lines, sentence, now)
         and puts_unmentioned_first(drill, old @lines, sentence, now)
         and shields_steady_areas(drill, old @lines, sentence, now)
+        and puts_new_highs_first(drill, old @lines, sentence, now)
     } else {
       @lines == old @lines
     }

@@ -2,6 +2,7 @@
 //
 // An urgent line is an instruction that's new, changed or withdrawn. Any other is ordinary.
 import ./drill { Drill }
+import ./gravity { is_at_new_high }
 import ./line { Line, Sentence }
 import ./meaning { heard, is_behind, is_urgent, reaches }
 import ./turns { is_line_for, lost_turn_on, took_a_turn, turn_owed, turn_used, was_overtaken }
@@ -65,6 +66,7 @@ pub spec fn are_warnings_stalled(drill: Drill, lines: [Line]) -> Bool {
 pub spec fn goes_first(drill: Drill, lines: [Line], topic: Int, area: Int, now: Duration) -> Bool {
   turn_owed(drill, lines, topic, area, now) == :urgent
     and (heard(drill, lines, topic, area) is none
+      or is_at_new_high(drill, lines, topic, area, now)
       or urgent_turns(drill, lines, topic, area, now) < 2
       or not is_ordinary_line_owed(drill, lines, now)
       or (is_first_warning_owed(drill, lines, now) and are_warnings_stalled(drill, lines)))
@@ -108,9 +110,24 @@ pub proof fn nothing_ordinary_precedes_a_first_warning(
   claim is_urgent(drill, sentence.topic) and sentence.statement is not :reminder(_)
 }
 
+// The harm: nor does one whose warning is worse than any that it has had a turn for.
+pub proof fn nothing_ordinary_precedes_a_new_high(
+  drill: Drill,
+  lines: [Line],
+  sentence: Sentence,
+  topic: Int,
+  area: Int,
+  now: Duration,
+) {
+  require heeds_urgency(drill, lines, sentence, now) and 0 <= area < drill.places.area_count()
+  require is_urgent(drill, topic) and is_behind(drill, lines, topic, area, now)
+  require is_at_new_high(drill, lines, topic, area, now)
+  claim is_urgent(drill, sentence.topic) and sentence.statement is not :reminder(_)
+}
+
 // The harm: warnings that only change can't shut out the rest. While an ordinary line is owed and
 // nobody is owed a first warning, each urgent line is for an area that has had at most one turn
-// since the last ordinary line's, so they run out.
+// since the last ordinary line's, or that's at a new high. Both of those run out.
 pub proof fn changes_run_out_of_turns(
   drill: Drill,
   lines: [Line],
@@ -120,7 +137,9 @@ pub proof fn changes_run_out_of_turns(
   require heeds_urgency(drill, lines, sentence, now) and turn_used(drill, sentence) is :urgent
   require is_ordinary_line_owed(drill, lines, now) and not is_first_warning_owed(drill, lines, now)
   claim any area in 0..drill.places.area_count() {
-    reaches(drill, sentence, area) and urgent_turns(drill, lines, sentence.topic, area, now) <= 1
+    reaches(drill, sentence, area)
+      and (urgent_turns(drill, lines, sentence.topic, area, now) <= 1
+        or is_at_new_high(drill, lines, sentence.topic, area, now))
   }
 }
 

@@ -10,9 +10,27 @@ spec fn measures(waits: Waits, ticks: [Tick]) -> Bool {
     and waits.understated.micros() == understated_time(ticks)
 }
 
-spec fn has_levels(standing: Standing, drill: Drill, topic: Int) -> Bool {
-  standing.known_level == level_of(drill, topic, standing.known)
-    and standing.heard_level == level_of(drill, topic, standing.heard)
+spec fn was_heard(drill: Drill, line: Line, topic: Int, area: Int) -> Bool {
+  is_line_for(drill, line, topic, area) and line.outcome is :confirmed(_)
+}
+
+// The highest level that a confirmed line has given the area, or 0 if none has.
+spec fn highest_heard(drill: Drill, lines: [Line], topic: Int, area: Int) -> Int {
+  claim every line in lines {
+    if was_heard(drill, line, topic, area) { level_given(drill, line.sentence) <= result }
+  }
+
+  claim result == 0 or any line in lines {
+    was_heard(drill, line, topic, area) and level_given(drill, line.sentence) == result
+  }
+
+  last = lines.last() else return 0
+  earlier = highest_heard(drill, lines[..lines.size - 1], topic, area)
+  if was_heard(drill, last, topic, area) {
+    max(earlier, level_given(drill, last.sentence))
+  } else {
+    earlier
+  }
 }
 
 // Whether the waits are right up to `timed_to`, and these reports and lines change nothing after
@@ -29,6 +47,7 @@ spec fn is_timed(
   standing.timed_to >= 0s
     and is_dated(standing, drill, reports, topic, area)
     and has_levels(standing, drill, topic)
+    and standing.highest_turn == highest_heard(drill, lines, topic, area)
     and standing.overtaken_at is none
     and standing.steady_since is none
     and measures(standing.waits, ticks_until(drill, reports, lines, topic, area, standing.timed_to))
@@ -118,6 +137,7 @@ spec fn has_stopped(before: Standing, after: Standing, now: Duration) -> Bool {
     and has_dated_on(before, after)
     and (after.known, after.heard, after.heard_at) == (before.known, before.heard, before.heard_at)
     and (after.known_level, after.heard_level) == (before.known_level, before.heard_level)
+    and after.highest_turn == before.highest_turn
     and after.waits
       == if before.heard == before.known { Waits { ..waits, current: 0s } } else { waits }
 }
@@ -130,6 +150,7 @@ spec fn has_taken_report(before: Standing, after: Standing, drill: Drill, report
     and after.known_level == level_of(drill, report.topic, report.figure)
     and after.heard == before.heard
     and after.heard_level == before.heard_level
+    and after.highest_turn == before.highest_turn
     and after.heard_at == before.heard_at
 }
 
@@ -174,6 +195,7 @@ spec fn has_taken_line(
     and after.known_level == before.known_level
     and after.heard == stated(sentence.statement)
     and after.heard_level == level_of(drill, sentence.topic, after.heard)
+    and after.highest_turn == max(before.highest_turn, after.heard_level)
     and after.heard_at == at
 }
 

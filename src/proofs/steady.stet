@@ -1,4 +1,5 @@
-// Why a replay knows when each figure last changed, and so which areas are steady.
+// Why a replay knows when each figure last changed, and so which areas are steady, and which
+// are at a new high.
 part of board
 
 // Whether `earlier` is the figure from `earlier_since` until just before `timed_to`, and no longer.
@@ -47,6 +48,8 @@ proof fn stop_gives_last_change(
   require has_stopped(before, after, now)
   claim is_last_change(after.known_since(), drill, topic, area, now)
   claim after.overtaken_at is none and after.steady_since is none
+  claim has_levels(after, drill, topic)
+  claim after.highest_turn == highest_heard(drill, lines, topic, area)
 
   prove every time: Duration {
     if time <= now {
@@ -76,8 +79,14 @@ spec fn is_left_waiting(standing: Standing, line: Line) -> Bool {
 }
 
 // Whether `after` is `before` once it has taken in one overtaken line.
-spec fn has_missed_line(before: Standing, after: Standing, line: Line) -> Bool {
+spec fn has_missed_line(before: Standing, after: Standing, drill: Drill, line: Line) -> Bool {
   is_same_but_for_misses(before, after)
+    and after.highest_turn
+      == if before.known_since() > line.offered_at {
+        max(before.highest_turn, level_given(drill, line.sentence))
+      } else {
+        before.highest_turn
+      }
     and (after.overtaken_at is not none)
       == (before.overtaken_at is not none or before.known_since() > line.offered_at)
     and after.steady_since
@@ -111,6 +120,13 @@ spec fn has_missed(
         after.steady_since is some(since) and since <= line.offered_at
       }
     })
+    and after.highest_turn >= before.highest_turn
+    and after.is_at_new_high()
+      == (before.is_at_new_high() and every line in lines {
+        if was_missed(drill, line, topic, area) and before.known_since() > line.offered_at {
+          level_given(drill, line.sentence) < before.known_level
+        }
+      })
 }
 
 proof fn misses_are_as_meant(
@@ -125,7 +141,10 @@ proof fn misses_are_as_meant(
   require before.overtaken_at is none
     and before.heard_at == last_heard_at(drill, lines, topic, area)
   require is_last_change(before.known_since(), drill, topic, area, now)
+  require before.known_level == level_of(drill, topic, known(drill, topic, area, now))
+  require before.highest_turn == highest_heard(drill, lines, topic, area)
   require has_missed(before, after, drill, lines, topic, area)
+  claim after.is_at_new_high() == is_at_new_high(drill, lines, topic, area, now)
   claim (after.overtaken_at is not none) == has_lost_turn(drill, lines, topic, area, now)
   claim is_steady_since(after.steady_since, drill, lines, topic, area, now)
 }
