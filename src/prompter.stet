@@ -88,6 +88,8 @@ fn next(caller: SignedIn<Text>, request: Request, id: Str) -> Response {
 
 // The reply at the rehearsal's saved time, and the transcript with any line that it adds.
 pub fn cue_reply(state: State, seat: Seat) -> (CueView, Transcript) {
+  claim if succeeds { result.1.continues(seat.transcript(state)) }
+
   prompt(seat.drill(state), seat.transcript(state), seat.saved_stopwatch(state).elapsed)
 }
 
