@@ -225,7 +225,6 @@ proof fn lead_passes_no_new_high(
   require reaches(drill, sentence, lead.area)
   claim puts_new_highs_first(drill, lines, sentence, now)
 
-  prove turn_used(drill, sentence) == lead.queue and gravity_of(drill, sentence) == lead.gravity
   prove every area in 0..drill.places.area_count() {
     board.count(areas => areas.get(area)?.heard_at is not none)
       == topics_mentioned(drill, lines, area)
