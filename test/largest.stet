@@ -1,5 +1,6 @@
 // Runs the largest drill that's allowed through the built server, and kills it on the way. Every
-// report covers every area, which is the most work for each line.
+// report covers every area, which is the most work for each line. It's run without scales, and then
+// with the longest on every topic.
 import exec
 import json { Json }
 import settings
@@ -17,6 +18,7 @@ data Waits is Json { areas: List<Area>, next: Int? }
 const town_count = 1_999
 const topic_count = 20
 const report_count = 5_000
+const scale_size = 20
 
 fn start() -> exec.Child {
   program = settings.program("PROGRAM") else panic("PROGRAM isn't set")
@@ -28,7 +30,12 @@ fn start() -> exec.Child {
 
 fn figure(report: Int) -> Text { "{report}".pad_start(80, '0') }
 
-fn largest_script() -> Text {
+fn value(report: Int, has_scales: Bool) -> Text {
+  figure(if has_scales { report / topic_count % scale_size } else { report })
+}
+
+fn largest_script(has_scales: Bool) -> Text {
+  scale = if has_scales { some(List.filled_by(scale_size, i => figure(i))) } else { none }
   towns =
     List.filled_by(town_count, i => json.object().put("name", "Town {i}".pad_end(80, '.')).finish())
   topics = List.filled_by(topic_count, i => {
@@ -37,6 +44,7 @@ fn largest_script() -> Text {
       .put("news", `{value} in {places}`)
       .put("correction", `{value}, not {previous}, in {places}`)
       .put("withdrawal", `Not {previous} in {places}`)
+      .put("scale", scale)
       .finish()
   })
 
@@ -45,7 +53,7 @@ fn largest_script() -> Text {
       .put("at_seconds", 0)
       .put("topic", "topic {i % topic_count}")
       .put("place", "Everywhere")
-      .put("value", figure(i))
+      .put("value", value(i, has_scales))
       .finish()
   })
 
@@ -55,18 +63,18 @@ fn largest_script() -> Text {
     """
 }
 
-fn main() {
+fn rehearse(has_scales: Bool) {
   url = settings.url("URL") else panic("URL isn't set")
   var api = web.Client { site: web.site(url) }, server = start()
-  login = Login { name: "ann", password: "a long password" }
+  login = Login { name: if has_scales { "bob" } else { "ann" }, password: "a long password" }
   api.auth = web.bearer_from_secret(api.post_json<Joined>("/join", json.encode(login)).token, url)
-  drill = api.post_json<Saved>("/drills", largest_script()).id
+  drill = api.post_json<Saved>("/drills", largest_script(has_scales)).id
   id = api.post_json<Saved>("/rehearsals", json.object().put("drill", drill).finish()).id
 
   var read = List<Line>()
   for topic in 0..topic_count {
     line = api.post_json<Cue>("/rehearsals/{id}/next", "\{}").line
-    if line.text != "{figure(report_count - topic_count + topic)} in Everywhere" {
+    if line.text != "{value(report_count - topic_count + topic, has_scales)} in Everywhere" {
       panic("a line doesn't have the latest figure")
     }
 
@@ -90,4 +98,8 @@ fn main() {
   }
 
   if exec.stop(server, :term, 10s) is not :exited(0) { panic("the server didn't stop cleanly") }
+}
+
+fn main() {
+  for has_scales in [false, true] { rehearse(has_scales) }
 }
