@@ -9,8 +9,11 @@
   "topics": [
     {
       "name": "tsunami",
+      "scale": ["one metre", "three metres", "six metres", "ten metres"],
       "news": "Tsunami warning for {places}. Waves of {value} are expected. Go to high ground now.",
       "correction": "The tsunami warning for {places} has changed. Expect waves of {value}, not {previous}.",
+      "raised": "The tsunami warning for {places} has been raised from {previous} to {value}. Go to high ground now.",
+      "lowered": "The tsunami warning for {places} has been lowered from {previous} to {value}. Stay on high ground.",
       "withdrawal": "The warning of waves of {previous} for {places} has been lifted.",
       "urgent": {
         "repeat_seconds": 30,
@@ -19,6 +22,7 @@
     },
     {
       "name": "shaking",
+      "scale": ["1", "2", "3", "4", "5", "6", "7"],
       "news": "Shaking of intensity {value} was felt in {places}.",
       "correction": "A correction: the intensity in {places} was {value}, and not {previous} as we said.",
       "withdrawal": "A correction: the report of intensity {previous} in {places} has been withdrawn."
