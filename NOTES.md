@@ -1,11 +1,19 @@
 # Notes
 
+## Open question
+Whose source does a line name if its areas have the same figure from different sources? The ticket
+speaks only of one area. Naming one source for them all would break rule 3, so they get a line for
+each source. That means that a report which only changes a source can split a line that's still to be
+offered, and the areas in the second part then hear theirs later. Rule 13 is taken to mean that such a
+report starts no wait, and not that it can't lengthen one in this way.
+
 ## Rules that must always hold
 1. I'm never offered a figure that a later report has replaced or withdrawn, or one that hasn't been
    reported yet.
 2. If listeners heard a figure that has since changed, I'm given a correction that names it. It's
    never replaced silently.
-3. A region is named only when the sentence is true of every area in it.
+3. A region is named only when the sentence is true of every area in it. That includes its source,
+   which is that of each area's latest report on the topic when the line is first offered.
 4. A line that was interrupted counts as unheard.
 5. No ordinary line is started while an area is owed its first warning, and I'm never told that
    there's nothing to say while an area is still owed news or a repeat. A repeat is offered only when
@@ -25,6 +33,9 @@
 11. Graver figures can delay a mild area's line, or a repeat, but never shut it out.
 12. `understated_seconds` counts exactly the time in which an area's known figure was above the one
     that it had heard, and never exceeds its total wait.
+13. A change of source alone never causes a correction or a wait, and supersedes no line.
+14. A drill with no `{source}` in its templates gives the same lines whatever sources its reports
+    have.
 
 ## Other rules
 - Of two reports for an area at the same time, the later in the drill's list wins, whether it names
@@ -40,7 +51,12 @@
 - An area that its last turn put behind another can't take the lead even if that one is waiting on a
   different topic. A change that has to wait for an ordinary line holds nobody back.
 - Figures are text, and are compared exactly, so "5" and "5.0" differ, in a scale as well. A report
-  has to spell its place and its topic exactly too.
+  has to spell its place and its topic exactly too, and two sources are the same only if they're
+  spelled the same.
+- Sources keep areas apart only in a line whose own template has `{source}`, whatever the topic's
+  other templates have.
+- A line keeps the source that it was first offered with, on the prompter and in the transcript. If
+  it's interrupted, the next try is a new line, and names the latest.
 - A null `scale`, `raised` or `lowered` is the same as none. An empty scale is refused.
 - A line that's superseded on the prompter isn't shown again unless its figure comes back. The
   announcer still has to say whether they read it. If they confirm it, it counts as heard, and a
@@ -51,7 +67,7 @@
 - A region is named only if that saves a name. Its news may include areas that have heard the same
   figure already, but a correction includes only areas that heard the wrong one.
 - A reminder falls due `repeat_seconds` after the area last heard that instruction. It takes in other
-  areas with the same instruction, even if theirs isn't due yet.
+  areas with the same instruction, and the same source if it names one, even if theirs isn't due yet.
 - A wait ends when a line is confirmed, and not when it's offered. A line that's out of date by then
   doesn't end it.
 - A line that's still open at the finish counts as unheard.
@@ -65,6 +81,7 @@
 - Drills and rehearsals belong to the trainer, and go with their account. A rehearsal outlasts its
   announcer's account, with a null name.
 - A drill has at most 2 MB of JSON, 2,000 places in 20 levels, 20 topics, and 5,000 reports within 24
-  hours. A name or a figure has at most 80 characters, a template 400, and a sentence 20 names.
+  hours. A name, a figure or a source has at most 80 characters, a template 400, and a sentence 20
+  names.
 - A trainer has at most 100 drills and 1,000 rehearsals, and a rehearsal 5,000 lines. A member may
   have 8 requests open at once.
