@@ -30,13 +30,19 @@ pub data Script is Json {
 type ReportSeconds = Int where 0 <= it <= 86_400
 
 // `value` has to be sent, so that leaving it out by mistake doesn't withdraw a warning.
-pub data NewReport is Json { at_seconds: ReportSeconds, topic: Text, place: Text, value: Phrase?? }
+pub data NewReport is Json {
+  at_seconds: ReportSeconds,
+  topic: Text,
+  place: Text,
+  value: Phrase??,
+  source: Phrase? = none,
+}
 
 // A position in `Drill.figures`. Two figures are the same only if they're spelled the same.
 pub type Figure = Size
 
 // From `at` on, this is the topic's figure for every area in the place. None withdraws it.
-pub data Report { at: Duration, topic: Size, place: Size, figure: Figure? }
+pub data Report { at: Duration, topic: Size, place: Size, figure: Figure?, source: Text? = none }
 
 pub type Drill {
   pub readonly title: Text,
@@ -157,7 +163,8 @@ fn read_reports(
     }
 
     figure = value.map(text => figures.get_or_insert(text, figures.size))
-    reports.push(Report { at: Duration.from_seconds(new.at_seconds), topic, place, figure })
+    at = Duration.from_seconds(new.at_seconds)
+    reports.push(Report { at, topic, place, figure, source: new.source })
   }
 
   (figures.keys(), reports)

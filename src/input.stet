@@ -2,7 +2,7 @@
 import error
 import unicode
 
-// A name or a figure, as it's read out.
+// A name, a figure or a source, as it's read out.
 pub type Phrase = Text
   where it.char_count() <= 80 and is_readable(it), "must be one line of 1 to 80 characters"
 

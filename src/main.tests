@@ -73,6 +73,31 @@ test "a mistake to do with a scale is refused, and nothing is saved" {
   })
 }
 
+test "any report may have a source, which is one line of 1 to 80 characters" {
+  with_server(() => {
+    tom = sign_up("tom")
+    good = scaled_json([
+      samples.report(0, "shaking", "Hilltop", "3"),
+      samples.report(0, "shaking", "Portsea", "5", "a caller"),
+    ])
+
+    for wrong in [`""`, `" "`, `"two\nlines"`, "7", json.quote("x".repeat(81))] {
+      reply = tom.post("/drills", good.replace(`"a caller"`, wrong))
+      expect reply.status() == 400 and reply.text_at("field") == "reports[1].source"
+    }
+
+    expect tom.get("/drills").int_at("drills.size") == 0
+    longest = good.replace("a caller", "震".repeat(80))
+    expect saved_and_fetched(tom, longest) == longest
+    expect saved_and_fetched(tom, good.replace(`"a caller"`, "null"))
+      == good.replace(`,"source":"a caller"`, "")
+  })
+}
+
+fn saved_and_fetched(trainer: TestClient, script_json: Str) -> Text {
+  trainer.get("/drills/{trainer.post("/drills", script_json).text_at("id")}").body
+}
+
 test "a trainer lists, fetches and deletes a drill, and nobody else can" {
   with_server(() => {
     (tom, eve) = (sign_up("tom"), sign_up("eve"))
@@ -469,7 +494,8 @@ test "a report is still hidden a moment before its time" {
 fn set_up_customer(name: Str) -> Customer {
   (trainer, spare) = (sign_up(name), log_in(name))
   expect trainer.post("/drills", samples.script_json("{name}'s quake")).status() == 201
-  scaled = scaled_json([samples.report(0, "tsunami", "Portsea", "1")], "{name}'s scaled quake")
+  report = samples.report(0, "tsunami", "Portsea", "1", "{name}'s harbour")
+  scaled = scaled_json([report], "{name}'s scaled quake")
   expect trainer.post("/drills", scaled).status() == 201
   rehearsal = assign(trainer, name, samples.script_json("{name}'s other quake"))
   for action in ["next", "lines/1/interrupt", "next", "lines/2/confirm"] {

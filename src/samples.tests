@@ -28,8 +28,14 @@ fn tsunami() -> NewTopic {
   }
 }
 
-pub fn report(at_seconds: u16, topic: Str, place: Str, value: Phrase?) -> NewReport {
-  NewReport { at_seconds, topic, place, value: some(value) }
+pub fn report(
+  at_seconds: u16,
+  topic: Str,
+  place: Str,
+  value: Phrase?,
+  source: Phrase? = none,
+) -> NewReport {
+  NewReport { at_seconds, topic, place, value: some(value), source }
 }
 
 pub fn script(title: Phrase = "Quake") -> Script {
