@@ -175,12 +175,15 @@ pub fn next_sentence(drill: Drill, lines: [Line], board: Board, now: Duration) -
     }
   }
 
+  names_source = lead.statement.template(drill, lead.topic).names_source()
+  cited = if names_source { some(lead.report) } else { none }
+
   // This takes in reminders that aren't due yet, so that one instruction isn't repeated piecemeal,
   // and changes that have to wait, since they cost no line of their own.
   alike = needs.filter(need => need.topic == lead.topic and need.statement == lead.statement)
   wanted = [lead.area] + alike.sorted_by(need => need.rank()).map(need => need.area)
   places = grouping.name_areas(drill, board[lead.topic], lead.statement, wanted)
-  sentence = Sentence { topic: lead.topic, statement: lead.statement, places }
+  sentence = Sentence { topic: lead.topic, statement: lead.statement, places, cited }
   prove turn_used(drill, sentence) == queue
   proof sharing_shields(drill, lines, board[lead.topic], sentence, now)
   proof lead_passes_no_new_high(drill, lines, board, due, lead, sentence, now)

@@ -162,6 +162,10 @@ fn read_reports(
       fail invalid("reports[{index}].value", "isn't on its topic's scale")
     }
 
+    if new.source is none and topics[topic].needs_sources() {
+      fail invalid("reports[{index}].source", "is needed, as a template of its topic names it")
+    }
+
     figure = value.map(text => figures.get_or_insert(text, figures.size))
     at = Duration.from_seconds(new.at_seconds)
     reports.push(Report { at, topic, place, figure, source: new.source })

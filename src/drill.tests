@@ -1,5 +1,7 @@
 import error
 import ./samples { report }
+import ./template { TemplateText }
+import ./topic { NewUrgency }
 
 // Returns the field that's refused once the sample script has been changed, or none.
 fn mistake(change: fn(edit Script)) -> Text? {
@@ -62,6 +64,44 @@ test "a report gives a figure of its own topic's scale exactly, or null" {
   expect mistake_in_report("shaking", "7") is none and mistake_in_report("shaking", none) is none
   expect mistake_in_report("shaking", each("8", "7.0", " 7")) == "reports[2].value"
   expect mistake_in_report("tsunami", "8") is none
+}
+
+const template_paths: List<Text> = [
+  "news", "correction", "withdrawal", "urgent.reminder", "raised", "lowered",
+]
+
+// Tsunami has every template, and the one at `path` ends with `ending`. The report is the third,
+// after two on shaking that have no source.
+fn mistake_with_ending(path: Str, ending: Str, third: NewReport) -> Text? {
+  (told, changed) = (`{places} {value}`, `{places} {value} {previous}`)
+  var texts: List<Text> = [told, changed, `{places} {previous}`, told, changed, changed]
+  texts[template_paths.find(path) else panic("no such template")].add(ending)
+  mistake(script => {
+    script.topics[1] = NewTopic {
+      name: "tsunami",
+      news: TemplateText(texts[0]),
+      correction: TemplateText(texts[1]),
+      withdrawal: TemplateText(texts[2]),
+      urgent: NewUrgency { repeat_seconds: 30, reminder: TemplateText(texts[3]) },
+      scale: numbers(2),
+      raised: TemplateText(texts[4]),
+      lowered: TemplateText(texts[5]),
+    }
+
+    script.reports.push(third)
+  })
+}
+
+test "any template may name the source, once at most" {
+  (path, sourced) = (each(template_paths), report(0, "tsunami", "Bay", "1", "a caller"))
+  expect mistake_with_ending(path, `{source}`, sourced) is none
+  expect mistake_with_ending(path, `{source} {source}`, sourced) == "topics[1].{path}"
+}
+
+test "if any of a topic's templates names the source, each of its reports needs one" {
+  (path, unsourced) = (each(template_paths), report(0, "tsunami", "Bay", each(some("1"), none)))
+  expect mistake_with_ending(path, `{source}`, unsourced) == "reports[2].source"
+  expect mistake_with_ending(path, "", unsourced) is none
 }
 
 test "a drill has 1 to 5,000 reports" {

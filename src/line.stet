@@ -1,5 +1,7 @@
 // A sentence for the announcer, and what became of it.
 import ./drill { Drill, Figure, Report }
+import ./template { Slot, Template }
+import ./topic { Topic }
 import ./turns { concerns, contradicts, took_a_turn, was_overtaken }
 
 pub type Statement =
@@ -16,8 +18,25 @@ pub fn Statement.figure(self) -> Figure? {
   }
 }
 
-// `topic` and `places` are positions in the drill's lists.
-pub data Sentence { topic: Size, statement: Statement, places: List<Size> }
+// The topic's approved sentence for it.
+pub fn Statement.template(self, drill: Drill, topic: Size) -> Template {
+  Topic { news, correction, withdrawal, urgent, scale, .. } = drill.topics[topic]
+  match self {
+    :news(_) => news
+    :correction(previous, figure) => {
+      is_rise = drill.level(topic, figure) > drill.level(topic, previous)
+      directed = if is_rise { scale?.raised } else { scale?.lowered }
+      directed else correction
+    }
+    :withdrawal(_) => withdrawal
+    :reminder(_) => urgent?.reminder else panic("only urgent topics are repeated")
+  }
+}
+
+// `topic`, `places` and `cited` are positions in the drill's lists. `cited` is the report whose
+// source it names, if its template has that slot. It's kept so that no later report changes the
+// words.
+pub data Sentence { topic: Size, statement: Statement, places: List<Size>, cited: Size? = none }
 
 // Every time is measured from the start of the rehearsal.
 pub type Outcome = open | confirmed(at: Duration) | interrupted(at: Duration)
@@ -128,24 +147,17 @@ fn Sentence.note_report(self, drill: Drill, report: Report, edit times: [Duratio
 
 // The words to read out, which come from the trainer's script alone.
 pub fn Sentence.words(self, drill: Drill) -> Text {
-  topic = drill.topics[@topic]
   names = drill.name_list.join(@places.map(place => drill.places.all[place].name))
-  match @statement {
-    :news(figure) => topic.news.fill([(:places, names), (:value, drill.figures[figure])])
-    :correction(previous, figure) => {
-      is_rise = drill.level(@topic, figure) > drill.level(@topic, previous)
-      directed = if is_rise { topic.scale?.raised } else { topic.scale?.lowered }
-      (directed else topic.correction).fill([
-        (:places, names),
-        (:value, drill.figures[figure]),
-        (:previous, drill.figures[previous]),
-      ])
-    }
-    :withdrawal(previous) =>
-      topic.withdrawal.fill([(:places, names), (:previous, drill.figures[previous])])
-    :reminder(figure) => {
-      urgent = topic.urgent else panic("only urgent topics are repeated")
-      urgent.reminder.fill([(:places, names), (:value, drill.figures[figure])])
-    }
+  var slots: List<(Slot, Str)> = [(:places, names)]
+  if @statement.figure() is some(figure) { slots.push((:value, drill.figures[figure])) }
+  if @statement is :correction(previous, _) | :withdrawal(previous) {
+    slots.push((:previous, drill.figures[previous]))
   }
+
+  if @cited is some(report) {
+    source = drill.reports[report].source else panic("every report on this topic has a source")
+    slots.push((:source, source))
+  }
+
+  @statement.template(drill, @topic).fill(slots)
 }

@@ -15,6 +15,7 @@ import ./drill { NewReport, Script }
 import ./replies { Session }
 import ./samples
 import ./scale_cases
+import ./source_cases
 import ./input { Phrase }
 
 with scenarios
@@ -96,6 +97,34 @@ test "any report may have a source, which is one line of 1 to 80 characters" {
 
 fn saved_and_fetched(trainer: TestClient, script_json: Str) -> Text {
   trainer.get("/drills/{trainer.post("/drills", script_json).text_at("id")}").body
+}
+
+fn sourced_json() -> Text {
+  json.encode_deep(source_cases.script(source_cases.coast_and_hilltop())) catch _ {
+    panic("the sample is shallow")
+  }
+}
+
+test "a source that's needed and missing, or a slot for it twice, is refused, and nothing is saved" {
+  with_server(() => {
+    tom = sign_up("tom")
+    (source, news) = (`,"source":"the Survey"`, `"news":"tsunami {value}`)
+    mistakes: List<(Text, Text, Text)> = [
+      (source, "", "reports[0].source"),
+      (source, `,"source":null`, "reports[0].source"),
+      (source, `,"source":""`, "reports[0].source"),
+      ("the Survey", "x".repeat(81), "reports[0].source"),
+      (`"value":"5"` + source, `"value":null`, "reports[0].source"),
+      (news, news + ` {source}`, "topics[0].news"),
+    ]
+
+    for (right, wrong, field) in mistakes {
+      reply = tom.post("/drills", sourced_json().replace(right, wrong))
+      expect reply.status() == 400 and reply.text_at("field") == field
+    }
+
+    expect tom.get("/drills").int_at("drills.size") == 0
+  })
 }
 
 test "a trainer lists, fetches and deletes a drill, and nobody else can" {
@@ -244,6 +273,27 @@ test "a warning that arrives during an ordinary line is signalled, and comes nex
 
     last = ann.post("{rehearsal}/next", "")
     expect last.text_at("status") == "nothing" and last.json_at("is_urgent_waiting") == "false"
+  })
+}
+
+test "each line names its source, and so do the transcript and the drill after a restart" {
+  with_server(() => {
+    ann = sign_up("ann")
+    rehearsal = assign(ann, "ann", sourced_json())
+    lines = ["shaking 5 in the coast, says the Survey.", "shaking 3 in Hilltop, says a caller."]
+    for index, text in lines {
+      expect ann.post("{rehearsal}/next", "").text_at("line.text") == text
+      wait(1s)
+      expect ann.post("{rehearsal}/lines/{index + 1}/confirm", "").status() == 204
+    }
+
+    power_loss()
+    start([])
+    transcript = ann.get("{rehearsal}/lines")
+    for index, text in lines { expect transcript.text_at("lines.{index}.text") == text }
+    drill = ann.get("/drills/{ann.get(rehearsal).text_at("drill")}")
+    expect drill.text_at("reports.0.source") == "the Survey"
+    expect drill.text_at("reports.1.source") == "a caller"
   })
 }
 

@@ -6,14 +6,15 @@ pub type TemplateText = Text
   where it.char_count() <= 400 and is_readable(it), "must be one line of 1 to 400 characters"
 
 // `value` is the figure that's known now, and `previous` is the one that listeners heard.
-pub type Slot = places | value | previous
+pub type Slot = places | value | previous | source
 
 type Piece = words(Text) | slot(Slot)
 
 pub type Template { pieces: List<Piece> }
 pub Template is store.Row
 
-// The text has to have each of `slots` once, and no other. `field` is its name in an error.
+// The text has to have each of `slots` once. It may have {source} once too, and no other. `field`
+// is its name in an error.
 pub fn Template.new(text: Str, slots: [Slot], field: Str) -> Template {
   var pieces = List<Piece>(), rest = text
   loop {
@@ -23,7 +24,7 @@ pub fn Template.new(text: Str, slots: [Slot], field: Str) -> Template {
 
     (name, after_slot) = (after_brace else break).cut('}')
     rest = after_slot else fail invalid(field, "has a brace that's never closed")
-    slot = slots.first_where(slot => slot.name == name)
+    slot = Slot.all.first_where(slot => slot.name == name and (slots.has(slot) or slot is :source))
       else fail invalid(field, "has a slot that this kind of sentence can't fill")
 
     pieces.push(:slot(slot))
@@ -35,8 +36,14 @@ pub fn Template.new(text: Str, slots: [Slot], field: Str) -> Template {
     }
   }
 
+  if pieces.count(piece => piece == :slot(:source)) > 1 {
+    fail invalid(field, "can have the slot \{source} at most once")
+  }
+
   Template { pieces }
 }
+
+pub fn Template.names_source(self) -> Bool { @pieces.has(:slot(:source)) }
 
 // The words that go in a slot are never searched for slots themselves.
 pub fn Template.fill(self, words_by_slot: [(Slot, Str)]) -> Text {

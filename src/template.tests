@@ -13,6 +13,7 @@ test "a template with a missing, repeated, unknown or broken slot is refused" {
     `Shaking in {places}.`,
     `{places} {value} {value}`,
     `{places} {value} {previous}`,
+    `{places} {value} {source} {source}`,
     `{places} {value} {}`,
     `{places} {value`,
     `{places} {value}}`,

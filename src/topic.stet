@@ -57,6 +57,16 @@ pub fn Topic.new(new: NewTopic, path: Str) -> Topic {
   }
 }
 
+// Whether any of its templates has the slot {source}.
+pub fn Topic.needs_sources(self) -> Bool {
+  @news.names_source()
+    or @correction.names_source()
+    or @withdrawal.names_source()
+    or @urgent?.reminder.names_source() == true
+    or @scale?.raised?.names_source() == true
+    or @scale?.lowered?.names_source() == true
+}
+
 fn read_scale(new: NewTopic, path: Str) -> Scale? {
   claim if succeeds { has_scale_of(result, new) }
 

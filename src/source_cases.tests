@@ -1,0 +1,137 @@
+// The owner's own rehearsals with sources, on the same coast and Hilltop.
+import ./board
+import ./cases { bulletin }
+import ./drill { Drill, NewReport, Script }
+import ./prompter
+import ./samples { report }
+import ./template { TemplateText }
+import ./topic { NewUrgency }
+import ./transcript { Transcript }
+
+pub fn script(reports: [NewReport], repeat_seconds: u8 = 60) -> Script {
+  var written = cases.script(reports)
+  for edit topic in written.topics {
+    (name, ending) = (topic.name, `in {places}, says {source}.`)
+    topic.news = TemplateText("{name} \{value} {ending}")
+    topic.correction = TemplateText("{name} \{value} not \{previous} {ending}")
+    topic.withdrawal = TemplateText("{name} no \{previous} {ending}")
+  }
+
+  edit tsunami = written.topics[0]
+  tsunami.urgent = NewUrgency {
+    repeat_seconds,
+    reminder: `Again tsunami {value} in {places}, says {source}.`,
+  }
+
+  tsunami.scale = ["1", "3", "6", "10"]
+  tsunami.raised = `tsunami up to {value} from {previous} in {places}, says {source}.`
+  written
+}
+
+// Asks for a line at each of these seconds, and confirms it a second later.
+fn read_at(edit transcript: Transcript, drill: Drill, seconds: [Int]) -> List<Text> {
+  var said = List<Text>()
+  for second in seconds {
+    :read(sentence) = transcript.cue(drill, second * 1s).prompt else panic("a line is owed")
+    said.push(sentence.words(drill))
+    transcript.settle(transcript.lines.size, :confirmed, (second + 1) * 1s)
+  }
+
+  said
+}
+
+// The lines that are read at these seconds, which the transcript has to have too.
+fn lines_at(written: Script, seconds: [Int]) -> List<Text> {
+  drill = Drill(written)
+  var transcript = Transcript()
+  said = read_at(edit transcript, drill, seconds)
+  for index, line in transcript.lines {
+    expect prompter.view_line(drill, index + 1, line).text == said[index]
+  }
+
+  said
+}
+
+pub fn coast_and_hilltop() -> List<NewReport> {
+  [
+    report(0, "shaking", "the coast", "5", "the Survey"),
+    report(0, "shaking", "Hilltop", "3", "a caller"),
+  ]
+}
+
+test "a correction names whoever gave the new figure, and a withdrawal whoever withdrew it" {
+  reports = [
+    report(0, "shaking", "Hilltop", "3", "a caller"),
+    report(2, "shaking", "Hilltop", "4", "the Survey"),
+    report(4, "shaking", "Hilltop", none, "the council"),
+  ]
+
+  expect lines_at(script(reports), [0, 2, 4]) == [
+    "shaking 3 in Hilltop, says a caller.",
+    "shaking 4 not 3 in Hilltop, says the Survey.",
+    "shaking no 4 in Hilltop, says the council.",
+  ]
+}
+
+test "a rise names its source" {
+  reports = [
+    report(0, "tsunami", "Portsea", "1", "the harbour"),
+    report(2, "tsunami", "Portsea", "6", "the Survey"),
+  ]
+
+  expect lines_at(script(reports), [0, 2]) == [
+    "tsunami 1 in Portsea, says the harbour.",
+    "tsunami up to 6 from 1 in Portsea, says the Survey.",
+  ]
+}
+
+fn repeated_in_portsea() -> List<NewReport> {
+  [
+    report(0, "tsunami", "Portsea", "3", "the harbour"),
+    report(2, "tsunami", "Portsea", "3", "the Survey"),
+  ]
+}
+
+test "a figure that another source repeats is no change, but its reminder names that source" {
+  drill = Drill(script(repeated_in_portsea(), repeat_seconds: 3))
+  var transcript = Transcript()
+  expect read_at(edit transcript, drill, [0]) == ["tsunami 3 in Portsea, says the harbour."]
+  expect transcript.cue(drill, 2_500ms).prompt is :nothing
+  expect read_at(edit transcript, drill, [4]) == ["Again tsunami 3 in Portsea, says the Survey."]
+  expect board.at(drill, transcript.lines, 5s)[0][0].waits.total == 1s
+}
+
+test "an open line keeps its source, and the next try at it names the latest" {
+  drill = Drill(script(repeated_in_portsea()))
+  var transcript = Transcript()
+  for now in [0s, 3s] {
+    :read(sentence) = transcript.cue(drill, now).prompt else panic("it isn't superseded")
+    expect sentence.words(drill) == "tsunami 3 in Portsea, says the harbour."
+  }
+
+  transcript.settle(1, :interrupted, 3s)
+  expect not transcript.lines[0].took_turn(drill)
+  expect read_at(edit transcript, drill, [3]) == ["tsunami 3 in Portsea, says the Survey."]
+  expect prompter.view_line(drill, 1, transcript.lines[0]).text
+    == "tsunami 3 in Portsea, says the harbour."
+}
+
+test "the later of two reports at one time is the source, and is read exactly as written" {
+  reports = [
+    report(0, "shaking", "Hilltop", "3", "a caller"),
+    report(0, "shaking", "Hilltop", "4", `Station {value}`),
+  ]
+
+  expect bulletin(script(reports), 2, :confirmed)
+    == [`shaking 4 in Hilltop, says Station {value}.`, "nothing"]
+}
+
+test "a topic whose templates name no source reads the same with or without any" {
+  unsourced = coast_and_hilltop().map(it => NewReport { ..it, source: none })
+  var written = script(each(coast_and_hilltop(), unsourced))
+  edit shaking = written.topics[1]
+  shaking.news = `shaking {value} in {places}.`
+  shaking.correction = `shaking {value} not {previous} in {places}.`
+  shaking.withdrawal = `shaking no {previous} in {places}.`
+  expect lines_at(written, [0, 1]) == ["shaking 5 in the coast.", "shaking 3 in Hilltop."]
+}
