@@ -180,9 +180,14 @@ pub fn next_sentence(drill: Drill, lines: [Line], board: Board, now: Duration) -
 
   // This takes in reminders that aren't due yet, so that one instruction isn't repeated piecemeal,
   // and changes that have to wait, since they cost no line of their own.
-  alike = needs.filter(need => need.topic == lead.topic and need.statement == lead.statement)
+  alike = needs.filter(need => {
+    need.topic == lead.topic
+      and need.statement == lead.statement
+      and drill.may_cite(cited, need.report)
+  })
+
   wanted = [lead.area] + alike.sorted_by(need => need.rank()).map(need => need.area)
-  places = grouping.name_areas(drill, board[lead.topic], lead.statement, wanted)
+  places = grouping.name_areas(drill, board[lead.topic], lead.statement, cited, wanted)
   sentence = Sentence { topic: lead.topic, statement: lead.statement, places, cited }
   prove turn_used(drill, sentence) == queue
   proof sharing_shields(drill, lines, board[lead.topic], sentence, now)

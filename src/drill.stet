@@ -101,6 +101,12 @@ pub fn Drill.level(self, topic: Int, figure: Figure?) -> Level {
   Level(position + 1)
 }
 
+// Whether a line that cites one report would be right about the source of another. Both are
+// positions in `reports`, and a line that cites none is never wrong.
+pub fn Drill.may_cite(self, cited: Size?, report: Size) -> Bool {
+  @reports[cited else return true].source == @reports[report].source
+}
+
 fn in_order_of_time(reports: [Report]) -> List<Report> {
   claim is_stably_sorted(result, reports)
 

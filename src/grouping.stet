@@ -34,10 +34,12 @@ fn Company.may_share(self) -> Bool { @changed_at <= @steady_since }
 
 // Names as many of the `wanted` areas as may share one sentence and fit in it, from the first on.
 // `areas` is where each area stands on the topic, and each wanted one has to need the statement.
+// If the sentence cites a report, each has to have that report's source too.
 pub fn name_areas(
   drill: Drill,
   areas: [Standing],
   statement: Statement,
+  cited: Size?,
   wanted: [Size],
 ) -> List<Size> {
   claim every place in result { is_true_of(drill.places, place, areas, statement) }
@@ -64,7 +66,7 @@ pub fn name_areas(
       continue
     }
 
-    best = best_name(drill.places, areas, statement, area, company)
+    best = best_name(drill, areas, statement, cited, area, company)
     place = drill.places.all[best]
     company = company.joined_by(areas[place.first_area..place.end_area])
     named.push(best)
@@ -97,25 +99,28 @@ pub spec fn is_true_of(
   }
 }
 
-// Of the places around `area` that the statement is true of throughout, and that may join the
-// company, returns the one that reaches the most areas that need it. In a tie that's the smallest,
-// so a region is only named if that saves a name.
+// Of the places around `area` that the statement and its source are true of throughout, and that
+// may join the company, returns the one that reaches the most areas that need it. In a tie that's
+// the smallest, so a region is only named if that saves a name.
 fn best_name(
-  places: Places,
+  drill: Drill,
   areas: [Standing],
   statement: Statement,
+  cited: Size?,
   area: Size,
   company: Company,
 ) -> Size {
+  spec places = drill.places
   claim is_inside(places, result, area) and is_true_of(places, result, areas, statement)
   claim company.joined_by(areas[places.all[result].first_area..places.all[result].end_area])
     .may_share()
 
   var best: Size? = none, best_reach = 0
-  for index, place in places.all {
-    if not places.covers(index, area) { continue }
+  for index, place in drill.places.all {
+    if not drill.places.covers(index, area) { continue }
     inside = areas[place.first_area..place.end_area]
     if not inside.all(standing => standing.allows(statement)) { continue }
+    if not inside.all(standing => drill.may_cite(cited, standing.report)) { continue }
     if not company.joined_by(inside).may_share() { continue }
     reach = inside.count(standing => standing.statement() == statement)
     if reach > best_reach {

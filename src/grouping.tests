@@ -16,7 +16,7 @@ fn names(statement: Statement, areas: [Standing]) -> List<Text> {
     if standing.statement() == statement { wanted.push(area) }
   }
 
-  name_areas(drill, areas, statement, wanted).map(place => drill.places.all[place].name)
+  name_areas(drill, areas, statement, none, wanted).map(place => drill.places.all[place].name)
 }
 
 test "the widest region that the statement is true of is named" {
@@ -42,6 +42,6 @@ test "a correction names a region only if all of it heard the wrong figure" {
 
 test "a full sentence has the areas that were wanted first, in the trainer's order" {
   drill = Drill(Script { ..samples.script(), name_list: NameList { max_names: 2 } })
-  named = name_areas(drill, [fresh, quiet, fresh, fresh, quiet], :news(5), [3, 2, 0])
+  named = name_areas(drill, [fresh, quiet, fresh, fresh, quiet], :news(5), none, [3, 2, 0])
   expect named.map(place => drill.places.all[place].name) == ["Cape", "Hill"]
 }

@@ -1,7 +1,8 @@
-// The owner's own rehearsals with sources, on the same coast and Hilltop.
+// Rehearsals with sources, the owner's own among them, on the same coast and Hilltop.
 import ./board
 import ./cases { bulletin }
 import ./drill { Drill, NewReport, Script }
+import ./input { Phrase }
 import ./prompter
 import ./samples { report }
 import ./template { TemplateText }
@@ -134,4 +135,56 @@ test "a topic whose templates name no source reads the same with or without any"
   shaking.correction = `shaking {value} not {previous} in {places}.`
   shaking.withdrawal = `shaking no {previous} in {places}.`
   expect lines_at(written, [0, 1]) == ["shaking 5 in the coast.", "shaking 3 in Hilltop."]
+}
+
+test "areas share a line, by name or under a region, only if its source is theirs" {
+  reports = [
+    report(0, "shaking", "the coast", "5", "the Survey"),
+    report(0, "shaking", "Gull Bay", "5", "a caller"),
+    report(0, "shaking", "Hilltop", "5", "the Survey"),
+    report(3, "shaking", "the coast", none, "the council"),
+    report(3, "shaking", "Hilltop", none, "The council"),
+  ]
+
+  expect lines_at(script(reports), [0, 1, 3, 4]) == [
+    "shaking 5 in Portsea, Cape Wren and Hilltop, says the Survey.",
+    "shaking 5 in Gull Bay, says a caller.",
+    "shaking no 5 in the coast, says the council.",
+    "shaking no 5 in Hilltop, says The council.",
+  ]
+}
+
+test "a region's news takes in a town that has heard it only if the source is that town's too" {
+  (source, names) = each(("the Survey", "the coast"), ("a caller", "Gull Bay and Cape Wren"))
+  reports = [
+    report(0, "shaking", "Portsea", "5", Phrase(source)),
+    report(1, "shaking", "Gull Bay", "5", "the Survey"),
+    report(1, "shaking", "Cape Wren", "5", "the Survey"),
+  ]
+
+  expect lines_at(script(reports), [0, 1])[1] == "shaking 5 in {names}, says the Survey."
+}
+
+test "sources split only the lines whose own template names one" {
+  reports = [
+    report(0, "tsunami", "the coast", "3", "the harbour"),
+    report(0, "tsunami", "Portsea", "3", "the Survey"),
+  ]
+
+  var written = script(reports, repeat_seconds: 3)
+  written.topics[0].news = `tsunami {value} in {places}.`
+  expect lines_at(written, [0, 4, 5]) == [
+    "tsunami 3 in the coast.",
+    "Again tsunami 3 in Gull Bay and Cape Wren, says the harbour.",
+    "Again tsunami 3 in Portsea, says the Survey.",
+  ]
+}
+
+test "a region's open line stays as it is when one of its towns gets another source" {
+  drill = Drill(script(coast_and_hilltop() + [report(1, "shaking", "Portsea", "5", "a caller")]))
+  var transcript = Transcript()
+  _ = transcript.cue(drill, 0s)
+  expect read_at(edit transcript, drill, [1, 2])
+    == ["shaking 5 in the coast, says the Survey.", "shaking 3 in Hilltop, says a caller."]
+  expect transcript.cue(drill, 3s).prompt is :nothing
 }
