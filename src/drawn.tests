@@ -1,5 +1,6 @@
 // Generated drills and rehearsals: any nesting of up to 12 places, up to 4 topics of which any may
-// be urgent or have a scale, and pauses that fall just before, on and between whole seconds.
+// be urgent, have a scale or name sources, and pauses that fall just before, on and between whole
+// seconds.
 import ./drill { NewReport, Script }
 import ./input { Phrase }
 import ./name_list { NameList }
@@ -24,7 +25,15 @@ data Ladder { size: ScaleSize, mildest: ValueNumber }
 
 fn Ladder.figures(self) -> List<Text> { List.filled_by(@size, i => "#{(@mildest + i) % @size}") }
 
-data Event { at: Second, topic: u8, place: u8, value: ValueNumber? }
+// There are few sources, so that areas often share one.
+type SourceNumber = Size where it < 3
+
+const kinds: List<Text> = ["news", "correction", "withdrawal", "reminder"]
+
+// Whether each of those kinds of line names its source, on one topic.
+type Attribution = [Bool; 4]
+
+data Event { at: Second, topic: u8, place: u8, value: ValueNumber?, source: SourceNumber }
 
 // Each list has its first item beside it, so that none is empty.
 pub data Plan {
@@ -35,9 +44,10 @@ pub data Plan {
   more_events: List<Event>,
   max_names: NameCount,
   ladders: [Ladder?; 4],
+  attributions: [Attribution?; 4],
 }
 
-pub data Report { at: Duration, topic: Int, place: Int, value: Text? }
+pub data Report { at: Duration, topic: Int, place: Int, value: Text?, source: Text = "source 0" }
 
 pub data Scene {
   depths: List<Int>,  // an outline of the places, in which each is inside the last that's shallower
@@ -45,7 +55,11 @@ pub data Scene {
   reports: List<Report>,
   max_names: NameCount,
   scales: Map<Int, List<Text>> = Map(),  // by topic
+  // the topic and the kind of each template that names a source
+  attributed: List<(Int, Text)> = [],
 }
+
+pub fn Scene.names_source(self, topic: Int, kind: Text) -> Bool { @attributed.has((topic, kind)) }
 
 // A topic with no scale has three figures, so that they often meet.
 pub fn Scene.figure(self, topic: Int, number: Int) -> Text {
@@ -61,6 +75,9 @@ pub fn Plan.scene(self) -> Scene {
   var scene = Scene { depths, topics, reports: [], max_names: @max_names }
   for topic in 0..topics.size {
     if @ladders[topic] is some(ladder) { scene.scales[topic] = ladder.figures() }
+    for index, is_named in @attributions[topic] else continue {
+      if is_named { scene.attributed.push((topic, kinds[index])) }
+    }
   }
 
   reports = ([@first_event] + @more_events).map(event => Report {
@@ -68,6 +85,7 @@ pub fn Plan.scene(self) -> Scene {
     topic: Int(event.topic) % topics.size,
     place: Int(event.place) % depths.size,
     value: event.value.map(number => scene.figure(Int(event.topic) % topics.size, number)),
+    source: "source {event.source}",
   })
 
   Scene { ..scene, reports }
@@ -109,20 +127,21 @@ fn Scene.nested(self, parent: Int?) -> List<NewPlace> {
   places
 }
 
-// Every sentence reads "kind;topic;places;value;previous".
-fn template(kind: Str, topic: Int, figures: Str) -> TemplateText {
-  TemplateText("{kind};{topic_name(topic)};\{places};{figures}")
+// Every sentence reads "kind;topic;places;value;previous;source".
+fn Scene.template(self, kind: Str, topic: Int, figures: Str) -> TemplateText {
+  source = if @names_source(topic, kind) { `{source}` } else { "" }
+  TemplateText("{kind};{topic_name(topic)};\{places};{figures};{source}")
 }
 
 pub fn Scene.script(self) -> Script {
   topics = List.filled_by(@topics.size, topic => NewTopic {
     name: Phrase(topic_name(topic)),
-    news: template("news", topic, `{value};`),
-    correction: template("correction", topic, `{value};{previous}`),
-    withdrawal: template("withdrawal", topic, `;{previous}`),
+    news: @template("news", topic, `{value};`),
+    correction: @template("correction", topic, `{value};{previous}`),
+    withdrawal: @template("withdrawal", topic, `;{previous}`),
     urgent: @topics[topic].map(repeat => NewUrgency {
       repeat_seconds: repeat.seconds(),
-      reminder: template("reminder", topic, `{value};`),
+      reminder: @template("reminder", topic, `{value};`),
     }),
     scale: @scales.get(topic).map(figures => figures.map(figure => Phrase(figure))),
   })
@@ -132,6 +151,7 @@ pub fn Scene.script(self) -> Script {
     topic: topic_name(report.topic),
     place: place_name(report.place),
     value: some(report.value.map(value => Phrase(value))),
+    source: Phrase(report.source),
   })
 
   Script {

@@ -487,10 +487,11 @@ test "every reply in a generated rehearsal agrees with a plain model" (
 // A script whose first minute is always the same. Its ending is listed first, so that it changes
 // the positions of the other reports and figures.
 fn script_with_ending(ending: [NewReport]) -> Text {
-  opening = samples.script().reports + [samples.report(5, "tsunami", "the coast", "1 m")]
-  json.encode_deep(Script { ..samples.script(), reports: ending + opening }) catch _ {
-    panic("the sample is shallow")
-  }
+  var script = samples.script()
+  warning = samples.report(5, "tsunami", "the coast", "1 m", "the harbour")
+  script.reports = ending + script.reports + [warning]
+  script.topics[1].news = `Leave {places}: waves of {value}, says {source}.`
+  json.encode_deep(script) catch _ { panic("the sample is shallow") }
 }
 
 test "nothing that the announcer is sent depends on reports that are still to come" {
@@ -503,9 +504,9 @@ test "nothing that the announcer is sent depends on reports that are still to co
   ][..each(0, 3, 11, 12)]
   two_worlds.run(with_server, worlds => {
     (tom, ann) = (sign_up("tom"), sign_up("ann"))
-    calm = script_with_ending([samples.report(60, "tsunami", "the coast", none)])
+    calm = script_with_ending([samples.report(60, "tsunami", "the coast", none, "the council")])
     grave = script_with_ending([
-      samples.report(60, "tsunami", "the province", "9 m"),
+      samples.report(60, "tsunami", "the province", "9 m", "the Survey"),
       samples.report(60, "shaking", "Vale", "6"),
       samples.report(900, "shaking", "Port", "7"),
     ])

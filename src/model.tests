@@ -2,21 +2,31 @@
 // model has its own map of the places, and sees only the words on the prompter.
 import ./board
 import ./drawn { Scene, Step }
-import ./drill { Drill }
+import ./drill { Drill, Script }
+import ./line { Line }
 import ./standing { Waits }
 import ./transcript { Cue, Transcript, Verdict }
 
 // What a listener makes of a line. `places` are positions in the scene's outline.
-data Meaning { kind: Text, topic: Int, places: List<Int>, value: Text?, previous: Text? }
+data Meaning {
+  kind: Text,
+  topic: Int,
+  places: List<Int>,
+  value: Text?,
+  previous: Text?,
+  source: Text?,
+}
 
 fn understand(text: Str) -> Meaning {
-  [kind, topic, names, value, previous] = text.split(';').list() else panic("it has five parts")
+  [kind, topic, names, value, previous, source] =
+    text.split(';').list() else panic("it has six parts")
   Meaning {
     kind,
     topic: drawn.number_in(topic),
     places: names.replace(" and ", ", ").split(',').map(name => drawn.number_in(name)),
     value: if value == "" { none } else { value },
     previous: if previous == "" { none } else { previous },
+    source: if source == "" { none } else { source },
   }
 }
 
@@ -32,6 +42,7 @@ pub data Listener {
   area: Int,
   scale: List<Text>?,
   known: Text? = none,
+  source: Text? = none,          // of their latest report, whatever that gave
   changes: List<Duration> = [],  // each time that `known` changed
   heard: Text? = none,
   heard_at: Duration? = none,
@@ -89,9 +100,14 @@ fn Listener.accepts(self, meaning: Meaning) -> Bool {
   }
 }
 
+// Whether it may be started for them. Once it's open, its source no longer matters.
+fn Listener.suits(self, meaning: Meaning) -> Bool {
+  @accepts(meaning) and (meaning.source is none or meaning.source == @source)
+}
+
 // Whether it's just the line for them.
 fn Listener.needs(self, meaning: Meaning) -> Bool {
-  @accepts(meaning) and (@is_behind() or meaning.kind == "reminder")
+  @suits(meaning) and (@is_behind() or meaning.kind == "reminder")
 }
 
 pub fn Listener.waits(self, now: Duration) -> Waits {
@@ -137,6 +153,7 @@ fn Model.take_reports(edit self) {
     for edit listener in @listeners {
       if listener.topic == report.topic and @scene.contains(report.place, listener.area) {
         listener.known = report.value
+        listener.source = report.source
       }
     }
   }
@@ -278,7 +295,7 @@ fn Model.check_names(self, meaning: Meaning) {
     for other in everywhere.filter(place => place != named) {
       if @scene.contains(named, other) { expect @needing(meaning, [other]) < own }
       if @scene.contains(other, named)
-          and @is_true(Meaning { ..meaning, places: [other] })
+          and @under(meaning.topic, [other]).all(listener => listener.suits(meaning))
           and may_share(reached + @under(meaning.topic, [other])) {
         expect @needing(meaning, [other]) == own
       }
@@ -293,6 +310,8 @@ pub fn Model.see(edit self, status: Str, text: Str?, is_urgent_waiting: Bool) {
     meaning = understand(words)
     expect @is_true(meaning) and (@open is none or @open == meaning)
     if @open is none {
+      expect (meaning.source is not none) == @scene.names_source(meaning.topic, meaning.kind)
+      expect @under(meaning.topic, meaning.places).all(listener => listener.suits(meaning))
       @check_order(meaning)
       if @signalled_at == @now { expect @queue_of(meaning) == "urgent" }
       @check_names(meaning)
@@ -394,6 +413,25 @@ fn check_rehearsal(scene: Scene, steps: [Step]) {
 
 test "every line and every wait agrees with a plain model" (plan: drawn.Plan, steps: List<Step>) {
   check_rehearsal(plan.scene(), steps)
+}
+
+// Every line of a rehearsal with these steps, and its words.
+fn rehearse(scene: Scene, script: Script, steps: [Step]) -> List<(Line, Text)> {
+  drill = Drill(script)
+  var model = Model(scene), transcript = Transcript()
+  for step in steps { model.take_step(edit transcript, drill, step) }
+  transcript.lines.map(line => (line, line.sentence.words(drill)))
+}
+
+test "sources change no line of a drill whose templates name none" (
+  plan: drawn.Plan,
+  steps: List<Step>,
+) {
+  scene = Scene { ..plan.scene(), attributed: [] }
+  var unsourced = scene.script()
+  for edit report in unsourced.reports { report.source = none }
+  all_steps = steps + List.filled(11, Step.read_for(drawn.Pause { seconds: 4 }))
+  expect rehearse(scene, scene.script(), all_steps) == rehearse(scene, unsourced, all_steps)
 }
 
 test "everyone catches up after a withdrawn warning is left open past the last report" {

@@ -6,12 +6,21 @@ import ./model { Listener, Model }
 import ./transcript { Transcript }
 
 type Seconds = u8 where 1 <= it <= 3
+type SourceCount = u8 where 1 <= it <= 3
 type Values = List<u8?> where it.size <= 4
 
 // A place whose figure goes round `values`, or is always new if there are none. If those are among
 // the plan's figures, it may share a line with an area that's steady. On a topic with a scale
-// it keeps to that, and goes round all of it if there are no `values`.
-data Restless { topic: u8, place: u8, period: Seconds, values: Values, has_plan_figures: Bool }
+// it keeps to that, and goes round all of it if there are no `values`. Its source goes round too.
+data Restless {
+  topic: u8,
+  place: u8,
+  period: Seconds,
+  values: Values,
+  has_plan_figures: Bool,
+  source_count: SourceCount = 1,
+}
+
 type MoreRestless = List<Restless> where it.size <= 2
 
 fn Restless.reports(self, scene: Scene, until: Int) -> List<Report> {
@@ -28,6 +37,7 @@ fn Restless.reports(self, scene: Scene, until: Int) -> List<Report> {
         if has_scale or @has_plan_figures { scene.figure(topic, value) } else { "~{value}" }
       })
     },
+    source: "source {index % @source_count}",
   })
 }
 
