@@ -1,6 +1,6 @@
 // Runs the largest drill that's allowed through the built server, and kills it on the way. Every
-// report covers every area, which is the most work for each line. It's run without scales, and then
-// with the longest on every topic.
+// report covers every area, which is the most work for each line. It's run plain, then with the
+// longest scale on every topic, and then with the longest source in every report and line.
 import exec
 import json { Json }
 import settings
@@ -20,6 +20,8 @@ const topic_count = 20
 const report_count = 5_000
 const scale_size = 20
 
+type Extra = plain | scales | sources
+
 fn start() -> exec.Child {
   program = settings.program("PROGRAM") else panic("PROGRAM isn't set")
   options = exec.Start { output: :pipe, error: :inherit, overrides: exec.any_environment() }
@@ -30,18 +32,21 @@ fn start() -> exec.Child {
 
 fn figure(report: Int) -> Text { "{report}".pad_start(80, '0') }
 
-fn value(report: Int, has_scales: Bool) -> Text {
-  figure(if has_scales { report / topic_count % scale_size } else { report })
+fn source(report: Int) -> Text { "{report}".pad_start(80, 's') }
+
+fn value(report: Int, extra: Extra) -> Text {
+  figure(if extra is :scales { report / topic_count % scale_size } else { report })
 }
 
-fn largest_script(has_scales: Bool) -> Text {
-  scale = if has_scales { some(List.filled_by(scale_size, i => figure(i))) } else { none }
+fn largest_script(extra: Extra) -> Text {
+  ending = if extra is :sources { `, says {source}` } else { "" }
+  scale = if extra is :scales { some(List.filled_by(scale_size, i => figure(i))) } else { none }
   towns =
     List.filled_by(town_count, i => json.object().put("name", "Town {i}".pad_end(80, '.')).finish())
   topics = List.filled_by(topic_count, i => {
     json.object()
       .put("name", "topic {i}")
-      .put("news", `{value} in {places}`)
+      .put("news", `{value} in {places}` + ending)
       .put("correction", `{value}, not {previous}, in {places}`)
       .put("withdrawal", `Not {previous} in {places}`)
       .put("scale", scale)
@@ -53,7 +58,8 @@ fn largest_script(has_scales: Bool) -> Text {
       .put("at_seconds", 0)
       .put("topic", "topic {i % topic_count}")
       .put("place", "Everywhere")
-      .put("value", value(i, has_scales))
+      .put("value", value(i, extra))
+      .put("source", if extra is :sources { some(source(i)) } else { none })
       .finish()
   })
 
@@ -63,19 +69,21 @@ fn largest_script(has_scales: Bool) -> Text {
     """
 }
 
-fn rehearse(has_scales: Bool) {
+fn rehearse(extra: Extra) {
   url = settings.url("URL") else panic("URL isn't set")
   var api = web.Client { site: web.site(url) }, server = start()
-  login = Login { name: if has_scales { "bob" } else { "ann" }, password: "a long password" }
+  login = Login { name: extra.name, password: "a long password" }
   api.auth = web.bearer_from_secret(api.post_json<Joined>("/join", json.encode(login)).token, url)
-  drill = api.post_json<Saved>("/drills", largest_script(has_scales)).id
+  drill = api.post_json<Saved>("/drills", largest_script(extra)).id
   id = api.post_json<Saved>("/rehearsals", json.object().put("drill", drill).finish()).id
 
   var read = List<Line>()
   for topic in 0..topic_count {
     line = api.post_json<Cue>("/rehearsals/{id}/next", "\{}").line
-    if line.text != "{value(report_count - topic_count + topic, has_scales)} in Everywhere" {
-      panic("a line doesn't have the latest figure")
+    latest = report_count - topic_count + topic
+    ending = if extra is :sources { ", says {source(latest)}" } else { "" }
+    if line.text != "{value(latest, extra)} in Everywhere{ending}" {
+      panic("a line doesn't have the latest report's words")
     }
 
     _ = api.request("/rehearsals/{id}/lines/{line.number}/confirm", web.Request { method: "POST" })
@@ -101,5 +109,5 @@ fn rehearse(has_scales: Bool) {
 }
 
 fn main() {
-  for has_scales in [false, true] { rehearse(has_scales) }
+  for extra in Extra.all { rehearse(extra) }
 }
