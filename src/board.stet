@@ -2,6 +2,7 @@
 // drill's reports and the rehearsal's lines, so they can't drift from those.
 part proofs/board, proofs/steady
 
+import ./attribution { is_latest_report, latest_report }
 import ./drill { Drill, Report }
 import ./gravity { is_at_new_high, level_given, level_of }
 import ./line { Line, Sentence }
@@ -32,6 +33,7 @@ pub spec fn shows(
 ) -> Bool {
   areas.size == drill.places.area_count() and every area, standing in areas {
     standing.known == known(drill, topic, area, now)
+      and is_latest_report(standing.report, drill, topic, area, now)
       and standing.heard == heard(drill, lines, topic, area)
       and standing.heard_at == last_heard_at(drill, lines, topic, area)
       and is_last_change(standing.known_since(), drill, topic, area, now)
@@ -136,7 +138,10 @@ fn replay(drill: Drill, lines: [Line], topic: Int, now: Duration) -> List<Standi
 
   arrived =
     learn_reports(edit areas, drill, topic, arrived, now, proof_only(now), proof_only(lines))
-  prove every area in 0..areas.size { areas[area].known == known(drill, topic, area, now) } by {
+  prove every area in 0..areas.size {
+    areas[area].known == known(drill, topic, area, now)
+      and is_latest_report(areas[area].report, drill, topic, area, now)
+  } by {
     later_reports_are_unknown(drill, arrived, drill.reports.size, topic, area, now)
   }
 
@@ -181,6 +186,9 @@ spec fn has_learned(
 ) -> Bool {
   0 <= count <= drill.reports.size and every area, standing in areas {
     standing.known == latest_figure(drill.places, drill.reports[..count], topic, area, now)
+      and if latest_report(drill.places, drill.reports[..count], topic, area, now) is some(latest) {
+        drill.reports.get(standing.report) == latest
+      }
   }
 }
 
@@ -222,6 +230,7 @@ fn learn(edit areas: [Standing], drill: Drill, index: Size) {
   claim every area, standing in areas {
     if is_inside(drill.places, drill.reports[index].place, area) {
       has_taken_report((old areas)[area], standing, drill, drill.reports[index])
+        and standing.report == index
     } else {
       standing == (old areas)[area]
     }

@@ -6,6 +6,7 @@
 // unless it's a new high.
 //
 // Whoever is first in the queue picks the topic. If that has a scale, a graver area may then lead.
+import ./attribution { is_attributed }
 import ./board { Board, is_board_of, shows }
 import ./drill { Drill }
 import ./gravity { gravity_of, is_at_new_high, puts_new_highs_first, topics_mentioned }
@@ -144,6 +145,7 @@ pub fn next_sentence(drill: Drill, lines: [Line], board: Board, now: Duration) -
   claim if result is some(sentence) { heeds_urgency(drill, lines, sentence, now) }
   claim if result is some(sentence) { shields_steady_areas(drill, lines, sentence, now) }
   claim if result is some(sentence) { puts_new_highs_first(drill, lines, sentence, now) }
+  claim if result is some(sentence) { is_attributed(drill, sentence, now) }
 
   needs = list_needs(drill, board, now)
   due = ready_needs(drill, lines, board, needs, proof_only(now))
@@ -191,6 +193,7 @@ pub fn next_sentence(drill: Drill, lines: [Line], board: Board, now: Duration) -
   sentence = Sentence { topic: lead.topic, statement: lead.statement, places, cited }
   prove turn_used(drill, sentence) == queue
   proof sharing_shields(drill, lines, board[lead.topic], sentence, now)
+  proof shared_source_is_latest(drill, lines, board[lead.topic], sentence, now)
   proof lead_passes_no_new_high(drill, lines, board, due, lead, sentence, now)
   sentence
 }
@@ -205,6 +208,21 @@ proof fn sharing_shields(
   require shows(areas, drill, lines, sentence.topic, now)
   require grouping.may_all_share(drill.places, sentence.places, areas)
   claim shields_steady_areas(drill, lines, sentence, now)
+}
+
+proof fn shared_source_is_latest(
+  drill: Drill,
+  lines: [Line],
+  areas: [Standing],
+  sentence: Sentence,
+  now: Duration,
+) {
+  require shows(areas, drill, lines, sentence.topic, now)
+  require every place in sentence.places {
+    grouping.has_source_throughout(drill, place, areas, sentence.cited)
+  }
+
+  claim is_attributed(drill, sentence, now)
 }
 
 proof fn lead_passes_no_new_high(

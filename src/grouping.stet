@@ -43,6 +43,7 @@ pub fn name_areas(
   wanted: [Size],
 ) -> List<Size> {
   claim every place in result { is_true_of(drill.places, place, areas, statement) }
+  claim every place in result { has_source_throughout(drill, place, areas, cited) }
   claim if wanted.first() is some(first) {
     any place in result { is_inside(drill.places, place, first) }
   }
@@ -99,6 +100,21 @@ pub spec fn is_true_of(
   }
 }
 
+pub spec fn has_source_throughout(
+  drill: Drill,
+  place: Int,
+  areas: [Standing],
+  cited: Size?,
+) -> Bool {
+  every area, standing in areas {
+    if cited is some(position) and is_inside(drill.places, place, area) {
+      drill.reports.get(position) is some(report)
+        and drill.reports.get(standing.report) is some(latest)
+        and report.source == latest.source
+    }
+  }
+}
+
 // Of the places around `area` that the statement and its source are true of throughout, and that
 // may join the company, returns the one that reaches the most areas that need it. In a tie that's
 // the smallest, so a region is only named if that saves a name.
@@ -112,6 +128,7 @@ fn best_name(
 ) -> Size {
   spec places = drill.places
   claim is_inside(places, result, area) and is_true_of(places, result, areas, statement)
+  claim has_source_throughout(drill, result, areas, cited)
   claim company.joined_by(areas[places.all[result].first_area..places.all[result].end_area])
     .may_share()
 

@@ -1,4 +1,5 @@
 // What an announcer may know of a drill, defined for claims. None of this runs.
+import ./attribution { latest_report }
 import ./drill { Drill, Report }
 import ./gravity { level_of }
 import ./meaning { known, latest_figure }
@@ -69,6 +70,8 @@ pub proof fn what_has_come_is_kept(
 ) {
   require is_so_far(part, drill, elapsed) and time <= elapsed
   claim known(part, topic, area, time) == known(drill, topic, area, time)
+  claim latest_report(part.places, part.reports, topic, area, time)
+    == latest_report(drill.places, drill.reports, topic, area, time)
   claim every report in part.reports {
     level_of(part, topic, report.figure) == level_of(drill, topic, report.figure)
   }
@@ -87,4 +90,6 @@ proof fn later_reports_change_nothing(
   require time <= elapsed
   claim latest_figure(drill.places, arrived_by(reports, elapsed), topic, area, time)
     == latest_figure(drill.places, reports, topic, area, time)
+  claim latest_report(drill.places, arrived_by(reports, elapsed), topic, area, time)
+    == latest_report(drill.places, reports, topic, area, time)
 }

@@ -1,6 +1,7 @@
 // The lines that one announcer has been offered, and what became of each.
 import error
 import server/store
+import ./attribution { is_attributed }
 import ./board
 import ./choice
 import ./drill { Drill }
@@ -82,6 +83,7 @@ pub fn Transcript.cue(edit self, drill: Drill, now: Duration) -> Cue {
         and puts_unmentioned_first(drill, old @lines, sentence, now)
         and shields_steady_areas(drill, old @lines, sentence, now)
         and puts_new_highs_first(drill, old @lines, sentence, now)
+        and is_attributed(drill, sentence, now)
     } else {
       @lines == old @lines
     }

@@ -137,7 +137,7 @@ spec fn has_stopped(before: Standing, after: Standing, now: Duration) -> Bool {
     and has_dated_on(before, after)
     and (after.known, after.heard, after.heard_at) == (before.known, before.heard, before.heard_at)
     and (after.known_level, after.heard_level) == (before.known_level, before.heard_level)
-    and after.highest_turn == before.highest_turn
+    and (after.highest_turn, after.report) == (before.highest_turn, before.report)
     and after.waits
       == if before.heard == before.known { Waits { ..waits, current: 0s } } else { waits }
 }
@@ -191,7 +191,7 @@ spec fn has_taken_line(
 ) -> Bool {
   has_waited_on(before, after)
     and after.timed_to == at
-    and after.known == before.known
+    and (after.known, after.report) == (before.known, before.report)
     and after.known_level == before.known_level
     and after.heard == stated(sentence.statement)
     and after.heard_level == level_of(drill, sentence.topic, after.heard)
@@ -320,6 +320,8 @@ proof fn later_reports_are_unknown(
   claim if arrived < count { drill.reports[count - 1].at > now }
   claim latest_figure(drill.places, drill.reports[..count], topic, area, now)
     == latest_figure(drill.places, drill.reports[..arrived], topic, area, now)
+  claim latest_report(drill.places, drill.reports[..count], topic, area, now)
+    == latest_report(drill.places, drill.reports[..arrived], topic, area, now)
 
   if arrived < count {
     later_reports_are_unknown(drill, arrived, count - 1, topic, area, now)
