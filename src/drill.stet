@@ -4,6 +4,7 @@ part proofs/drill
 
 import json { Json }
 import server/store
+import ./attribution { latest_report }
 import ./gravity { level_of }
 import ./input { Phrase, invalid }
 import ./meaning { is_inside, known, latest_figure }
@@ -11,7 +12,8 @@ import ./name_list { NameList }
 import ./nesting { are_distinct, inside_is_nested, is_map_of }
 import ./places { NewPlace, Places }
 import ./scripted {
-  applies, are_topics_of, is_drill_of, is_scripted, keeps_to_scales, spells, wins,
+  applies, are_topics_of, has_scripted_source, is_drill_of, is_scripted, keeps_to_scales, spells,
+  wins,
 }
 import ./secrecy { is_so_far }
 import ./topic { Level, NewTopic, Topic }

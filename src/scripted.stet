@@ -1,6 +1,7 @@
 // What a trainer's script says, defined for claims in its own names and words. The other claims are
 // about a Drill's numbers, and `is_drill_of` ties those to the script. None of this runs.
-import ./drill { Drill, NewReport, Script }
+import ./attribution { is_attributed, latest_report }
+import ./drill { Drill, NewReport, Report, Script }
 import ./gravity { level_of }
 import ./line { Line, Sentence }
 import ./meaning { is_true_throughout, known, stated }
@@ -59,6 +60,21 @@ pub spec fn is_scripted(
     }
 }
 
+// Whether `latest` has the winning report's source, exactly as that was written.
+pub spec fn has_scripted_source(
+  latest: Report?,
+  script: Script,
+  topic: Text,
+  area: Text,
+  now: Duration,
+) -> Bool {
+  every index, report in script.reports {
+    if wins(script, index, topic, area, now) {
+      latest is some(found) and found.source == report.source
+    }
+  }
+}
+
 pub spec fn has_scale_of(scale: Scale?, new: NewTopic) -> Bool {
   match (scale, new.scale) {
     (some(Scale { figures, .. }), some(written)) => are_distinct(figures)
@@ -113,6 +129,13 @@ pub spec fn is_drill_of(drill: Drill, script: Script) -> Bool {
             name,
             now,
           )
+            and has_scripted_source(
+              latest_report(drill.places, drill.reports, topic, area, now),
+              script,
+              drill.topics[topic].name,
+              name,
+              now,
+            )
         }
       }
     }
@@ -142,6 +165,31 @@ pub proof fn every_area_under_a_name_gets_its_own_value(
     area,
     now,
   )
+}
+
+// The harm: nobody is quoted about an area unless the script's latest report for that area is
+// theirs.
+pub proof fn every_area_under_a_name_gets_its_own_source(
+  script: Script,
+  drill: Drill,
+  sentence: Sentence,
+  place: NewPlace,
+  area: Text,
+  now: Duration,
+) {
+  require is_drill_of(drill, script) and is_attributed(drill, sentence, now)
+  require sentence.topic < drill.topics.size
+  require all_places(script.places).has(place) and areas_under(place).has(area)
+  require any named in sentence.places { drill.places.all.get(named)?.name == place.name }
+  claim if sentence.cited is some(cited) {
+    has_scripted_source(
+      drill.reports.get(cited),
+      script,
+      script.topics[sentence.topic].name,
+      area,
+      now,
+    )
+  }
 }
 
 // The harm: a figure's level is just where the trainer put it on that topic's scale, however it's

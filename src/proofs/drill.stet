@@ -12,6 +12,7 @@ spec fn is_report_of(
   report.at == Duration.from_seconds(new.at_seconds)
     and topics.get(report.topic)?.name == new.topic
     and places.all.get(report.place)?.name == new.place
+    and report.source == new.source
     and new.value is some(value)
     and spells(figures, report.figure, value)
     and if value is some(text) and topics.get(report.topic)?.scale is some(scale) {
@@ -31,17 +32,17 @@ spec fn are_reports_of(
   }
 }
 
-// `sources` has the position that each sorted report was listed at.
-spec fn is_sorted_from(sorted: [Report], listed: [Report], sources: [Int]) -> Bool {
-  is_gathered(sorted, listed, sources) and every j in 0..sorted.size {
+// `origins` has the position that each sorted report was listed at.
+spec fn is_sorted_from(sorted: [Report], listed: [Report], origins: [Int]) -> Bool {
+  is_gathered(sorted, listed, origins) and every j in 0..sorted.size {
     every i in 0..j {
-      sorted[i].at < sorted[j].at or (sorted[i].at == sorted[j].at and sources[i] < sources[j])
+      sorted[i].at < sorted[j].at or (sorted[i].at == sorted[j].at and origins[i] < origins[j])
     }
   }
 }
 
 spec fn is_stably_sorted(sorted: [Report], listed: [Report]) -> Bool {
-  any sources: List<Int> { is_sorted_from(sorted, listed, sources) }
+  any origins: List<Int> { is_sorted_from(sorted, listed, origins) }
 }
 
 spec fn is_about(report: Report, places: Places, topic: Int, area: Int, now: Duration) -> Bool {
@@ -73,20 +74,21 @@ proof fn last_report_decides(
   }
 
   claim latest_figure(places, reports, topic, area, now) == reports[last].figure
+  claim latest_report(places, reports, topic, area, now) == reports[last]
 }
 
 // Sorting puts the report that wins after every other that applies.
 proof fn winner_decides(
   sorted: [Report],
   listed: [Report],
-  sources: [Int],
+  origins: [Int],
   winner: Int,
   places: Places,
   topic: Int,
   area: Int,
   now: Duration,
 ) {
-  require is_sorted_from(sorted, listed, sources)
+  require is_sorted_from(sorted, listed, origins)
   require 0 <= winner < listed.size and is_about(listed[winner], places, topic, area, now)
   require every other, report in listed {
     if is_about(report, places, topic, area, now) {
@@ -95,10 +97,11 @@ proof fn winner_decides(
   }
 
   claim latest_figure(places, sorted, topic, area, now) == listed[winner].figure
+  claim latest_report(places, sorted, topic, area, now) == listed[winner]
 
-  prove sources.count_of(winner) == 1
+  prove origins.count_of(winner) == 1
 
-  if sources.find(winner) is some(last) {
+  if origins.find(winner) is some(last) {
     last_report_decides(sorted, last, places, topic, area, now)
   }
 }
@@ -122,6 +125,8 @@ proof fn known_is_scripted(
   require 0 <= topic < drill.topics.size and 0 <= area < drill.places.area_names.size
 
   spec (topic_name, area_name) = (drill.topics[topic].name, drill.places.area_names[area])
+  spec latest = latest_report(drill.places, drill.reports, topic, area, now)
+  claim has_scripted_source(latest, script, topic_name, area_name, now)
   claim is_scripted(
     known(drill, topic, area, now),
     drill.figures,
@@ -141,15 +146,15 @@ proof fn known_is_scripted(
   none_is_known_without_a_report(drill.reports, drill.places, topic, area, now)
   prove every index in 0..listed.size {
     if wins(script, index, topic_name, area_name, now) {
-      known(drill, topic, area, now) == listed[index].figure
+      known(drill, topic, area, now) == listed[index].figure and latest == listed[index]
     }
   } by {
-    prove every sources: List<Int> {
-      if is_sorted_from(drill.reports, listed, sources) {
-        known(drill, topic, area, now) == listed[index].figure
+    prove every origins: List<Int> {
+      if is_sorted_from(drill.reports, listed, origins) {
+        known(drill, topic, area, now) == listed[index].figure and latest == listed[index]
       }
     } by {
-      winner_decides(drill.reports, listed, sources, index, drill.places, topic, area, now)
+      winner_decides(drill.reports, listed, origins, index, drill.places, topic, area, now)
     }
   }
 }
@@ -170,6 +175,13 @@ proof fn reads_as_scripted(drill: Drill, listed: [Report], script: Script) {
           name,
           now,
         )
+          and has_scripted_source(
+            latest_report(drill.places, drill.reports, topic, area, now),
+            script,
+            drill.topics[topic].name,
+            name,
+            now,
+          )
       }
     }
   } by {
