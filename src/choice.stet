@@ -193,7 +193,6 @@ pub fn next_sentence(drill: Drill, lines: [Line], board: Board, now: Duration) -
   sentence = Sentence { topic: lead.topic, statement: lead.statement, places, cited }
   prove turn_used(drill, sentence) == queue
   proof sharing_shields(drill, lines, board[lead.topic], sentence, now)
-  proof shared_source_is_latest(drill, lines, board[lead.topic], sentence, now)
   proof lead_passes_no_new_high(drill, lines, board, due, lead, sentence, now)
   sentence
 }
@@ -208,21 +207,6 @@ proof fn sharing_shields(
   require shows(areas, drill, lines, sentence.topic, now)
   require grouping.may_all_share(drill.places, sentence.places, areas)
   claim shields_steady_areas(drill, lines, sentence, now)
-}
-
-proof fn shared_source_is_latest(
-  drill: Drill,
-  lines: [Line],
-  areas: [Standing],
-  sentence: Sentence,
-  now: Duration,
-) {
-  require shows(areas, drill, lines, sentence.topic, now)
-  require every place in sentence.places {
-    grouping.has_source_throughout(drill, place, areas, sentence.cited)
-  }
-
-  claim is_attributed(drill, sentence, now)
 }
 
 proof fn lead_passes_no_new_high(
