@@ -56,6 +56,14 @@ pub proof fn what_is_to_come_is_hidden(
   claim identical(part_of_a, part_of_b)
 
   prove part_of_a.figures.size == part_of_b.figures.size
+
+  // A figure that has been given has the same words in both, and any other is blank.
+  prove every report in arrived_by(a.reports, elapsed) {
+    if report.figure is some(figure) {
+      part_of_a.figures.get(figure) == part_of_b.figures.get(figure)
+    }
+  }
+
   prove every figure, words in part_of_a.figures { words == part_of_b.figures[figure] }
 }
 
