@@ -40,9 +40,20 @@ fn every_second(place: Str, figure: fn(Int) -> Int) -> List<NewReport> {
 // by then is marked so, and gets the verdict `if_superseded`. The others are confirmed. A line is
 // also marked if an urgent one is waiting by then.
 pub fn bulletin(written: Script, count: Int, if_superseded: Verdict) -> List<Text> {
-  drill = Drill(written)
-  var transcript = Transcript(), said = List<Text>(), now = 0s
-  for number in 1..=count {
+  var transcript = Transcript()
+  go_on(edit transcript, Drill(written), 0s, count, if_superseded)
+}
+
+// The same for the next `count` lines of a rehearsal, from `start` on.
+pub fn go_on(
+  edit transcript: Transcript,
+  drill: Drill,
+  start: Duration,
+  count: Int,
+  if_superseded: Verdict,
+) -> List<Text> {
+  var said = List<Text>(), now = start
+  for _ in 0..count {
     offer = transcript.cue(drill, now)
     expect not offer.is_urgent_waiting
     :read(sentence) = offer.prompt else return said + ["nothing"]
@@ -53,7 +64,7 @@ pub fn bulletin(written: Script, count: Int, if_superseded: Verdict) -> List<Tex
     if cue.is_urgent_waiting { words.add(" (urgent waiting)") }
     said.push(words)
     transcript.settle(
-      number,
+      transcript.lines.size,
       if cue.prompt is :superseded { if_superseded } else { :confirmed },
       now,
     )

@@ -1,0 +1,76 @@
+// The owner's own rehearsals in which a warning could be delayed. They have the places and scales
+// of scale_cases.tests, and a second urgent topic, fire, which has no scale.
+import ./board
+import ./cases { go_on }
+import ./drill { Drill, NewReport, Script }
+import ./samples { report }
+import ./scale_cases
+import ./topic { NewTopic, NewUrgency }
+import ./transcript { Transcript }
+
+pub fn script(reports: [NewReport]) -> Script {
+  var written = scale_cases.script(reports)
+  written.topics.push(NewTopic {
+    name: "fire",
+    news: `fire {value} in {places}.`,
+    correction: `fire {value} not {previous} in {places}.`,
+    withdrawal: `fire no {previous} in {places}.`,
+    urgent: NewUrgency { repeat_seconds: 60, reminder: `Again fire {value} in {places}.` },
+  })
+
+  written
+}
+
+fn first_wait(drill: Drill, transcript: Transcript, topic: Str, area: Str) -> Duration {
+  row = drill.topics.find_where(it => it.name == topic) else panic("no such topic")
+  column = drill.places.area_names.find_where(name => name == area) else panic("no such area")
+  board.at(drill, transcript.lines, 1m)[row][column].waits.first
+}
+
+test "a report that confirms a warning leaves it its place" {
+  drill = Drill(script([
+    report(0, "fire", "Hilltop", "A"),
+    report(0, "fire", "Portsea", "B"),
+    report(0, "fire", "Gull Bay", "C"),
+    report(0, "fire", "Cape Wren", "D"),
+    report(1, "fire", "Portsea", "B", "the Survey"),
+  ]))
+
+  var transcript = Transcript()
+  expect go_on(edit transcript, drill, 0s, 4, :interrupted)
+    == ["fire A in Hilltop.", "fire B in Portsea.", "fire C in Gull Bay.", "fire D in Cape Wren."]
+  expect first_wait(drill, transcript, "fire", "Portsea") == 2_200ms
+}
+
+test "a tie goes by the report that won at the instant of the change" {
+  reports = [
+    report(0, "fire", "Portsea", "B"),
+    report(0, "fire", "Hilltop", "A"),
+    report(0, "fire", "Portsea", "B"),
+    report(0, "fire", "Gull Bay", "C"),
+    report(1, "fire", "Portsea", "X"),
+    report(1, "fire", "Portsea", "B"),
+  ]
+
+  expect cases.bulletin(script(reports), 3, :interrupted)
+    == ["fire A in Hilltop.", "fire B in Portsea.", "fire C in Gull Bay."]
+}
+
+test "a confirmed warning keeps its place among reminders, which name the latest source" {
+  var written = script([
+    report(0, "fire", "Hilltop", "A", "a caller"),
+    report(0, "fire", "Portsea", "A", "a caller"),
+    report(2, "fire", "Hilltop", "A", "the Survey"),
+  ])
+
+  written.topics[2].urgent = NewUrgency {
+    repeat_seconds: 60,
+    reminder: `Again fire {value} in {places}, says {source}.`,
+  }
+
+  drill = Drill(written)
+  var transcript = Transcript()
+  expect go_on(edit transcript, drill, 0s, 1, :interrupted) == ["fire A in Portsea and Hilltop."]
+  expect go_on(edit transcript, drill, 62s, 2, :interrupted)
+    == ["Again fire A in Hilltop, says the Survey.", "Again fire A in Portsea, says a caller."]
+}
