@@ -44,6 +44,7 @@ pub data Listener {
   known: Text? = none,
   source: Text? = none,          // of their latest report, whatever that gave
   changes: List<Duration> = [],  // each time that `known` changed
+  changed_by: Int = 0,           // the last report in the scene's list at the last of those times
   heard: Text? = none,
   heard_at: Duration? = none,
   first_heard_at: Duration? = none,
@@ -148,18 +149,22 @@ pub fn Model.new(scene: Scene) -> Model {
 
 fn Model.take_reports(edit self) {
   before = @listeners.map(listener => listener.known)
-  for report in @scene.reports {
+  var winners = List.filled(before.size, 0)
+  for position, report in @scene.reports {
     if report.at != @now { continue }
-    for edit listener in @listeners {
+    for index, edit listener in @listeners {
       if listener.topic == report.topic and @scene.contains(report.place, listener.area) {
         listener.known = report.value
         listener.source = report.source
+        winners[index] = position
       }
     }
   }
 
-  for index in 0..before.size {
-    if @listeners[index].known != before[index] { @listeners[index].changes.push(@now) }
+  for index, edit listener in @listeners {
+    if listener.known == before[index] { continue }
+    listener.changes.push(@now)
+    listener.changed_by = winners[index]
   }
 
   if @has_superseded_line() { @is_overtaken = true }
@@ -238,16 +243,16 @@ fn Waiter.is_put_behind(self, queued: [Waiter]) -> Bool {
   queued.any(other => @debt.turn_at > other.debt.since)
 }
 
-// Those who come first, scales apart. There are several in a tie.
-fn firsts_of(queued: [Waiter]) -> List<Waiter> {
-  contenders = queued.filter(it => not it.is_put_behind(queued))
-  contenders.filter(it => contenders.all(other => {
-    (it.debt.mentions, it.debt.since) <= (other.debt.mentions, other.debt.since)
-  }))
+// Who comes first, scales apart.
+fn first_of(queued: [Waiter]) -> Waiter {
+  queued.filter(it => not it.is_put_behind(queued)).min_by(it => {
+    Listener { changes, changed_by, area, .. } = it.listener
+    (it.debt.mentions, it.debt.since, changes.max() else 0s, changed_by, area)
+  }) else panic("nobody is waiting")
 }
 
-// Those who may lead the line once `picked` has been picked.
-fn leads_after(picked: Waiter, queued: [Waiter]) -> List<Waiter> {
+// Who leads the line once `picked` has been picked.
+fn lead_after(picked: Waiter, queued: [Waiter]) -> Waiter {
   allowed = queued.filter(it => {
     it.listener.topic == picked.listener.topic
       and it.debt.mentions <= picked.debt.mentions
@@ -256,7 +261,7 @@ fn leads_after(picked: Waiter, queued: [Waiter]) -> List<Waiter> {
 
   gravest =
     allowed.filter(it => not allowed.any(other => other.listener.is_graver_than(it.listener)))
-  if gravest.has(picked) { [picked] } else { firsts_of(gravest) }
+  if gravest.has(picked) { picked } else { first_of(gravest) }
 }
 
 // The line is from the queue whose turn it is, and reaches whoever leads in that queue.
@@ -271,9 +276,8 @@ fn Model.check_order(self, meaning: Meaning) {
   }) == queue
 
   queued = waiters.filter(it => it.debt.queue == queue)
-  leads = firsts_of(queued).flat_map(picked => leads_after(picked, queued))
-  reached = @under(meaning.topic, meaning.places)
-  expect leads.any(lead => reached.has(lead.listener))
+  lead = lead_after(first_of(queued), queued).listener
+  expect @under(meaning.topic, meaning.places).has(lead)
 }
 
 fn Model.needing(self, meaning: Meaning, places: [Int]) -> Int {
@@ -432,6 +436,27 @@ test "sources change no line of a drill whose templates name none" (
   for edit report in unsourced.reports { report.source = none }
   all_steps = steps + List.filled(11, Step.read_for(drawn.Pause { seconds: 4 }))
   expect rehearse(scene, scene.script(), all_steps) == rehearse(scene, unsourced, all_steps)
+}
+
+test "reports that only repeat figures change no line of a drill that names no source" (
+  plan: drawn.Plan,
+  steps: List<Step>,
+) {
+  // The reports come together, so that ties are common, and each figure is repeated a second later.
+  var scene = Scene { ..plan.scene(), attributed: [] }
+  for edit report in scene.reports { report.at = report.at.round_down(20s) }
+  var repeating = copy scene, model = Model(scene)
+  for second in 1..=drawn.last_second + 1 by 20 {
+    model.wait_until(second * 1s)
+    for it in model.listeners.reversed() {
+      repeat = drawn.Report { at: model.now, topic: it.topic, place: it.area, value: it.known }
+      repeating.reports.push(repeat)
+    }
+  }
+
+  all_steps = steps + List.filled(11, Step.read_for(drawn.Pause { seconds: 4 }))
+  expect rehearse(repeating, repeating.script(), all_steps)
+    == rehearse(scene, scene.script(), all_steps)
 }
 
 test "everyone catches up after a withdrawn warning is left open past the last report" {
