@@ -39,8 +39,7 @@ report starts no wait, and not that it can't lengthen one in this way.
 
 ## Other rules
 - Of two reports for an area at the same time, the later in the drill's list wins, whether it names
-  the area or its region. When two areas have waited equally, the one whose latest report came first
-  leads, even if that report only repeated the figure.
+  the area or its region.
 - An area's figure has changed if it's first reported, replaced or withdrawn, even if it then comes
   back. A report that repeats it, or that's overridden at the same instant, is no change, and
   overtakes no line.

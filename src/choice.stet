@@ -50,7 +50,8 @@ data Need {
   topics_heard: Size,     // how many topics the area has been mentioned on, which only ranks news
   overdue: Duration,      // negative for a reminder that isn't due yet
   since_turn: Duration?,  // since the area last had a turn on this topic
-  report: Size,
+  report: Size,           // the area's latest, whose source a line names
+  changed_by: Size,       // the one that last changed its figure
   gravity: Level,
   is_at_new_high: Bool,
 }
@@ -62,7 +63,7 @@ fn Need.is_first_warning(self) -> Bool { @queue is :urgent and @statement is :ne
 fn Need.time_in_queue(self) -> Duration { min(@overdue, @since_turn else @overdue) }
 
 // The lowest goes first in its queue.
-fn Need.rank(self) -> (Int, Duration, Int) { (@topics_heard, 0s - @time_in_queue(), @report) }
+fn Need.rank(self) -> (Int, Duration, Int) { (@topics_heard, 0s - @time_in_queue(), @changed_by) }
 
 // Whether its last turn put it behind a need that has been in the queue for this long.
 fn Need.is_behind(self, time_in_queue: Duration) -> Bool {
@@ -398,6 +399,7 @@ fn list_needs(drill: Drill, board: Board, now: Duration) -> List<Need> {
         overdue,
         since_turn: standing.turn_at().map(turn_at => now - turn_at),
         report: standing.report,
+        changed_by: standing.changed_by(),
         gravity: standing.gravity(),
         is_at_new_high: standing.is_at_new_high(),
       })

@@ -18,6 +18,7 @@ pub data Standing {
   known: Figure? = none,
   earlier: Figure? = none,  // what was known just before `timed_to`
   earlier_since: Duration = 0s,
+  earlier_changed_by: Size = 0,
   heard: Figure? = none,
   heard_at: Duration? = none,
   overtaken_at: Duration? = none,  // when it last lost a turn to a line that was overtaken
@@ -28,7 +29,7 @@ pub data Standing {
 
   // Every report touches these three and `known`, which is quicker while they're last and together.
   known_level: Level = 0,
-  report: Size = 0,         // the position of the report that `known` came from
+  report: Size = 0,         // the position of its latest report, even if that was a repeat
   timed_to: Duration = 0s,  // `waits` covers the time up to here
 }
 
@@ -38,6 +39,11 @@ pub fn Standing.is_waiting(self) -> Bool { @heard != @known }
 // that's overridden at the same instant.
 pub fn Standing.known_since(self) -> Duration {
   if @known == @earlier { @earlier_since } else { @timed_to }
+}
+
+// The position of the report that made that change. Of several at that instant, it's the last.
+pub fn Standing.changed_by(self) -> Size {
+  if @known == @earlier { @earlier_changed_by } else { @report }
 }
 
 // When it last had a turn on the topic, whether or not it heard the line.
@@ -122,6 +128,7 @@ fn Standing.pass_time(edit self, now: Duration) {
   if now == @timed_to { return }
   passed = now - @timed_to
   @earlier_since = @known_since()
+  @earlier_changed_by = @changed_by()
   @earlier = @known
   @timed_to = now
   if not @is_waiting() {
