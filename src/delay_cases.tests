@@ -3,6 +3,8 @@
 import ./board
 import ./cases { go_on }
 import ./drill { Drill, NewReport, Script }
+import ./input { Phrase }
+import ./places { NewPlace }
 import ./samples { report }
 import ./scale_cases
 import ./topic { NewTopic, NewUrgency }
@@ -73,4 +75,37 @@ test "a confirmed warning keeps its place among reminders, which name the latest
   expect go_on(edit transcript, drill, 0s, 1, :interrupted) == ["fire A in Portsea and Hilltop."]
   expect go_on(edit transcript, drill, 62s, 2, :interrupted)
     == ["Again fire A in Hilltop, says the Survey.", "Again fire A in Portsea, says a caller."]
+}
+
+// The coast is Gull Bay and 20 towns. Its figure is 6, and a town falls to 3 at each second.
+fn falling_in_turn(topic: Str) -> Script {
+  towns = List.filled_by(20, index => NewPlace { name: Phrase("Town {index + 1}") })
+  falls = List.filled_by(20, index => report(u16(index + 1), topic, towns[index].name, "3"))
+  var written = script([report(0, topic, "the coast", "6")] + falls)
+  written.places[0].places = [NewPlace { name: "Gull Bay" }] + towns
+  written
+}
+
+test "a town that has lost two tries to its neighbours gets a line of its own" {
+  drill = Drill(falling_in_turn("tsunami"))
+  var transcript = Transcript()
+  expect go_on(edit transcript, drill, 0s, 4, :interrupted) == [
+    "tsunami 6 in the coast. (superseded)",
+    "tsunami 6 in Gull Bay, Town 2, Town 3 and Town 4. (superseded)",
+    "tsunami 6 in Gull Bay.",
+    "tsunami 6 in Town 4, Town 5, Town 6 and Town 7. (superseded)",
+  ]
+
+  expect first_wait(drill, transcript, "tsunami", "Gull Bay") == 3_300ms
+}
+
+test "it keeps that line past another topic's turn, and past a try that took no turn" {
+  var written = falling_in_turn("shaking")
+  written.reports.push(report(2, "fire", "Hilltop", "A"))
+  drill = Drill(written)
+  var transcript = Transcript()
+  expect go_on(edit transcript, drill, 0s, 3, :interrupted)[2] == "fire A in Hilltop."
+  _ = transcript.cue(drill, 3_300ms)
+  transcript.settle(4, :interrupted, 3_400ms)
+  expect go_on(edit transcript, drill, 3_400ms, 1, :interrupted) == ["shaking 6 in Gull Bay."]
 }
