@@ -19,7 +19,7 @@ import ./standing { Standing }
 import ./topic { Level, Topic }
 import ./turns {
   awaits_first_news, awaits_first_turn, is_anyone_in, is_in_turn, puts_unmentioned_first, turn_owed,
-  turn_used, latest_turn, shields_steady_areas,
+  turn_used, latest_turn, shields_steady_areas, is_twice_steady, reaches_only,
 }
 import ./urgency {
   goes_first, heeds_urgency, is_first_warning_owed, is_ordinary_line_owed, is_urgent_line_ready,
@@ -178,6 +178,29 @@ pub fn next_sentence(drill: Drill, lines: [Line], board: Board, now: Duration) -
     }
   }
 
+  sentence = sentence_led_by(lead, needs, drill, lines, board, proof_only(now))
+  prove turn_used(drill, sentence) == queue
+  proof lead_passes_no_new_high(drill, lines, board, due, lead, sentence, now)
+  sentence
+}
+
+// The lead's statement, for it and for the other needs that may share its line.
+fn sentence_led_by(
+  lead: Need,
+  needs: [Need],
+  drill: Drill,
+  lines: [Line],
+  board: Board,
+  now: ProofOnly<Duration>,
+) -> Sentence {
+  proved require is_board_of(board, drill, lines, now) and describes(lead, drill, board, now)
+  claim result.topic == lead.topic and result.statement == lead.statement
+  claim reaches(drill, result, lead.area) and is_true_throughout(drill, lines, result, now)
+  claim shields_steady_areas(drill, lines, result, now) and is_attributed(drill, result, now)
+  claim if is_twice_steady(drill, lines, lead.topic, lead.area, now) {
+    reaches_only(drill, result, lead.area)
+  }
+
   names_source = lead.statement.template(drill, lead.topic).names_source()
   cited = if names_source { some(lead.report) } else { none }
 
@@ -192,9 +215,7 @@ pub fn next_sentence(drill: Drill, lines: [Line], board: Board, now: Duration) -
   wanted = [lead.area] + alike.sorted_by(need => need.rank()).map(need => need.area)
   places = grouping.name_areas(drill, board[lead.topic], lead.statement, cited, wanted)
   sentence = Sentence { topic: lead.topic, statement: lead.statement, places, cited }
-  prove turn_used(drill, sentence) == queue
   proof sharing_shields(drill, lines, board[lead.topic], sentence, now)
-  proof lead_passes_no_new_high(drill, lines, board, due, lead, sentence, now)
   sentence
 }
 

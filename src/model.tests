@@ -132,6 +132,7 @@ pub type Model {
   signalled_at: Duration? = none,  // when the last reply was, if it said to break off
   is_overtaken: Bool = false,      // whether the open line has been untrue at any time
   turns: List<Text> = [],          // the queue of each line that took a turn
+  turn_topics: List<Int> = [],     // and its topic
   unfinished_warnings: Int = 0,    // how many of the last turns went to first warnings, unheard
 }
 
@@ -264,8 +265,9 @@ fn lead_after(picked: Waiter, queued: [Waiter]) -> Waiter {
   if gravest.has(picked) { picked } else { first_of(gravest) }
 }
 
-// The line is from the queue whose turn it is, and reaches whoever leads in that queue.
-fn Model.check_order(self, meaning: Meaning) {
+// The line is from the queue whose turn it is, and reaches whoever leads in that queue. Returns
+// them.
+fn Model.check_order(self, meaning: Meaning) -> Listener {
   waiters = @listeners.filter_map(listener => Waiter { listener, debt: try @ready_debt(listener) })
   queues = ["urgent", "correction", "reminder", "news"].filter(
     queue => waiters.any(it => it.debt.queue == queue)
@@ -278,6 +280,17 @@ fn Model.check_order(self, meaning: Meaning) {
   queued = waiters.filter(it => it.debt.queue == queue)
   lead = lead_after(first_of(queued), queued).listener
   expect @under(meaning.topic, meaning.places).has(lead)
+  lead
+}
+
+// Whether they're steady in both of the last two lines on their topic that took a turn.
+fn Model.is_twice_steady(self, listener: Listener) -> Bool {
+  turns = List.filled_by(@turns.size, turn => turn).filter(it => @turn_topics[it] == listener.topic)
+  turns.size >= 2 and turns.last_items(2).all(turn => {
+    listener.attempts.any(
+      it => it.turn == turn and not it.is_heard and not listener.has_changed_since(it.offered_at)
+    )
+  })
 }
 
 fn Model.needing(self, meaning: Meaning, places: [Int]) -> Int {
@@ -316,9 +329,14 @@ pub fn Model.see(edit self, status: Str, text: Str?, is_urgent_waiting: Bool) {
     if @open is none {
       expect (meaning.source is not none) == @scene.names_source(meaning.topic, meaning.kind)
       expect @under(meaning.topic, meaning.places).all(listener => listener.suits(meaning))
-      @check_order(meaning)
+      lead = @check_order(meaning)
       if @signalled_at == @now { expect @queue_of(meaning) == "urgent" }
-      @check_names(meaning)
+      if @is_twice_steady(lead) {
+        expect meaning.places == [lead.area]
+      } else {
+        @check_names(meaning)
+      }
+
       @offered_at = @now
     }
 
@@ -352,6 +370,7 @@ pub fn Model.settle(edit self, verdict: Verdict) {
   was_overtaken = replace(edit @is_overtaken, false)
   if verdict is :interrupted and not was_overtaken { return }
   @turns.push(@queue_of(meaning))
+  @turn_topics.push(meaning.topic)
   @unfinished_warnings = if is_unfinished_warning { @unfinished_warnings + 1 } else { 0 }
   for edit listener in @listeners {
     is_named = meaning.places.any(place => @scene.contains(place, listener.area))

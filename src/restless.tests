@@ -156,6 +156,46 @@ test "neighbours that pass a steady area's figure between them don't keep it fro
   check_steady_areas(scene, places, line_seconds, habit)
 }
 
+type Changes = List<(u8, u8?)> where it.size <= 12
+
+test "a steady area hears its third line, whichever neighbours change one after another" (
+  plan: drawn.Plan,
+  changes: Changes,
+  line_seconds: Seconds,
+) {
+  // Every area starts with one figure on the first topic. The first area's is the only one that's
+  // sure to stand still, and no later figure is graver, so it leads until it has heard its line.
+  var scene = Scene { ..plan.scene(), reports: [], attributed: [] }
+  areas = scene.areas()
+  gravest = scene.scales.get(0)?.last() else "#0"
+  for place in areas {
+    scene.reports.push(Report { at: 0s, topic: 0, place, value: gravest })
+  }
+
+  for index, (neighbour, value) in changes {
+    place = areas[Int(neighbour) % areas.size]
+    if place == areas[0] { continue }
+    at = Duration.from_seconds((index + 1) * line_seconds)
+    scene.reports.push(Report { at, topic: 0, place, value: value.map(it => scene.figure(0, it)) })
+  }
+
+  drill = Drill(scene.script())
+  var model = Model(scene), transcript = Transcript()
+  for _ in 0..3 {
+    for step in [drawn.Step.ask, :pause(Pause { seconds: line_seconds })] {
+      model.take_step(edit transcript, drill, step)
+    }
+
+    model.take_step(
+      edit transcript,
+      drill,
+      if model.has_superseded_line() { :interrupt } else { :confirm },
+    )
+  }
+
+  expect not model.listeners[0].is_behind()
+}
+
 test "a figure that keeps being withdrawn doesn't shut out an area that's been mentioned more" {
   reports = List.filled_by(3, topic => Report { at: 0s, topic, place: 0, value: "#0" })
   scene = Scene { depths: [0, 0], topics: [none, none, none], reports, max_names: 1 }

@@ -196,6 +196,44 @@ pub spec fn shields_steady_areas(
   }
 }
 
+// The position of the last line on the topic that took a turn.
+pub spec fn latest_turn_on(drill: Drill, lines: [Line], topic: Int) -> Int? {
+  lines.find_last_where(line => line.sentence.topic == topic and took_a_turn(drill, line))
+}
+
+// Whether the area is steady in both of the last two lines on the topic that took a turn.
+pub spec fn is_twice_steady(
+  drill: Drill,
+  lines: [Line],
+  topic: Int,
+  area: Int,
+  now: Duration,
+) -> Bool {
+  last = latest_turn_on(drill, lines, topic) else return false
+  previous = latest_turn_on(drill, lines[..last], topic) else return false
+  is_steady_in(drill, lines[last], topic, area, now)
+    and is_steady_in(drill, lines[previous], topic, area, now)
+}
+
+pub spec fn reaches_only(drill: Drill, sentence: Sentence, area: Int) -> Bool {
+  every other: Int { reaches(drill, sentence, other) == (other == area) }
+}
+
+// The harm: no neighbour spoils a line that reaches only one area. If that area's figure is still
+// the line's whenever it's open, the line isn't overtaken.
+pub proof fn no_neighbour_spoils_a_line_for_one(drill: Drill, line: Line, area: Int, at: Duration) {
+  require reaches_only(drill, line.sentence, area) and line.outcome == :interrupted(at)
+  require every time: Duration {
+    if line.offered_at < time <= at {
+      known(drill, line.sentence.topic, area, time) == stated(line.sentence.statement)
+    }
+  }
+
+  claim not was_overtaken(drill, line)
+
+  if was_overtaken(drill, line) { an_overtaken_line_was_superseded(drill, line, at) }
+}
+
 // The harm: no neighbour supersedes two of the lines that a steady area is waiting for, so the area
 // runs out of neighbours that could. The neighbour's figure changed while `spoiled` was open.
 pub proof fn no_neighbour_spoils_two_lines(
