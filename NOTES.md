@@ -24,7 +24,8 @@ report starts no wait, and not that it can't lengthen one in this way.
 7. Only I can say what I read, and that record is never rewritten. Only my trainer and I can see it,
    and only the trainer can see the reports ahead of time.
 8. An area whose own figure stands still gets to hear it, however its neighbours' figures change, so
-   long as I read each first warning to the end.
+   long as I read each first warning to the end. If a steady area leads three turns running on a
+   topic, no neighbour spoils the third.
 9. I'm told to break off only for a report that has arrived, and if I do at once, my next line is
    urgent.
 10. While an area is owed a line at a new high, I'm never started on a milder line of the same kind

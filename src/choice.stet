@@ -17,6 +17,7 @@ import ./meaning {
 }
 import ./standing { Standing }
 import ./topic { Level, Topic }
+import ./tries
 import ./turns {
   awaits_first_news, awaits_first_turn, is_anyone_in, is_in_turn, puts_unmentioned_first, turn_owed,
   turn_used, latest_turn, shields_steady_areas, is_twice_steady, reaches_only,
@@ -204,6 +205,12 @@ fn sentence_led_by(
   names_source = lead.statement.template(drill, lead.topic).names_source()
   cited = if names_source { some(lead.report) } else { none }
 
+  // Neighbours that haven't changed yet could go on spoiling its lines, one after another.
+  if tries.has_lost_two(drill, lines, lead.topic, board[lead.topic], lead.area, now) {
+    places: List<Size> = [drill.places.of_area(lead.area)]
+    return Sentence { topic: lead.topic, statement: lead.statement, places, cited }
+  }
+
   // This takes in reminders that aren't due yet, so that one instruction isn't repeated piecemeal,
   // and changes that have to wait, since they cost no line of their own.
   alike = needs.filter(need => {
@@ -373,6 +380,7 @@ spec fn describes(need: Need, drill: Drill, board: Board, now: Duration) -> Bool
     and need.queue == queue_for(is_urgent(drill, need.topic), need.statement)
     and time_overdue(drill.topics[need.topic], board[need.topic][need.area], now) == need.overdue
     and (need.since_turn is none) == (board[need.topic][need.area].turn_at() is none)
+    and need.report == board[need.topic][need.area].report
     and need.gravity == board[need.topic][need.area].gravity()
     and need.is_at_new_high == board[need.topic][need.area].is_at_new_high()
     and if need.queue is :news {

@@ -86,6 +86,14 @@ pub fn Places.overlap(self, one: Size, other: Size) -> (Size, Size) {
   (first, max(first, min(a.end_area, b.end_area)))
 }
 
+// The area's own index in `all`, which comes before that of any region around it.
+pub fn Places.of_area(self, area: Size) -> Size {
+  claim every other: Int { is_inside(self, result, other) == (other == area) }
+
+  @all.find_where(place => place.first_area == area and place.end_area == area + 1)
+    else panic("every area is a place")
+}
+
 // Whether the area is the place, or lies inside it. `place` is an index into `all`.
 pub fn Places.covers(self, place: Int, area: Int) -> Bool {
   @all.get(place) is some(found) and found.first_area <= area < found.end_area
