@@ -1,7 +1,7 @@
 // The owner's own rehearsals in which a warning could be delayed. They have the places and scales
 // of scale_cases.tests, and a second urgent topic, fire, which has no scale.
 import ./board
-import ./cases { go_on }
+import ./cases { bulletin, go_on }
 import ./drill { Drill, NewReport, Script }
 import ./input { Phrase }
 import ./places { NewPlace }
@@ -54,7 +54,7 @@ test "a tie goes by the report that won at the instant of the change" {
     report(1, "fire", "Portsea", "B"),
   ]
 
-  expect cases.bulletin(script(reports), 3, :interrupted)
+  expect bulletin(script(reports), 3, :interrupted)
     == ["fire A in Hilltop.", "fire B in Portsea.", "fire C in Gull Bay."]
 }
 
@@ -108,4 +108,49 @@ test "it keeps that line past another topic's turn, and past a try that took no 
   _ = transcript.cue(drill, 3_300ms)
   transcript.settle(4, :interrupted, 3_400ms)
   expect go_on(edit transcript, drill, 3_400ms, 1, :interrupted) == ["shaking 6 in Gull Bay."]
+}
+
+test "a graver line that nobody heard doesn't hold back the worst warning" {
+  reports = [
+    report(0, "tsunami", "Portsea", "10"),
+    report(0, "tsunami", "Gull Bay", "3"),
+    report(0, "tsunami", "Hilltop", "1"),
+    report(1, "tsunami", "Portsea", "6"),
+  ]
+
+  expect bulletin(script(reports), 4, :interrupted) == [
+    "tsunami 10 in Portsea. (superseded)",
+    "tsunami 6 in Portsea.",
+    "tsunami 3 in Gull Bay.",
+    "tsunami 1 in Hilltop.",
+  ]
+}
+
+test "nor does it make a rise wait for ordinary news" {
+  drill = Drill(script([
+    report(0, "shaking", "Hilltop", "5"),
+    report(0, "tsunami", "Portsea", "1"),
+    report(1, "tsunami", "Portsea", "10"),
+    report(2, "tsunami", "Portsea", "6"),
+  ]))
+
+  var transcript = Transcript()
+  expect go_on(edit transcript, drill, 0s, 1, :confirmed) == ["tsunami 1 in Portsea. (superseded)"]
+  expect go_on(edit transcript, drill, 1_100ms, 3, :interrupted) == [
+    "tsunami up to 10 from 1 in Portsea. (superseded)",
+    "tsunami up to 6 from 1 in Portsea.",
+    "shaking 5 in Hilltop.",
+  ]
+}
+
+test "each of a town's figures goes ahead of a mild warning only once" {
+  swings = List.filled_by(15, second => {
+    report(u16(second), "tsunami", "Portsea", if second % 2 == 0 { "10" } else { "6" })
+  })
+
+  expect bulletin(script([report(0, "tsunami", "Gull Bay", "1")] + swings), 3, :interrupted) == [
+    "tsunami 10 in Portsea. (superseded)",
+    "tsunami 6 in Portsea. (superseded)",
+    "tsunami 1 in Gull Bay.",
+  ]
 }
