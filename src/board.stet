@@ -8,7 +8,9 @@ import ./gravity { is_at_new_high, level_given, level_of }
 import ./line { Line, Sentence }
 import ./meaning { heard, is_inside, known, last_heard_at, latest_figure, reaches, stated }
 import ./standing { Standing, Waits }
-import ./turns { has_lost_turn, has_stood_still, is_left_waiting_by, is_line_for, was_overtaken }
+import ./turns {
+  has_lost_turn, has_stood_still, is_left_waiting_by, is_line_for, was_heard, was_overtaken,
+}
 import ./waiting {
   Tick, are_waits_of, confirmed_by, first_wait, last_wait, longest_wait, ticks_until, total_wait,
   understated_time,

@@ -2,7 +2,7 @@
 import ./drill { Drill, Figure }
 import ./line { Line, Sentence }
 import ./meaning { is_behind, known, last_heard_at, reaches, stated }
-import ./turns { turn_owed, turn_used }
+import ./turns { is_line_for, turn_owed, turn_used, was_heard }
 import ./urgency { was_turn_for }
 
 // The figure's position on the topic's scale, counting from 1 for the mildest. Having no figure is
@@ -31,7 +31,8 @@ pub spec fn gravity_of(drill: Drill, sentence: Sentence) -> Int {
   level_given(drill, sentence)
 }
 
-// Whether the area has a figure on a scale, above that of every line that counts as its turn.
+// Whether the area has a figure on a scale that's above every one that it has heard, and that no
+// line which counts as its turn has given.
 pub spec fn is_at_new_high(
   drill: Drill,
   lines: [Line],
@@ -42,7 +43,10 @@ pub spec fn is_at_new_high(
   opaque
   level = level_of(drill, topic, known(drill, topic, area, now))
   level > 0 and every line in lines {
-    if was_turn_for(drill, line, topic, area, now) { level_given(drill, line.sentence) < level }
+    (if was_heard(drill, line, topic, area) { level_given(drill, line.sentence) < level })
+      and if was_turn_for(drill, line, topic, area, now) {
+        level_given(drill, line.sentence) != level
+      }
   }
 }
 
@@ -73,8 +77,36 @@ pub spec fn puts_new_highs_first(
   }
 }
 
+// The harm: a line that nobody heard holds back no figure but its own. If an area has heard only
+// milder figures, and this one has never been offered to it, no milder warning is started on the
+// topic, whatever else was broken off.
+pub proof fn unheard_lines_hold_back_no_other_figure(
+  drill: Drill,
+  lines: [Line],
+  sentence: Sentence,
+  area: Int,
+  now: Duration,
+) {
+  spec topic = sentence.topic
+  spec level = level_of(drill, topic, known(drill, topic, area, now))
+
+  require 0 <= area < drill.places.area_count() and level > 0
+  require turn_owed(drill, lines, topic, area, now) == :urgent
+  require every line in lines {
+    if is_line_for(drill, line, topic, area) {
+      level_given(drill, line.sentence) < level
+        or (level_given(drill, line.sentence) > level and line.outcome is :interrupted(_))
+    }
+  }
+
+  require turn_used(drill, sentence) is :urgent
+    and puts_new_highs_first(drill, lines, sentence, now)
+
+  claim gravity_of(drill, sentence) >= level
+}
+
 // The harm: new highs can't go first for ever. Once a line has been an area's turn, it's at a new
-// high again only further up the scale, and not at all after a turn at the top.
+// high again only at another of the scale's figures, and at a higher one if it heard the line.
 pub proof fn new_highs_run_out(
   drill: Drill,
   lines: [Line],
@@ -83,10 +115,12 @@ pub proof fn new_highs_run_out(
   area: Int,
   now: Duration,
 ) {
+  spec level = level_of(drill, topic, known(drill, topic, area, now))
+
   require lines.has(turn) and was_turn_for(drill, turn, topic, area, now)
   require is_at_new_high(drill, lines, topic, area, now)
-  claim drill.topics.get(topic)?.scale is some(scale)
-    and level_given(drill, turn.sentence)
-      < level_of(drill, topic, known(drill, topic, area, now))
-      <= scale.figures.size
+
+  claim drill.topics.get(topic)?.scale is some(scale) and 1 <= level <= scale.figures.size
+  claim level != level_given(drill, turn.sentence)
+  claim if turn.outcome is :confirmed(_) { level > level_given(drill, turn.sentence) }
 }

@@ -1,5 +1,6 @@
 // A plain model of a rehearsal's listeners, and a check of generated rehearsals against it. The
 // model has its own map of the places, and sees only the words on the prompter.
+import random
 import ./board
 import ./drawn { Scene, Step }
 import ./drill { Drill, Script }
@@ -68,7 +69,9 @@ fn Listener.is_above(self, figure: Text?, other: Text?) -> Bool {
 }
 
 pub fn Listener.is_at_new_high(self) -> Bool {
-  @is_above(@known, none) and @turns().all(turn => @is_above(@known, turn.value))
+  @is_above(@known, none)
+    and @attempts.all(attempt => not attempt.is_heard or @is_above(@known, attempt.value))
+    and not @turns().any(turn => turn.value == @known)
 }
 
 // The figure that their line is as grave as, which is none for a fall or a withdrawal.
@@ -436,6 +439,38 @@ fn check_rehearsal(scene: Scene, steps: [Step]) {
 
 test "every line and every wait agrees with a plain model" (plan: drawn.Plan, steps: List<Step>) {
   check_rehearsal(plan.scene(), steps)
+}
+
+// Plans seldom have several reports and lines under way for one area, so these rehearsals are
+// crowded: three reports a second, on three topics and a few places.
+test "a crowded rehearsal agrees with the model too" (seed: u64) {
+  var rng = random.new(seed)
+  scale = List.filled_by(5, number => "#{number}")
+  var scene = Scene {
+    depths: [0, 1, 1, 1, 0, 0],
+    topics: [some(8s), some(20s), none],
+    reports: [],
+    max_names: 2,
+    scales: Map.of_pairs([(0, scale), (1 + rng.below(2), scale)]),
+  }
+
+  for _ in 0..3 * drawn.last_second {
+    topic = rng.below(3)
+    scene.reports.push(drawn.Report {
+      at: Duration.from_seconds(rng.below(drawn.last_second)),
+      topic,
+      place: rng.below(scene.place_count()),
+      value: if rng.below(4) == 0 { none } else { scene.figure(topic, rng.below(5)) },
+    })
+  }
+
+  var steps = List<Step>()
+  for _ in 0..drawn.last_second {
+    verdict: Step = if rng.below(2) == 0 { :confirm } else { :interrupt }
+    steps.extend([:ask, :pause(drawn.Pause { seconds: 1 }), :ask, verdict])
+  }
+
+  check_rehearsal(scene, steps)
 }
 
 // Every line of a rehearsal with these steps, and its words.

@@ -115,6 +115,10 @@ pub spec fn is_line_for(drill: Drill, line: Line, topic: Int, area: Int) -> Bool
   line.sentence.topic == topic and reaches(drill, line.sentence, area)
 }
 
+pub spec fn was_heard(drill: Drill, line: Line, topic: Int, area: Int) -> Bool {
+  is_line_for(drill, line, topic, area) and line.outcome is :confirmed(_)
+}
+
 // Whether the line was overtaken, and counts as the area's turn since its own figure has changed.
 pub spec fn lost_turn_on(drill: Drill, line: Line, topic: Int, area: Int, now: Duration) -> Bool {
   is_line_for(drill, line, topic, area)

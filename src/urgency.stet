@@ -110,7 +110,7 @@ pub proof fn nothing_ordinary_precedes_a_first_warning(
   claim is_urgent(drill, sentence.topic) and sentence.statement is not :reminder(_)
 }
 
-// The harm: nor does one whose warning is worse than any that it has had a turn for.
+// The harm: nor does one whose warning is at a new high.
 pub proof fn nothing_ordinary_precedes_a_new_high(
   drill: Drill,
   lines: [Line],

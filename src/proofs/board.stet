@@ -10,10 +10,6 @@ spec fn measures(waits: Waits, ticks: [Tick]) -> Bool {
     and waits.understated.micros() == understated_time(ticks)
 }
 
-spec fn was_heard(drill: Drill, line: Line, topic: Int, area: Int) -> Bool {
-  is_line_for(drill, line, topic, area) and line.outcome is :confirmed(_)
-}
-
 // The highest level that a confirmed line has given the area, or 0 if none has.
 spec fn highest_heard(drill: Drill, lines: [Line], topic: Int, area: Int) -> Int {
   claim every line in lines {
