@@ -49,7 +49,7 @@ pub spec fn shows(
 pub spec fn has_levels(standing: Standing, drill: Drill, topic: Int) -> Bool {
   standing.known_level == level_of(drill, topic, standing.known)
     and standing.heard_level == level_of(drill, topic, standing.heard)
-    and standing.heard_level <= standing.highest_turn
+    and standing.heard_level <= standing.highest_heard
 }
 
 // Whether the area's figure has stood still since `at`, and for no longer.
@@ -159,8 +159,9 @@ fn replay(drill: Drill, lines: [Line], topic: Int, now: Duration) -> List<Standi
     is_last_change(areas[area].known_since(), drill, topic, area, now)
       and areas[area].overtaken_at is none
       and areas[area].steady_since is none
+      and not areas[area].has_missed_level
       and has_levels(areas[area], drill, topic)
-      and areas[area].highest_turn == highest_heard(drill, lines, topic, area)
+      and areas[area].highest_heard == highest_heard(drill, lines, topic, area)
   } by {
     stop_gives_last_change(running[area], areas[area], drill, arrived, lines, topic, area, now)
   }

@@ -133,8 +133,8 @@ test "a steady town is still at its new high after a neighbour has overtaken its
   expect bulletin(script(reports), 4, :interrupted) == [
     "shaking 5 in Portsea and Gull Bay. (superseded)",
     "shaking 5 in Gull Bay.",
-    "shaking 2 in Hilltop.",
     "shaking 4 in Portsea.",
+    "shaking 2 in Hilltop.",
   ]
 }
 

@@ -25,7 +25,8 @@ pub data Standing {
   steady_since: Duration? = none,  // when the first line that has left it waiting was offered
   waits: Waits = Waits {},
   heard_level: Level = 0,
-  highest_turn: Level = 0,  // the highest that any line which counts as its turn has given
+  highest_heard: Level = 0,
+  has_missed_level: Bool = false,  // whether a turn that it lost was for `known_level`
 
   // Every report touches these three and `known`, which is quicker while they're last and together.
   known_level: Level = 0,
@@ -54,7 +55,9 @@ pub fn Standing.turn_at(self) -> Duration? {
   }
 }
 
-pub fn Standing.is_at_new_high(self) -> Bool { @known_level > @highest_turn }
+pub fn Standing.is_at_new_high(self) -> Bool {
+  @known_level > @highest_heard and not @has_missed_level
+}
 
 // How grave its statement is. A fall or a withdrawal is milder than any other.
 pub fn Standing.gravity(self) -> Level {
@@ -99,7 +102,7 @@ pub fn Standing.hear(edit self, figure: Figure?, level: Level, at: Duration) {
   @pass_time(at)
   @heard = figure
   @heard_level = level
-  @highest_turn = max(@highest_turn, level)
+  @highest_heard = max(@highest_heard, level)
   @heard_at = at
 }
 
@@ -108,7 +111,7 @@ pub fn Standing.hear(edit self, figure: Figure?, level: Level, at: Duration) {
 pub fn Standing.miss(edit self, level: Level, offered_at: Duration, overtaken_at: Duration) {
   if @known_since() > offered_at {
     @overtaken_at = overtaken_at
-    @highest_turn = max(@highest_turn, level)
+    if level == @known_level { @has_missed_level = true }
   } else if (@heard_at else offered_at) <= offered_at {
     @steady_since = min(@steady_since else offered_at, offered_at)
   }

@@ -43,9 +43,10 @@ spec fn is_timed(
   standing.timed_to >= 0s
     and is_dated(standing, drill, reports, topic, area)
     and has_levels(standing, drill, topic)
-    and standing.highest_turn == highest_heard(drill, lines, topic, area)
+    and standing.highest_heard == highest_heard(drill, lines, topic, area)
     and standing.overtaken_at is none
     and standing.steady_since is none
+    and not standing.has_missed_level
     and measures(standing.waits, ticks_until(drill, reports, lines, topic, area, standing.timed_to))
     and every time: Duration {
       if time >= standing.timed_to {
@@ -133,7 +134,7 @@ spec fn has_stopped(before: Standing, after: Standing, now: Duration) -> Bool {
     and has_dated_on(before, after)
     and (after.known, after.heard, after.heard_at) == (before.known, before.heard, before.heard_at)
     and (after.known_level, after.heard_level) == (before.known_level, before.heard_level)
-    and (after.highest_turn, after.report) == (before.highest_turn, before.report)
+    and (after.highest_heard, after.report) == (before.highest_heard, before.report)
     and after.waits
       == if before.heard == before.known { Waits { ..waits, current: 0s } } else { waits }
 }
@@ -146,7 +147,7 @@ spec fn has_taken_report(before: Standing, after: Standing, drill: Drill, report
     and after.known_level == level_of(drill, report.topic, report.figure)
     and after.heard == before.heard
     and after.heard_level == before.heard_level
-    and after.highest_turn == before.highest_turn
+    and after.highest_heard == before.highest_heard
     and after.heard_at == before.heard_at
 }
 
@@ -191,7 +192,7 @@ spec fn has_taken_line(
     and after.known_level == before.known_level
     and after.heard == stated(sentence.statement)
     and after.heard_level == level_of(drill, sentence.topic, after.heard)
-    and after.highest_turn == max(before.highest_turn, after.heard_level)
+    and after.highest_heard == max(before.highest_heard, after.heard_level)
     and after.heard_at == at
 }
 

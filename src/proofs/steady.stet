@@ -24,6 +24,7 @@ spec fn is_dated(
 // What the passing of time does to those fields. It also leaves overtaken lines for later.
 spec fn has_dated_on(before: Standing, after: Standing) -> Bool {
   (after.overtaken_at, after.steady_since) == (before.overtaken_at, before.steady_since)
+    and after.has_missed_level == before.has_missed_level
     and (after.earlier, after.earlier_since)
       == if after.timed_to == before.timed_to {
         (before.earlier, before.earlier_since)
@@ -47,9 +48,9 @@ proof fn stop_gives_last_change(
   require is_timed(before, drill, drill.reports[..arrived], lines, topic, area)
   require has_stopped(before, after, now)
   claim is_last_change(after.known_since(), drill, topic, area, now)
-  claim after.overtaken_at is none and after.steady_since is none
+  claim after.overtaken_at is none and after.steady_since is none and not after.has_missed_level
   claim has_levels(after, drill, topic)
-  claim after.highest_turn == highest_heard(drill, lines, topic, area)
+  claim after.highest_heard == highest_heard(drill, lines, topic, area)
 
   prove every time: Duration {
     if time <= now {
@@ -69,7 +70,7 @@ spec fn is_same_but_for_misses(before: Standing, after: Standing) -> Bool {
     ..before,
     overtaken_at: after.overtaken_at,
     steady_since: after.steady_since,
-    highest_turn: after.highest_turn,
+    has_missed_level: after.has_missed_level,
   }
 }
 
@@ -78,15 +79,15 @@ spec fn is_left_waiting(standing: Standing, line: Line) -> Bool {
     and if standing.heard_at is some(at) { at <= line.offered_at }
 }
 
+spec fn is_turn_at_level(standing: Standing, drill: Drill, line: Line) -> Bool {
+  standing.known_since() > line.offered_at
+    and level_given(drill, line.sentence) == standing.known_level
+}
+
 // Whether `after` is `before` once it has taken in one overtaken line.
 spec fn has_missed_line(before: Standing, after: Standing, drill: Drill, line: Line) -> Bool {
   is_same_but_for_misses(before, after)
-    and after.highest_turn
-      == if before.known_since() > line.offered_at {
-        max(before.highest_turn, level_given(drill, line.sentence))
-      } else {
-        before.highest_turn
-      }
+    and after.has_missed_level == (before.has_missed_level or is_turn_at_level(before, drill, line))
     and (after.overtaken_at is not none)
       == (before.overtaken_at is not none or before.known_since() > line.offered_at)
     and after.steady_since
@@ -120,12 +121,9 @@ spec fn has_missed(
         after.steady_since is some(since) and since <= line.offered_at
       }
     })
-    and after.highest_turn >= before.highest_turn
-    and after.is_at_new_high()
-      == (before.is_at_new_high() and every line in lines {
-        if was_missed(drill, line, topic, area) and before.known_since() > line.offered_at {
-          level_given(drill, line.sentence) < before.known_level
-        }
+    and after.has_missed_level
+      == (before.has_missed_level or any line in lines {
+        was_missed(drill, line, topic, area) and is_turn_at_level(before, drill, line)
       })
 }
 
@@ -142,7 +140,8 @@ proof fn misses_are_as_meant(
     and before.heard_at == last_heard_at(drill, lines, topic, area)
   require is_last_change(before.known_since(), drill, topic, area, now)
   require before.known_level == level_of(drill, topic, known(drill, topic, area, now))
-  require before.highest_turn == highest_heard(drill, lines, topic, area)
+  require before.highest_heard == highest_heard(drill, lines, topic, area)
+    and not before.has_missed_level
   require has_missed(before, after, drill, lines, topic, area)
   claim after.is_at_new_high() == is_at_new_high(drill, lines, topic, area, now)
   claim (after.overtaken_at is not none) == has_lost_turn(drill, lines, topic, area, now)
