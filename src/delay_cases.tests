@@ -154,3 +154,79 @@ test "each of a town's figures goes ahead of a mild warning only once" {
     "tsunami 1 in Gull Bay.",
   ]
 }
+
+// The lines from 4 seconds on, when three fire warnings that have been read are all withdrawn.
+fn after_all_clears(more: [NewReport], count: Int) -> List<Text> {
+  fires: List<(Text, Phrase)> = [("Gull Bay", "A"), ("Cape Wren", "B"), ("Hilltop", "C")]
+  drill = Drill(
+    script(
+      fires.map(((place, figure)) => report(0, "fire", place, figure))
+        + fires.map(((place, _)) => report(4, "fire", place, none))
+        + more
+    )
+  )
+
+  var transcript = Transcript()
+  expect go_on(edit transcript, drill, 0s, 3, :interrupted)
+    == ["fire A in Gull Bay.", "fire B in Cape Wren.", "fire C in Hilltop."]
+  go_on(edit transcript, drill, 4s, count, :interrupted)
+}
+
+test "a first warning doesn't wait behind all-clears on another topic" {
+  expect after_all_clears([report(5, "tsunami", "Portsea", "10")], 4) == [
+    "fire no A in Gull Bay.",
+    "tsunami 10 in Portsea.",
+    "fire no B in Cape Wren.",
+    "fire no C in Hilltop.",
+  ]
+}
+
+test "a first warning that keeps changing passes the all-clears only once" {
+  changes = List.filled_by(10, i => report(u16(5 + i), "fire", "Portsea", Phrase("{5 + i}")))
+  expect after_all_clears(changes, 5) == [
+    "fire no A in Gull Bay.",
+    "fire 5 in Portsea. (superseded)",
+    "fire no B in Cape Wren.",
+    "fire no C in Hilltop.",
+    "fire 8 in Portsea. (superseded)",
+  ]
+}
+
+test "the first such warning picks the topic, and the gravest area on it leads" {
+  warnings = [
+    report(5, "tsunami", "Portsea", "1"),
+    report(5, "fire", "Portsea", "D"),
+    report(5, "tsunami", "Hilltop", "6"),
+  ]
+
+  expect after_all_clears(warnings, 5)[1..] == [
+    "tsunami 6 in Hilltop.",
+    "tsunami 1 in Portsea.",
+    "fire D in Portsea.",
+    "fire no B in Cape Wren.",
+  ]
+}
+
+// The next two lines at 6 seconds, when Portsea's warning has fallen, Gull Bay's has since gone
+// back up to a figure that it has heard before, and `more` reports have come.
+fn after_a_fall(more: [NewReport]) -> List<Text> {
+  reports = [
+    report(0, "tsunami", "Portsea", "10"),
+    report(0, "tsunami", "Gull Bay", "6"),
+    report(3, "tsunami", "Gull Bay", "3"),
+    report(5, "tsunami", "Portsea", "1"),
+    report(6, "tsunami", "Gull Bay", "6"),
+  ]
+
+  drill = Drill(script(reports + more))
+  var transcript = Transcript()
+  _ = go_on(edit transcript, drill, 0s, 2, :interrupted)
+  _ = go_on(edit transcript, drill, 3s, 1, :interrupted)
+  go_on(edit transcript, drill, 6s, 2, :interrupted)
+}
+
+test "a fall gives way to a first warning on any topic, and then to a rise on its own" {
+  rise = "tsunami up to 6 from 3 in Gull Bay."
+  expect after_a_fall([]) == [rise, "tsunami down to 1 from 10 in Portsea."]
+  expect after_a_fall([report(6, "fire", "Hilltop", "A")]) == ["fire A in Hilltop.", rise]
+}
