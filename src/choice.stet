@@ -24,7 +24,7 @@ import ./turns {
 }
 import ./urgency {
   goes_first, heeds_urgency, is_first_warning_owed, is_ordinary_line_owed, is_urgent_line_ready,
-  urgent_turns,
+  urgent_turns, warns_before_easing,
 }
 import ./urgent_run
 
@@ -145,6 +145,7 @@ pub fn next_sentence(drill: Drill, lines: [Line], board: Board, now: Duration) -
   }
 
   claim if result is some(sentence) { heeds_urgency(drill, lines, sentence, now) }
+  claim if result is some(sentence) { warns_before_easing(drill, lines, sentence, now) }
   claim if result is some(sentence) { shields_steady_areas(drill, lines, sentence, now) }
   claim if result is some(sentence) { puts_new_highs_first(drill, lines, sentence, now) }
   claim if result is some(sentence) { is_attributed(drill, sentence, now) }

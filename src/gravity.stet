@@ -21,14 +21,14 @@ pub spec fn level_given(drill: Drill, sentence: Sentence) -> Int {
   level_of(drill, sentence.topic, stated(sentence.statement))
 }
 
+pub spec fn is_fall(drill: Drill, sentence: Sentence) -> Bool {
+  sentence.statement is :correction(previous, _)
+    and level_of(drill, sentence.topic, previous) > level_given(drill, sentence)
+}
+
 // A sentence is as grave as the figure that it gives, unless it's a fall.
 pub spec fn gravity_of(drill: Drill, sentence: Sentence) -> Int {
-  if sentence.statement is :correction(previous, _)
-      and level_of(drill, sentence.topic, previous) > level_given(drill, sentence) {
-    return 0
-  }
-
-  level_given(drill, sentence)
+  if is_fall(drill, sentence) { 0 } else { level_given(drill, sentence) }
 }
 
 // Whether the area has a figure on a scale that's above every one that it has heard, and that no

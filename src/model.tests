@@ -255,6 +255,18 @@ fn first_of(queued: [Waiter]) -> Waiter {
   }) else panic("nobody is waiting")
 }
 
+// Who is picked in place of `first`, if that's owed a warning's withdrawal or fall.
+fn pick_past_all_clear(first: Waiter, queued: [Waiter]) -> Waiter {
+  Listener { known, heard, .. } = first.listener
+  if first.debt.queue != "urgent" { return first }
+  if known is not none and not first.listener.is_above(heard, known) { return first }
+  warnings = queued.filter(it => {
+    it.listener.is_at_new_high() or (it.listener.heard is none and not it.is_put_behind(queued))
+  })
+
+  if warnings.is_empty() { first } else { first_of(warnings) }
+}
+
 // Who leads the line once `picked` has been picked.
 fn lead_after(picked: Waiter, queued: [Waiter]) -> Waiter {
   allowed = queued.filter(it => {
@@ -281,7 +293,7 @@ fn Model.check_order(self, meaning: Meaning) -> Listener {
   }) == queue
 
   queued = waiters.filter(it => it.debt.queue == queue)
-  lead = lead_after(first_of(queued), queued).listener
+  lead = lead_after(pick_past_all_clear(first_of(queued), queued), queued).listener
   expect @under(meaning.topic, meaning.places).has(lead)
   lead
 }

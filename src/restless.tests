@@ -236,3 +236,31 @@ test "grave figures that keep changing don't shut out a mild area's line or its 
   places = [grave, Restless { ..grave, place: 3, period: 2 }]
   check_steady_areas(scene, places, line_seconds: 1, habit: each(Habit.all))
 }
+
+test "graver figures and first warnings that keep coming don't shut out an all-clear or a fall" (
+  first: Restless,
+  more: MoreRestless,
+  line_seconds: Seconds,
+  habit: Habit,
+) {
+  // The first two places are warned on both urgent topics, and then told that things are better.
+  scale = List.filled_by(6, number => "#{number}")
+  scales = Map.of_pairs([(0, scale)])
+  var scene = Scene {
+    depths: [0, 0, 0, 0, 0],
+    topics: [some(5s), some(30s), none],
+    reports: [],
+    max_names: 1,
+    scales,
+  }
+
+  for topic in 0..2 {
+    for place, eased in [none, some(scale[0])] {
+      scene.reports.push(Report { at: 0s, topic, place, value: scale[5] })
+      scene.reports.push(Report { at: drawn.last_second * 1s, topic, place, value: eased })
+    }
+  }
+
+  places = ([first] + more).map(restless => Restless { ..restless, place: 2 + restless.place % 3 })
+  check_steady_areas(scene, places, line_seconds, habit)
+}

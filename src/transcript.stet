@@ -10,7 +10,9 @@ import ./line { Line, Sentence }
 import ./meaning { is_nothing_owed, is_true, is_true_throughout, reaches }
 import ./standing { Standing }
 import ./turns { is_in_turn, puts_unmentioned_first, shields_steady_areas }
-import ./urgency { heeds_urgency, line_without_turn_changes_nothing, should_break_off }
+import ./urgency {
+  heeds_urgency, line_without_turn_changes_nothing, should_break_off, warns_before_easing,
+}
 
 const max_lines = 5_000
 
@@ -79,6 +81,7 @@ pub fn Transcript.cue(edit self, drill: Drill, now: Duration) -> Cue {
       @lines == old @lines + [Line { sentence, offered_at: now }]
         and choice.is_worth_saying(drill, old @lines, sentence, now)
         and heeds_urgency(drill, old @lines, sentence, now)
+        and warns_before_easing(drill, old @lines, sentence, now)
         and is_in_turn(drill, old @lines, sentence, now)
         and puts_unmentioned_first(drill, old @lines, sentence, now)
         and shields_steady_areas(drill, old @lines, sentence, now)

@@ -2,10 +2,12 @@
 //
 // An urgent line is an instruction that's new, changed or withdrawn. Any other is ordinary.
 import ./drill { Drill }
-import ./gravity { is_at_new_high }
+import ./gravity { is_at_new_high, is_fall }
 import ./line { Line, Sentence }
-import ./meaning { heard, is_behind, is_urgent, reaches }
-import ./turns { is_line_for, lost_turn_on, took_a_turn, turn_owed, turn_used, was_overtaken }
+import ./meaning { heard, is_behind, is_urgent, last_heard_at, reaches }
+import ./turns {
+  has_lost_turn, is_line_for, lost_turn_on, took_a_turn, turn_owed, turn_used, was_overtaken,
+}
 
 pub spec fn was_ordinary_turn(drill: Drill, line: Line) -> Bool {
   took_a_turn(drill, line) and turn_used(drill, line.sentence) is not :urgent
@@ -87,6 +89,37 @@ pub spec fn heeds_urgency(drill: Drill, lines: [Line], sentence: Sentence, now: 
     }
   } else {
     not is_urgent_line_ready(drill, lines, now)
+  }
+}
+
+// Whether the area is owed a warning at a new high, or one on a topic where it has had no turn.
+pub spec fn awaits_fresh_warning(
+  drill: Drill,
+  lines: [Line],
+  topic: Int,
+  area: Int,
+  now: Duration,
+) -> Bool {
+  turn_owed(drill, lines, topic, area, now) == :urgent
+    and (is_at_new_high(drill, lines, topic, area, now)
+      or (last_heard_at(drill, lines, topic, area) is none
+        and not has_lost_turn(drill, lines, topic, area, now)))
+}
+
+// No warning is lifted or lowered while any area awaits one of those, on any topic.
+pub spec fn warns_before_easing(
+  drill: Drill,
+  lines: [Line],
+  sentence: Sentence,
+  now: Duration,
+) -> Bool {
+  if is_urgent(drill, sentence.topic)
+      and (sentence.statement is :withdrawal(_) or is_fall(drill, sentence)) {
+    every topic in 0..drill.topics.size {
+      every area in 0..drill.places.area_count() {
+        not awaits_fresh_warning(drill, lines, topic, area, now)
+      }
+    }
   }
 }
 
