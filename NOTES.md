@@ -1,11 +1,10 @@
 # Notes
 
 ## Open question
-Whose source does a line name if its areas have the same figure from different sources? The ticket
-speaks only of one area. Naming one source for them all would break rule 3, so they get a line for
-each source. That means that a report which only changes a source can split a line that's still to be
-offered, and the areas in the second part then hear theirs later. Rule 13 is taken to mean that such a
-report starts no wait, and not that it can't lengthen one in this way.
+- When is a withdrawal or a fall "picked": before a graver area on its own topic takes the lead, or
+  after? It's taken to be before, as in README.md. So a first warning on another topic goes ahead of
+  both. If there's no first warning or new high, a rise on that topic still goes ahead of the
+  withdrawal or fall, as it always has.
 
 ## Rules that must always hold
 1. I'm never offered a figure that a later report has replaced or withdrawn, or one that hasn't been
@@ -31,12 +30,16 @@ report starts no wait, and not that it can't lengthen one in this way.
 10. While an area is owed a line at a new high, I'm never started on a milder line of the same kind
     and topic, except ordinary news for an area mentioned on fewer topics. A warning at a new high
     never waits for an ordinary line.
-11. Graver figures can delay a mild area's line, or a repeat, but never shut it out.
+11. Graver figures can delay a mild area's line, or a repeat, but never shut it out. Graver figures
+    and first warnings can delay a milder urgent line or an all-clear, but never shut it out.
 12. `understated_seconds` counts exactly the time in which an area's known figure was above the one
     that it had heard, and never exceeds its total wait.
-13. A change of source alone never causes a correction or a wait, and supersedes no line.
+13. A change of source alone never causes a correction, starts no wait, and supersedes no line. It may
+    lengthen a wait, since areas with different sources get a line each.
 14. A drill with no `{source}` in its templates gives the same lines whatever sources its reports
     have.
+15. I'm never started on lifting or lowering a warning while an area is owed a warning at a new high,
+    or a first warning on a topic where it has had no turn.
 
 ## Other rules
 - Of two reports for an area at the same time, the later in the drill's list wins, whether it names

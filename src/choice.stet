@@ -5,7 +5,8 @@
 // stream of changes to a warning, since each area's third in a row waits for an ordinary line,
 // unless it's a new high.
 //
-// Whoever is first in the queue picks the topic. If that has a scale, a graver area may then lead.
+// Whoever is first in the queue picks the topic, though a warning's withdrawal or fall gives way to
+// a fresh warning. If the topic has a scale, a graver area may then lead.
 import ./attribution { is_attributed }
 import ./board { Board, is_board_of, shows }
 import ./drill { Drill }
@@ -55,9 +56,16 @@ data Need {
   changed_by: Size,       // the one that last changed its figure
   gravity: Level,
   is_at_new_high: Bool,
+  is_easing: Bool,
 }
 
 fn Need.is_first_warning(self) -> Bool { @queue is :urgent and @statement is :news(_) }
+
+fn Need.eases_warning(self) -> Bool { @queue is :urgent and @is_easing }
+
+spec fn Need.is_fresh_warning(self) -> Bool {
+  @queue is :urgent and (@is_at_new_high or (@is_first_warning() and @since_turn is none))
+}
 
 // A turn that leaves the area waiting sends it to the back of the queue. Otherwise one whose figure
 // keeps changing would be first for ever.
@@ -87,6 +95,30 @@ fn first_in_queue(queued: [Need]) -> Need {
     else panic("the longest in the queue has had no turn since it joined")
 }
 
+// The need that picks the topic. If the first in the queue lifts or lowers a warning, that's the
+// first new high or first warning instead. Apart from new highs, which run out, none gets a second
+// turn ahead of a need that's waiting, so the all-clear's turn still comes.
+fn past_easing(queued: [Need], first: Need) -> Need {
+  proved require queued.has(first)
+  claim queued.has(result) and if first.queue is not :urgent { result == first }
+  claim result == first
+    or result.is_at_new_high
+    or (result.is_first_warning()
+      and every need in queued { not result.is_behind(need.time_in_queue()) })
+
+  claim if first.eases_warning() and any need in queued { need.is_fresh_warning() } {
+    result.is_at_new_high or result.is_first_warning()
+  }
+
+  if not first.eases_warning() { return first }
+  longest = longest_in_queue(queued)
+  warnings = queued.filter(need => {
+    need.is_at_new_high or (need.is_first_warning() and not need.is_behind(longest))
+  })
+
+  if warnings.is_empty() { first } else { first_in_queue(warnings) }
+}
+
 // Whether leading with this would go ahead of a graver new high that's been mentioned no more.
 spec fn Need.passes_new_high(self, other: Need) -> Bool {
   other.topic == @topic
@@ -95,12 +127,13 @@ spec fn Need.passes_new_high(self, other: Need) -> Bool {
     and other.topics_heard <= @topics_heard
 }
 
-// Passes the lead from the first in the queue to the gravest need on its topic that may take it.
+// Passes the lead from the need that was picked to the gravest need on its topic that may take it.
 // Only a new high gets a second turn ahead of a need that's waiting, and a scale has few of those,
 // so a mild need's turn still comes.
 fn gravest_lead(queued: [Need], first: Need) -> Need {
   proved require queued.has(first)
   claim queued.has(result) and result.topics_heard <= first.topics_heard
+  claim result == first or result.gravity > first.gravity
   claim every need in queued { not result.passes_new_high(need) }
   claim if result != first and not result.is_at_new_high {
     every need in queued { not result.is_behind(need.time_in_queue()) }
@@ -154,7 +187,7 @@ pub fn next_sentence(drill: Drill, lines: [Line], board: Board, now: Duration) -
   due = ready_needs(drill, lines, board, needs, proof_only(now))
   queue = try next_queue(drill, lines, due)
   queued = due.filter(need => need.queue == queue)
-  lead = gravest_lead(queued, first_in_queue(queued))
+  lead = gravest_lead(queued, past_easing(queued, first_in_queue(queued)))
 
   prove every waiting: Queue {
     if queue is not :urgent
@@ -183,6 +216,7 @@ pub fn next_sentence(drill: Drill, lines: [Line], board: Board, now: Duration) -
   sentence = sentence_led_by(lead, needs, drill, lines, board, proof_only(now))
   prove turn_used(drill, sentence) == queue
   proof lead_passes_no_new_high(drill, lines, board, due, lead, sentence, now)
+  proof lead_passes_no_fresh_warning(drill, lines, board, due, lead, sentence, now)
   sentence
 }
 
@@ -269,6 +303,34 @@ proof fn lead_passes_no_new_high(
     board.count(areas => areas.get(area)?.heard_at is not none)
       == topics_mentioned(drill, lines, area)
   }
+}
+
+proof fn lead_passes_no_fresh_warning(
+  drill: Drill,
+  lines: [Line],
+  board: Board,
+  due: [Need],
+  lead: Need,
+  sentence: Sentence,
+  now: Duration,
+) {
+  require is_board_of(board, drill, lines, now) and describes(lead, drill, board, now)
+  require every need in due {
+    describes(need, drill, board, now)
+      and turn_owed(drill, lines, need.topic, need.area, now) == need.queue
+      and if lead.eases_warning() { not need.is_fresh_warning() }
+  }
+
+  require every topic in 0..drill.topics.size {
+    every area in 0..drill.places.area_count() {
+      if is_ready(drill, lines, topic, area, now) {
+        any need in due { need.topic == topic and need.area == area }
+      }
+    }
+  }
+
+  require sentence.topic == lead.topic and sentence.statement == lead.statement
+  claim warns_before_easing(drill, lines, sentence, now)
 }
 
 // Whether some area is owed an urgent line that doesn't have to wait.
@@ -384,6 +446,7 @@ spec fn describes(need: Need, drill: Drill, board: Board, now: Duration) -> Bool
     and need.report == board[need.topic][need.area].report
     and need.gravity == board[need.topic][need.area].gravity()
     and need.is_at_new_high == board[need.topic][need.area].is_at_new_high()
+    and need.is_easing == board[need.topic][need.area].is_easing()
     and if need.queue is :news {
       need.topics_heard == board.count(areas => areas.get(need.area)?.heard_at is not none)
         and (need.topics_heard == 0)
@@ -432,6 +495,7 @@ fn list_needs(drill: Drill, board: Board, now: Duration) -> List<Need> {
         changed_by: standing.changed_by(),
         gravity: standing.gravity(),
         is_at_new_high: standing.is_at_new_high(),
+        is_easing: standing.is_easing(),
       })
     }
   }

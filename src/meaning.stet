@@ -55,6 +55,8 @@ pub spec fn heard(drill: Drill, lines: [Line], topic: Int, area: Int) -> Figure?
 
 // When the last confirmed line that reached the area was confirmed.
 pub spec fn last_heard_at(drill: Drill, lines: [Line], topic: Int, area: Int) -> Duration? {
+  claim if result is none { heard(drill, lines, topic, area) is none }
+
   last = lines.last() else return none
   if last.outcome is :confirmed(at)
       and last.sentence.topic == topic

@@ -59,9 +59,14 @@ pub fn Standing.is_at_new_high(self) -> Bool {
   @known_level > @highest_heard and not @has_missed_level
 }
 
+// Whether its statement is a fall or a withdrawal.
+pub fn Standing.is_easing(self) -> Bool {
+  @known_level < @heard_level or (@known is none and @heard is not none)
+}
+
 // How grave its statement is. A fall or a withdrawal is milder than any other.
 pub fn Standing.gravity(self) -> Level {
-  if @known_level < @heard_level { 0 } else { @known_level }
+  if @is_easing() { 0 } else { @known_level }
 }
 
 // This includes news that was withdrawn before anyone heard it.
