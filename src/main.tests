@@ -10,6 +10,7 @@ import server/scenarios {
 import server/two_worlds
 import ./cases
 import ./clients { log_in, sign_up }
+import ./delay_cases
 import ./drawn
 import ./drill { NewReport, Script }
 import ./replies { Session }
@@ -92,6 +93,32 @@ test "any report may have a source, which is one line of 1 to 80 characters" {
     expect saved_and_fetched(tom, longest) == longest
     expect saved_and_fetched(tom, good.replace(`"a caller"`, "null"))
       == good.replace(`,"source":"a caller"`, "")
+  })
+}
+
+test "pasted text that would be nonsense on air is refused, with the character's code" {
+  with_server(() => {
+    tom = sign_up("tom")
+    good =
+      json.encode_deep(delay_cases.script([samples.report(0, "fire", "Hilltop", "5", "a caller")]))
+    (value, hilltop) = (`"value":"5"`, `{"name":"Hilltop","places":[]}`)
+    mistakes: List<(Text, Text, Text, Text)> = [
+      (value, `"value":"5 "`, "reports[0].value", "U+0020"),
+      (value, `"value":" 5"`, "reports[0].value", "U+0020"),
+      (value, `"value":"\u200b"`, "reports[0].value", "U+200B"),
+      ("a caller", "\u{2060}", "reports[0].source", "U+2060"),
+      (hilltop, hilltop + ",\{\"name\":\"\u{200f}חיפה\"}", "places[2].name", "U+200F"),
+    ]
+
+    for (right, wrong, field, code) in mistakes {
+      reply = tom.post("/drills", good.replace(right, wrong))
+      expect reply.status() == 400 and reply.text_at("field") == field
+      expect reply.text_at("message").contains(code)
+    }
+
+    expect tom.get("/drills").int_at("drills.size") == 0
+    persian = good.replace("Cape Wren", "خرم\u{200c}آباد")
+    expect persian.contains("Gull Bay") and saved_and_fetched(tom, persian) == persian
   })
 }
 
