@@ -5,6 +5,9 @@
   after? It's taken to be before, as in README.md. So a first warning on another topic goes ahead of
   both. If there's no first warning or new high, a rise on that topic still goes ahead of the
   withdrawal or fall, as it always has.
+- Should other invisible characters be refused at the ends of a name or a figure? "A zero-width space"
+  is taken to mean U+200B alone, since emoji and some scripts end in others. So "5" with U+2060 or
+  U+FEFF beside it is accepted, and is a different figure from "5".
 
 ## Rules that must always hold
 1. I'm never offered a figure that a later report has replaced or withdrawn, or one that hasn't been
@@ -56,6 +59,7 @@
 - Figures are text, and are compared exactly, so "5" and "5.0" differ, in a scale as well. A report
   has to spell its place and its topic exactly too, and two sources are the same only if they're
   spelled the same.
+- Templates and separators may begin or end with white space, and their refusals give no code.
 - Sources keep areas apart only in a line whose own template has `{source}`, whatever the topic's
   other templates have.
 - A line keeps the source that it was first offered with, on the prompter and in the transcript. If

@@ -6,7 +6,7 @@ import json { Json }
 import server/store
 import ./attribution { latest_report }
 import ./gravity { level_of }
-import ./input { Phrase, invalid }
+import ./input { Phrase, check_phrase, invalid }
 import ./meaning { is_inside, known, latest_figure }
 import ./name_list { NameList }
 import ./nesting { are_distinct, inside_is_nested, is_map_of }
@@ -34,10 +34,17 @@ type ReportSeconds = Int where 0 <= it <= 86_400
 // `value` has to be sent, so that leaving it out by mistake doesn't withdraw a warning.
 pub data NewReport is Json {
   at_seconds: ReportSeconds,
-  topic: Text,
-  place: Text,
+  topic: Phrase,
+  place: Phrase,
   value: Phrase??,
   source: Phrase? = none,
+}
+
+fn NewReport.check_phrases(self, path: Str) {
+  check_phrase(@topic, "{path}.topic")
+  check_phrase(@place, "{path}.place")
+  if @value is some(some(value)) { check_phrase(value, "{path}.value") }
+  if @source is some(source) { check_phrase(source, "{path}.source") }
 }
 
 // A position in `Drill.figures`. Two figures are the same only if they're spelled the same.
@@ -63,6 +70,7 @@ pub Drill is store.Row
 pub fn Drill.new(script: Script) -> Drill {
   claim if succeeds { is_drill_of(result, script) and keeps_to_scales(script) }
 
+  check_phrase(script.title, "title")
   (places, topics) = (Places(script.places), read_topics(script.topics))
   (figures, reports) = read_reports(script.reports, places, topics)
   drill = Drill {
@@ -159,6 +167,7 @@ fn read_reports(
     invariant every position, text in figures.keys() { figures.get(text) == position }
     invariant are_reports_of(reports, new_reports[..index], places, topics, figures.keys())
 
+    new.check_phrases("reports[{index}]")
     topic = topics.find_where(topic => topic.name == new.topic)
       else fail invalid("reports[{index}].topic", "isn't one of the drill's topics")
 

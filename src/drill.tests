@@ -2,6 +2,7 @@ import error
 import ./samples { report }
 import ./template { TemplateText }
 import ./topic { NewUrgency }
+import ./transcript { Transcript }
 
 // Returns the field that's refused once the sample script has been changed, or none.
 fn mistake(change: fn(edit Script)) -> Text? {
@@ -141,4 +142,11 @@ test "the drill so far has the reports that have arrived, and only their figures
   expect drill.so_far(8_999ms).figures == ["", "5"]
   expect drill.so_far(9s).figures == ["7", "5"]
   expect drill.so_far(12s) == drill
+}
+
+test "a drill that was saved with text that's now refused still plays" {
+  saved = Drill { ..samples.drill(), title: "\u{200b}", figures: ["5 ", "\u{2060}"] }
+  var transcript = Transcript()
+  :read(sentence) = transcript.cue(saved.so_far(0s), 0s).prompt else panic("a line is owed")
+  expect sentence.words(saved) == "Intensity 5  in the coast."
 }

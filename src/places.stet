@@ -7,7 +7,7 @@ part proofs/places
 import json { Json }
 import unicode
 import server/store
-import ./input { Phrase, invalid }
+import ./input { Phrase, check_phrase, invalid }
 import ./meaning { is_inside }
 import ./nesting {
   all_areas, all_places, are_distinct, areas_under, is_map_of, places_under, stand_for, stands_for,
@@ -47,6 +47,8 @@ fn Places.add(edit self, new_places: [NewPlace], path: Str, level: Int, edit nam
     invariant has_taken_names(old self, self, old names, names)
 
     spec (before, names_before) = (self, names)
+
+    check_phrase(place.name, "{path}[{index}].name")
 
     // Listeners couldn't tell two places with one name apart.
     if not names.add(unicode.name_key(place.name)) {

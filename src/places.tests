@@ -24,7 +24,7 @@ test "a place covers the areas inside it, at any depth, and no others" {
 }
 
 test "two places can't share a name, even in another case" {
-  _ = parse(`[{"name":"Port","places":[{"name":"Bay"},{"name":"port "}]}]`) catch error.Error(e) {
+  _ = parse(`[{"name":"Port","places":[{"name":"Bay"},{"name":"port"}]}]`) catch error.Error(e) {
     expect error.field_of(e) == "places[0].places[1].name"
     return
   }

@@ -1,6 +1,6 @@
 // A topic is one kind of news, such as shaking or a tsunami warning, with its approved sentences.
 import json { Json }
-import ./input { Phrase, invalid }
+import ./input { Phrase, check_phrase, invalid }
 import ./scripted { has_scale_of }
 import ./template { Slot, Template, TemplateText }
 
@@ -44,6 +44,7 @@ pub type Level = u8
 
 // `path` is where the topic is in the script, for errors.
 pub fn Topic.new(new: NewTopic, path: Str) -> Topic {
+  check_phrase(new.name, "{path}.name")
   Topic {
     name: new.name,
     news: Template(new.news, [:places, :value], "{path}.news"),
@@ -82,6 +83,7 @@ fn read_scale(new: NewTopic, path: Str) -> Scale? {
 
   var figures = List<Text>()
   for index, figure in written {
+    check_phrase(figure, "{path}.scale[{index}]")
     if figures.has(figure) {
       fail invalid("{path}.scale[{index}]", "is already on the scale")
     }
