@@ -16,9 +16,10 @@ pub data Waits {
 
 pub data Standing {
   known: Figure? = none,
+  known_level: Level = 0,
   earlier: Figure? = none,  // what was known just before `timed_to`
   earlier_since: Duration = 0s,
-  earlier_changed_by: Size = 0,
+  earlier_changed_by: u32 = 0,
   heard: Figure? = none,
   heard_at: Duration? = none,
   overtaken_at: Duration? = none,  // when it last lost a turn to a line that was overtaken
@@ -28,8 +29,8 @@ pub data Standing {
   highest_heard: Level = 0,
   has_missed_level: Bool = false,  // whether a turn that it lost was for `known_level`
 
-  // Every report touches these three and `known`, which is quicker while they're last and together.
-  known_level: Level = 0,
+  // Every report touches these two and the first two. That's quicker while they're at the ends,
+  // where they lie together in a list, and while a Standing fits in 128 bytes.
   report: Size = 0,         // the position of its latest report, even if that was a repeat
   timed_to: Duration = 0s,  // `waits` covers the time up to here
 }
@@ -136,7 +137,7 @@ fn Standing.pass_time(edit self, now: Duration) {
   if now == @timed_to { return }
   passed = now - @timed_to
   @earlier_since = @known_since()
-  @earlier_changed_by = @changed_by()
+  @earlier_changed_by = u32(@changed_by())
   @earlier = @known
   @timed_to = now
   if not @is_waiting() {
