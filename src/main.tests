@@ -491,6 +491,8 @@ test "the transcript has the words of every line but an open one" {
     expect lines.text_at("lines.1.outcome") == "open" and lines.json_at("lines.1.text") == "null"
     expect tom.get("{rehearsal}/lines?limit=1").int_at("next") == 1
     expect tom.get("{rehearsal}/lines?from=1").int_at("lines.0.number") == 2
+    expect tom.post("{rehearsal}/finish", "").status() == 204
+    expect tom.get("{rehearsal}/lines").body == lines.body
   })
 }
 
