@@ -189,6 +189,7 @@ pub fn next_sentence(drill: Drill, lines: [Line], board: Board, now: Duration) -
   queued = due.filter(need => need.queue == queue)
   lead = gravest_lead(queued, past_easing(queued, first_in_queue(queued)))
 
+  // No queue that's waiting has gone longer without a turn, which is why the line is in turn.
   prove every waiting: Queue {
     if queue is not :urgent
         and waiting is not :urgent

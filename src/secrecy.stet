@@ -55,6 +55,7 @@ pub proof fn what_is_to_come_is_hidden(
 
   claim identical(part_of_a, part_of_b)
 
+  // The rest is the same by definition, so this comes down to the two lists of figures.
   prove part_of_a.figures.size == part_of_b.figures.size
 
   // A figure that has been given has the same words in both, and any other is blank.
