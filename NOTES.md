@@ -1,13 +1,5 @@
 # Notes
-
-## Open question
-- When is a withdrawal or a fall "picked": before a graver area on its own topic takes the lead, or
-  after? It's taken to be before, as in README.md. So a first warning on another topic goes ahead of
-  both. If there's no first warning or new high, a rise on that topic still goes ahead of the
-  withdrawal or fall, as it always has.
-- Should other invisible characters be refused at the ends of a name or a figure? "A zero-width space"
-  is taken to mean U+200B alone, since emoji and some scripts end in others. So "5" with U+2060 or
-  U+FEFF beside it is accepted, and is a different figure from "5".
+README.md defines the terms, such as *turn*, *steady* and *new high*. "I" is the announcer.
 
 ## Rules that must always hold
 1. I'm never offered a figure that a later report has replaced or withdrawn, or one that hasn't been
@@ -16,79 +8,78 @@
    never replaced silently.
 3. A region is named only when the sentence is true of every area in it. That includes its source,
    which is that of each area's latest report on the topic when the line is first offered.
-4. A line that was interrupted counts as unheard.
-5. No ordinary line is started while an area is owed its first warning, and I'm never told that
-   there's nothing to say while an area is still owed news or a repeat. A repeat is offered only when
-   it's due. Repeats, corrections and other news never shut each other out, and a warning that only
-   changes never shuts them out. Nor does an area whose figure keeps changing take every turn of its
-   kind, even if I break off each of its lines.
-6. An area's wait runs for exactly as long as what it has heard differs from what's known.
-7. Only I can say what I read, and that record is never rewritten. Only my trainer and I can see it,
-   and only the trainer can see the reports ahead of time.
-8. An area whose own figure stands still gets to hear it, however its neighbours' figures change, so
-   long as I read each first warning to the end. If a steady area leads three turns running on a
-   topic, no neighbour spoils the third.
-9. I'm told to break off only for a report that has arrived, and if I do at once, my next line is
+4. A line that was interrupted counts as wholly unheard, even if its figure was said. So does one
+   that's still open at the finish.
+5. I'm never told that there's nothing to say while an area is still owed news or a repeat, and a
+   repeat is offered only when it's due.
+6. The gravest news goes first. I'm never started on:
+   - an ordinary line, while an area is owed its first warning or a warning at a new high;
+   - lifting or lowering a warning, while an area is owed a warning at a new high, or a first warning
+     on a topic where it has had no turn; or
+   - a milder line of the same kind and topic, while an area is owed a line at a new high, except
+     ordinary news for an area mentioned on fewer topics.
+7. A line can be delayed, but it's never shut out.
+   - Repeats, corrections and other news don't shut each other out, and a warning that only changes
+     doesn't shut them out.
+   - Graver figures don't shut out a mild area's line or a repeat. Neither they nor first warnings
+     shut out a milder urgent line or an all-clear.
+   - An area whose figure keeps changing doesn't take every turn of its kind, even if I break off
+     each of its lines.
+   - An area whose own figure stands still gets to hear it, however its neighbours' figures change,
+     so long as I read each first warning to the end. If a steady area leads three turns running on a
+     topic, no neighbour spoils the third.
+8. I'm told to break off only for a report that has arrived, and if I do at once, my next line is
    urgent.
-10. While an area is owed a line at a new high, I'm never started on a milder line of the same kind
-    and topic, except ordinary news for an area mentioned on fewer topics. A warning at a new high
-    never waits for an ordinary line.
-11. Graver figures can delay a mild area's line, or a repeat, but never shut it out. Graver figures
-    and first warnings can delay a milder urgent line or an all-clear, but never shut it out.
-12. `understated_seconds` counts exactly the time in which an area's known figure was above the one
-    that it had heard, and never exceeds its total wait.
-13. A change of source alone never causes a correction, starts no wait, and supersedes no line. It may
-    lengthen a wait, since areas with different sources get a line each.
-14. A drill with no `{source}` in its templates gives the same lines whatever sources its reports
-    have.
-15. I'm never started on lifting or lowering a warning while an area is owed a warning at a new high,
-    or a first warning on a topic where it has had no turn.
+9. An area's wait runs for exactly as long as what it has heard differs from what's known.
+   `understated_seconds` is exactly the part of that in which the known figure was the higher.
+10. Only I can say what I read, and that record is never rewritten. Only my trainer and I can see it,
+    and only the trainer can see the reports ahead of time.
+11. A change of source alone never causes a correction, starts no wait, and supersedes no line. In a
+    drill with no `{source}` in its templates, sources make no difference to any line.
 
 ## Other rules
+### Reports
 - Of two reports for an area at the same time, the later in the drill's list wins, whether it names
   the area or its region.
 - An area's figure has changed if it's first reported, replaced or withdrawn, even if it then comes
   back. A report that repeats it, or that's overridden at the same instant, is no change, and
   overtakes no line.
-- An area that could share a line with either a steady area or one that has changed goes with
-  whichever the line takes in first.
-- A warning that follows a withdrawal which the area heard is a first warning again.
-- Every area under a line's names has a turn when it's confirmed, even one that had heard it before.
-- An area that its last turn put behind another can't take the lead even if that one is waiting on a
-  different topic. A change that has to wait for an ordinary line holds nobody back.
 - Figures are text, and are compared exactly, so "5" and "5.0" differ, in a scale as well. A report
   has to spell its place and its topic exactly too, and two sources are the same only if they're
   spelled the same.
-- Templates and separators may begin or end with white space, and their refusals give no code.
-- Sources keep areas apart only in a line whose own template has `{source}`, whatever the topic's
-  other templates have.
-- A line keeps the source that it was first offered with, on the prompter and in the transcript. If
-  it's interrupted, the next try is a new line, and names the latest.
-- A null `scale`, `raised` or `lowered` is the same as none. An empty scale is refused.
-- A line that's superseded on the prompter isn't shown again unless its figure comes back. The
-  announcer still has to say whether they read it. If they confirm it, it counts as heard, and a
-  correction follows.
-- An interrupted line is wholly unheard, even if its figure was said, so that gets no correction.
-- A correction says the old figure, as the thing that was wrong.
+- A null `scale`, `raised` or `lowered` is the same as none.
+
+### Lines
+- A warning that follows a withdrawal which the area heard is a first warning again.
 - A figure that changes and changes back before its correction is offered needs none.
 - A region is named only if that saves a name. Its news may include areas that have heard the same
   figure already, but a correction includes only areas that heard the wrong one.
+- Every area under a line's names has a turn when it's confirmed, even one that had heard it before.
+- An area that could share a line with either a steady area or one that has changed goes with
+  whichever the line takes in first.
+- An area that its last turn put behind another can't take the lead even if that one is waiting on a
+  different topic. A change that has to wait for an ordinary line holds nobody back.
 - A reminder falls due `repeat_seconds` after the area last heard that instruction. It takes in other
   areas with the same instruction, and the same source if it names one, even if theirs isn't due yet.
+- A line keeps the source that it was first offered with, on the prompter and in the transcript. If
+  it's interrupted, the next line for its areas is a new one, and names the latest.
+- A line that's superseded on the prompter isn't shown again unless its figure comes back. If the
+  announcer confirms it, it counts as heard, and a correction follows.
+
+### Rehearsals
 - A wait ends when a line is confirmed, and not when it's offered. A line that's out of date by then
   doesn't end it.
-- A line that's still open at the finish counts as unheard.
 - A verdict can be sent again, but not changed. None is taken once the rehearsal has finished.
 - A rehearsal can't be paused, and its time passes while the server is down. If the machine's clock is
   set back, its time may stand still for a while. If it's set forward, even to undo that, it jumps.
 - Showing a running rehearsal's waits saves its time, so that's refused while the disk is full.
-- Anyone who can reach the server may join, and may name any member as an announcer, who isn't asked
-  first.
+
+### Accounts and limits
+- A member who is named as an announcer isn't asked first.
 - A drill can't be edited, nor deleted while it has rehearsals.
 - Drills and rehearsals belong to the trainer, and go with their account. A rehearsal outlasts its
   announcer's account, with a null name.
 - A drill has at most 2 MB of JSON, 2,000 places in 20 levels, 20 topics, and 5,000 reports within 24
-  hours. A name, a figure or a source has at most 80 characters, a template 400, and a sentence 20
-  names.
+  hours. A template has at most 400 characters, and a sentence 20 names.
 - A trainer has at most 100 drills and 1,000 rehearsals, and a rehearsal 5,000 lines. A member may
   have 8 requests open at once.
