@@ -1,27 +1,13 @@
-// The owner's own rehearsals in which a warning could be delayed. They have the places and scales
-// of scale_cases.tests, and a second urgent topic, fire, which has no scale.
+// The owner's own rehearsals in which a warning could be delayed.
 import ./board
-import ./cases { bulletin, go_on }
+import ./coast
+import ./turn_cases { bulletin, go_on }
 import ./drill { Drill, NewReport, Script }
 import ./input { Phrase }
 import ./places { NewPlace }
 import ./samples { report }
-import ./scale_cases
 import ./topic { NewTopic, NewUrgency }
 import ./transcript { Transcript }
-
-pub fn script(reports: [NewReport]) -> Script {
-  var written = scale_cases.script(reports)
-  written.topics.push(NewTopic {
-    name: "fire",
-    news: `fire {value} in {places}.`,
-    correction: `fire {value} not {previous} in {places}.`,
-    withdrawal: `fire no {previous} in {places}.`,
-    urgent: NewUrgency { repeat_seconds: 60, reminder: `Again fire {value} in {places}.` },
-  })
-
-  written
-}
 
 fn first_wait(drill: Drill, transcript: Transcript, topic: Str, area: Str) -> Duration {
   row = drill.topics.find_where(it => it.name == topic) else panic("no such topic")
@@ -30,7 +16,7 @@ fn first_wait(drill: Drill, transcript: Transcript, topic: Str, area: Str) -> Du
 }
 
 test "a report that confirms a warning leaves it its place" {
-  drill = Drill(script([
+  drill = Drill(coast.with_fire([
     report(0, "fire", "Hilltop", "A"),
     report(0, "fire", "Portsea", "B"),
     report(0, "fire", "Gull Bay", "C"),
@@ -54,23 +40,23 @@ test "a tie goes by the report that won at the instant of the change" {
     report(1, "fire", "Portsea", "B"),
   ]
 
-  expect bulletin(script(reports), 3, :interrupted)
+  expect bulletin(coast.with_fire(reports), 3, :interrupted)
     == ["fire A in Hilltop.", "fire B in Portsea.", "fire C in Gull Bay."]
 }
 
 test "a confirmed warning keeps its place among reminders, which name the latest source" {
-  var written = script([
+  reports = [
     report(0, "fire", "Hilltop", "A", "a caller"),
     report(0, "fire", "Portsea", "A", "a caller"),
     report(2, "fire", "Hilltop", "A", "the Survey"),
-  ])
+  ]
 
-  written.topics[2].urgent = NewUrgency {
+  urgent = NewUrgency {
     repeat_seconds: 60,
     reminder: `Again fire {value} in {places}, says {source}.`,
   }
 
-  drill = Drill(written)
+  drill = Drill(coast.script([NewTopic { ..coast.new_topic("fire"), urgent }], reports))
   var transcript = Transcript()
   expect go_on(edit transcript, drill, 0s, 1, :interrupted) == ["fire A in Portsea and Hilltop."]
   expect go_on(edit transcript, drill, 62s, 2, :interrupted)
@@ -78,12 +64,14 @@ test "a confirmed warning keeps its place among reminders, which name the latest
 }
 
 // The coast is Gull Bay and 20 towns. Its figure is 6, and a town falls to 3 at each second.
-fn falling_in_turn(topic: Str) -> Script {
+fn falling_in_turn(topic: Str, more: [NewReport] = []) -> Script {
   towns = List.filled_by(20, index => NewPlace { name: Phrase("Town {index + 1}") })
   falls = List.filled_by(20, index => report(u16(index + 1), topic, towns[index].name, "3"))
-  var written = script([report(0, topic, "the coast", "6")] + falls)
-  written.places[0].places = [NewPlace { name: "Gull Bay" }] + towns
-  written
+  long_coast = NewPlace { name: "the coast", places: [NewPlace { name: "Gull Bay" }] + towns }
+  Script {
+    ..coast.with_fire([report(0, topic, "the coast", "6")] + falls + more),
+    places: [long_coast, NewPlace { name: "Hilltop" }],
+  }
 }
 
 test "a town that has lost two tries to its neighbours gets a line of its own" {
@@ -100,9 +88,7 @@ test "a town that has lost two tries to its neighbours gets a line of its own" {
 }
 
 test "it keeps that line past another topic's turn, and past a try that took no turn" {
-  var written = falling_in_turn("shaking")
-  written.reports.push(report(2, "fire", "Hilltop", "A"))
-  drill = Drill(written)
+  drill = Drill(falling_in_turn("shaking", [report(2, "fire", "Hilltop", "A")]))
   var transcript = Transcript()
   expect go_on(edit transcript, drill, 0s, 3, :interrupted)[2] == "fire A in Hilltop."
   _ = transcript.cue(drill, 3_300ms)
@@ -118,7 +104,7 @@ test "a graver line that nobody heard doesn't hold back the worst warning" {
     report(1, "tsunami", "Portsea", "6"),
   ]
 
-  expect bulletin(script(reports), 4, :interrupted) == [
+  expect bulletin(coast.with_fire(reports), 4, :interrupted) == [
     "tsunami 10 in Portsea. (superseded)",
     "tsunami 6 in Portsea.",
     "tsunami 3 in Gull Bay.",
@@ -127,7 +113,7 @@ test "a graver line that nobody heard doesn't hold back the worst warning" {
 }
 
 test "nor does it make a rise wait for ordinary news" {
-  drill = Drill(script([
+  drill = Drill(coast.with_fire([
     report(0, "shaking", "Hilltop", "5"),
     report(0, "tsunami", "Portsea", "1"),
     report(1, "tsunami", "Portsea", "10"),
@@ -148,18 +134,23 @@ test "each of a town's figures goes ahead of a mild warning only once" {
     report(u16(second), "tsunami", "Portsea", if second % 2 == 0 { "10" } else { "6" })
   })
 
-  expect bulletin(script([report(0, "tsunami", "Gull Bay", "1")] + swings), 3, :interrupted) == [
-    "tsunami 10 in Portsea. (superseded)",
-    "tsunami 6 in Portsea. (superseded)",
-    "tsunami 1 in Gull Bay.",
-  ]
+  expect bulletin(
+    coast.with_fire([report(0, "tsunami", "Gull Bay", "1")] + swings),
+    3,
+    :interrupted,
+  )
+    == [
+      "tsunami 10 in Portsea. (superseded)",
+      "tsunami 6 in Portsea. (superseded)",
+      "tsunami 1 in Gull Bay.",
+    ]
 }
 
 // The lines from 4 seconds on, when three fire warnings that have been read are all withdrawn.
 fn after_all_clears(more: [NewReport], count: Int) -> List<Text> {
   fires: List<(Text, Phrase)> = [("Gull Bay", "A"), ("Cape Wren", "B"), ("Hilltop", "C")]
   drill = Drill(
-    script(
+    coast.with_fire(
       fires.map(((place, figure)) => report(0, "fire", place, figure))
         + fires.map(((place, _)) => report(4, "fire", place, none))
         + more
@@ -218,7 +209,7 @@ fn after_a_fall(more: [NewReport]) -> List<Text> {
     report(6, "tsunami", "Gull Bay", "6"),
   ]
 
-  drill = Drill(script(reports + more))
+  drill = Drill(coast.with_fire(reports + more))
   var transcript = Transcript()
   _ = go_on(edit transcript, drill, 0s, 2, :interrupted)
   _ = go_on(edit transcript, drill, 3s, 1, :interrupted)

@@ -2,7 +2,7 @@
 import json
 import ./drill { Drill, Script }
 import ./samples
-import ./scale_cases
+import ./coast
 
 // `hidden` characters may stand anywhere beside a visible one, and `inner` ones only between
 // others.
@@ -61,7 +61,7 @@ fn texts_in(node: json.Node, path: Str) -> List<(Text, Text)> {
 
 fn sample_json() -> Text {
   report = samples.report(0, "tsunami", "Portsea", "3", "a caller")
-  json.encode_deep(scale_cases.script([
+  json.encode_deep(coast.with_scales([
     report,
     samples.report(0, "shaking", "Hilltop", none),
   ])) catch _ {

@@ -8,14 +8,12 @@ import server/scenarios {
   wait_for,
 }
 import server/two_worlds
-import ./cases
 import ./clients { log_in, sign_up }
-import ./delay_cases
 import ./drawn
 import ./drill { NewReport, Script }
 import ./replies { Session }
 import ./samples
-import ./scale_cases
+import ./coast
 import ./source_cases
 import ./input { Phrase }
 
@@ -43,7 +41,7 @@ test "a mistake in a script is refused, with the field that has it" {
 }
 
 fn scaled_json(reports: [NewReport], title: Phrase = "Cases") -> Text {
-  json.encode_deep(Script { ..scale_cases.script(reports), title }) catch _ {
+  json.encode_deep(Script { ..coast.with_scales(reports), title }) catch _ {
     panic("the sample is shallow")
   }
 }
@@ -100,7 +98,7 @@ test "pasted text that would be nonsense on air is refused, with the character's
   with_server(() => {
     tom = sign_up("tom")
     good =
-      json.encode_deep(delay_cases.script([samples.report(0, "fire", "Hilltop", "5", "a caller")]))
+      json.encode_deep(coast.with_fire([samples.report(0, "fire", "Hilltop", "5", "a caller")]))
     (value, hilltop) = (`"value":"5"`, `{"name":"Hilltop","places":[]}`)
     mistakes: List<(Text, Text, Text, Text)> = [
       (value, `"value":"5 "`, "reports[0].value", "U+0020"),
@@ -127,7 +125,7 @@ fn saved_and_fetched(trainer: TestClient, script_json: Str) -> Text {
 }
 
 fn sourced_json() -> Text {
-  json.encode_deep(source_cases.script(source_cases.coast_and_hilltop())) catch _ {
+  json.encode_deep(coast.with_sources(source_cases.coast_and_hilltop())) catch _ {
     panic("the sample is shallow")
   }
 }
@@ -281,7 +279,7 @@ test "a warning that arrives during an ordinary line is signalled, and comes nex
       samples.report(0, "shaking", "Hilltop", "5"),
       samples.report(1, "tsunami", "Gull Bay", "A"),
     ]
-    rehearsal = assign(ann, "ann", json.encode_deep(cases.script(reports)))
+    rehearsal = assign(ann, "ann", json.encode_deep(coast.plain(reports)))
     for (pause, is_waiting) in [(0ms, false), (500ms, false), (600ms, true)] {
       wait(pause)
       cue = ann.post("{rehearsal}/next", "")

@@ -1,24 +1,11 @@
-// The owner's own rehearsals with scales, on the same coast and Hilltop.
+// The owner's own rehearsals with scales.
 import json
-import ./cases { bulletin }
+import ./coast
+import ./turn_cases { bulletin }
 import ./drill { Drill, NewReport, Script }
 import ./prompter
 import ./samples { report }
-import ./template { TemplateText }
 import ./transcript { Transcript, Verdict }
-
-pub fn script(reports: [NewReport], repeat_seconds: u8 = 60) -> Script {
-  var written = cases.script(reports, repeat_seconds)
-  for edit topic in written.topics {
-    topic.withdrawal = TemplateText("{topic.name} no \{previous} in \{places}.")
-  }
-
-  written.topics[0].scale = ["1", "3", "6", "10"]
-  written.topics[0].raised = `tsunami up to {value} from {previous} in {places}.`
-  written.topics[0].lowered = `tsunami down to {value} from {previous} in {places}.`
-  written.topics[1].scale = ["1", "2", "3", "4", "5", "6", "7"]
-  written
-}
 
 // Asks for `count` lines from `start` on, and confirms each 1.1 seconds after it's offered.
 fn read_from(edit transcript: Transcript, drill: Drill, start: Duration, count: Int) -> List<Text> {
@@ -43,8 +30,8 @@ test "the worst shaking is read first, but only if the topic has a scale" {
 
   (worst, middling, mild) =
     ("shaking 6 in Gull Bay and Hilltop.", "shaking 4 in Cape Wren.", "shaking 2 in Portsea.")
-  expect bulletin(script(reports), 3, :confirmed) == [worst, middling, mild]
-  expect bulletin(cases.script(reports), 3, :confirmed) == [mild, worst, middling]
+  expect bulletin(coast.with_scales(reports), 3, :confirmed) == [worst, middling, mild]
+  expect bulletin(coast.plain(reports), 3, :confirmed) == [mild, worst, middling]
 }
 
 test "graver news doesn't pass a town that has been mentioned less" {
@@ -55,7 +42,7 @@ test "graver news doesn't pass a town that has been mentioned less" {
     report(0, "shaking", "Gull Bay", "5"),
   ]
 
-  expect bulletin(script(reports), 4, :confirmed) == [
+  expect bulletin(coast.with_scales(reports), 4, :confirmed) == [
     "tsunami 1 in Portsea.",
     "shaking 5 in Gull Bay.",
     "shaking 2 in Hilltop.",
@@ -64,7 +51,7 @@ test "graver news doesn't pass a town that has been mentioned less" {
 }
 
 test "rises and first warnings go by their figures, and falls and withdrawals come last" {
-  drill = Drill(script([
+  drill = Drill(coast.with_scales([
     report(0, "tsunami", "Portsea", "1"),
     report(0, "tsunami", "Gull Bay", "3"),
     report(0, "tsunami", "Cape Wren", "6"),
@@ -100,7 +87,7 @@ test "a town that has had its turn passes one that's waiting only at a new high"
     report(3, "tsunami", "Portsea", "6"),
   ]
 
-  expect bulletin(script(reports), 5, :interrupted) == [
+  expect bulletin(coast.with_scales(reports), 5, :interrupted) == [
     "tsunami 3 in Portsea. (superseded)",
     "tsunami 6 in Portsea. (superseded)",
     "tsunami 10 in Portsea. (superseded)",
@@ -111,7 +98,7 @@ test "a town that has had its turn passes one that's waiting only at a new high"
 
 test "the graver of two reminders that are due goes first" {
   reports = [report(0, "tsunami", "Portsea", "1"), report(1, "tsunami", "Gull Bay", "6")]
-  drill = Drill(script(reports, repeat_seconds: 3))
+  drill = Drill(coast.with_scales(reports, repeat_seconds: 3))
   var transcript = Transcript()
   expect read_from(edit transcript, drill, 0s, 2)
     == ["tsunami 1 in Portsea.", "tsunami 6 in Gull Bay."]
@@ -130,7 +117,7 @@ test "a steady town is still at its new high after a neighbour has overtaken its
     report(1, "shaking", "Portsea", "4"),
   ]
 
-  expect bulletin(script(reports), 4, :interrupted) == [
+  expect bulletin(coast.with_scales(reports), 4, :interrupted) == [
     "shaking 5 in Portsea and Gull Bay. (superseded)",
     "shaking 5 in Gull Bay.",
     "shaking 4 in Portsea.",
@@ -149,7 +136,7 @@ fn rising_in_portsea() -> List<NewReport> {
 }
 
 test "a warning at a new high doesn't wait for an ordinary line, but a fall does" {
-  expect bulletin(script(rising_in_portsea()), 5, :confirmed) == [
+  expect bulletin(coast.with_scales(rising_in_portsea()), 5, :confirmed) == [
     "tsunami 1 in Portsea. (superseded)",
     "tsunami up to 3 from 1 in Portsea. (superseded)",
     "tsunami up to 6 from 3 in Portsea. (superseded)",
@@ -159,7 +146,7 @@ test "a warning at a new high doesn't wait for an ordinary line, but a fall does
 }
 
 test "a new high is signalled, however many turns the town has just had" {
-  drill = Drill(script(rising_in_portsea() + [report(4, "tsunami", "Portsea", "10")]))
+  drill = Drill(coast.with_scales(rising_in_portsea() + [report(4, "tsunami", "Portsea", "10")]))
   var transcript = Transcript()
   _ = read_from(edit transcript, drill, 0s, 3)
   for (now, is_waiting) in [(3_300ms, false), (3_999ms, false), (4_200ms, true)] {
@@ -179,6 +166,6 @@ test "a rise to a figure that the town has had before waits like any other chang
     report(2, "tsunami", "Portsea", "6"),
   ]
 
-  expect bulletin(script(reports), 4, :confirmed)[2..]
+  expect bulletin(coast.with_scales(reports), 4, :confirmed)[2..]
     == ["shaking 5 in Hilltop.", "tsunami up to 6 from 3 in Portsea."]
 }

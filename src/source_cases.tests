@@ -1,33 +1,13 @@
-// Rehearsals with sources, the owner's own among them, on the same coast and Hilltop.
+// Rehearsals with sources, the owner's own among them.
 import ./board
-import ./cases { bulletin }
+import ./coast { says_source }
+import ./turn_cases { bulletin }
 import ./drill { Drill, NewReport, Script }
 import ./input { Phrase }
 import ./prompter
 import ./samples { report }
-import ./template { TemplateText }
-import ./topic { NewUrgency }
+import ./topic { NewTopic }
 import ./transcript { Transcript }
-
-pub fn script(reports: [NewReport], repeat_seconds: u8 = 60) -> Script {
-  var written = cases.script(reports)
-  for edit topic in written.topics {
-    (name, ending) = (topic.name, `in {places}, says {source}.`)
-    topic.news = TemplateText("{name} \{value} {ending}")
-    topic.correction = TemplateText("{name} \{value} not \{previous} {ending}")
-    topic.withdrawal = TemplateText("{name} no \{previous} {ending}")
-  }
-
-  edit tsunami = written.topics[0]
-  tsunami.urgent = NewUrgency {
-    repeat_seconds,
-    reminder: `Again tsunami {value} in {places}, says {source}.`,
-  }
-
-  tsunami.scale = ["1", "3", "6", "10"]
-  tsunami.raised = `tsunami up to {value} from {previous} in {places}, says {source}.`
-  written
-}
 
 // Asks for a line at each of these seconds, and confirms it a second later.
 fn read_at(edit transcript: Transcript, drill: Drill, seconds: [Int]) -> List<Text> {
@@ -67,7 +47,7 @@ test "a correction names whoever gave the new figure, and a withdrawal whoever w
     report(4, "shaking", "Hilltop", none, "the council"),
   ]
 
-  expect lines_at(script(reports), [0, 2, 4]) == [
+  expect lines_at(coast.with_sources(reports), [0, 2, 4]) == [
     "shaking 3 in Hilltop, says a caller.",
     "shaking 4 not 3 in Hilltop, says the Survey.",
     "shaking no 4 in Hilltop, says the council.",
@@ -80,7 +60,7 @@ test "a rise names its source" {
     report(2, "tsunami", "Portsea", "6", "the Survey"),
   ]
 
-  expect lines_at(script(reports), [0, 2]) == [
+  expect lines_at(coast.with_sources(reports), [0, 2]) == [
     "tsunami 1 in Portsea, says the harbour.",
     "tsunami up to 6 from 1 in Portsea, says the Survey.",
   ]
@@ -94,7 +74,7 @@ fn repeated_in_portsea() -> List<NewReport> {
 }
 
 test "a figure that another source repeats is no change, but its reminder names that source" {
-  drill = Drill(script(repeated_in_portsea(), repeat_seconds: 3))
+  drill = Drill(coast.with_sources(repeated_in_portsea(), repeat_seconds: 3))
   var transcript = Transcript()
   expect read_at(edit transcript, drill, [0]) == ["tsunami 3 in Portsea, says the harbour."]
   expect transcript.cue(drill, 2_500ms).prompt is :nothing
@@ -103,7 +83,7 @@ test "a figure that another source repeats is no change, but its reminder names 
 }
 
 test "an open line keeps its source, and the next try at it names the latest" {
-  drill = Drill(script(repeated_in_portsea()))
+  drill = Drill(coast.with_sources(repeated_in_portsea()))
   var transcript = Transcript()
   for now in [0s, 3s] {
     :read(sentence) = transcript.cue(drill, now).prompt else panic("it isn't superseded")
@@ -123,17 +103,14 @@ test "the later of two reports at one time is the source, and is read exactly as
     report(0, "shaking", "Hilltop", "4", `Station {value}`),
   ]
 
-  expect bulletin(script(reports), 2, :confirmed)
+  expect bulletin(coast.with_sources(reports), 2, :confirmed)
     == [`shaking 4 in Hilltop, says Station {value}.`, "nothing"]
 }
 
 test "a topic whose templates name no source reads the same with or without any" {
   unsourced = coast_and_hilltop().map(it => NewReport { ..it, source: none })
-  var written = script(each(coast_and_hilltop(), unsourced))
-  edit shaking = written.topics[1]
-  shaking.news = `shaking {value} in {places}.`
-  shaking.correction = `shaking {value} not {previous} in {places}.`
-  shaking.withdrawal = `shaking no {previous} in {places}.`
+  topics = [coast.scaled_tsunami(ending: says_source), coast.new_topic("shaking")]
+  written = coast.script(topics, each(coast_and_hilltop(), unsourced))
   expect lines_at(written, [0, 1]) == ["shaking 5 in the coast.", "shaking 3 in Hilltop."]
 }
 
@@ -146,7 +123,7 @@ test "areas share a line, by name or under a region, only if its source is their
     report(3, "shaking", "Hilltop", none, "The council"),
   ]
 
-  expect lines_at(script(reports), [0, 1, 3, 4]) == [
+  expect lines_at(coast.with_sources(reports), [0, 1, 3, 4]) == [
     "shaking 5 in Portsea, Cape Wren and Hilltop, says the Survey.",
     "shaking 5 in Gull Bay, says a caller.",
     "shaking no 5 in the coast, says the council.",
@@ -162,7 +139,8 @@ test "a region's news takes in a town that has heard it only if the source is th
     report(1, "shaking", "Cape Wren", "5", "the Survey"),
   ]
 
-  expect lines_at(script(reports), [0, 1])[1] == "shaking 5 in {names}, says the Survey."
+  expect lines_at(coast.with_sources(reports), [0, 1])[1]
+    == "shaking 5 in {names}, says the Survey."
 }
 
 test "sources split only the lines whose own template names one" {
@@ -171,9 +149,9 @@ test "sources split only the lines whose own template names one" {
     report(0, "tsunami", "Portsea", "3", "the Survey"),
   ]
 
-  var written = script(reports, repeat_seconds: 3)
-  written.topics[0].news = `tsunami {value} in {places}.`
-  expect lines_at(written, [0, 4, 5]) == [
+  sourced = coast.scaled_tsunami(repeat_seconds: 3, ending: says_source)
+  tsunami = NewTopic { ..sourced, news: `tsunami {value} in {places}.` }
+  expect lines_at(coast.script([tsunami], reports), [0, 4, 5]) == [
     "tsunami 3 in the coast.",
     "Again tsunami 3 in Gull Bay and Cape Wren, says the harbour.",
     "Again tsunami 3 in Portsea, says the Survey.",
@@ -181,7 +159,9 @@ test "sources split only the lines whose own template names one" {
 }
 
 test "a region's open line stays as it is when one of its towns gets another source" {
-  drill = Drill(script(coast_and_hilltop() + [report(1, "shaking", "Portsea", "5", "a caller")]))
+  drill = Drill(
+    coast.with_sources(coast_and_hilltop() + [report(1, "shaking", "Portsea", "5", "a caller")])
+  )
   var transcript = Transcript()
   _ = transcript.cue(drill, 0s)
   expect read_at(edit transcript, drill, [1, 2])

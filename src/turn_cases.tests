@@ -1,35 +1,10 @@
-// The owner's own rehearsals, on a coast of three towns and Hilltop.
+// The owner's own rehearsals of who takes a turn, with steady areas and warnings that keep
+// changing.
+import ./coast
 import ./drill { Drill, NewReport, Script }
 import ./input { Phrase }
-import ./places { NewPlace }
 import ./samples { report }
-import ./template { TemplateText }
-import ./topic { NewTopic, NewUrgency }
 import ./transcript { Transcript, Verdict }
-
-fn new_topic(name: Phrase, urgent: NewUrgency?) -> NewTopic {
-  NewTopic {
-    name,
-    news: TemplateText("{name} \{value} in \{places}."),
-    correction: TemplateText("{name} \{value} not \{previous} in \{places}."),
-    withdrawal: TemplateText("No {name} \{previous} in \{places}."),
-    urgent,
-  }
-}
-
-pub fn script(reports: [NewReport], repeat_seconds: u8 = 60) -> Script {
-  towns: List<Phrase> = ["Portsea", "Gull Bay", "Cape Wren"]
-  urgency = NewUrgency { repeat_seconds, reminder: `Again tsunami {value} in {places}.` }
-  Script {
-    title: "Cases",
-    places: [
-      NewPlace { name: "the coast", places: towns.map(name => NewPlace { name }) },
-      NewPlace { name: "Hilltop" },
-    ],
-    topics: [new_topic("tsunami", urgency), new_topic("shaking", none)],
-    reports,
-  }
-}
 
 // A tsunami report for the place at every second from 0 to 14.
 fn every_second(place: Str, figure: fn(Int) -> Int) -> List<NewReport> {
@@ -77,7 +52,7 @@ test "a town hears its warning though two others keep taking its figure and leav
   reports = [report(0, "tsunami", "Gull Bay", "5")]
     + every_second("Portsea", second => 5 + second % 2)
     + every_second("Hilltop", second => 6 - second % 2)
-  expect bulletin(script(reports), 2, :interrupted)
+  expect bulletin(coast.plain(reports), 2, :interrupted)
     == ["tsunami 5 in Portsea and Gull Bay. (superseded)", "tsunami 5 in Gull Bay."]
 }
 
@@ -88,7 +63,7 @@ test "two towns keep their place when a report about a third overtakes their lin
     report(1, "shaking", "Portsea", "6"),
   ]
 
-  expect bulletin(script(reports), 5, :interrupted) == [
+  expect bulletin(coast.plain(reports), 5, :interrupted) == [
     "shaking 5 in the coast. (superseded)",
     "shaking 5 in Gull Bay and Cape Wren.",
     "shaking 4 in Hilltop.",
@@ -106,7 +81,7 @@ test "a steady town is grouped with the rest, but not under a region with one th
     report(1, "shaking", "the coast", "5"),
   ]
 
-  expect bulletin(script(reports), 2, :interrupted) == [
+  expect bulletin(coast.plain(reports), 2, :interrupted) == [
     "shaking 5 in Gull Bay, Cape Wren and Hilltop. (superseded)",
     "shaking 5 in Gull Bay and Cape Wren.",
   ]
@@ -120,7 +95,7 @@ test "a town is still steady if its region's report is overridden at the same in
     report(1, "shaking", "Gull Bay", "5"),
   ]
 
-  expect bulletin(script(reports), 4, :interrupted) == [
+  expect bulletin(coast.plain(reports), 4, :interrupted) == [
     "shaking 5 in the coast. (superseded)",
     "shaking 5 in Gull Bay.",
     "shaking 4 in Hilltop.",
@@ -132,7 +107,7 @@ fn changing_in_portsea() -> List<NewReport> { every_second("Portsea", second => 
 
 fn warning_beside_a_changing_one() -> Script {
   steady = [report(0, "tsunami", "Gull Bay", "A"), report(0, "shaking", "Hilltop", "5")]
-  script(steady + changing_in_portsea(), repeat_seconds: 3)
+  coast.plain(steady + changing_in_portsea(), repeat_seconds: 3)
 }
 
 test "a warning that keeps changing lets news and another's repeat through" {
@@ -154,7 +129,7 @@ test "a first warning goes first however often it's broken off" {
 }
 
 test "a change doesn't wait if no ordinary line is owed" {
-  expect bulletin(script(changing_in_portsea(), repeat_seconds: 3), 4, :confirmed) == [
+  expect bulletin(coast.plain(changing_in_portsea(), repeat_seconds: 3), 4, :confirmed) == [
     "tsunami 0 in Portsea. (superseded)",
     "tsunami 1 not 0 in Portsea. (superseded)",
     "tsunami 2 not 1 in Portsea. (superseded)",
@@ -170,7 +145,7 @@ test "a first warning that's never finished doesn't bury another town's change" 
     report(4, "tsunami", "Gull Bay", "C"),
   ]
 
-  expect bulletin(script(reports + changing_in_portsea()), 7, :interrupted) == [
+  expect bulletin(coast.plain(reports + changing_in_portsea()), 7, :interrupted) == [
     "tsunami A in Gull Bay.",
     "tsunami 1 in Portsea. (superseded)",
     "tsunami B not A in Gull Bay.",
@@ -191,18 +166,18 @@ test "a change that has to wait still shares another town's line" {
     report(3, "tsunami", "Gull Bay", none),
   ]
 
-  expect bulletin(script(reports), 5, :confirmed) == [
+  expect bulletin(coast.plain(reports), 5, :confirmed) == [
     "tsunami A in Portsea. (superseded)",
     "tsunami B not A in Portsea.",
     "tsunami B in Gull Bay. (superseded)",
-    "No tsunami B in Portsea and Gull Bay.",
+    "tsunami no B in Portsea and Gull Bay.",
     "shaking 5 in Hilltop.",
   ]
 }
 
 test "a change is signalled once no ordinary line is left for it to wait for" {
   reports = [report(0, "shaking", "Hilltop", "5"), report(3, "shaking", "Hilltop", none)]
-  expect bulletin(script(reports + changing_in_portsea()), 3, :confirmed) == [
+  expect bulletin(coast.plain(reports + changing_in_portsea()), 3, :confirmed) == [
     "tsunami 0 in Portsea. (superseded)",
     "tsunami 1 not 0 in Portsea. (superseded)",
     "shaking 5 in Hilltop. (superseded) (urgent waiting)",
