@@ -1,18 +1,18 @@
 // The owner's own rehearsals in which a warning could be delayed.
+import ./announcer { Announcer, bulletin }
 import ./board
 import ./coast
-import ./turn_cases { bulletin, go_on }
 import ./drill { Drill, NewReport, Script }
 import ./input { Phrase }
 import ./places { NewPlace }
 import ./samples { report }
 import ./topic { NewTopic, NewUrgency }
-import ./transcript { Transcript }
 
-fn first_wait(drill: Drill, transcript: Transcript, topic: Str, area: Str) -> Duration {
+fn first_wait(reader: Announcer, topic: Str, area: Str) -> Duration {
+  drill = reader.drill
   row = drill.topics.find_where(it => it.name == topic) else panic("no such topic")
   column = drill.places.area_names.find_where(name => name == area) else panic("no such area")
-  board.at(drill, transcript.lines, 1m)[row][column].waits.first
+  board.at(drill, reader.transcript.lines, 1m)[row][column].waits.first
 }
 
 test "a report that confirms a warning leaves it its place" {
@@ -24,10 +24,10 @@ test "a report that confirms a warning leaves it its place" {
     report(1, "fire", "Portsea", "B", "the Survey"),
   ]))
 
-  var transcript = Transcript()
-  expect go_on(edit transcript, drill, 0s, 4, :interrupted)
+  var reader = Announcer { drill, if_superseded: :interrupted }
+  expect reader.read_from(0s, 4)
     == ["fire A in Hilltop.", "fire B in Portsea.", "fire C in Gull Bay.", "fire D in Cape Wren."]
-  expect first_wait(drill, transcript, "fire", "Portsea") == 2_200ms
+  expect first_wait(reader, "fire", "Portsea") == 2_200ms
 }
 
 test "a tie goes by the report that won at the instant of the change" {
@@ -57,9 +57,9 @@ test "a confirmed warning keeps its place among reminders, which name the latest
   }
 
   drill = Drill(coast.script([NewTopic { ..coast.new_topic("fire"), urgent }], reports))
-  var transcript = Transcript()
-  expect go_on(edit transcript, drill, 0s, 1, :interrupted) == ["fire A in Portsea and Hilltop."]
-  expect go_on(edit transcript, drill, 62s, 2, :interrupted)
+  var reader = Announcer { drill, if_superseded: :interrupted }
+  expect reader.read_from(0s, 1) == ["fire A in Portsea and Hilltop."]
+  expect reader.read_from(62s, 2)
     == ["Again fire A in Hilltop, says the Survey.", "Again fire A in Portsea, says a caller."]
 }
 
@@ -76,24 +76,24 @@ fn falling_in_turn(topic: Str, more: [NewReport] = []) -> Script {
 
 test "a town that has lost two tries to its neighbours gets a line of its own" {
   drill = Drill(falling_in_turn("tsunami"))
-  var transcript = Transcript()
-  expect go_on(edit transcript, drill, 0s, 4, :interrupted) == [
+  var reader = Announcer { drill, if_superseded: :interrupted }
+  expect reader.read_from(0s, 4) == [
     "tsunami 6 in the coast. (superseded)",
     "tsunami 6 in Gull Bay, Town 2, Town 3 and Town 4. (superseded)",
     "tsunami 6 in Gull Bay.",
     "tsunami 6 in Town 4, Town 5, Town 6 and Town 7. (superseded)",
   ]
 
-  expect first_wait(drill, transcript, "tsunami", "Gull Bay") == 3_300ms
+  expect first_wait(reader, "tsunami", "Gull Bay") == 3_300ms
 }
 
 test "it keeps that line past another topic's turn, and past a try that took no turn" {
   drill = Drill(falling_in_turn("shaking", [report(2, "fire", "Hilltop", "A")]))
-  var transcript = Transcript()
-  expect go_on(edit transcript, drill, 0s, 3, :interrupted)[2] == "fire A in Hilltop."
-  _ = transcript.cue(drill, 3_300ms)
-  transcript.settle(4, :interrupted, 3_400ms)
-  expect go_on(edit transcript, drill, 3_400ms, 1, :interrupted) == ["shaking 6 in Gull Bay."]
+  var reader = Announcer { drill, if_superseded: :interrupted }
+  expect reader.read_from(0s, 3)[2] == "fire A in Hilltop."
+  _ = reader.transcript.cue(drill, 3_300ms)
+  reader.transcript.settle(4, :interrupted, 3_400ms)
+  expect reader.read_from(3_400ms, 1) == ["shaking 6 in Gull Bay."]
 }
 
 test "a graver line that nobody heard doesn't hold back the worst warning" {
@@ -120,9 +120,10 @@ test "nor does it make a rise wait for ordinary news" {
     report(2, "tsunami", "Portsea", "6"),
   ]))
 
-  var transcript = Transcript()
-  expect go_on(edit transcript, drill, 0s, 1, :confirmed) == ["tsunami 1 in Portsea. (superseded)"]
-  expect go_on(edit transcript, drill, 1_100ms, 3, :interrupted) == [
+  var reader = Announcer { drill, if_superseded: :confirmed }
+  expect reader.read_from(0s, 1) == ["tsunami 1 in Portsea. (superseded)"]
+  reader.if_superseded = :interrupted
+  expect reader.read_from(1_100ms, 3) == [
     "tsunami up to 10 from 1 in Portsea. (superseded)",
     "tsunami up to 6 from 1 in Portsea.",
     "shaking 5 in Hilltop.",
@@ -157,10 +158,10 @@ fn after_all_clears(more: [NewReport], count: Int) -> List<Text> {
     )
   )
 
-  var transcript = Transcript()
-  expect go_on(edit transcript, drill, 0s, 3, :interrupted)
+  var reader = Announcer { drill, if_superseded: :interrupted }
+  expect reader.read_from(0s, 3)
     == ["fire A in Gull Bay.", "fire B in Cape Wren.", "fire C in Hilltop."]
-  go_on(edit transcript, drill, 4s, count, :interrupted)
+  reader.read_from(4s, count)
 }
 
 test "a first warning doesn't wait behind all-clears on another topic" {
@@ -210,10 +211,10 @@ fn after_a_fall(more: [NewReport]) -> List<Text> {
   ]
 
   drill = Drill(coast.with_fire(reports + more))
-  var transcript = Transcript()
-  _ = go_on(edit transcript, drill, 0s, 2, :interrupted)
-  _ = go_on(edit transcript, drill, 3s, 1, :interrupted)
-  go_on(edit transcript, drill, 6s, 2, :interrupted)
+  var reader = Announcer { drill, if_superseded: :interrupted }
+  _ = reader.read_from(0s, 2)
+  _ = reader.read_from(3s, 1)
+  reader.read_from(6s, 2)
 }
 
 test "a fall gives way to a first warning on any topic, and then to a rise on its own" {

@@ -1,24 +1,11 @@
 // The owner's own rehearsals with scales.
 import json
+import ./announcer { Announcer, bulletin }
 import ./coast
-import ./turn_cases { bulletin }
 import ./drill { Drill, NewReport, Script }
 import ./prompter
 import ./samples { report }
 import ./transcript { Transcript, Verdict }
-
-// Asks for `count` lines from `start` on, and confirms each 1.1 seconds after it's offered.
-fn read_from(edit transcript: Transcript, drill: Drill, start: Duration, count: Int) -> List<Text> {
-  var said = List<Text>()
-  for index in 0..count {
-    now = start + index * 1_100ms
-    :read(sentence) = transcript.cue(drill, now).prompt else panic("a line is owed")
-    said.push(sentence.words(drill))
-    transcript.settle(transcript.lines.size, :confirmed, now + 1_100ms)
-  }
-
-  said
-}
 
 test "the worst shaking is read first, but only if the topic has a scale" {
   reports = [
@@ -61,8 +48,8 @@ test "rises and first warnings go by their figures, and falls and withdrawals co
     report(4, "tsunami", "Gull Bay", "10"),
   ]))
 
-  var transcript = Transcript()
-  said = read_from(edit transcript, drill, 0s, 3) + read_from(edit transcript, drill, 4_100ms, 4)
+  var reader = Announcer { drill }
+  said = reader.read_from(0s, 3) + reader.read_from(4_100ms, 4)
   expect said == [
     "tsunami 6 in Cape Wren.",
     "tsunami 3 in Gull Bay.",
@@ -73,7 +60,7 @@ test "rises and first warnings go by their figures, and falls and withdrawals co
     "tsunami no 1 in Portsea.",
   ]
 
-  views = List.filled_by(7, i => prompter.view_line(drill, i + 1, transcript.lines[i]))
+  views = List.filled_by(7, i => prompter.view_line(drill, i + 1, reader.transcript.lines[i]))
   expect views.filter_map(view => view.text) == said
   expect json.encode(views[each(3, 5)]).contains(`"kind":"correction"`)
 }
@@ -99,14 +86,12 @@ test "a town that has had its turn passes one that's waiting only at a new high"
 test "the graver of two reminders that are due goes first" {
   reports = [report(0, "tsunami", "Portsea", "1"), report(1, "tsunami", "Gull Bay", "6")]
   drill = Drill(coast.with_scales(reports, repeat_seconds: 3))
-  var transcript = Transcript()
-  expect read_from(edit transcript, drill, 0s, 2)
-    == ["tsunami 1 in Portsea.", "tsunami 6 in Gull Bay."]
+  var reader = Announcer { drill }
+  expect reader.read_from(0s, 2) == ["tsunami 1 in Portsea.", "tsunami 6 in Gull Bay."]
 
-  var early = copy transcript
-  expect read_from(edit early, drill, 5s, 1) == ["Again tsunami 1 in Portsea."]
-  expect read_from(edit transcript, drill, 6s, 2)
-    == ["Again tsunami 6 in Gull Bay.", "Again tsunami 1 in Portsea."]
+  var early = copy reader
+  expect early.read_from(5s, 1) == ["Again tsunami 1 in Portsea."]
+  expect reader.read_from(6s, 2) == ["Again tsunami 6 in Gull Bay.", "Again tsunami 1 in Portsea."]
 }
 
 test "a steady town is still at its new high after a neighbour has overtaken its line" {
@@ -147,15 +132,15 @@ test "a warning at a new high doesn't wait for an ordinary line, but a fall does
 
 test "a new high is signalled, however many turns the town has just had" {
   drill = Drill(coast.with_scales(rising_in_portsea() + [report(4, "tsunami", "Portsea", "10")]))
-  var transcript = Transcript()
-  _ = read_from(edit transcript, drill, 0s, 3)
+  var reader = Announcer { drill }
+  _ = reader.read_from(0s, 3)
   for (now, is_waiting) in [(3_300ms, false), (3_999ms, false), (4_200ms, true)] {
-    expect transcript.cue(drill, now).is_urgent_waiting == is_waiting
+    expect reader.transcript.cue(drill, now).is_urgent_waiting == is_waiting
   }
 
-  expect transcript.lines[3].sentence.words(drill) == "shaking 5 in Hilltop."
-  transcript.settle(4, each(Verdict.confirmed, Verdict.interrupted), 4_400ms)
-  expect read_from(edit transcript, drill, 4_400ms, 1) == ["tsunami up to 10 from 6 in Portsea."]
+  expect reader.transcript.lines[3].sentence.words(drill) == "shaking 5 in Hilltop."
+  reader.transcript.settle(4, each(Verdict.confirmed, Verdict.interrupted), 4_400ms)
+  expect reader.read_from(4_400ms, 1) == ["tsunami up to 10 from 6 in Portsea."]
 }
 
 test "a rise to a figure that the town has had before waits like any other change" {

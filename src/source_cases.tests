@@ -1,32 +1,19 @@
 // Rehearsals with sources, the owner's own among them.
+import ./announcer { Announcer, bulletin }
 import ./board
 import ./coast { says_source }
-import ./turn_cases { bulletin }
 import ./drill { Drill, NewReport, Script }
 import ./input { Phrase }
 import ./prompter
 import ./samples { report }
 import ./topic { NewTopic }
-import ./transcript { Transcript }
-
-// Asks for a line at each of these seconds, and confirms it a second later.
-fn read_at(edit transcript: Transcript, drill: Drill, seconds: [Int]) -> List<Text> {
-  var said = List<Text>()
-  for second in seconds {
-    :read(sentence) = transcript.cue(drill, second * 1s).prompt else panic("a line is owed")
-    said.push(sentence.words(drill))
-    transcript.settle(transcript.lines.size, :confirmed, (second + 1) * 1s)
-  }
-
-  said
-}
 
 // The lines that are read at these seconds, which the transcript has to have too.
 fn lines_at(written: Script, seconds: [Int]) -> List<Text> {
   drill = Drill(written)
-  var transcript = Transcript()
-  said = read_at(edit transcript, drill, seconds)
-  for index, line in transcript.lines {
+  var reader = Announcer { drill, line_length: 1s }
+  said = reader.read_at(seconds.map(second => second * 1s))
+  for index, line in reader.transcript.lines {
     expect prompter.view_line(drill, index + 1, line).text == said[index]
   }
 
@@ -75,25 +62,25 @@ fn repeated_in_portsea() -> List<NewReport> {
 
 test "a figure that another source repeats is no change, but its reminder names that source" {
   drill = Drill(coast.with_sources(repeated_in_portsea(), repeat_seconds: 3))
-  var transcript = Transcript()
-  expect read_at(edit transcript, drill, [0]) == ["tsunami 3 in Portsea, says the harbour."]
-  expect transcript.cue(drill, 2_500ms).prompt is :nothing
-  expect read_at(edit transcript, drill, [4]) == ["Again tsunami 3 in Portsea, says the Survey."]
-  expect board.at(drill, transcript.lines, 5s)[0][0].waits.total == 1s
+  var reader = Announcer { drill, line_length: 1s }
+  expect reader.read_at([0s]) == ["tsunami 3 in Portsea, says the harbour."]
+  expect reader.transcript.cue(drill, 2_500ms).prompt is :nothing
+  expect reader.read_at([4s]) == ["Again tsunami 3 in Portsea, says the Survey."]
+  expect board.at(drill, reader.transcript.lines, 5s)[0][0].waits.total == 1s
 }
 
 test "an open line keeps its source, and the next try at it names the latest" {
   drill = Drill(coast.with_sources(repeated_in_portsea()))
-  var transcript = Transcript()
+  var reader = Announcer { drill, line_length: 1s }
   for now in [0s, 3s] {
-    :read(sentence) = transcript.cue(drill, now).prompt else panic("it isn't superseded")
+    :read(sentence) = reader.transcript.cue(drill, now).prompt else panic("it isn't superseded")
     expect sentence.words(drill) == "tsunami 3 in Portsea, says the harbour."
   }
 
-  transcript.settle(1, :interrupted, 3s)
-  expect not transcript.lines[0].took_turn(drill)
-  expect read_at(edit transcript, drill, [3]) == ["tsunami 3 in Portsea, says the Survey."]
-  expect prompter.view_line(drill, 1, transcript.lines[0]).text
+  reader.transcript.settle(1, :interrupted, 3s)
+  expect not reader.transcript.lines[0].took_turn(drill)
+  expect reader.read_at([3s]) == ["tsunami 3 in Portsea, says the Survey."]
+  expect prompter.view_line(drill, 1, reader.transcript.lines[0]).text
     == "tsunami 3 in Portsea, says the harbour."
 }
 
@@ -162,9 +149,9 @@ test "a region's open line stays as it is when one of its towns gets another sou
   drill = Drill(
     coast.with_sources(coast_and_hilltop() + [report(1, "shaking", "Portsea", "5", "a caller")])
   )
-  var transcript = Transcript()
-  _ = transcript.cue(drill, 0s)
-  expect read_at(edit transcript, drill, [1, 2])
+  var reader = Announcer { drill, line_length: 1s }
+  _ = reader.transcript.cue(drill, 0s)
+  expect reader.read_at([1s, 2s])
     == ["shaking 5 in the coast, says the Survey.", "shaking 3 in Hilltop, says a caller."]
-  expect transcript.cue(drill, 3s).prompt is :nothing
+  expect reader.transcript.cue(drill, 3s).prompt is :nothing
 }

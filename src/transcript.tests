@@ -1,6 +1,7 @@
+import ./announcer { heard_within }
 import ./drill { NewReport }
 import ./input { Phrase }
-import ./samples { report }
+import ./samples { drill_with, report }
 
 fn Transcript.prompt(edit self, drill: Drill, now: Duration) -> Text {
   match @cue(drill, now).prompt {
@@ -11,7 +12,7 @@ fn Transcript.prompt(edit self, drill: Drill, now: Duration) -> Text {
 }
 
 fn revised_drill() -> Drill {
-  samples.drill_with([report(0, "shaking", "the coast", "5"), report(10, "shaking", "Port", "6")])
+  drill_with([report(0, "shaking", "the coast", "5"), report(10, "shaking", "Port", "6")])
 }
 
 test "an open line is offered again only while it's true" {
@@ -47,27 +48,6 @@ test "a superseded line that was interrupted needs no correction" {
   expect transcript.prompt(drill, 17s) == "Intensity 6 in Port."
 }
 
-// What listeners hear in the first `seconds`, if each line takes five, and the announcer breaks off
-// any that's superseded.
-fn heard_when_breaking_off(seconds: Int, reports: [NewReport]) -> List<Text> {
-  drill = samples.drill_with(reports)
-  var transcript = Transcript(), heard = List<Text>()
-  for second in 0..seconds by 5 {
-    now = Duration.from_seconds(second)
-    :read(sentence) = transcript.cue(drill, now).prompt else continue
-    verdict: Verdict = if transcript.cue(drill, now + 5s).prompt is :superseded {
-      :interrupted
-    } else {
-      heard.push("{second} {sentence.words(drill)}")
-      :confirmed
-    }
-
-    transcript.settle(transcript.lines.size, verdict, now + 5s)
-  }
-
-  heard
-}
-
 // A new figure for Port every four seconds, from `start` on.
 fn changing_in_port(topic: Str, start: Int) -> List<NewReport> {
   List.filled_by(30, i => report(u16(start + 4 * i), topic, "Port", Phrase("{i}")))
@@ -75,7 +55,7 @@ fn changing_in_port(topic: Str, start: Int) -> List<NewReport> {
 
 test "a warning that's superseded at every try doesn't keep another area from being warned" {
   reports = changing_in_port("tsunami", 0) + [report(1, "tsunami", "Bay", "3 m")]
-  expect heard_when_breaking_off(30, reports) == ["5 Leave Bay: waves of 3 m."]
+  expect heard_within(30, drill_with(reports), :interrupted) == ["5 Leave Bay: waves of 3 m."]
 }
 
 test "a correction that's superseded at every try doesn't shut out news or a reminder" {
@@ -85,7 +65,7 @@ test "a correction that's superseded at every try doesn't shut out news or a rem
     report(16, "shaking", "Hill", "4"),
   ]
 
-  expect heard_when_breaking_off(60, reports) == [
+  expect heard_within(60, drill_with(reports), :interrupted) == [
     "0 Leave Bay: waves of 3 m.",
     "5 Intensity weak in Port.",
     "20 Intensity 4 in Hill.",
@@ -96,12 +76,12 @@ test "a correction that's superseded at every try doesn't shut out news or a rem
 test "first news that's superseded at every try doesn't shut out an area that's been mentioned" {
   reports = changing_in_port("shaking", 0)
     + [report(0, "tsunami", "Bay", "3 m"), report(1, "shaking", "Bay", "weak")]
-  expect heard_when_breaking_off(30, reports)
+  expect heard_within(30, drill_with(reports), :interrupted)
     == ["0 Leave Bay: waves of 3 m.", "10 Intensity weak in Bay."]
 }
 
 test "a line that's interrupted while it's still true keeps its turn" {
-  drill = samples.drill_with([
+  drill = drill_with([
     report(0, "shaking", "Port", "5"),
     report(1, "shaking", "Hill", "4"),
     report(2, "shaking", "Port", "5"),

@@ -1,51 +1,14 @@
 // The owner's own rehearsals of who takes a turn, with steady areas and warnings that keep
 // changing.
+import ./announcer { bulletin }
 import ./coast
 import ./drill { Drill, NewReport, Script }
 import ./input { Phrase }
 import ./samples { report }
-import ./transcript { Transcript, Verdict }
 
 // A tsunami report for the place at every second from 0 to 14.
 fn every_second(place: Str, figure: fn(Int) -> Int) -> List<NewReport> {
   List.filled_by(15, second => report(u16(second), "tsunami", place, Phrase("{figure(second)}")))
-}
-
-// The first `count` lines, if each is settled 1.1 seconds after it's offered. One that's superseded
-// by then is marked so, and gets the verdict `if_superseded`. The others are confirmed. A line is
-// also marked if an urgent one is waiting by then.
-pub fn bulletin(written: Script, count: Int, if_superseded: Verdict) -> List<Text> {
-  var transcript = Transcript()
-  go_on(edit transcript, Drill(written), 0s, count, if_superseded)
-}
-
-// The same for the next `count` lines of a rehearsal, from `start` on.
-pub fn go_on(
-  edit transcript: Transcript,
-  drill: Drill,
-  start: Duration,
-  count: Int,
-  if_superseded: Verdict,
-) -> List<Text> {
-  var said = List<Text>(), now = start
-  for _ in 0..count {
-    offer = transcript.cue(drill, now)
-    expect not offer.is_urgent_waiting
-    :read(sentence) = offer.prompt else return said + ["nothing"]
-    now += 1_100ms
-    cue = transcript.cue(drill, now)
-    var words = sentence.words(drill)
-    if cue.prompt is :superseded { words.add(" (superseded)") }
-    if cue.is_urgent_waiting { words.add(" (urgent waiting)") }
-    said.push(words)
-    transcript.settle(
-      transcript.lines.size,
-      if cue.prompt is :superseded { if_superseded } else { :confirmed },
-      now,
-    )
-  }
-
-  said
 }
 
 test "a town hears its warning though two others keep taking its figure and leaving it" {
