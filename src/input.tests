@@ -1,8 +1,8 @@
 // Puts drawn text in every field of a script that's read out or shown, apart from the templates.
 import json
+import ./coast
 import ./drill { Drill, Script }
 import ./samples
-import ./coast
 
 // `hidden` characters may stand anywhere beside a visible one, and `inner` ones only between
 // others.
@@ -61,12 +61,7 @@ fn texts_in(node: json.Node, path: Str) -> List<(Text, Text)> {
 
 fn sample_json() -> Text {
   report = samples.report(0, "tsunami", "Portsea", "3", "a caller")
-  json.encode_deep(coast.with_scales([
-    report,
-    samples.report(0, "shaking", "Hilltop", none),
-  ])) catch _ {
-    panic("the sample is shallow")
-  }
+  samples.json_of(coast.with_scales([report, samples.report(0, "shaking", "Hilltop", none)]))
 }
 
 // The message that the script is refused with, which begins with the field.

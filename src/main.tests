@@ -9,13 +9,13 @@ import server/scenarios {
 }
 import server/two_worlds
 import ./clients { log_in, sign_up }
+import ./coast
 import ./drawn
 import ./drill { NewReport, Script }
-import ./replies { Session }
-import ./samples
-import ./coast
-import ./source_cases
 import ./input { Phrase }
+import ./replies { Session }
+import ./samples { json_of }
+import ./source_cases
 
 with scenarios
 
@@ -41,9 +41,21 @@ test "a mistake in a script is refused, with the field that has it" {
 }
 
 fn scaled_json(reports: [NewReport], title: Phrase = "Cases") -> Text {
-  json.encode_deep(Script { ..coast.with_scales(reports), title }) catch _ {
-    panic("the sample is shallow")
+  json_of(Script { ..coast.with_scales(reports), title })
+}
+
+// Each mistake is some of `good`, what's sent in its place, and the field that's then refused.
+// Returns the message of each refusal.
+fn expect_refused(trainer: TestClient, good: Str, mistakes: [(Text, Text, Text)]) -> List<Text> {
+  var messages = List<Text>()
+  for (right, wrong, field) in mistakes {
+    reply = trainer.post("/drills", good.replace(right, wrong))
+    expect reply.status() == 400 and reply.text_at("field") == field
+    messages.push(reply.text_at("message"))
   }
+
+  expect trainer.get("/drills").int_at("drills.size") == 0
+  messages
 }
 
 test "a mistake to do with a scale is refused, and nothing is saved" {
@@ -63,13 +75,8 @@ test "a mistake to do with a scale is refused, and nothing is saved" {
       (scale, "null", "topics[0].raised"),
     ]
 
-    for (right, wrong, field) in mistakes {
-      reply = tom.post("/drills", good.replace(right, wrong))
-      expect reply.status() == 400 and reply.text_at("field") == field
-    }
-
-    expect tom.get("/drills").int_at("drills.size") == 0
-    expect tom.get("/drills/{tom.post("/drills", good).text_at("id")}").body == good
+    _ = expect_refused(tom, good, mistakes)
+    expect saved_and_fetched(tom, good) == good
   })
 }
 
@@ -81,12 +88,11 @@ test "any report may have a source, which is one line of 1 to 80 characters" {
       samples.report(0, "shaking", "Portsea", "5", "a caller"),
     ])
 
-    for wrong in [`""`, `" "`, `"two\nlines"`, "7", json.quote("x".repeat(81))] {
-      reply = tom.post("/drills", good.replace(`"a caller"`, wrong))
-      expect reply.status() == 400 and reply.text_at("field") == "reports[1].source"
-    }
+    sources: List<Text> = [`""`, `" "`, `"two\nlines"`, "7", json.quote("x".repeat(81))]
+    mistakes: List<(Text, Text, Text)> =
+      sources.map(wrong => (`"a caller"`, wrong, "reports[1].source"))
+    _ = expect_refused(tom, good, mistakes)
 
-    expect tom.get("/drills").int_at("drills.size") == 0
     longest = good.replace("a caller", "震".repeat(80))
     expect saved_and_fetched(tom, longest) == longest
     expect saved_and_fetched(tom, good.replace(`"a caller"`, "null"))
@@ -97,8 +103,7 @@ test "any report may have a source, which is one line of 1 to 80 characters" {
 test "pasted text that would be nonsense on air is refused, with the character's code" {
   with_server(() => {
     tom = sign_up("tom")
-    good =
-      json.encode_deep(coast.with_fire([samples.report(0, "fire", "Hilltop", "5", "a caller")]))
+    good = json_of(coast.with_fire([samples.report(0, "fire", "Hilltop", "5", "a caller")]))
     (value, hilltop) = (`"value":"5"`, `{"name":"Hilltop","places":[]}`)
     mistakes: List<(Text, Text, Text, Text)> = [
       (value, `"value":"5 "`, "reports[0].value", "U+0020"),
@@ -109,12 +114,9 @@ test "pasted text that would be nonsense on air is refused, with the character's
     ]
 
     for (right, wrong, field, code) in mistakes {
-      reply = tom.post("/drills", good.replace(right, wrong))
-      expect reply.status() == 400 and reply.text_at("field") == field
-      expect reply.text_at("message").contains(code)
+      expect expect_refused(tom, good, [(right, wrong, field)])[0].contains(code)
     }
 
-    expect tom.get("/drills").int_at("drills.size") == 0
     persian = good.replace("Cape Wren", "خرم\u{200c}آباد")
     expect persian.contains("Gull Bay") and saved_and_fetched(tom, persian) == persian
   })
@@ -125,9 +127,7 @@ fn saved_and_fetched(trainer: TestClient, script_json: Str) -> Text {
 }
 
 fn sourced_json() -> Text {
-  json.encode_deep(coast.with_sources(source_cases.coast_and_hilltop())) catch _ {
-    panic("the sample is shallow")
-  }
+  json_of(coast.with_sources(source_cases.coast_and_hilltop()))
 }
 
 test "a source that's needed and missing, or a slot for it twice, is refused, and nothing is saved" {
@@ -143,12 +143,7 @@ test "a source that's needed and missing, or a slot for it twice, is refused, an
       (news, news + ` {source}`, "topics[0].news"),
     ]
 
-    for (right, wrong, field) in mistakes {
-      reply = tom.post("/drills", sourced_json().replace(right, wrong))
-      expect reply.status() == 400 and reply.text_at("field") == field
-    }
-
-    expect tom.get("/drills").int_at("drills.size") == 0
+    _ = expect_refused(tom, sourced_json(), mistakes)
   })
 }
 
@@ -279,7 +274,7 @@ test "a warning that arrives during an ordinary line is signalled, and comes nex
       samples.report(0, "shaking", "Hilltop", "5"),
       samples.report(1, "tsunami", "Gull Bay", "A"),
     ]
-    rehearsal = assign(ann, "ann", json.encode_deep(coast.plain(reports)))
+    rehearsal = assign(ann, "ann", json_of(coast.plain(reports)))
     for (pause, is_waiting) in [(0ms, false), (500ms, false), (600ms, true)] {
       wait(pause)
       cue = ann.post("{rehearsal}/next", "")
@@ -502,7 +497,7 @@ test "every reply in a generated rehearsal agrees with a plain model" (
 ) {
   with_server(() => {
     (tom, ann, scene) = (sign_up("tom"), sign_up("ann"), plan.scene())
-    var session = Session(ann, assign(tom, "ann", json.encode_deep(scene.script())), scene)
+    var session = Session(ann, assign(tom, "ann", json_of(scene.script())), scene)
 
     // The last lines take it past its last report.
     for step in steps + List.filled(11, drawn.Step.read_for(drawn.Pause { seconds: 4 })) {
@@ -518,7 +513,7 @@ fn script_with_ending(ending: [NewReport]) -> Text {
   warning = samples.report(5, "tsunami", "the coast", "1 m", "the harbour")
   script.reports = ending + script.reports + [warning]
   script.topics[1].news = `Leave {places}: waves of {value}, says {source}.`
-  json.encode_deep(script) catch _ { panic("the sample is shallow") }
+  json_of(script)
 }
 
 test "nothing that the announcer is sent depends on reports that are still to come" {

@@ -48,9 +48,11 @@ pub fn script(title: Phrase = "Quake") -> Script {
   }
 }
 
-pub fn script_json(title: Phrase = "Quake") -> Text {
-  json.encode_deep(script(title)) catch _ { panic("the sample is shallow") }
+pub fn json_of(written: Script) -> Text {
+  json.encode_deep(written) catch _ { panic("a test's places are never that deep") }
 }
+
+pub fn script_json(title: Phrase = "Quake") -> Text { json_of(script(title)) }
 
 pub fn drill() -> Drill { Drill(script()) }
 
