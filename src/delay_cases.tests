@@ -222,3 +222,46 @@ test "a fall gives way to a first warning on any topic, and then to a rise on it
   expect after_a_fall([]) == [rise, "tsunami down to 1 from 10 in Portsea."]
   expect after_a_fall([report(6, "fire", "Hilltop", "A")]) == ["fire A in Hilltop.", rise]
 }
+
+// This has the same reports sooner, and each line takes half a second.
+test "the fall is picked before the rise takes the lead, so a first warning goes ahead of both" {
+  reports = [
+    report(0, "tsunami", "Portsea", "10"),
+    report(0, "tsunami", "Gull Bay", "6"),
+    report(2, "tsunami", "Gull Bay", "3"),
+    report(3, "tsunami", "Portsea", "1"),
+    report(4, "tsunami", "Gull Bay", "6"),
+  ]
+
+  has_fire = each(false, true)
+  fire = if has_fire { [report(4, "fire", "Hilltop", "A")] } else { List<NewReport>() }
+  var reader = Announcer { drill: Drill(coast.with_fire(reports + fire)), line_length: 500ms }
+  expect reader.read_at([0s, 1s, 2s])
+    == ["tsunami 10 in Portsea.", "tsunami 6 in Gull Bay.", "tsunami down to 3 from 6 in Gull Bay."]
+
+  if has_fire { expect reader.read_at([4s]) == ["fire A in Hilltop."] }
+  expect reader.read_at(if has_fire { [5s, 6s] } else { [4s, 5s] })
+    == ["tsunami up to 6 from 3 in Gull Bay.", "tsunami down to 1 from 10 in Portsea."]
+}
+
+test "a warning after a withdrawal is a first warning again, so it doesn't wait" {
+  drill = Drill(
+    coast.script(
+      [coast.new_topic("fire", 60), coast.new_topic("shaking")],
+      [
+        report(0, "fire", "Portsea", "A"),
+        report(0, "shaking", "Hilltop", "5"),
+        report(1, "fire", "Portsea", none),
+        report(2, "fire", "Portsea", "A"),
+      ],
+    )
+  )
+
+  var reader = Announcer { drill, line_length: 500ms }
+  expect reader.read_at([0s, 1s, 2s, 3s]) == [
+    "fire A in Portsea.",
+    "fire no A in Portsea.",
+    "fire A in Portsea.",
+    "shaking 5 in Hilltop.",
+  ]
+}

@@ -122,6 +122,23 @@ test "pasted text that would be nonsense on air is refused, with the character's
   })
 }
 
+test "a mistake in the places is refused ahead of one in the reports" {
+  with_server(() => {
+    tom = sign_up("tom")
+    too_long = json_of(coast.plain([samples.report(0, "shaking", "Hilltop", "x".repeat(81))]))
+    hilltop = `{"name":"Hilltop","places":[]}`
+    mistakes: List<(Text, Text, Text)> = [
+      (hilltop, hilltop, "reports[0].value"),
+      (hilltop, hilltop + `,{"name":"hilltop"}`, "places[2].name"),
+    ]
+
+    expect expect_refused(tom, too_long, mistakes) == [
+      "reports[0].value: must be one line of 1 to 80 characters",
+      "places[2].name: is already the name of another place",
+    ]
+  })
+}
+
 fn saved_and_fetched(trainer: TestClient, script_json: Str) -> Text {
   trainer.get("/drills/{trainer.post("/drills", script_json).text_at("id")}").body
 }
@@ -293,6 +310,79 @@ test "a warning that arrives during an ordinary line is signalled, and comes nex
 
     last = ann.post("{rehearsal}/next", "")
     expect last.text_at("status") == "nothing" and last.json_at("is_urgent_waiting") == "false"
+  })
+}
+
+// Asks for a line, confirms it half a second later, and waits for as long again.
+fn read_line(announcer: TestClient, rehearsal: Str) -> Text {
+  cue = announcer.post("{rehearsal}/next", "")
+  wait(500ms)
+  expect announcer.post("{rehearsal}/lines/{cue.int_at("line.number")}/confirm", "").status() == 204
+  wait(500ms)
+  cue.text_at("line.text")
+}
+
+test "a line whose figure comes back is shown again, and is still a turn if it's interrupted" {
+  with_server(() => {
+    ann = sign_up("ann")
+    rehearsal = assign(ann, "ann", json_of(coast.plain([
+      samples.report(0, "shaking", "Hilltop", "5"),
+      samples.report(0, "shaking", "Portsea", "4"),
+      samples.report(1, "shaking", "Hilltop", "6"),
+      samples.report(2, "shaking", "Hilltop", "5"),
+    ])))
+
+    words = `"shaking 5 in Hilltop."`
+    for (pause, status, text) in [
+      (0s, "read", words),
+      (1s, "superseded", "null"),
+      (1s, "read", words),
+    ] {
+      wait(pause)
+      cue = ann.post("{rehearsal}/next", "")
+      expect cue.text_at("status") == status and cue.json_at("line.text") == text
+      expect cue.int_at("line.number") == 1
+    }
+
+    wait(500ms)
+    expect ann.post("{rehearsal}/lines/1/interrupt", "").status() == 204
+    wait(500ms)
+    expect read_line(ann, rehearsal) == "shaking 4 in Portsea."
+    expect read_line(ann, rehearsal) == "shaking 5 in Hilltop."
+  })
+}
+
+test "a reminder's topic is urgent, but it's an ordinary line, so a warning is signalled" {
+  with_server(() => {
+    ann = sign_up("ann")
+    topics = [coast.scaled_tsunami(), coast.new_topic("fire", repeat_seconds: 1)]
+    reports = [
+      samples.report(0, "fire", "Portsea", "A"),
+      samples.report(3, "tsunami", "Hilltop", "3"),
+    ]
+    rehearsal = assign(ann, "ann", json_of(coast.script(topics, reports)))
+    expect read_line(ann, rehearsal) == "fire A in Portsea."
+    for is_waiting in [false, true] {
+      wait(1s)
+      cue = ann.post("{rehearsal}/next", "")
+      expect cue.text_at("line.text") == "Again fire A in Portsea."
+        and cue.int_at("line.number") == 2
+      expect cue.text_at("line.kind") == "reminder" and cue.json_at("line.is_urgent") == "true"
+      expect cue.json_at("is_urgent_waiting") == "{is_waiting}"
+    }
+  })
+}
+
+test "figures that differ only by an invisible character are different figures" {
+  with_server(() => {
+    ann = sign_up("ann")
+    rehearsal = assign(ann, "ann", json_of(coast.plain([
+      samples.report(0, "shaking", "Hilltop", "5"),
+      samples.report(1, "shaking", "Hilltop", "5\u{2060}"),
+    ])))
+
+    expect read_line(ann, rehearsal) == "shaking 5 in Hilltop."
+    expect read_line(ann, rehearsal) == "shaking 5\u{2060} not 5 in Hilltop."
   })
 }
 

@@ -41,6 +41,18 @@ test "a correction names whoever gave the new figure, and a withdrawal whoever w
   ]
 }
 
+test "a withdrawal names whoever reported it last, even if they only repeated it" {
+  drill = Drill(coast.with_sources([
+    report(0, "shaking", "Hilltop", "3", "a caller"),
+    report(1, "shaking", "Hilltop", none, "the council"),
+    report(2, "shaking", "Hilltop", none, "the police"),
+  ]))
+
+  var reader = Announcer { drill, line_length: 500ms }
+  expect reader.read_at([0s, 2s])
+    == ["shaking 3 in Hilltop, says a caller.", "shaking no 3 in Hilltop, says the police."]
+}
+
 test "a rise names its source" {
   reports = [
     report(0, "tsunami", "Portsea", "1", "the harbour"),

@@ -1,6 +1,7 @@
 // Runs the largest drill that's allowed through the built server, and kills it on the way. Every
 // report covers every area, which is the most work for each line. It's run plain, then with the
-// longest scale on every topic, and then with the longest source in every report and line.
+// longest scale on every topic, and then with the longest source in every report and line. Then
+// it runs a rehearsal with the most lines that are allowed.
 import exec
 import json { Json }
 import settings
@@ -11,7 +12,7 @@ data Joined is Json { token: Text }
 data Saved is Json { id: Text }
 data Line is Json { number: Int, text: Text }
 data Cue is Json { line: Line }
-data Lines is Json { lines: List<Line> }
+data Lines is Json { lines: List<Line>, next: Int? }
 data Area is Json { is_mentioned: Bool, is_waiting: Bool }
 data Waits is Json { areas: List<Area>, next: Int? }
 
@@ -19,6 +20,7 @@ const town_count = 1_999
 const topic_count = 20
 const report_count = 5_000
 const scale_size = 20
+const line_count = 5_000
 
 type Extra = plain | scales | sources
 
@@ -69,13 +71,28 @@ fn largest_script(extra: Extra) -> Text {
     """
 }
 
-fn rehearse(extra: Extra) {
+fn join(name: Str) -> web.Client {
   url = settings.url("URL") else panic("URL isn't set")
-  var api = web.Client { site: web.site(url) }, server = start()
-  login = Login { name: extra.name, password: "a long password" }
+  var api = web.Client { site: web.site(url) }
+  login = Login { name, password: "a long password" }
   api.auth = web.bearer_from_secret(api.post_json<Joined>("/join", json.encode(login)).token, url)
-  drill = api.post_json<Saved>("/drills", largest_script(extra)).id
-  id = api.post_json<Saved>("/rehearsals", json.object().put("drill", drill).finish()).id
+  api
+}
+
+// Returns the id of a new rehearsal of the script.
+fn assign(api: web.Client, script: Str) -> Text {
+  drill = api.post_json<Saved>("/drills", script).id
+  api.post_json<Saved>("/rehearsals", json.object().put("drill", drill).finish()).id
+}
+
+fn stop(take server: exec.Child) {
+  if exec.stop(server, :term, 10s) is not :exited(0) { panic("the server didn't stop cleanly") }
+}
+
+fn rehearse(extra: Extra) {
+  var server = start()
+  api = join(extra.name)
+  id = assign(api, largest_script(extra))
 
   var read = List<Line>()
   for topic in 0..topic_count {
@@ -105,9 +122,49 @@ fn rehearse(extra: Extra) {
     panic("an area is missing or still waiting")
   }
 
-  if exec.stop(server, :term, 10s) is not :exited(0) { panic("the server didn't stop cleanly") }
+  stop(server)
+}
+
+const one_fire = `
+  {"title": "Fire", "places": [{"name": "Portsea"}],
+  "topics": [{"name": "fire", "news": "fire {value} in {places}.",
+    "correction": "fire {value} not {previous} in {places}.",
+    "withdrawal": "fire no {previous} in {places}.",
+    "urgent": {"repeat_seconds": 60, "reminder": "Again fire {value} in {places}."}}],
+  "reports": [{"at_seconds": 0, "topic": "fire", "place": "Portsea", "value": "A"}]}
+  `
+
+fn run_out_of_lines() {
+  server = start()
+  api = join("restless")
+  id = assign(api, one_fire)
+  for number in 1..=line_count {
+    _ = api.post_json<Cue>("/rehearsals/{id}/next", "\{}")
+    _ = api.request("/rehearsals/{id}/lines/{number}/interrupt", web.Request { method: "POST" })
+  }
+
+  :response(refusal) = api.send("/rehearsals/{id}/next", web.Request { method: "POST" })
+    else panic("the server didn't answer")
+  if refusal.status != 409 or refusal.json().at("error").text() != "too_many_lines" {
+    panic("one line too many wasn't refused")
+  }
+
+  _ = api.request("/rehearsals/{id}/finish", web.Request { method: "POST" })
+  var lines = List<Line>(), next: Int? = 0
+  while next is some(from) {
+    page = api.get_json<Lines>("/rehearsals/{id}/lines?from={from}")
+    lines.extend(page.lines)
+    next = page.next
+  }
+
+  if lines != List.filled_by(line_count, i => Line { number: i + 1, text: "fire A in Portsea." }) {
+    panic("a line was lost")
+  }
+
+  stop(server)
 }
 
 fn main() {
   for extra in Extra.all { rehearse(extra) }
+  run_out_of_lines()
 }
