@@ -2,16 +2,16 @@
 // drill's reports and the rehearsal's lines, so they can't drift from those.
 part proofs/board, proofs/steady
 
-import ./attribution { is_latest_report, latest_report }
 import ./drill { Drill, Report }
-import ./gravity { is_at_new_high, level_given, level_of }
 import ./line { Line, Sentence }
-import ./meaning { heard, is_inside, known, last_heard_at, latest_figure, reaches, stated }
 import ./standing { Standing, Waits }
-import ./turns {
+import ./spec/attribution { is_latest_report, latest_report }
+import ./spec/fairness {
   has_lost_turn, has_stood_still, is_left_waiting_by, is_line_for, was_heard, was_overtaken,
 }
-import ./waiting {
+import ./spec/gravity { is_at_new_high, level_given, level_of }
+import ./spec/meaning { heard, is_inside, known, last_heard_at, latest_figure, reaches, stated }
+import ./spec/waiting {
   Tick, are_waits_of, confirmed_by, first_wait, last_wait, longest_wait, ticks_until, total_wait,
   understated_time,
 }

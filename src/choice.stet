@@ -7,27 +7,27 @@
 //
 // Whoever is first in the queue picks the topic, though a warning's withdrawal or fall gives way to
 // a fresh warning. If the topic has a scale, a graver area may then lead.
-import ./attribution { is_attributed }
 import ./board { Board, is_board_of, shows }
 import ./drill { Drill }
-import ./gravity { gravity_of, is_at_new_high, puts_new_highs_first, topics_mentioned }
 import ./grouping
 import ./line { Line, Sentence, Statement }
-import ./meaning {
-  gives_due_repeat, heard, is_nothing_owed, is_true_throughout, is_urgent, reaches, tells_news,
-}
 import ./standing { Standing }
 import ./topic { Level, Topic }
 import ./tries
-import ./turns {
+import ./urgent_run
+import ./spec/attribution { is_attributed }
+import ./spec/fairness {
   awaits_first_news, awaits_first_turn, is_anyone_in, is_in_turn, puts_unmentioned_first, turn_owed,
   turn_used, latest_turn, shields_steady_areas, is_twice_steady, reaches_only,
 }
-import ./urgency {
+import ./spec/gravity { gravity_of, is_at_new_high, puts_new_highs_first, topics_mentioned }
+import ./spec/meaning {
+  heard, is_worth_saying, is_nothing_owed, is_true_throughout, is_urgent, reaches,
+}
+import ./spec/urgency {
   goes_first, heeds_urgency, is_first_warning_owed, is_ordinary_line_owed, is_urgent_line_ready,
   urgent_turns, warns_before_easing,
 }
-import ./urgent_run
 
 // Among queues that haven't had a turn yet, this is the order.
 pub type Queue = urgent | corrections | reminders | news
@@ -149,20 +149,6 @@ fn gravest_lead(queued: [Need], first: Need) -> Need {
 
   gravest = graver.map(need => need.gravity).max() else return first
   first_in_queue(graver.filter(need => need.gravity == gravest))
-}
-
-// A reminder is due in some area, and anything else brings some area up to date.
-pub spec fn is_worth_saying(
-  drill: Drill,
-  lines: [Line],
-  sentence: Sentence,
-  now: Duration,
-) -> Bool {
-  if sentence.statement is :reminder(_) {
-    gives_due_repeat(drill, lines, sentence, now)
-  } else {
-    tells_news(drill, lines, sentence, now)
-  }
 }
 
 // Returns none if nothing is due.

@@ -4,19 +4,19 @@ part proofs/drill
 
 import json { Json }
 import server/store
-import ./attribution { latest_report }
-import ./gravity { level_of }
 import ./input { Phrase, check_phrase, invalid }
-import ./meaning { is_inside, known, latest_figure }
 import ./name_list { NameList }
-import ./nesting { are_distinct, inside_is_nested, is_map_of }
 import ./places { NewPlace, Places }
-import ./scripted {
+import ./topic { Level, NewTopic, Topic }
+import ./spec/attribution { latest_report }
+import ./spec/gravity { level_of }
+import ./spec/meaning { is_inside, known, latest_figure }
+import ./spec/nesting { are_distinct, inside_is_nested, is_map_of }
+import ./spec/scripted {
   applies, are_topics_of, has_scripted_source, is_drill_of, is_scripted, keeps_to_scales, spells,
   wins,
 }
-import ./secrecy { is_so_far }
-import ./topic { Level, NewTopic, Topic }
+import ./spec/secrecy { is_so_far }
 
 const max_topics = 20
 const max_reports = 5_000

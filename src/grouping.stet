@@ -1,9 +1,9 @@
 // Chooses the names by which a sentence refers to its areas.
 import ./drill { Drill }
 import ./line { Statement }
-import ./meaning { is_inside, is_true }
 import ./places { Places }
 import ./standing { Standing }
+import ./spec/meaning { is_inside, is_true }
 
 // What decides whether some areas may share a sentence: the latest change to any of their figures,
 // and the earliest time since which any of them has been steady.

@@ -2,7 +2,7 @@
 import ./drill { Drill, Figure, Report }
 import ./template { Slot, Template }
 import ./topic { Topic }
-import ./turns { concerns, contradicts, took_a_turn, was_overtaken }
+import ./spec/fairness { concerns, contradicts, took_a_turn, was_overtaken }
 
 pub type Statement =
   | news(Figure)

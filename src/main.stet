@@ -14,8 +14,8 @@ import ./access
 import ./accounts
 import ./debrief
 import ./drills
-import ./privacy
 import ./prompter
+import ./proofs/privacy
 import ./rehearsals
 import ./state { database }
 
@@ -41,7 +41,7 @@ claim never uses private_rows.Private.read except [
 
 claim never uses private_rows.Private.read_for_index except [state.RehearsalIndexes.add_keys]
 
-// privacy.stet's proof covers each of these. Add to it any other reply that needs the drill.
+// proofs/privacy.stet covers each of these. Add to it any other reply that needs the drill.
 claim never uses access.Seat.drill except [
   prompter.cue_reply,
   debrief.lines_reply,

@@ -8,8 +8,8 @@ import json { Json }
 import unicode
 import server/store
 import ./input { Phrase, check_phrase, invalid }
-import ./meaning { is_inside }
-import ./nesting {
+import ./spec/meaning { is_inside }
+import ./spec/nesting {
   all_areas, all_places, are_distinct, areas_under, is_map_of, places_under, stand_for, stands_for,
 }
 

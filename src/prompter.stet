@@ -7,10 +7,10 @@ import server/verbs { Verbs }
 import ./access { Seat }
 import ./drill { Drill }
 import ./line { Line }
-import ./meaning { is_nothing_owed, is_true_throughout }
 import ./state { database, State }
 import ./transcript { Transcript, Verdict }
-import ./urgency { should_break_off }
+import ./spec/meaning { is_nothing_owed, is_true_throughout }
+import ./spec/urgency { should_break_off }
 
 pub fn add_routes(edit router: http.Router<Text>) {
   router.write("POST /rehearsals/:id/next", next)

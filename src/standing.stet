@@ -2,8 +2,8 @@
 // they've waited.
 import ./drill { Figure }
 import ./line { Statement }
-import ./meaning { is_true }
 import ./topic { Level }
+import ./spec/meaning { is_true }
 
 // An area waits whenever what it has heard differs from what's known.
 pub data Waits {

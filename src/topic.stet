@@ -1,8 +1,8 @@
 // A topic is one kind of news, such as shaking or a tsunami warning, with its approved sentences.
 import json { Json }
 import ./input { Phrase, check_phrase, invalid }
-import ./scripted { has_scale_of }
 import ./template { Slot, Template, TemplateText }
+import ./spec/scripted { has_scale_of }
 
 const max_scale_figures = 20
 const correction_slots: List<Slot> = [:places, :value, :previous]

@@ -1,16 +1,16 @@
 // The lines that one announcer has been offered, and what became of each.
 import error
 import server/store
-import ./attribution { is_attributed }
 import ./board
 import ./choice
 import ./drill { Drill }
-import ./gravity { puts_new_highs_first }
 import ./line { Line, Sentence }
-import ./meaning { is_nothing_owed, is_true, is_true_throughout, reaches }
 import ./standing { Standing }
-import ./turns { is_in_turn, puts_unmentioned_first, shields_steady_areas }
-import ./urgency {
+import ./spec/attribution { is_attributed }
+import ./spec/fairness { is_in_turn, puts_unmentioned_first, shields_steady_areas }
+import ./spec/gravity { puts_new_highs_first }
+import ./spec/meaning { is_nothing_owed, is_true, is_true_throughout, is_worth_saying, reaches }
+import ./spec/urgency {
   heeds_urgency, line_without_turn_changes_nothing, should_break_off, warns_before_easing,
 }
 
@@ -79,7 +79,7 @@ pub fn Transcript.cue(edit self, drill: Drill, now: Duration) -> Cue {
   claim if succeeds {
     if result.prompt is :read(sentence) and not had_open_line {
       @lines == old @lines + [Line { sentence, offered_at: now }]
-        and choice.is_worth_saying(drill, old @lines, sentence, now)
+        and is_worth_saying(drill, old @lines, sentence, now)
         and heeds_urgency(drill, old @lines, sentence, now)
         and warns_before_easing(drill, old @lines, sentence, now)
         and is_in_turn(drill, old @lines, sentence, now)

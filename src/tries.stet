@@ -3,7 +3,7 @@ import ./board { shows }
 import ./drill { Drill }
 import ./line { Line }
 import ./standing { Standing }
-import ./turns { has_stood_still, is_twice_steady, latest_turn_on }
+import ./spec/fairness { has_stood_still, is_twice_steady, latest_turn_on }
 
 // Whether the area is steady in both of the topic's last two turns. `areas` is where each stands
 // on the topic.

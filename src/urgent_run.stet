@@ -3,10 +3,10 @@ import ./board { shows }
 import ./choice { queue_of }
 import ./drill { Drill }
 import ./line { Line }
-import ./meaning { reaches }
 import ./standing { Standing }
-import ./turns { has_stood_still }
-import ./urgency {
+import ./spec/fairness { has_stood_still }
+import ./spec/meaning { reaches }
+import ./spec/urgency {
   are_warnings_stalled, latest_turn_taken, urgent_run_start, urgent_turns, was_turn_for,
   was_unfinished_warning,
 }

@@ -1,6 +1,6 @@
 // What an announcer may know of a drill, defined for claims. None of this runs.
+import ../drill { Drill, Report }
 import ./attribution { latest_report }
-import ./drill { Drill, Report }
 import ./gravity { level_of }
 import ./meaning { known, latest_figure }
 

@@ -1,8 +1,8 @@
 // The words of NOTES.md's rules, defined for claims. None of this runs, and it's written without
 // regard to how the code works things out.
-import ./drill { Drill, Figure, Report }
-import ./line { Line, Sentence, Statement }
-import ./places { Places }
+import ../drill { Drill, Figure, Report }
+import ../line { Line, Sentence, Statement }
+import ../places { Places }
 
 pub spec fn is_inside(places: Places, place: Int, area: Int) -> Bool {
   0 <= place < places.all.size and places.all[place].first_area <= area < places.all[place].end_area
@@ -145,6 +145,20 @@ pub spec fn gives_due_repeat(
 ) -> Bool {
   any area in 0..drill.places.area_count() {
     reaches(drill, sentence, area) and is_repeat_due(drill, lines, sentence.topic, area, now)
+  }
+}
+
+// A reminder is due in some area, and anything else brings some area up to date.
+pub spec fn is_worth_saying(
+  drill: Drill,
+  lines: [Line],
+  sentence: Sentence,
+  now: Duration,
+) -> Bool {
+  if sentence.statement is :reminder(_) {
+    gives_due_repeat(drill, lines, sentence, now)
+  } else {
+    tells_news(drill, lines, sentence, now)
   }
 }
 

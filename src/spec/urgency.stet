@@ -1,13 +1,13 @@
 // When an urgent line goes first and when it waits, defined for claims. None of this runs.
 //
 // An urgent line is an instruction that's new, changed or withdrawn. Any other is ordinary.
-import ./drill { Drill }
-import ./gravity { is_at_new_high, is_fall }
-import ./line { Line, Sentence }
-import ./meaning { heard, is_behind, is_urgent, last_heard_at, reaches }
-import ./turns {
+import ../drill { Drill }
+import ../line { Line, Sentence }
+import ./fairness {
   has_lost_turn, is_line_for, lost_turn_on, took_a_turn, turn_owed, turn_used, was_overtaken,
 }
+import ./gravity { is_at_new_high, is_fall }
+import ./meaning { heard, is_behind, is_urgent, last_heard_at, reaches }
 
 pub spec fn was_ordinary_turn(drill: Drill, line: Line) -> Bool {
   took_a_turn(drill, line) and turn_used(drill, line.sentence) is not :urgent

@@ -1,9 +1,9 @@
 // Whose source a line has to name, defined for claims. None of this runs.
-import ./drill { Drill, Report }
-import ./line { Line, Sentence }
+import ../drill { Drill, Report }
+import ../line { Line, Sentence }
+import ../places { Places }
+import ./fairness { turn_owed }
 import ./meaning { is_inside, is_true_throughout, latest_figure, reaches }
-import ./places { Places }
-import ./turns { turn_owed }
 import ./waiting { tick_at }
 
 // The area's latest report among those that have arrived by `now`, even if it only repeats a

@@ -1,13 +1,13 @@
 // What a trainer's script says, defined for claims in its own names and words. The other claims are
 // about a Drill's numbers, and `is_drill_of` ties those to the script. None of this runs.
+import ../drill { Drill, NewReport, Report, Script }
+import ../line { Line, Sentence }
+import ../places { NewPlace }
+import ../topic { NewTopic, Scale, Topic }
 import ./attribution { is_attributed, latest_report }
-import ./drill { Drill, NewReport, Report, Script }
 import ./gravity { level_of }
-import ./line { Line, Sentence }
 import ./meaning { is_true_throughout, known, stated }
 import ./nesting { all_places, are_distinct, areas_under, is_map_of }
-import ./places { NewPlace }
-import ./topic { NewTopic, Scale, Topic }
 
 // Whether the report has arrived, and is about this topic and a place that takes in this area.
 pub spec fn applies(

@@ -1,10 +1,10 @@
 // What an area's waits mean, defined for claims. The rehearsal is cut into microseconds, which is
 // as fine as a Duration goes, and the waits are counts of those. None of this runs.
-import ./drill { Drill, Report }
+import ../drill { Drill, Report }
+import ../line { Line }
+import ../standing { Waits }
 import ./gravity { level_of }
-import ./line { Line }
 import ./meaning { heard, is_behind, last_heard_at, latest_figure }
-import ./standing { Waits }
 
 // How one microsecond went for an area, on one topic.
 pub data Tick { is_waiting: Bool, has_heard: Bool, is_understated: Bool }

@@ -1,6 +1,6 @@
 // What the trainer's nested places mean, defined for claims. None of this runs.
+import ../places { NewPlace, Place, Places }
 import ./meaning { is_inside }
-import ./places { NewPlace, Place, Places }
 
 // The names of the areas that make up a place, at any depth. An area makes up itself.
 pub spec fn areas_under(place: NewPlace) -> [Text] {

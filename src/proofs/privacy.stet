@@ -2,11 +2,11 @@
 // Nothing calls this code.
 import error
 import server/private_rows { Private }
-import ./access { Seat, Viewer }
-import ./debrief { Page }
-import ./prompter
-import ./secrecy { agree_so_far, what_is_to_come_is_hidden }
-import ./state { SavedDrill, State }
+import ../access { Seat, Viewer }
+import ../debrief { Page }
+import ../prompter
+import ../state { SavedDrill, State }
+import ../spec/secrecy { agree_so_far, what_is_to_come_is_hidden }
 
 type Outcome<T> = replied(T) | refused(error.Error)
 
