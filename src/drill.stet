@@ -10,7 +10,7 @@ import ./places { NewPlace, Places }
 import ./topic { Level, NewTopic, Topic }
 import ./spec/attribution { latest_report }
 import ./spec/gravity { level_of }
-import ./spec/meaning { is_inside, known, latest_figure }
+import ./spec/meaning { is_about, known, latest_figure }
 import ./spec/nesting { are_distinct, inside_is_nested, is_map_of }
 import ./spec/scripted {
   applies, are_topics_of, has_scripted_source, is_drill_of, is_scripted, keeps_to_scales, spells,

@@ -4,11 +4,10 @@ import ./choice { queue_of }
 import ./drill { Drill }
 import ./line { Line }
 import ./standing { Standing }
-import ./spec/fairness { has_stood_still }
+import ./spec/fairness { has_stood_still, was_turn_for }
 import ./spec/meaning { reaches }
 import ./spec/urgency {
-  are_warnings_stalled, latest_turn_taken, urgent_run_start, urgent_turns, was_turn_for,
-  was_unfinished_warning,
+  are_warnings_stalled, latest_turn_taken, urgent_run_start, urgent_turns, was_unfinished_warning,
 }
 
 // The position of the first line after that ordinary one.

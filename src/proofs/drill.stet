@@ -45,10 +45,6 @@ spec fn is_stably_sorted(sorted: [Report], listed: [Report]) -> Bool {
   any origins: List<Int> { is_sorted_from(sorted, listed, origins) }
 }
 
-spec fn is_about(report: Report, places: Places, topic: Int, area: Int, now: Duration) -> Bool {
-  report.at <= now and report.topic == topic and is_inside(places, report.place, area)
-}
-
 proof fn none_is_known_without_a_report(
   reports: [Report],
   places: Places,

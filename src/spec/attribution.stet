@@ -3,7 +3,7 @@ import ../drill { Drill, Report }
 import ../line { Line, Sentence }
 import ../places { Places }
 import ./fairness { turn_owed }
-import ./meaning { is_inside, is_true_throughout, latest_figure, reaches }
+import ./meaning { is_about, is_true_throughout, latest_figure, reaches }
 import ./waiting { tick_at }
 
 // The area's latest report among those that have arrived by `now`, even if it only repeats a
@@ -16,7 +16,7 @@ pub spec fn latest_report(
   now: Duration,
 ) -> Report? {
   last = reports.last() else return none
-  if last.at <= now and last.topic == topic and is_inside(places, last.place, area) { return last }
+  if is_about(last, places, topic, area, now) { return last }
   latest_report(places, reports[..reports.size - 1], topic, area, now)
 }
 

@@ -126,6 +126,10 @@ pub spec fn lost_turn_on(drill: Drill, line: Line, topic: Int, area: Int, now: D
     and not has_stood_still(drill, topic, area, line.offered_at, now)
 }
 
+pub spec fn was_turn_for(drill: Drill, line: Line, topic: Int, area: Int, now: Duration) -> Bool {
+  was_heard(drill, line, topic, area) or lost_turn_on(drill, line, topic, area, now)
+}
+
 // Whether the line was overtaken, though the area's own figure has stood still.
 pub spec fn is_steady_in(drill: Drill, line: Line, topic: Int, area: Int, now: Duration) -> Bool {
   is_line_for(drill, line, topic, area)

@@ -1,9 +1,8 @@
 // What a scale means, and which lines it puts first, defined for claims. None of this runs.
 import ../drill { Drill, Figure }
 import ../line { Line, Sentence }
-import ./fairness { is_line_for, turn_owed, turn_used, was_heard }
+import ./fairness { is_line_for, turn_owed, turn_used, was_heard, was_turn_for }
 import ./meaning { is_behind, known, last_heard_at, reaches, stated }
-import ./urgency { was_turn_for }
 
 // The figure's position on the topic's scale, counting from 1 for the mildest. Having no figure is
 // below all of those, and on a topic with no scale nothing is above anything else.

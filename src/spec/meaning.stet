@@ -13,6 +13,11 @@ pub spec fn reaches(drill: Drill, sentence: Sentence, area: Int) -> Bool {
   any place in sentence.places { is_inside(drill.places, place, area) }
 }
 
+// Whether the report has arrived by `now`, and is about the area on this topic.
+pub spec fn is_about(report: Report, places: Places, topic: Int, area: Int, now: Duration) -> Bool {
+  report.at <= now and report.topic == topic and is_inside(places, report.place, area)
+}
+
 // The figure of the area's latest report, among those that have arrived by `now`.
 pub spec fn known(drill: Drill, topic: Int, area: Int, now: Duration) -> Figure? {
   latest_figure(drill.places, drill.reports, topic, area, now)
@@ -26,10 +31,7 @@ pub spec fn latest_figure(
   now: Duration,
 ) -> Figure? {
   last = reports.last() else return none
-  if last.at <= now and last.topic == topic and is_inside(places, last.place, area) {
-    return last.figure
-  }
-
+  if is_about(last, places, topic, area, now) { return last.figure }
   latest_figure(places, reports[..reports.size - 1], topic, area, now)
 }
 
@@ -187,9 +189,6 @@ pub spec fn is_last_about(
   now: Duration,
 ) -> Bool {
   0 <= last < reports.size and every index in last..reports.size {
-    (index == last)
-      == (reports[index].at <= now
-        and reports[index].topic == topic
-        and is_inside(places, reports[index].place, area))
+    (index == last) == is_about(reports[index], places, topic, area, now)
   }
 }

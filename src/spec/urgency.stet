@@ -3,9 +3,7 @@
 // An urgent line is an instruction that's new, changed or withdrawn. Any other is ordinary.
 import ../drill { Drill }
 import ../line { Line, Sentence }
-import ./fairness {
-  has_lost_turn, is_line_for, lost_turn_on, took_a_turn, turn_owed, turn_used, was_overtaken,
-}
+import ./fairness { has_lost_turn, took_a_turn, turn_owed, turn_used, was_overtaken, was_turn_for }
 import ./gravity { is_at_new_high, is_fall }
 import ./meaning { heard, is_behind, is_urgent, last_heard_at, reaches }
 
@@ -16,11 +14,6 @@ pub spec fn was_ordinary_turn(drill: Drill, line: Line) -> Bool {
 // The position of the first line after the last ordinary one that took a turn.
 pub spec fn urgent_run_start(drill: Drill, lines: [Line]) -> Int {
   (lines.find_last_where(line => was_ordinary_turn(drill, line)) else -1) + 1
-}
-
-pub spec fn was_turn_for(drill: Drill, line: Line, topic: Int, area: Int, now: Duration) -> Bool {
-  (is_line_for(drill, line, topic, area) and line.outcome is :confirmed(_))
-    or lost_turn_on(drill, line, topic, area, now)
 }
 
 // How many turns the area has had on the topic since an ordinary line last took one.
