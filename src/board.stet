@@ -5,9 +5,10 @@ part proofs/board, proofs/steady
 import ./drill { Drill, Report }
 import ./line { Line, Sentence }
 import ./standing { Standing, Waits }
+import ./turns { Turns }
 import ./spec/attribution { is_latest_report, latest_report }
 import ./spec/fairness {
-  has_lost_turn, has_stood_still, is_left_waiting_by, is_line_for, was_heard, was_overtaken,
+  has_overtaken_turn, has_stood_still, is_left_waiting_by, is_line_for, was_heard, was_overtaken,
 }
 import ./spec/gravity { is_at_new_high, level_given, level_of }
 import ./spec/meaning { heard, is_inside, known, last_heard_at, latest_figure, reaches, stated }
@@ -39,8 +40,9 @@ pub spec fn shows(
       and standing.heard == heard(drill, lines, topic, area)
       and standing.heard_at == last_heard_at(drill, lines, topic, area)
       and is_last_change(standing.known_since(), drill, topic, area, now)
-      and (standing.overtaken_at is not none) == has_lost_turn(drill, lines, topic, area, now)
-      and is_steady_since(standing.steady_since, drill, lines, topic, area, now)
+      and (standing.turns.overtaken_at is not none)
+        == has_overtaken_turn(drill, lines, topic, area, now)
+      and is_steady_since(standing.turns.steady_since, drill, lines, topic, area, now)
       and has_levels(standing, drill, topic)
       and standing.is_at_new_high() == is_at_new_high(drill, lines, topic, area, now)
   }
@@ -157,9 +159,7 @@ fn replay(drill: Drill, lines: [Line], topic: Int, now: Duration) -> List<Standi
 
   prove every area in 0..areas.size {
     is_last_change(areas[area].known_since(), drill, topic, area, now)
-      and areas[area].overtaken_at is none
-      and areas[area].steady_since is none
-      and not areas[area].has_missed_level
+      and areas[area].turns == Turns {}
       and has_levels(areas[area], drill, topic)
       and areas[area].highest_heard == highest_heard(drill, lines, topic, area)
   } by {
@@ -167,13 +167,14 @@ fn replay(drill: Drill, lines: [Line], topic: Int, now: Duration) -> List<Standi
   }
 
   spec stopped = areas
-  note_overtaken(edit areas, drill, lines, topic)
+  note_overtaken_lines(edit areas, drill, lines, topic)
   prove every area in 0..areas.size {
-    (areas[area].overtaken_at is not none) == has_lost_turn(drill, lines, topic, area, now)
-      and is_steady_since(areas[area].steady_since, drill, lines, topic, area, now)
+    (areas[area].turns.overtaken_at is not none)
+        == has_overtaken_turn(drill, lines, topic, area, now)
+      and is_steady_since(areas[area].turns.steady_since, drill, lines, topic, area, now)
       and areas[area].is_at_new_high() == is_at_new_high(drill, lines, topic, area, now)
   } by {
-    misses_are_as_meant(stopped[area], areas[area], drill, lines, topic, area, now)
+    turns_are_as_meant(stopped[area], areas[area], drill, lines, topic, area, now)
   }
 
   areas
@@ -264,26 +265,27 @@ fn hear(edit areas: [Standing], drill: Drill, sentence: Sentence, heard_at: Dura
   }
 }
 
-fn note_overtaken(edit areas: [Standing], drill: Drill, lines: [Line], topic: Int) {
+fn note_overtaken_lines(edit areas: [Standing], drill: Drill, lines: [Line], topic: Int) {
   claim every area, standing in areas {
-    has_missed((old areas)[area], standing, drill, lines, topic, area)
+    has_noted_lines((old areas)[area], standing, drill, lines, topic, area)
   }
 
   for index, line in lines {
     invariant every area, standing in areas {
-      has_missed((old areas)[area], standing, drill, lines[..index], topic, area)
+      has_noted_lines((old areas)[area], standing, drill, lines[..index], topic, area)
     }
 
     if line.sentence.topic != topic { continue }
     overtaken_at = line.overtaken_at(drill) else continue
-    miss(edit areas, drill, line, overtaken_at)
+    note_overtaken_line(edit areas, drill, line, overtaken_at)
   }
 }
 
-fn miss(edit areas: [Standing], drill: Drill, line: Line, overtaken_at: Duration) {
+fn note_overtaken_line(edit areas: [Standing], drill: Drill, line: Line, overtaken_at: Duration) {
+  proved require line.outcome is :interrupted(_)
   claim every area, standing in areas {
     if reaches(drill, line.sentence, area) {
-      has_missed_line((old areas)[area], standing, drill, line)
+      has_noted_line((old areas)[area], standing, drill, line)
     } else {
       standing == (old areas)[area]
     }
@@ -293,7 +295,7 @@ fn miss(edit areas: [Standing], drill: Drill, line: Line, overtaken_at: Duration
   for named in line.sentence.places {
     place = drill.places.all[named]
     for area in place.first_area..place.end_area {
-      areas[area].miss(level, line.offered_at, overtaken_at)
+      turns.note_overtaken(edit areas[area], line, level, overtaken_at)
     }
   }
 }

@@ -13,7 +13,7 @@ import ./grouping
 import ./line { Line, Sentence, Statement }
 import ./standing { Standing }
 import ./topic { Level, Topic }
-import ./tries
+import ./turns
 import ./urgent_run
 import ./spec/attribution { is_attributed }
 import ./spec/fairness {
@@ -228,7 +228,7 @@ fn sentence_led_by(
   cited = if names_source { some(lead.report) } else { none }
 
   // Neighbours that haven't changed yet could go on spoiling its lines, one after another.
-  if tries.has_lost_two(drill, lines, lead.topic, board[lead.topic], lead.area, now) {
+  if turns.is_steady_in_last_two(drill, lines, lead.topic, board[lead.topic], lead.area, now) {
     places: List<Size> = [drill.places.of_area(lead.area)]
     return Sentence { topic: lead.topic, statement: lead.statement, places, cited }
   }
@@ -383,19 +383,19 @@ fn ready_needs(
   if due.any(need => need.is_first_warning()) and urgent_run.is_stalled(drill, lines) { return due }
 
   from = urgent_run.start(drill, lines)
-  turns = List.filled_by(
+  counts = List.filled_by(
     board.size,
     topic => urgent_run.count_turns(drill, lines, from, topic, board[topic], now),
   )
   prove every need in due {
-    turns[need.topic][need.area] == urgent_turns(drill, lines, need.topic, need.area, now)
+    counts[need.topic][need.area] == urgent_turns(drill, lines, need.topic, need.area, now)
   }
 
   due.filter(need => {
     need.queue is not :urgent
       or need.is_first_warning()
       or need.is_at_new_high
-      or turns[need.topic][need.area] < 2
+      or counts[need.topic][need.area] < 2
   })
 }
 

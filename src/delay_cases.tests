@@ -74,7 +74,7 @@ fn falling_in_turn(topic: Str, more: [NewReport] = []) -> Script {
   }
 }
 
-test "a town that has lost two tries to its neighbours gets a line of its own" {
+test "a town that's steady in two turns running gets a line of its own" {
   drill = Drill(falling_in_turn("tsunami"))
   var reader = Announcer { drill, if_superseded: :interrupted }
   expect reader.read_from(0s, 4) == [
@@ -87,7 +87,7 @@ test "a town that has lost two tries to its neighbours gets a line of its own" {
   expect first_wait(reader, "tsunami", "Gull Bay") == 3_300ms
 }
 
-test "it keeps that line past another topic's turn, and past a try that took no turn" {
+test "it keeps that line past another topic's turn, and past a line that took no turn" {
   drill = Drill(falling_in_turn("shaking", [report(2, "fire", "Hilltop", "A")]))
   var reader = Announcer { drill, if_superseded: :interrupted }
   expect reader.read_from(0s, 3)[2] == "fire A in Hilltop."

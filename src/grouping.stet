@@ -11,7 +11,7 @@ data Company { changed_at: Duration = 0s, steady_since: Duration = forever }
 
 spec fn takes_in(company: Company, standing: Standing) -> Bool {
   standing.known_since() <= company.changed_at
-    and if standing.steady_since is some(since) { company.steady_since <= since }
+    and if standing.turns.steady_since is some(since) { company.steady_since <= since }
 }
 
 fn Company.joined_by(self, areas: [Standing]) -> Company {
@@ -21,7 +21,7 @@ fn Company.joined_by(self, areas: [Standing]) -> Company {
   var joined = self
   for standing in areas {
     joined.changed_at = max(joined.changed_at, standing.known_since())
-    if standing.steady_since is some(since) {
+    if standing.turns.steady_since is some(since) {
       joined.steady_since = min(joined.steady_since, since)
     }
   }
@@ -80,7 +80,7 @@ pub fn name_areas(
 pub spec fn may_all_share(places: Places, named: [Size], areas: [Standing]) -> Bool {
   every area, standing in areas {
     every other, neighbour in areas {
-      if standing.steady_since is some(since)
+      if standing.turns.steady_since is some(since)
           and (any place in named { is_inside(places, place, area) })
           and (any place in named { is_inside(places, place, other) }) {
         neighbour.known_since() <= since

@@ -3,6 +3,7 @@
 import ./drill { Figure }
 import ./line { Statement }
 import ./topic { Level }
+import ./turns { Turns }
 import ./spec/meaning { is_true }
 
 // An area waits whenever what it has heard differs from what's known.
@@ -22,12 +23,10 @@ pub data Standing {
   earlier_changed_by: u32 = 0,
   heard: Figure? = none,
   heard_at: Duration? = none,
-  overtaken_at: Duration? = none,  // when it last lost a turn to a line that was overtaken
-  steady_since: Duration? = none,  // when the first line that has left it waiting was offered
+  turns: Turns = Turns {},
   waits: Waits = Waits {},
   heard_level: Level = 0,
   highest_heard: Level = 0,
-  has_missed_level: Bool = false,  // whether a turn that it lost was for `known_level`
 
   // Every report touches these two and the first two. That's quicker while they're at the ends,
   // where they lie together in a list, and while a Standing fits in 128 bytes.
@@ -50,14 +49,14 @@ pub fn Standing.changed_by(self) -> Size {
 
 // When it last had a turn on the topic, whether or not it heard the line.
 pub fn Standing.turn_at(self) -> Duration? {
-  match (@heard_at, @overtaken_at) {
+  match (@heard_at, @turns.overtaken_at) {
     (some(heard_at), some(overtaken_at)) => max(heard_at, overtaken_at)
-    else => @heard_at else @overtaken_at
+    else => @heard_at else @turns.overtaken_at
   }
 }
 
 pub fn Standing.is_at_new_high(self) -> Bool {
-  @known_level > @highest_heard and not @has_missed_level
+  @known_level > @highest_heard and not @turns.gave_known_level
 }
 
 // Whether its statement is a fall or a withdrawal.
@@ -110,17 +109,6 @@ pub fn Standing.hear(edit self, figure: Figure?, level: Level, at: Duration) {
   @heard_level = level
   @highest_heard = max(@highest_heard, level)
   @heard_at = at
-}
-
-// Takes in a line for this area that was overtaken, once it's up to date with all else. That line
-// was its turn only if its own figure has changed. If not, it's steady, and keeps its place.
-pub fn Standing.miss(edit self, level: Level, offered_at: Duration, overtaken_at: Duration) {
-  if @known_since() > offered_at {
-    @overtaken_at = overtaken_at
-    if level == @known_level { @has_missed_level = true }
-  } else if (@heard_at else offered_at) <= offered_at {
-    @steady_since = min(@steady_since else offered_at, offered_at)
-  }
 }
 
 // Brings the waits up to `now`, which is the last step.

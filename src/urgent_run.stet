@@ -4,10 +4,11 @@ import ./choice { queue_of }
 import ./drill { Drill }
 import ./line { Line }
 import ./standing { Standing }
+import ./turns { is_steady }
 import ./spec/fairness { has_stood_still, was_turn_for }
 import ./spec/meaning { reaches }
 import ./spec/urgency {
-  are_warnings_stalled, latest_turn_taken, urgent_run_start, urgent_turns, was_unfinished_warning,
+  are_warnings_stalled, urgent_run_start, urgent_turns, was_unfinished_warning,
 }
 
 // The position of the first line after that ordinary one.
@@ -34,10 +35,10 @@ pub fn count_turns(
   claim result.size == areas.size
   claim every area, count in result { count == urgent_turns(drill, lines, topic, area, now) }
 
-  var turns = List.filled(areas.size, 0)
+  var counts = List.filled(areas.size, 0)
   run = lines[from..]
   for index, line in run {
-    invariant turns.size == areas.size and every area, count in turns {
+    invariant counts.size == areas.size and every area, count in counts {
       count == run[..index].count(line => was_turn_for(drill, line, topic, area, now))
     }
 
@@ -47,54 +48,41 @@ pub fn count_turns(
     }
 
     if line.sentence.topic == topic and line.took_turn(drill) {
-      turns = with_turn(turns, drill, line, areas)
+      counts = with_turn(counts, drill, line, areas)
     }
   }
 
-  turns
+  counts
 }
 
 // Adds a line that took a turn.
-fn with_turn(turns: [Int], drill: Drill, line: Line, areas: [Standing]) -> List<Int> {
-  proved require turns.size == areas.size
-  claim result.size == turns.size
+fn with_turn(counts: [Int], drill: Drill, line: Line, areas: [Standing]) -> List<Int> {
+  proved require counts.size == areas.size
+  claim result.size == counts.size
   claim every area, standing in areas {
-    if reaches(drill, line.sentence, area) and counts_for(line, standing) {
-      result[area] == turns[area] + 1
+    if reaches(drill, line.sentence, area) and not is_steady(standing, line) {
+      result[area] == counts[area] + 1
     } else {
-      result[area] == turns[area]
+      result[area] == counts[area]
     }
   }
 
-  var after = copy turns
+  var after = copy counts
   for named in line.sentence.places {
     place = drill.places.all[named]
     for area in place.first_area..place.end_area {
-      if counts_for(line, areas[area]) { after[area] = turns[area] + 1 }
+      if not is_steady(areas[area], line) { after[area] = counts[area] + 1 }
     }
   }
 
   after
 }
 
-// A line that was overtaken isn't a steady area's turn.
-fn counts_for(line: Line, standing: Standing) -> Bool {
-  line.outcome is :confirmed(_) or standing.known_since() > line.offered_at
-}
-
 // Whether the last two turns both went to first warnings that were overtaken.
 pub fn is_stalled(drill: Drill, lines: [Line]) -> Bool {
   claim result == are_warnings_stalled(drill, lines)
 
-  last = find_last_turn(drill, lines) else return false
-  previous = find_last_turn(drill, lines[..last]) else return false
-  is_unfinished_warning(drill, lines[last]) and is_unfinished_warning(drill, lines[previous])
-}
-
-fn find_last_turn(drill: Drill, lines: [Line]) -> Size? {
-  claim result == latest_turn_taken(drill, lines)
-
-  lines.find_last_where(line => line.took_turn(drill))
+  turns.are_last_two(drill, lines, none, line => is_unfinished_warning(drill, line))
 }
 
 fn is_unfinished_warning(drill: Drill, line: Line) -> Bool {

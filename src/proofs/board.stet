@@ -44,9 +44,7 @@ spec fn is_timed(
     and is_dated(standing, drill, reports, topic, area)
     and has_levels(standing, drill, topic)
     and standing.highest_heard == highest_heard(drill, lines, topic, area)
-    and standing.overtaken_at is none
-    and standing.steady_since is none
-    and not standing.has_missed_level
+    and standing.turns == Turns {}
     and measures(standing.waits, ticks_until(drill, reports, lines, topic, area, standing.timed_to))
     and every time: Duration {
       if time >= standing.timed_to {

@@ -23,8 +23,7 @@ spec fn is_dated(
 
 // What the passing of time does to those fields. It also leaves overtaken lines for later.
 spec fn has_dated_on(before: Standing, after: Standing) -> Bool {
-  (after.overtaken_at, after.steady_since) == (before.overtaken_at, before.steady_since)
-    and after.has_missed_level == before.has_missed_level
+  after.turns == before.turns
     and (after.earlier, after.earlier_since)
       == if after.timed_to == before.timed_to {
         (before.earlier, before.earlier_since)
@@ -48,7 +47,7 @@ proof fn stop_gives_last_change(
   require is_timed(before, drill, drill.reports[..arrived], lines, topic, area)
   require has_stopped(before, after, now)
   claim is_last_change(after.known_since(), drill, topic, area, now)
-  claim after.overtaken_at is none and after.steady_since is none and not after.has_missed_level
+  claim after.turns == Turns {}
   claim has_levels(after, drill, topic)
   claim after.highest_heard == highest_heard(drill, lines, topic, area)
 
@@ -65,13 +64,8 @@ proof fn stop_gives_last_change(
   prove at == 0s or known(drill, topic, area, at - 1us) != known(drill, topic, area, now)
 }
 
-spec fn is_same_but_for_misses(before: Standing, after: Standing) -> Bool {
-  after == Standing {
-    ..before,
-    overtaken_at: after.overtaken_at,
-    steady_since: after.steady_since,
-    has_missed_level: after.has_missed_level,
-  }
+spec fn is_same_but_for_turns(before: Standing, after: Standing) -> Bool {
+  after == Standing { ..before, turns: after.turns }
 }
 
 spec fn is_left_waiting(standing: Standing, line: Line) -> Bool {
@@ -85,25 +79,26 @@ spec fn is_turn_at_level(standing: Standing, drill: Drill, line: Line) -> Bool {
 }
 
 // Whether `after` is `before` once it has taken in one overtaken line.
-spec fn has_missed_line(before: Standing, after: Standing, drill: Drill, line: Line) -> Bool {
-  is_same_but_for_misses(before, after)
-    and after.has_missed_level == (before.has_missed_level or is_turn_at_level(before, drill, line))
-    and (after.overtaken_at is not none)
-      == (before.overtaken_at is not none or before.known_since() > line.offered_at)
-    and after.steady_since
+spec fn has_noted_line(before: Standing, after: Standing, drill: Drill, line: Line) -> Bool {
+  is_same_but_for_turns(before, after)
+    and after.turns.gave_known_level
+      == (before.turns.gave_known_level or is_turn_at_level(before, drill, line))
+    and (after.turns.overtaken_at is not none)
+      == (before.turns.overtaken_at is not none or before.known_since() > line.offered_at)
+    and after.turns.steady_since
       == if is_left_waiting(before, line) {
-        some(min(before.steady_since else line.offered_at, line.offered_at))
+        some(min(before.turns.steady_since else line.offered_at, line.offered_at))
       } else {
-        before.steady_since
+        before.turns.steady_since
       }
 }
 
-spec fn was_missed(drill: Drill, line: Line, topic: Int, area: Int) -> Bool {
+spec fn was_overtaken_for(drill: Drill, line: Line, topic: Int, area: Int) -> Bool {
   is_line_for(drill, line, topic, area) and was_overtaken(drill, line)
 }
 
 // Whether `after` is `before` once it has taken in all of them.
-spec fn has_missed(
+spec fn has_noted_lines(
   before: Standing,
   after: Standing,
   drill: Drill,
@@ -111,23 +106,23 @@ spec fn has_missed(
   topic: Int,
   area: Int,
 ) -> Bool {
-  is_same_but_for_misses(before, after)
-    and (after.overtaken_at is not none)
-      == (before.overtaken_at is not none or any line in lines {
-        was_missed(drill, line, topic, area) and before.known_since() > line.offered_at
+  is_same_but_for_turns(before, after)
+    and (after.turns.overtaken_at is not none)
+      == (before.turns.overtaken_at is not none or any line in lines {
+        was_overtaken_for(drill, line, topic, area) and before.known_since() > line.offered_at
       })
     and (every line in lines {
-      if was_missed(drill, line, topic, area) and is_left_waiting(before, line) {
-        after.steady_since is some(since) and since <= line.offered_at
+      if was_overtaken_for(drill, line, topic, area) and is_left_waiting(before, line) {
+        after.turns.steady_since is some(since) and since <= line.offered_at
       }
     })
-    and after.has_missed_level
-      == (before.has_missed_level or any line in lines {
-        was_missed(drill, line, topic, area) and is_turn_at_level(before, drill, line)
+    and after.turns.gave_known_level
+      == (before.turns.gave_known_level or any line in lines {
+        was_overtaken_for(drill, line, topic, area) and is_turn_at_level(before, drill, line)
       })
 }
 
-proof fn misses_are_as_meant(
+proof fn turns_are_as_meant(
   before: Standing,
   after: Standing,
   drill: Drill,
@@ -136,14 +131,12 @@ proof fn misses_are_as_meant(
   area: Int,
   now: Duration,
 ) {
-  require before.overtaken_at is none
-    and before.heard_at == last_heard_at(drill, lines, topic, area)
+  require before.turns == Turns {} and before.heard_at == last_heard_at(drill, lines, topic, area)
   require is_last_change(before.known_since(), drill, topic, area, now)
   require before.known_level == level_of(drill, topic, known(drill, topic, area, now))
   require before.highest_heard == highest_heard(drill, lines, topic, area)
-    and not before.has_missed_level
-  require has_missed(before, after, drill, lines, topic, area)
+  require has_noted_lines(before, after, drill, lines, topic, area)
   claim after.is_at_new_high() == is_at_new_high(drill, lines, topic, area, now)
-  claim (after.overtaken_at is not none) == has_lost_turn(drill, lines, topic, area, now)
-  claim is_steady_since(after.steady_since, drill, lines, topic, area, now)
+  claim (after.turns.overtaken_at is not none) == has_overtaken_turn(drill, lines, topic, area, now)
+  claim is_steady_since(after.turns.steady_since, drill, lines, topic, area, now)
 }

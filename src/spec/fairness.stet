@@ -120,14 +120,20 @@ pub spec fn was_heard(drill: Drill, line: Line, topic: Int, area: Int) -> Bool {
 }
 
 // Whether the line was overtaken, and counts as the area's turn since its own figure has changed.
-pub spec fn lost_turn_on(drill: Drill, line: Line, topic: Int, area: Int, now: Duration) -> Bool {
+pub spec fn was_overtaken_turn_for(
+  drill: Drill,
+  line: Line,
+  topic: Int,
+  area: Int,
+  now: Duration,
+) -> Bool {
   is_line_for(drill, line, topic, area)
     and was_overtaken(drill, line)
     and not has_stood_still(drill, topic, area, line.offered_at, now)
 }
 
 pub spec fn was_turn_for(drill: Drill, line: Line, topic: Int, area: Int, now: Duration) -> Bool {
-  was_heard(drill, line, topic, area) or lost_turn_on(drill, line, topic, area, now)
+  was_heard(drill, line, topic, area) or was_overtaken_turn_for(drill, line, topic, area, now)
 }
 
 // Whether the line was overtaken, though the area's own figure has stood still.
@@ -137,21 +143,21 @@ pub spec fn is_steady_in(drill: Drill, line: Line, topic: Int, area: Int, now: D
     and has_stood_still(drill, topic, area, line.offered_at, now)
 }
 
-pub spec fn has_lost_turn(
+pub spec fn has_overtaken_turn(
   drill: Drill,
   lines: [Line],
   topic: Int,
   area: Int,
   now: Duration,
 ) -> Bool {
-  any line in lines { lost_turn_on(drill, line, topic, area, now) }
+  any line in lines { was_overtaken_turn_for(drill, line, topic, area, now) }
 }
 
-// Whether it awaits its first news, and is owed some on a topic where it hasn't lost a turn.
+// Whether it awaits its first news, and is owed some on a topic where it has had no turn.
 pub spec fn awaits_first_turn(drill: Drill, lines: [Line], area: Int, now: Duration) -> Bool {
   awaits_first_news(drill, lines, area, now) and any topic in 0..drill.topics.size {
     turn_owed(drill, lines, topic, area, now) == :news
-      and not has_lost_turn(drill, lines, topic, area, now)
+      and not has_overtaken_turn(drill, lines, topic, area, now)
   }
 }
 

@@ -3,7 +3,9 @@
 // An urgent line is an instruction that's new, changed or withdrawn. Any other is ordinary.
 import ../drill { Drill }
 import ../line { Line, Sentence }
-import ./fairness { has_lost_turn, took_a_turn, turn_owed, turn_used, was_overtaken, was_turn_for }
+import ./fairness {
+  has_overtaken_turn, took_a_turn, turn_owed, turn_used, was_overtaken, was_turn_for,
+}
 import ./gravity { is_at_new_high, is_fall }
 import ./meaning { heard, is_behind, is_urgent, last_heard_at, reaches }
 
@@ -96,7 +98,7 @@ pub spec fn awaits_fresh_warning(
   turn_owed(drill, lines, topic, area, now) == :urgent
     and (is_at_new_high(drill, lines, topic, area, now)
       or (last_heard_at(drill, lines, topic, area) is none
-        and not has_lost_turn(drill, lines, topic, area, now)))
+        and not has_overtaken_turn(drill, lines, topic, area, now)))
 }
 
 // No warning is lifted or lowered while any area awaits one of those, on any topic.
