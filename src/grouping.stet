@@ -1,9 +1,67 @@
-// Chooses the names by which a sentence refers to its areas.
+// Makes a sentence for the need that leads: who shares it, and by which names.
+import ./board { Board, is_board_of, shows }
 import ./drill { Drill }
-import ./line { Statement }
+import ./line { Line, Sentence, Statement }
+import ./need { Need, describes }
 import ./places { Places }
 import ./standing { Standing }
-import ./spec/meaning { is_inside, is_true }
+import ./turns
+import ./spec/attribution { is_attributed }
+import ./spec/fairness { is_twice_steady, reaches_only, shields_steady_areas }
+import ./spec/meaning { is_inside, is_true, is_true_throughout, reaches }
+
+// The lead's statement, for it and for the other needs that may share its line.
+pub fn sentence_led_by(
+  lead: Need,
+  needs: [Need],
+  drill: Drill,
+  lines: [Line],
+  board: Board,
+  now: ProofOnly<Duration>,
+) -> Sentence {
+  proved require is_board_of(board, drill, lines, now) and describes(lead, drill, board, now)
+  claim result.topic == lead.topic and result.statement == lead.statement
+  claim reaches(drill, result, lead.area) and is_true_throughout(drill, lines, result, now)
+  claim shields_steady_areas(drill, lines, result, now) and is_attributed(drill, result, now)
+  claim if is_twice_steady(drill, lines, lead.topic, lead.area, now) {
+    reaches_only(drill, result, lead.area)
+  }
+
+  names_source = lead.statement.template(drill, lead.topic).names_source()
+  cited = if names_source { some(lead.report) } else { none }
+
+  // Neighbours that haven't changed yet could go on spoiling its lines, one after another.
+  if turns.is_steady_in_last_two(drill, lines, lead.topic, board[lead.topic], lead.area, now) {
+    places: List<Size> = [drill.places.of_area(lead.area)]
+    return Sentence { topic: lead.topic, statement: lead.statement, places, cited }
+  }
+
+  // This takes in reminders that aren't due yet, so that one instruction isn't repeated piecemeal,
+  // and changes that have to wait, since they cost no line of their own.
+  alike = needs.filter(need => {
+    need.topic == lead.topic
+      and need.statement == lead.statement
+      and drill.may_cite(cited, need.report)
+  })
+
+  wanted = [lead.area] + alike.sorted_by(need => need.rank()).map(need => need.area)
+  places = name_areas(drill, board[lead.topic], lead.statement, cited, wanted)
+  sentence = Sentence { topic: lead.topic, statement: lead.statement, places, cited }
+  proof sharing_shields(drill, lines, board[lead.topic], sentence, now)
+  sentence
+}
+
+proof fn sharing_shields(
+  drill: Drill,
+  lines: [Line],
+  areas: [Standing],
+  sentence: Sentence,
+  now: Duration,
+) {
+  require shows(areas, drill, lines, sentence.topic, now)
+  require may_all_share(drill.places, sentence.places, areas)
+  claim shields_steady_areas(drill, lines, sentence, now)
+}
 
 // What decides whether some areas may share a sentence: the latest change to any of their figures,
 // and the earliest time since which any of them has been steady.
@@ -35,7 +93,7 @@ fn Company.may_share(self) -> Bool { @changed_at <= @steady_since }
 // Names as many of the `wanted` areas as may share one sentence and fit in it, from the first on.
 // `areas` is where each area stands on the topic, and each wanted one has to need the statement.
 // If the sentence cites a report, each has to have that report's source too.
-pub fn name_areas(
+fn name_areas(
   drill: Drill,
   areas: [Standing],
   statement: Statement,
@@ -77,7 +135,7 @@ pub fn name_areas(
 }
 
 // Under these names, no area is steady from before another's figure changed.
-pub spec fn may_all_share(places: Places, named: [Size], areas: [Standing]) -> Bool {
+spec fn may_all_share(places: Places, named: [Size], areas: [Standing]) -> Bool {
   every area, standing in areas {
     every other, neighbour in areas {
       if standing.turns.steady_since is some(since)
@@ -89,23 +147,13 @@ pub spec fn may_all_share(places: Places, named: [Size], areas: [Standing]) -> B
   }
 }
 
-pub spec fn is_true_of(
-  places: Places,
-  place: Int,
-  areas: [Standing],
-  statement: Statement,
-) -> Bool {
+spec fn is_true_of(places: Places, place: Int, areas: [Standing], statement: Statement) -> Bool {
   every area, standing in areas {
     if is_inside(places, place, area) { is_true(statement, standing.known, standing.heard) }
   }
 }
 
-pub spec fn has_source_throughout(
-  drill: Drill,
-  place: Int,
-  areas: [Standing],
-  cited: Size?,
-) -> Bool {
+spec fn has_source_throughout(drill: Drill, place: Int, areas: [Standing], cited: Size?) -> Bool {
   every area, standing in areas {
     if cited is some(position) and is_inside(drill.places, place, area) {
       drill.reports.get(position) is some(report)

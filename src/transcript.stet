@@ -5,6 +5,7 @@ import ./board
 import ./choice
 import ./drill { Drill }
 import ./line { Line, Sentence }
+import ./queue { queue_of }
 import ./standing { Standing }
 import ./spec/attribution { is_attributed }
 import ./spec/fairness { is_in_turn, puts_unmentioned_first, shields_steady_areas }
@@ -97,7 +98,7 @@ pub fn Transcript.cue(edit self, drill: Drill, now: Duration) -> Cue {
     is_current = is_allowed(drill, standings[line.sentence.topic], line.sentence)
     return Cue {
       prompt: if is_current { :read(line.sentence) } else { :superseded },
-      is_urgent_waiting: choice.queue_of(drill, line.sentence) is not :urgent
+      is_urgent_waiting: queue_of(drill, line.sentence) is not :urgent
         and choice.has_urgent_line(drill, @lines, standings, now),
     }
   }

@@ -1,8 +1,8 @@
 // What it means for lines to take turns, defined for claims. Like meaning.stet, none of this runs,
 // and it doesn't use the code's own way of sorting lines into queues.
-import ../choice { Queue }
 import ../drill { Drill, Report }
 import ../line { Line, Sentence }
+import ../queue { Queue }
 import ./meaning {
   heard, is_behind, is_inside, is_last_about, is_repeat_due, is_true_throughout, is_urgent, known,
   last_heard_at, latest_figure, reaches, stated,
