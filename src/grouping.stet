@@ -1,4 +1,6 @@
 // Makes a sentence for the need that leads: who shares it, and by which names.
+part proofs/grouping
+
 import ./board { Board, is_board_of, shows }
 import ./drill { Drill }
 import ./line { Line, Sentence, Statement }
@@ -49,18 +51,6 @@ pub fn sentence_led_by(
   sentence = Sentence { topic: lead.topic, statement: lead.statement, places, cited }
   proof sharing_shields(drill, lines, board[lead.topic], sentence, now)
   sentence
-}
-
-proof fn sharing_shields(
-  drill: Drill,
-  lines: [Line],
-  areas: [Standing],
-  sentence: Sentence,
-  now: Duration,
-) {
-  require shows(areas, drill, lines, sentence.topic, now)
-  require may_all_share(drill.places, sentence.places, areas)
-  claim shields_steady_areas(drill, lines, sentence, now)
 }
 
 // What decides whether some areas may share a sentence: the latest change to any of their figures,

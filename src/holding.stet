@@ -1,5 +1,7 @@
 // Holds back a warning's change or withdrawal once the area has had two urgent turns on its topic,
 // so that a stream of changes can't shut out the ordinary lines.
+part proofs/holding
+
 import ./board { Board, is_board_of, shows }
 import ./drill { Drill }
 import ./line { Line }
@@ -14,12 +16,6 @@ import ./spec/urgency {
   urgent_turns, was_unfinished_warning,
 }
 
-// Whether the area is owed a line on the topic, and doesn't have to wait for an ordinary one.
-pub spec fn is_ready(drill: Drill, lines: [Line], topic: Int, area: Int, now: Duration) -> Bool {
-  turn_owed(drill, lines, topic, area, now) is some(queue)
-    and (queue is not :urgent or goes_first(drill, lines, topic, area, now))
-}
-
 // The needs that may lead the next line: those that are due, less any change or withdrawal that has
 // to wait for an ordinary line.
 pub fn ready_needs(
@@ -30,41 +26,16 @@ pub fn ready_needs(
   now: ProofOnly<Duration>,
 ) -> List<Need> {
   proved require is_board_of(board, drill, lines, now) and are_all_needs(needs, drill, board, now)
-  claim every need in result {
-    describes(need, drill, board, now)
-      and turn_owed(drill, lines, need.topic, need.area, now) == need.queue
-      and is_ready(drill, lines, need.topic, need.area, now)
-  }
+  claim are_ready_needs(result, drill, lines, board, now)
 
-  claim every topic in 0..drill.topics.size {
-    every area in 0..drill.places.area_count() {
-      if is_ready(drill, lines, topic, area, now) {
-        any need in result { need.topic == topic and need.area == area }
-      }
-    }
-  }
+  due = needs.filter(need => need.is_due())
+  proof due_needs_are_what_is_owed(due, needs, drill, lines, board, now)
 
-  due = needs.filter(need => need.queue is not :reminders or need.overdue >= 0s)
-  prove every need in due {
-    turn_owed(drill, lines, need.topic, need.area, now) == need.queue
-      and need.is_first_warning()
-        == (need.queue is :urgent and heard(drill, lines, need.topic, need.area) is none)
-  }
-
-  prove every topic in 0..drill.topics.size {
-    every area in 0..drill.places.area_count() {
-      if turn_owed(drill, lines, topic, area, now) is not none {
-        any need in due { need.topic == topic and need.area == area }
-      }
-    }
-  }
-
-  prove due.all(need => need.queue is :urgent) == not is_ordinary_line_owed(drill, lines, now)
+  // There's no ordinary line to wait for.
   if due.all(need => need.queue is :urgent) { return due }
 
   // No ordinary line can start until the first warnings are finished. If those keep being broken
   // off, a change that waited for one would never be heard.
-  prove due.any(need => need.is_first_warning()) == is_first_warning_owed(drill, lines, now)
   if due.any(need => need.is_first_warning()) and is_stalled(drill, lines) { return due }
 
   from = run_start(drill, lines)
@@ -162,4 +133,32 @@ fn is_unfinished_warning(drill: Drill, line: Line) -> Bool {
   queue_of(drill, line.sentence) is :urgent
     and line.sentence.statement is :news(_)
     and line.overtaken_at(drill) is not none
+}
+
+// Whether the area is owed a line on the topic, and doesn't have to wait for an ordinary one.
+spec fn is_ready(drill: Drill, lines: [Line], topic: Int, area: Int, now: Duration) -> Bool {
+  turn_owed(drill, lines, topic, area, now) is some(queue)
+    and (queue is not :urgent or goes_first(drill, lines, topic, area, now))
+}
+
+// Whether there's a need for each area and topic that's ready, and for no other.
+pub spec fn are_ready_needs(
+  needs: [Need],
+  drill: Drill,
+  lines: [Line],
+  board: Board,
+  now: Duration,
+) -> Bool {
+  (every need in needs {
+    describes(need, drill, board, now)
+      and turn_owed(drill, lines, need.topic, need.area, now) == need.queue
+      and is_ready(drill, lines, need.topic, need.area, now)
+  })
+    and every topic in 0..drill.topics.size {
+      every area in 0..drill.places.area_count() {
+        if is_ready(drill, lines, topic, area, now) {
+          any need in needs { need.topic == topic and need.area == area }
+        }
+      }
+    }
 }

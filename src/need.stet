@@ -23,6 +23,8 @@ pub data Need {
   is_easing: Bool,
 }
 
+pub fn Need.is_due(self) -> Bool { @queue is not :reminders or @overdue >= 0s }
+
 pub fn Need.is_first_warning(self) -> Bool { @queue is :urgent and @statement is :news(_) }
 
 pub fn Need.eases_warning(self) -> Bool { @queue is :urgent and @is_easing }

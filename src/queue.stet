@@ -22,18 +22,20 @@ pub fn queue_of(drill: Drill, sentence: Sentence) -> Queue {
 
 pub fn next_queue(drill: Drill, lines: [Line], ready: [Need]) -> Queue? {
   claim (result is none) == ready.is_empty()
-  claim if ready.any(need => need.queue is :urgent) { result == :urgent }
-
-  // Otherwise it's a waiting queue whose last turn was no later than any other's.
-  claim if result is some(chosen) and chosen is not :urgent {
-    every need in ready {
-      latest_turn(drill, lines, chosen) <= latest_turn(drill, lines, need.queue)
-    }
-  }
+  claim if result is some(chosen) { is_next_queue(chosen, drill, lines, ready) }
 
   waiting = Queue.all.filter(queue => ready.any(need => need.queue == queue))
   if waiting.has(:urgent) { return :urgent }
   waiting.min_by(queue => last_turn(drill, lines, queue))
+}
+
+// It's the urgent one if any need is in that. Otherwise its last turn was no later than that of any
+// queue that's waiting.
+pub spec fn is_next_queue(chosen: Queue, drill: Drill, lines: [Line], ready: [Need]) -> Bool {
+  chosen is :urgent or every need in ready {
+    need.queue is not :urgent
+      and latest_turn(drill, lines, chosen) <= latest_turn(drill, lines, need.queue)
+  }
 }
 
 // The position of the queue's last confirmed or overtaken line, or -1 if it has none.
