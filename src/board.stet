@@ -4,7 +4,7 @@ part proofs/board, proofs/steady
 
 import ./drill { Drill, Report }
 import ./line { Line, Sentence }
-import ./standing { Standing, Waits }
+import ./standing { Known, Standing, Waits }
 import ./turns { Turns }
 import ./spec/attribution { is_latest_report, latest_report }
 import ./spec/fairness {
@@ -35,11 +35,11 @@ pub spec fn shows(
   now: Duration,
 ) -> Bool {
   areas.size == drill.places.area_count() and every area, standing in areas {
-    standing.known == known(drill, topic, area, now)
-      and is_latest_report(standing.report, drill, topic, area, now)
-      and standing.heard == heard(drill, lines, topic, area)
-      and standing.heard_at == last_heard_at(drill, lines, topic, area)
-      and is_last_change(standing.known_since(), drill, topic, area, now)
+    standing.known.figure == known(drill, topic, area, now)
+      and is_latest_report(standing.known.report, drill, topic, area, now)
+      and standing.heard.figure == heard(drill, lines, topic, area)
+      and standing.heard.at == last_heard_at(drill, lines, topic, area)
+      and is_last_change(standing.last_change().at, drill, topic, area, now)
       and (standing.turns.overtaken_at is not none)
         == has_overtaken_turn(drill, lines, topic, area, now)
       and is_steady_since(standing.turns.steady_since, drill, lines, topic, area, now)
@@ -49,9 +49,9 @@ pub spec fn shows(
 }
 
 pub spec fn has_levels(standing: Standing, drill: Drill, topic: Int) -> Bool {
-  standing.known_level == level_of(drill, topic, standing.known)
-    and standing.heard_level == level_of(drill, topic, standing.heard)
-    and standing.heard_level <= standing.highest_heard
+  standing.known.level == level_of(drill, topic, standing.known.figure)
+    and standing.heard.level == level_of(drill, topic, standing.heard.figure)
+    and standing.heard.level <= standing.heard.highest
 }
 
 // Whether the area's figure has stood still since `at`, and for no longer.
@@ -114,8 +114,8 @@ fn replay(drill: Drill, lines: [Line], topic: Int, now: Duration) -> List<Standi
     // The reports before `arrived` are known, and the lines before `index` have been heard.
     invariant has_learned(areas, drill, topic, arrived, now)
     invariant every area, standing in areas {
-      standing.heard == heard(drill, lines[..index], topic, area)
-        and standing.heard_at == last_heard_at(drill, lines[..index], topic, area)
+      standing.heard.figure == heard(drill, lines[..index], topic, area)
+        and standing.heard.at == last_heard_at(drill, lines[..index], topic, area)
     }
 
     // The waits are right for just those reports and lines.
@@ -143,8 +143,8 @@ fn replay(drill: Drill, lines: [Line], topic: Int, now: Duration) -> List<Standi
   arrived =
     learn_reports(edit areas, drill, topic, arrived, now, proof_only(now), proof_only(lines))
   prove every area in 0..areas.size {
-    areas[area].known == known(drill, topic, area, now)
-      and is_latest_report(areas[area].report, drill, topic, area, now)
+    areas[area].known.figure == known(drill, topic, area, now)
+      and is_latest_report(areas[area].known.report, drill, topic, area, now)
   } by {
     later_reports_are_unknown(drill, arrived, drill.reports.size, topic, area, now)
   }
@@ -158,10 +158,10 @@ fn replay(drill: Drill, lines: [Line], topic: Int, now: Duration) -> List<Standi
   }
 
   prove every area in 0..areas.size {
-    is_last_change(areas[area].known_since(), drill, topic, area, now)
+    is_last_change(areas[area].last_change().at, drill, topic, area, now)
       and areas[area].turns == Turns {}
       and has_levels(areas[area], drill, topic)
-      and areas[area].highest_heard == highest_heard(drill, lines, topic, area)
+      and areas[area].heard.highest == highest_heard(drill, lines, topic, area)
   } by {
     stop_gives_last_change(running[area], areas[area], drill, arrived, lines, topic, area, now)
   }
@@ -189,9 +189,9 @@ spec fn has_learned(
   now: Duration,
 ) -> Bool {
   0 <= count <= drill.reports.size and every area, standing in areas {
-    standing.known == latest_figure(drill.places, drill.reports[..count], topic, area, now)
+    standing.known.figure == latest_figure(drill.places, drill.reports[..count], topic, area, now)
       and if latest_report(drill.places, drill.reports[..count], topic, area, now) is some(latest) {
-        drill.reports.get(standing.report) == latest
+        drill.reports.get(standing.known.report) == latest
       }
   }
 }
@@ -213,7 +213,8 @@ fn learn_reports(
   claim are_timed(areas, drill, result, said, topic)
   claim result == drill.reports.size or drill.reports[result].at > until
   claim every area, standing in areas {
-    standing.heard == (old areas)[area].heard and standing.heard_at == (old areas)[area].heard_at
+    standing.heard.figure == (old areas)[area].heard.figure
+      and standing.heard.at == (old areas)[area].heard.at
   }
 
   for index in from..drill.reports.size {
@@ -234,7 +235,7 @@ fn learn(edit areas: [Standing], drill: Drill, index: Size) {
   claim every area, standing in areas {
     if is_inside(drill.places, drill.reports[index].place, area) {
       has_taken_report((old areas)[area], standing, drill, drill.reports[index])
-        and standing.report == index
+        and standing.known.report == index
     } else {
       standing == (old areas)[area]
     }
@@ -243,9 +244,8 @@ fn learn(edit areas: [Standing], drill: Drill, index: Size) {
   report = drill.reports[index]
   place = drill.places.all[report.place]
   level = drill.level(report.topic, report.figure)
-  for area in place.first_area..place.end_area {
-    areas[area].learn(report.figure, level, index, report.at)
-  }
+  latest = Known { figure: report.figure, level, report: index }
+  for edit standing in areas[place.first_area..place.end_area] { standing.learn(latest, report.at) }
 }
 
 fn hear(edit areas: [Standing], drill: Drill, sentence: Sentence, heard_at: Duration) {

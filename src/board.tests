@@ -18,11 +18,13 @@ test "a report is known from its time on, in each area of its place, until a lat
     report(6, "shaking", "the province", none),
   ])
 
-  expect at(drill, [], 1_999ms)[0].all(area => area.known is none)
-  expect at(drill, [], 2s)[0].map(area => area.known) == [some(0), some(0), some(0), none, none]
-  expect at(drill, [], 5s)[0].map(area => area.known) == [some(0), some(1), some(0), none, none]
-  expect at(drill, [], 5s)[1].all(area => area.known is none)
-  expect at(drill, [], 6s)[0].all(area => area.known is none)
+  expect at(drill, [], 1_999ms)[0].all(area => area.known.figure is none)
+  expect at(drill, [], 2s)[0].map(area => area.known.figure)
+    == [some(0), some(0), some(0), none, none]
+  expect at(drill, [], 5s)[0].map(area => area.known.figure)
+    == [some(0), some(1), some(0), none, none]
+  expect at(drill, [], 5s)[1].all(area => area.known.figure is none)
+  expect at(drill, [], 6s)[0].all(area => area.known.figure is none)
 }
 
 test "only a confirmed line is heard" {
@@ -33,7 +35,7 @@ test "only a confirmed line is heard" {
     said(drill, "Cape", :news(0), :open),
   ]
 
-  expect at(drill, lines, 3s)[0].map(area => area.heard) == [none, some(0), none, none, none]
+  expect at(drill, lines, 3s)[0].map(area => area.heard.figure) == [none, some(0), none, none, none]
 }
 
 test "a wait goes on through new reports and through a line that was out of date" {

@@ -126,7 +126,7 @@ fn view_area(drill: Drill, standings: Board, area: Int) -> AreaWaits {
 
   for topic, areas in standings {
     standing = areas[area]
-    if standing.heard_at is not none { view.is_mentioned = true }
+    if standing.heard.at is not none { view.is_mentioned = true }
     if standing.is_waiting() { view.is_waiting = true }
     view.longest_wait_seconds = max(view.longest_wait_seconds, standing.waits.longest)
     if standing.has_had_news() { view.topics.push(view_topic(drill, topic, standing)) }
@@ -138,8 +138,8 @@ fn view_area(drill: Drill, standings: Board, area: Int) -> AreaWaits {
 fn view_topic(drill: Drill, topic: Int, standing: Standing) -> TopicWaits {
   TopicWaits {
     topic: drill.topics[topic].name,
-    known: standing.known.map(figure => drill.figures[figure]),
-    heard: standing.heard.map(figure => drill.figures[figure]),
+    known: standing.known.figure.map(figure => drill.figures[figure]),
+    heard: standing.heard.figure.map(figure => drill.figures[figure]),
     first_wait_seconds: standing.waits.first,
     current_wait_seconds: standing.waits.current,
     longest_wait_seconds: standing.waits.longest,

@@ -58,7 +58,7 @@ pub fn sentence_led_by(
 data Company { changed_at: Duration = 0s, steady_since: Duration = forever }
 
 spec fn takes_in(company: Company, standing: Standing) -> Bool {
-  standing.known_since() <= company.changed_at
+  standing.last_change().at <= company.changed_at
     and if standing.turns.steady_since is some(since) { company.steady_since <= since }
 }
 
@@ -68,7 +68,7 @@ fn Company.joined_by(self, areas: [Standing]) -> Company {
 
   var joined = self
   for standing in areas {
-    joined.changed_at = max(joined.changed_at, standing.known_since())
+    joined.changed_at = max(joined.changed_at, standing.last_change().at)
     if standing.turns.steady_since is some(since) {
       joined.steady_since = min(joined.steady_since, since)
     }
@@ -131,7 +131,7 @@ spec fn may_all_share(places: Places, named: [Size], areas: [Standing]) -> Bool 
       if standing.turns.steady_since is some(since)
           and (any place in named { is_inside(places, place, area) })
           and (any place in named { is_inside(places, place, other) }) {
-        neighbour.known_since() <= since
+        neighbour.last_change().at <= since
       }
     }
   }
@@ -139,7 +139,9 @@ spec fn may_all_share(places: Places, named: [Size], areas: [Standing]) -> Bool 
 
 spec fn is_true_of(places: Places, place: Int, areas: [Standing], statement: Statement) -> Bool {
   every area, standing in areas {
-    if is_inside(places, place, area) { is_true(statement, standing.known, standing.heard) }
+    if is_inside(places, place, area) {
+      is_true(statement, standing.known.figure, standing.heard.figure)
+    }
   }
 }
 
@@ -147,7 +149,7 @@ spec fn has_source_throughout(drill: Drill, place: Int, areas: [Standing], cited
   every area, standing in areas {
     if cited is some(position) and is_inside(drill.places, place, area) {
       drill.reports.get(position) is some(report)
-        and drill.reports.get(standing.report) is some(latest)
+        and drill.reports.get(standing.known.report) is some(latest)
         and report.source == latest.source
     }
   }
@@ -175,7 +177,7 @@ fn best_name(
     if not drill.places.covers(index, area) { continue }
     inside = areas[place.first_area..place.end_area]
     if not inside.all(standing => standing.allows(statement)) { continue }
-    if not inside.all(standing => drill.may_cite(cited, standing.report)) { continue }
+    if not inside.all(standing => drill.may_cite(cited, standing.known.report)) { continue }
     if not company.joined_by(inside).may_share() { continue }
     reach = inside.count(standing => standing.statement() == statement)
     if reach > best_reach {

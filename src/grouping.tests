@@ -1,11 +1,12 @@
 import ./drill { Script }
 import ./name_list { NameList }
 import ./samples
+import ./standing { Heard, Known }
 
-const fresh = Standing { known: 5 }
-const told = Standing { known: 5, heard: 5 }
-const misled = Standing { known: 5, heard: 4 }
-const stronger = Standing { known: 6 }
+const fresh = Standing { known: Known { figure: 5 } }
+const told = Standing { known: Known { figure: 5 }, heard: Heard { figure: 5 } }
+const misled = Standing { known: Known { figure: 5 }, heard: Heard { figure: 4 } }
+const stronger = Standing { known: Known { figure: 6 } }
 const quiet = Standing {}
 
 // `areas` are Port, Bay and Cape on the coast, and then Hill and Vale in the uplands.
@@ -35,7 +36,7 @@ test "a region may include areas that have the news already, if that saves a nam
 }
 
 test "a correction names a region only if all of it heard the wrong figure" {
-  other = each(fresh, told, Standing { known: 5, heard: 3 })
+  other = each(fresh, told, Standing { known: Known { figure: 5 }, heard: Heard { figure: 3 } })
   expect names(:correction(4, 5), [misled, misled, other, misled, misled])
     == ["Port", "Bay", "the uplands"]
 }

@@ -86,7 +86,7 @@ fn count_turns(
 
     prove every area in 0..areas.size {
       has_stood_still(drill, topic, area, line.offered_at, now)
-        == (areas[area].known_since() <= line.offered_at)
+        == (areas[area].last_change().at <= line.offered_at)
     }
 
     if line.sentence.topic == topic and line.took_turn(drill) {

@@ -48,7 +48,7 @@ pub fn list_needs(drill: Drill, board: Board, now: Duration) -> List<Need> {
   claim are_all_needs(result, drill, board, now)
 
   topics_heard = List.filled_by(drill.places.area_count(), area => {
-    board.count(areas => areas[area].heard_at is not none)
+    board.count(areas => areas[area].heard.at is not none)
   })
 
   var needs = List<Need>()
@@ -65,8 +65,8 @@ pub fn list_needs(drill: Drill, board: Board, now: Duration) -> List<Need> {
         topics_heard: if queue is :news { topics_heard[area] } else { 0 },
         overdue,
         since_turn: standing.turn_at().map(turn_at => now - turn_at),
-        report: standing.report,
-        changed_by: standing.changed_by(),
+        report: standing.known.report,
+        changed_by: standing.last_change().report,
         gravity: standing.gravity(),
         is_at_new_high: standing.is_at_new_high(),
         is_easing: standing.is_easing(),
@@ -81,7 +81,7 @@ pub fn list_needs(drill: Drill, board: Board, now: Duration) -> List<Need> {
 // stand.
 fn time_overdue(topic: Topic, standing: Standing, now: Duration) -> Duration? {
   if standing.is_waiting() { return standing.waits.current }
-  now - (try standing.heard_at) - (try topic.urgent).repeat_after
+  now - (try standing.heard.at) - (try topic.urgent).repeat_after
 }
 
 pub spec fn describes(need: Need, drill: Drill, board: Board, now: Duration) -> Bool {
@@ -91,14 +91,14 @@ pub spec fn describes(need: Need, drill: Drill, board: Board, now: Duration) -> 
     and need.queue == queue_for(is_urgent(drill, need.topic), need.statement)
     and time_overdue(drill.topics[need.topic], board[need.topic][need.area], now) == need.overdue
     and (need.since_turn is none) == (board[need.topic][need.area].turn_at() is none)
-    and need.report == board[need.topic][need.area].report
+    and need.report == board[need.topic][need.area].known.report
     and need.gravity == board[need.topic][need.area].gravity()
     and need.is_at_new_high == board[need.topic][need.area].is_at_new_high()
     and need.is_easing == board[need.topic][need.area].is_easing()
     and if need.queue is :news {
-      need.topics_heard == board.count(areas => areas.get(need.area)?.heard_at is not none)
+      need.topics_heard == board.count(areas => areas.get(need.area)?.heard.at is not none)
         and (need.topics_heard == 0)
-          == every areas in board { areas.get(need.area)?.heard_at is none }
+          == every areas in board { areas.get(need.area)?.heard.at is none }
     } else {
       need.topics_heard == 0
     }

@@ -15,68 +15,74 @@ pub data Waits {
   understated: Duration = 0s,  // all of its waiting while what's known was above what it had heard
 }
 
+// What the area's latest report gave, even if that was a repeat. `report` is its position.
+pub data Known { figure: Figure? = none, level: Level = 0, report: Size = 0 }
+
+// What the area's last confirmed line gave, and when it was confirmed.
+pub data Heard {
+  figure: Figure? = none,
+  level: Level = 0,
+  at: Duration? = none,
+  highest: Level = 0,  // of all that the area has heard
+}
+
+// The report at position `report` gave the area a different figure.
+pub data Change { figure: Figure? = none, at: Duration = 0s, report: Size = 0 }
+
+// A replay takes in each report and line at its time, and moves `timed_to` up to that. A later
+// report at the same instant may still override `known`, so that instant is left out of `waits` and
+// `earlier_change` until some time has passed.
+//
+// Keep `known` straight after `timed_to`. Every report touches both in each of its areas, and the
+// largest drill is a tenth slower if they lie apart.
 pub data Standing {
-  known: Figure? = none,
-  known_level: Level = 0,
-  earlier: Figure? = none,  // what was known just before `timed_to`
-  earlier_since: Duration = 0s,
-  earlier_changed_by: u32 = 0,
-  heard: Figure? = none,
-  heard_at: Duration? = none,
-  turns: Turns = Turns {},
   waits: Waits = Waits {},
-  heard_level: Level = 0,
-  highest_heard: Level = 0,
-
-  // Every report touches these two and the first two. That's quicker while they're at the ends,
-  // where they lie together in a list, and while a Standing fits in 128 bytes.
-  report: Size = 0,         // the position of its latest report, even if that was a repeat
-  timed_to: Duration = 0s,  // `waits` covers the time up to here
+  timed_to: Duration = 0s,
+  known: Known = Known {},
+  heard: Heard = Heard {},
+  earlier_change: Change = Change {},  // the last before `timed_to`
+  turns: Turns = Turns {},
 }
 
-pub fn Standing.is_waiting(self) -> Bool { @heard != @known }
+pub fn Standing.is_waiting(self) -> Bool { @heard.figure != @known.figure }
 
-// When its figure last changed. A report that repeats the figure is no change, and nor is one
-// that's overridden at the same instant.
-pub fn Standing.known_since(self) -> Duration {
-  if @known == @earlier { @earlier_since } else { @timed_to }
-}
-
-// The position of the report that made that change. Of several at that instant, it's the last.
-pub fn Standing.changed_by(self) -> Size {
-  if @known == @earlier { @earlier_changed_by } else { @report }
+// A report that repeats the figure is no change, and nor is one that's overridden at the same
+// instant. Of several reports at the instant of a change, this has the last.
+pub fn Standing.last_change(self) -> Change {
+  if @known.figure == @earlier_change.figure { return @earlier_change }
+  Change { figure: @known.figure, at: @timed_to, report: @known.report }
 }
 
 // When it last had a turn on the topic, whether or not it heard the line.
 pub fn Standing.turn_at(self) -> Duration? {
-  match (@heard_at, @turns.overtaken_at) {
+  match (@heard.at, @turns.overtaken_at) {
     (some(heard_at), some(overtaken_at)) => max(heard_at, overtaken_at)
-    else => @heard_at else @turns.overtaken_at
+    else => @heard.at else @turns.overtaken_at
   }
 }
 
 pub fn Standing.is_at_new_high(self) -> Bool {
-  @known_level > @highest_heard and not @turns.gave_known_level
+  @known.level > @heard.highest and not @turns.gave_known_level
 }
 
 // Whether its statement is a fall or a withdrawal.
 pub fn Standing.is_easing(self) -> Bool {
-  @known_level < @heard_level or (@known is none and @heard is not none)
+  @known.level < @heard.level or (@known.figure is none and @heard.figure is not none)
 }
 
 // How grave its statement is. A fall or a withdrawal is milder than any other.
 pub fn Standing.gravity(self) -> Level {
-  if @is_easing() { 0 } else { @known_level }
+  if @is_easing() { 0 } else { @known.level }
 }
 
 // This includes news that was withdrawn before anyone heard it.
 pub fn Standing.has_had_news(self) -> Bool {
-  @known is not none or @heard_at is not none or @waits.total > 0s
+  @known.figure is not none or @heard.at is not none or @waits.total > 0s
 }
 
 // The one statement that suits this area, if there's anything to say to it.
 pub fn Standing.statement(self) -> Statement? {
-  match (@heard, @known) {
+  match (@heard.figure, @known.figure) {
     (none, none) => none
     (none, some(figure)) => :news(figure)
     (some(previous), none) => :withdrawal(previous)
@@ -91,24 +97,19 @@ pub fn Standing.statement(self) -> Statement? {
 // Whether the area may be included in the statement. News may be told again to those who have it,
 // but not to those who heard another figure, since they're owed a correction.
 pub fn Standing.allows(self, statement: Statement) -> Bool {
-  claim result == is_true(statement, @known, @heard)
+  claim result == is_true(statement, @known.figure, @heard.figure)
 
   @statement() == statement or (statement is :news(figure) and @statement() == :reminder(figure))
 }
 
-pub fn Standing.learn(edit self, figure: Figure?, level: Level, report: Size, at: Duration) {
+pub fn Standing.learn(edit self, known: Known, at: Duration) {
   @pass_time(at)
-  @known = figure
-  @known_level = level
-  @report = report
+  @known = known
 }
 
 pub fn Standing.hear(edit self, figure: Figure?, level: Level, at: Duration) {
   @pass_time(at)
-  @heard = figure
-  @heard_level = level
-  @highest_heard = max(@highest_heard, level)
-  @heard_at = at
+  @heard = Heard { figure, level, at, highest: max(@heard.highest, level) }
 }
 
 // Brings the waits up to `now`, which is the last step.
@@ -124,9 +125,7 @@ fn Standing.pass_time(edit self, now: Duration) {
 
   if now == @timed_to { return }
   passed = now - @timed_to
-  @earlier_since = @known_since()
-  @earlier_changed_by = u32(@changed_by())
-  @earlier = @known
+  @earlier_change = @last_change()
   @timed_to = now
   if not @is_waiting() {
     @waits.current = 0s
@@ -136,6 +135,6 @@ fn Standing.pass_time(edit self, now: Duration) {
   @waits.current += passed
   @waits.total += passed
   @waits.longest = max(@waits.longest, @waits.current)
-  if @heard_at is none { @waits.first += passed }
-  if @known_level > @heard_level { @waits.understated += passed }
+  if @heard.at is none { @waits.first += passed }
+  if @known.level > @heard.level { @waits.understated += passed }
 }

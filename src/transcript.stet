@@ -118,7 +118,7 @@ pub fn Transcript.cue(edit self, drill: Drill, now: Duration) -> Cue {
 fn is_allowed(drill: Drill, areas: [Standing], sentence: Sentence) -> Bool {
   claim result == every area, standing in areas {
     if reaches(drill, sentence, area) {
-      is_true(sentence.statement, standing.known, standing.heard)
+      is_true(sentence.statement, standing.known.figure, standing.heard.figure)
     }
   }
 

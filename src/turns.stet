@@ -23,7 +23,7 @@ pub data Turns {
 // The line has to have taken a turn, and to reach the area. If the area isn't steady in it, it
 // counts as the area's turn.
 pub fn is_steady(standing: Standing, line: Line) -> Bool {
-  line.outcome is not :confirmed(_) and standing.known_since() <= line.offered_at
+  line.outcome is not :confirmed(_) and standing.last_change().at <= line.offered_at
 }
 
 // Takes in an overtaken line that gave the area a figure at `level`. That has to come after all of
@@ -31,8 +31,8 @@ pub fn is_steady(standing: Standing, line: Line) -> Bool {
 pub fn note_overtaken(edit standing: Standing, line: Line, level: Level, overtaken_at: Duration) {
   if not is_steady(standing, line) {
     standing.turns.overtaken_at = overtaken_at
-    if level == standing.known_level { standing.turns.gave_known_level = true }
-  } else if (standing.heard_at else line.offered_at) <= line.offered_at {
+    if level == standing.known.level { standing.turns.gave_known_level = true }
+  } else if (standing.heard.at else line.offered_at) <= line.offered_at {
     standing.turns.steady_since =
       min(standing.turns.steady_since else line.offered_at, line.offered_at)
   }

@@ -43,14 +43,14 @@ spec fn is_timed(
   standing.timed_to >= 0s
     and is_dated(standing, drill, reports, topic, area)
     and has_levels(standing, drill, topic)
-    and standing.highest_heard == highest_heard(drill, lines, topic, area)
+    and standing.heard.highest == highest_heard(drill, lines, topic, area)
     and standing.turns == Turns {}
     and measures(standing.waits, ticks_until(drill, reports, lines, topic, area, standing.timed_to))
     and every time: Duration {
       if time >= standing.timed_to {
-        standing.known == latest_figure(drill.places, reports, topic, area, time)
-          and standing.heard == heard(drill, confirmed_by(lines, time), topic, area)
-          and standing.heard_at == last_heard_at(drill, confirmed_by(lines, time), topic, area)
+        standing.known.figure == latest_figure(drill.places, reports, topic, area, time)
+          and standing.heard.figure == heard(drill, confirmed_by(lines, time), topic, area)
+          and standing.heard.at == last_heard_at(drill, confirmed_by(lines, time), topic, area)
       }
     }
 }
@@ -83,13 +83,13 @@ proof fn steady_stretch(ticks: [Tick], start: Int, tick: Tick) {
 spec fn waits_at(standing: Standing, time: Duration) -> Waits {
   (was, passed) = (standing.waits, time - standing.timed_to)
   if passed == 0s { return was }
-  if standing.heard == standing.known { return Waits { ..was, current: 0s } }
+  if standing.heard.figure == standing.known.figure { return Waits { ..was, current: 0s } }
   Waits {
-    first: if standing.heard_at is none { was.first + passed } else { was.first },
+    first: if standing.heard.at is none { was.first + passed } else { was.first },
     current: was.current + passed,
     longest: max(was.longest, was.current + passed),
     total: was.total + passed,
-    understated: if standing.known_level > standing.heard_level {
+    understated: if standing.known.level > standing.heard.level {
       was.understated + passed
     } else {
       was.understated
@@ -119,9 +119,9 @@ proof fn time_passes(
 
   spec start = standing.timed_to.micros()
   steady_stretch(ticks, start, Tick {
-    is_waiting: standing.heard != standing.known,
-    has_heard: standing.heard_at is not none,
-    is_understated: standing.known_level > standing.heard_level,
+    is_waiting: standing.heard.figure != standing.known.figure,
+    has_heard: standing.heard.at is not none,
+    is_understated: standing.known.level > standing.heard.level,
   })
 }
 
@@ -130,23 +130,28 @@ spec fn has_stopped(before: Standing, after: Standing, now: Duration) -> Bool {
   before.timed_to <= now
     and after.timed_to == now
     and has_dated_on(before, after)
-    and (after.known, after.heard, after.heard_at) == (before.known, before.heard, before.heard_at)
-    and (after.known_level, after.heard_level) == (before.known_level, before.heard_level)
-    and (after.highest_heard, after.report) == (before.highest_heard, before.report)
+    and (after.known.figure, after.heard.figure, after.heard.at)
+      == (before.known.figure, before.heard.figure, before.heard.at)
+    and (after.known.level, after.heard.level) == (before.known.level, before.heard.level)
+    and (after.heard.highest, after.known.report) == (before.heard.highest, before.known.report)
     and after.waits
-      == if before.heard == before.known { Waits { ..waits, current: 0s } } else { waits }
+      == if before.heard.figure == before.known.figure {
+        Waits { ..waits, current: 0s }
+      } else {
+        waits
+      }
 }
 
 // Whether `after` is `before` once the report has arrived for it.
 spec fn has_taken_report(before: Standing, after: Standing, drill: Drill, report: Report) -> Bool {
   has_waited_on(before, after)
     and after.timed_to == report.at
-    and after.known == report.figure
-    and after.known_level == level_of(drill, report.topic, report.figure)
-    and after.heard == before.heard
-    and after.heard_level == before.heard_level
-    and after.highest_heard == before.highest_heard
-    and after.heard_at == before.heard_at
+    and after.known.figure == report.figure
+    and after.known.level == level_of(drill, report.topic, report.figure)
+    and after.heard.figure == before.heard.figure
+    and after.heard.level == before.heard.level
+    and after.heard.highest == before.heard.highest
+    and after.heard.at == before.heard.at
 }
 
 proof fn report_keeps_time(
@@ -186,12 +191,12 @@ spec fn has_taken_line(
 ) -> Bool {
   has_waited_on(before, after)
     and after.timed_to == at
-    and (after.known, after.report) == (before.known, before.report)
-    and after.known_level == before.known_level
-    and after.heard == stated(sentence.statement)
-    and after.heard_level == level_of(drill, sentence.topic, after.heard)
-    and after.highest_heard == max(before.highest_heard, after.heard_level)
-    and after.heard_at == at
+    and (after.known.figure, after.known.report) == (before.known.figure, before.known.report)
+    and after.known.level == before.known.level
+    and after.heard.figure == stated(sentence.statement)
+    and after.heard.level == level_of(drill, sentence.topic, after.heard.figure)
+    and after.heard.highest == max(before.heard.highest, after.heard.level)
+    and after.heard.at == at
 }
 
 proof fn line_keeps_time(

@@ -69,7 +69,7 @@ proof fn fair_lead_keeps_the_order(
   }
 
   prove every area in 0..drill.places.area_count() {
-    board.count(areas => areas.get(area)?.heard_at is not none)
+    board.count(areas => areas.get(area)?.heard.at is not none)
       == topics_mentioned(drill, lines, area)
   }
 }
