@@ -104,22 +104,39 @@ pub spec fn has_waits(
   every area, standing in areas { are_waits_of(standing.waits, drill, lines, topic, area, now) }
 }
 
-// Goes through one topic's reports and confirmed lines in order of time.
+// Goes through one topic's reports and confirmed lines in order of time. The overtaken lines come
+// last, since what they mean for an area depends on when its figure last changed.
 fn replay(drill: Drill, lines: [Line], topic: Int, now: Duration) -> List<Standing> {
   claim shows(result, drill, lines, topic, now)
   claim has_waits(result, drill, lines, topic, now)
 
-  var areas = List.filled(drill.places.area_count(), Standing {}), arrived: Size = 0
-  for index, line in lines {
-    // The reports before `arrived` are known, and the lines before `index` have been heard.
-    invariant has_learned(areas, drill, topic, arrived, now)
-    invariant every area, standing in areas {
-      standing.heard.figure == heard(drill, lines[..index], topic, area)
-        and standing.heard.at == last_heard_at(drill, lines[..index], topic, area)
-    }
+  var areas = List.filled(drill.places.area_count(), Standing {})
+  learned = hear_lines(edit areas, drill, lines, topic, now)
+  arrived =
+    learn_reports(edit areas, drill, topic, learned, now, proof_only(now), proof_only(lines))
+  spec running = areas
+  stop(edit areas, now)
+  spec stopped = areas
+  note_overtaken_lines(edit areas, drill, lines, topic)
+  proof replay_is_right(running, stopped, areas, drill, arrived, lines, topic, now)
+  areas
+}
 
-    // The waits are right for just those reports and lines.
-    invariant are_timed(areas, drill, arrived, lines[..index], topic)
+// Applies each confirmed line, after the reports that had arrived by then. Returns the position of
+// the first report that's left.
+fn hear_lines(
+  edit areas: [Standing],
+  drill: Drill,
+  lines: [Line],
+  topic: Int,
+  now: Duration,
+) -> Size {
+  proved require every standing in areas { standing == Standing {} }
+  claim has_replayed(areas, drill, topic, result, lines, now)
+
+  var arrived: Size = 0
+  for index, line in lines {
+    invariant has_replayed(areas, drill, topic, arrived, lines[..index], now)
 
     if line.outcome is :confirmed(heard_at) and line.sentence.topic == topic {
       if heard_at > now { panic("a line was confirmed in the future") }
@@ -140,60 +157,7 @@ fn replay(drill: Drill, lines: [Line], topic: Int, now: Duration) -> List<Standi
     }
   }
 
-  arrived =
-    learn_reports(edit areas, drill, topic, arrived, now, proof_only(now), proof_only(lines))
-  prove every area in 0..areas.size {
-    areas[area].known.figure == known(drill, topic, area, now)
-      and is_latest_report(areas[area].known.report, drill, topic, area, now)
-  } by {
-    later_reports_are_unknown(drill, arrived, drill.reports.size, topic, area, now)
-  }
-
-  spec running = areas
-  stop(edit areas, now)
-  prove every area in 0..areas.size {
-    are_waits_of(areas[area].waits, drill, lines, topic, area, now)
-  } by {
-    stop_gives_waits(running[area], areas[area], drill, arrived, lines, topic, area, now)
-  }
-
-  prove every area in 0..areas.size {
-    is_last_change(areas[area].last_change().at, drill, topic, area, now)
-      and areas[area].turns == Turns {}
-      and has_levels(areas[area], drill, topic)
-      and areas[area].heard.highest == highest_heard(drill, lines, topic, area)
-  } by {
-    stop_gives_last_change(running[area], areas[area], drill, arrived, lines, topic, area, now)
-  }
-
-  spec stopped = areas
-  note_overtaken_lines(edit areas, drill, lines, topic)
-  prove every area in 0..areas.size {
-    (areas[area].turns.overtaken_at is not none)
-        == has_overtaken_turn(drill, lines, topic, area, now)
-      and is_steady_since(areas[area].turns.steady_since, drill, lines, topic, area, now)
-      and areas[area].is_at_new_high() == is_at_new_high(drill, lines, topic, area, now)
-  } by {
-    turns_are_as_meant(stopped[area], areas[area], drill, lines, topic, area, now)
-  }
-
-  areas
-}
-
-// Whether `areas` knows what the first `count` reports say.
-spec fn has_learned(
-  areas: [Standing],
-  drill: Drill,
-  topic: Int,
-  count: Int,
-  now: Duration,
-) -> Bool {
-  0 <= count <= drill.reports.size and every area, standing in areas {
-    standing.known.figure == latest_figure(drill.places, drill.reports[..count], topic, area, now)
-      and if latest_report(drill.places, drill.reports[..count], topic, area, now) is some(latest) {
-        drill.reports.get(standing.known.report) == latest
-      }
-  }
+  arrived
 }
 
 // Applies the reports from position `from` on that have arrived by `until`. Returns the position of
@@ -207,15 +171,9 @@ fn learn_reports(
   now: ProofOnly<Duration>,
   said: ProofOnly<[Line]>,
 ) -> Size {
-  proved require until <= now and has_learned(areas, drill, topic, from, now)
-  proved require are_timed(areas, drill, from, said, topic)
-  claim has_learned(areas, drill, topic, result, now)
-  claim are_timed(areas, drill, result, said, topic)
+  proved require until <= now and has_replayed(areas, drill, topic, from, said, now)
+  claim has_replayed(areas, drill, topic, result, said, now)
   claim result == drill.reports.size or drill.reports[result].at > until
-  claim every area, standing in areas {
-    standing.heard.figure == (old areas)[area].heard.figure
-      and standing.heard.at == (old areas)[area].heard.at
-  }
 
   for index in from..drill.reports.size {
     // The waits are right for the reports before `index`.

@@ -61,6 +61,27 @@ spec fn are_timed(areas: [Standing], drill: Drill, count: Int, lines: [Line], to
   }
 }
 
+// Whether `areas` knows what the first `count` reports say, has heard these lines, and has the
+// right waits for just those.
+spec fn has_replayed(
+  areas: [Standing],
+  drill: Drill,
+  topic: Int,
+  count: Int,
+  lines: [Line],
+  now: Duration,
+) -> Bool {
+  are_timed(areas, drill, count, lines, topic) and every area, standing in areas {
+    standing.known.figure == latest_figure(drill.places, drill.reports[..count], topic, area, now)
+      and (if latest_report(drill.places, drill.reports[..count], topic, area, now)
+          is some(latest) {
+            drill.reports.get(standing.known.report) == latest
+          })
+      and standing.heard.figure == heard(drill, lines, topic, area)
+      and standing.heard.at == last_heard_at(drill, lines, topic, area)
+  }
+}
+
 // What a stretch of equal ticks, from `start` to the end, adds to each wait.
 proof fn steady_stretch(ticks: [Tick], start: Int, tick: Tick) {
   require 0 <= start <= ticks.size
@@ -357,4 +378,58 @@ proof fn stop_gives_waits(
 
   prove ticks_until(drill, drill.reports, lines, topic, area, now)
     == ticks_until(drill, so_far, lines, topic, area, now)
+}
+
+// `running` has taken in all that has happened by `now`, `stopped` has its waits brought up to
+// then, and `areas` has the overtaken lines as well.
+proof fn replay_is_right(
+  running: [Standing],
+  stopped: [Standing],
+  areas: [Standing],
+  drill: Drill,
+  arrived: Int,
+  lines: [Line],
+  topic: Int,
+  now: Duration,
+) {
+  require running.size == stopped.size == areas.size == drill.places.area_count()
+  require has_replayed(running, drill, topic, arrived, lines, now)
+  require arrived == drill.reports.size or drill.reports[arrived].at > now
+  require every area in 0..areas.size {
+    has_stopped(running[area], stopped[area], now)
+      and has_noted_lines(stopped[area], areas[area], drill, lines, topic, area)
+  }
+
+  claim shows(areas, drill, lines, topic, now) and has_waits(areas, drill, lines, topic, now)
+
+  prove every area in 0..areas.size {
+    running[area].known.figure == known(drill, topic, area, now)
+      and is_latest_report(running[area].known.report, drill, topic, area, now)
+  } by {
+    later_reports_are_unknown(drill, arrived, drill.reports.size, topic, area, now)
+  }
+
+  prove every area in 0..areas.size {
+    are_waits_of(stopped[area].waits, drill, lines, topic, area, now)
+  } by {
+    stop_gives_waits(running[area], stopped[area], drill, arrived, lines, topic, area, now)
+  }
+
+  prove every area in 0..areas.size {
+    is_last_change(stopped[area].last_change().at, drill, topic, area, now)
+      and stopped[area].turns == Turns {}
+      and has_levels(stopped[area], drill, topic)
+      and stopped[area].heard.highest == highest_heard(drill, lines, topic, area)
+  } by {
+    stop_gives_last_change(running[area], stopped[area], drill, arrived, lines, topic, area, now)
+  }
+
+  prove every area in 0..areas.size {
+    (areas[area].turns.overtaken_at is not none)
+        == has_overtaken_turn(drill, lines, topic, area, now)
+      and is_steady_since(areas[area].turns.steady_since, drill, lines, topic, area, now)
+      and areas[area].is_at_new_high() == is_at_new_high(drill, lines, topic, area, now)
+  } by {
+    turns_are_as_meant(stopped[area], areas[area], drill, lines, topic, area, now)
+  }
 }
