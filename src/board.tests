@@ -65,7 +65,7 @@ test "a wait ends if the reports come back to what was heard, but not for just a
 
 test "a wait is understated while nothing, a withdrawal or a milder figure was the last heard" {
   var script = samples.script()
-  script.topics[0].scale = ["weak", "strong"]
+  script.topics[0].scale = samples.phrases(["weak", "strong"])
   script.reports = [
     report(1, "shaking", "Port", "strong"),
     report(10, "shaking", "Port", "weak"),

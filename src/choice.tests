@@ -1,5 +1,4 @@
 import ./announcer { heard_within }
-import ./input { Phrase }
 import ./samples { drill_with, report }
 
 test "a figure that's superseded before its turn is never offered" {
@@ -48,11 +47,9 @@ test "one instruction that was given piecemeal is repeated as one" {
 }
 
 test "corrections, reminders and news take turns" {
-  var reports = List.filled_by(12, i => report(u16(i * 5), "shaking", "Port", Phrase("{i}")))
+  var reports = List.filled_by(12, i => report(u16(i * 5), "shaking", "Port", "{i}"))
   reports.push(report(0, "tsunami", "Cape", "1 m"))
-  for area in ["Bay", "Hill", "Vale"] {
-    reports.push(report(20, "shaking", area, Phrase("at {area}")))
-  }
+  for area in ["Bay", "Hill", "Vale"] { reports.push(report(20, "shaking", area, "at {area}")) }
 
   expect heard_within(55, drill_with(reports), :confirmed)[4..] == [
     "20 Intensity at Bay in Bay.",
@@ -77,7 +74,7 @@ test "a place that hasn't been mentioned gets its news before one that has" {
 }
 
 test "a warning that keeps changing doesn't keep another area from being warned" {
-  var reports = List.filled_by(60, i => report(u16(i), "tsunami", "Port", Phrase("{i} m")))
+  var reports = List.filled_by(60, i => report(u16(i), "tsunami", "Port", "{i} m"))
   reports.push(report(1, "tsunami", "Bay", "half a metre"))
   expect heard_within(10, drill_with(reports), :confirmed)[1]
     == "5 Leave Bay: waves of half a metre."

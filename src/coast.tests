@@ -1,31 +1,25 @@
 // The drills of the owner's own cases. Each has the same places: "the coast", which is Portsea,
 // Gull Bay and Cape Wren, and then Hilltop.
 import ./drill { NewReport, Script }
-import ./input { Phrase }
-import ./places { NewPlace }
+import ./phrase { Phrase }
+import ./samples { new_place, phrases, region }
 import ./template { TemplateText }
 import ./topic { NewTopic, NewUrgency }
 
-const wave_scale: List<Phrase> = ["1", "3", "6", "10"]
-
 pub fn script(topics: [NewTopic], reports: [NewReport]) -> Script {
-  towns: List<Phrase> = ["Portsea", "Gull Bay", "Cape Wren"]
   Script {
-    title: "Cases",
-    places: [
-      NewPlace { name: "the coast", places: towns.map(name => NewPlace { name }) },
-      NewPlace { name: "Hilltop" },
-    ],
+    title: Phrase("Cases"),
+    places: [region("the coast", ["Portsea", "Gull Bay", "Cape Wren"]), new_place("Hilltop")],
     topics,
     reports,
   }
 }
 
 // It's urgent if it has `repeat_seconds`. Each of its templates has `ending` before the full stop.
-pub fn new_topic(name: Phrase, repeat_seconds: u8? = none, ending: Str = "") -> NewTopic {
+pub fn new_topic(name: Str, repeat_seconds: u8? = none, ending: Str = "") -> NewTopic {
   rest = "in \{places}{ending}."
   NewTopic {
-    name,
+    name: Phrase(name),
     news: TemplateText("{name} \{value} {rest}"),
     correction: TemplateText("{name} \{value} not \{previous} {rest}"),
     withdrawal: TemplateText("{name} no \{previous} {rest}"),
@@ -42,14 +36,14 @@ pub fn scaled_tsunami(repeat_seconds: u8 = 60, ending: Str = "") -> NewTopic {
   rest = "from \{previous} in \{places}{ending}."
   NewTopic {
     ..new_topic("tsunami", repeat_seconds, ending),
-    scale: wave_scale,
+    scale: phrases(["1", "3", "6", "10"]),
     raised: TemplateText("tsunami up to \{value} {rest}"),
     lowered: TemplateText("tsunami down to \{value} {rest}"),
   }
 }
 
 fn scaled_shaking() -> NewTopic {
-  NewTopic { ..new_topic("shaking"), scale: ["1", "2", "3", "4", "5", "6", "7"] }
+  NewTopic { ..new_topic("shaking"), scale: phrases(["1", "2", "3", "4", "5", "6", "7"]) }
 }
 
 pub fn plain(reports: [NewReport], repeat_seconds: u8 = 60) -> Script {

@@ -3,9 +3,7 @@ import ./announcer { Announcer, bulletin }
 import ./board
 import ./coast
 import ./drill { Drill, NewReport, Script }
-import ./input { Phrase }
-import ./places { NewPlace }
-import ./samples { report }
+import ./samples { new_place, region, report }
 import ./topic { NewTopic, NewUrgency }
 
 fn first_wait(reader: Announcer, topic: Str, area: Str) -> Duration {
@@ -65,12 +63,11 @@ test "a confirmed warning keeps its place among reminders, which name the latest
 
 // The coast is Gull Bay and 20 towns. Its figure is 6, and a town falls to 3 at each second.
 fn falling_in_turn(topic: Str, more: [NewReport] = []) -> Script {
-  towns = List.filled_by(20, index => NewPlace { name: Phrase("Town {index + 1}") })
-  falls = List.filled_by(20, index => report(u16(index + 1), topic, towns[index].name, "3"))
-  long_coast = NewPlace { name: "the coast", places: [NewPlace { name: "Gull Bay" }] + towns }
+  towns = List.filled_by(20, index => "Town {index + 1}")
+  falls = List.filled_by(20, index => report(u16(index + 1), topic, towns[index], "3"))
   Script {
     ..coast.with_fire([report(0, topic, "the coast", "6")] + falls + more),
-    places: [long_coast, NewPlace { name: "Hilltop" }],
+    places: [region("the coast", ["Gull Bay"] + towns), new_place("Hilltop")],
   }
 }
 
@@ -149,7 +146,7 @@ test "each of a town's figures goes ahead of a mild warning only once" {
 
 // The lines from 4 seconds on, when three fire warnings that have been read are all withdrawn.
 fn after_all_clears(more: [NewReport], count: Int) -> List<Text> {
-  fires: List<(Text, Phrase)> = [("Gull Bay", "A"), ("Cape Wren", "B"), ("Hilltop", "C")]
+  fires: List<(Text, Text)> = [("Gull Bay", "A"), ("Cape Wren", "B"), ("Hilltop", "C")]
   drill = Drill(
     coast.with_fire(
       fires.map(((place, figure)) => report(0, "fire", place, figure))
@@ -174,7 +171,7 @@ test "a first warning doesn't wait behind all-clears on another topic" {
 }
 
 test "a first warning that keeps changing passes the all-clears only once" {
-  changes = List.filled_by(10, i => report(u16(5 + i), "fire", "Portsea", Phrase("{5 + i}")))
+  changes = List.filled_by(10, i => report(u16(5 + i), "fire", "Portsea", "{5 + i}"))
   expect after_all_clears(changes, 5) == [
     "fire no A in Gull Bay.",
     "fire 5 in Portsea. (superseded)",

@@ -2,8 +2,8 @@
 // be urgent, have a scale or name sources, and pauses that fall just before, on and between whole
 // seconds.
 import ./drill { NewReport, Script }
-import ./input { Phrase }
 import ./name_list { NameList }
+import ./phrase { Phrase }
 import ./places { NewPlace }
 import ./template { TemplateText }
 import ./topic { NewTopic, NewUrgency }
@@ -148,14 +148,14 @@ pub fn Scene.script(self) -> Script {
 
   reports = @reports.map(report => NewReport {
     at_seconds: report.at.seconds(),
-    topic: topic_name(report.topic),
-    place: place_name(report.place),
+    topic: Phrase(topic_name(report.topic)),
+    place: Phrase(place_name(report.place)),
     value: some(report.value.map(value => Phrase(value))),
     source: Phrase(report.source),
   })
 
   Script {
-    title: "Drawn",
+    title: Phrase("Drawn"),
     places: @nested(none),
     topics,
     reports,

@@ -4,8 +4,9 @@ part proofs/drill
 
 import json { Json }
 import server/store
-import ./input { Phrase, check_phrase, invalid }
+import ./input { invalid }
 import ./name_list { NameList }
+import ./phrase { Phrase }
 import ./places { NewPlace, Places }
 import ./topic { Level, NewTopic, Topic }
 import ./spec/attribution { latest_report }
@@ -40,13 +41,6 @@ pub data NewReport is Json {
   source: Phrase? = none,
 }
 
-fn NewReport.check_phrases(self, path: Str) {
-  check_phrase(@topic, "{path}.topic")
-  check_phrase(@place, "{path}.place")
-  if @value is some(some(value)) { check_phrase(value, "{path}.value") }
-  if @source is some(source) { check_phrase(source, "{path}.source") }
-}
-
 // A position in `Drill.figures`. Two figures are the same only if they're spelled the same.
 pub type Figure = Size
 
@@ -70,11 +64,11 @@ pub Drill is store.Row
 pub fn Drill.new(script: Script) -> Drill {
   claim if succeeds { is_drill_of(result, script) and keeps_to_scales(script) }
 
-  check_phrase(script.title, "title")
+  title = script.title.checked("title")
   (places, topics) = (Places(script.places), read_topics(script.topics))
   (figures, reports) = read_reports(script.reports, places, topics)
   drill = Drill {
-    title: script.title,
+    title,
     places,
     topics,
     figures,
@@ -134,7 +128,7 @@ fn read_topics(new_topics: [NewTopic]) -> List<Topic> {
 
   var topics = List<Topic>()
   for index, new in new_topics {
-    if topics.any(topic => topic.name == new.name) {
+    if new_topics[..index].any(earlier => earlier.name == new.name) {
       fail invalid("topics[{index}].name", "is already the name of another topic")
     }
 
@@ -167,25 +161,30 @@ fn read_reports(
     invariant every position, text in figures.keys() { figures.get(text) == position }
     invariant are_reports_of(reports, new_reports[..index], places, topics, figures.keys())
 
-    new.check_phrases("reports[{index}]")
-    topic = topics.find_where(topic => topic.name == new.topic)
+    // A report's text is checked before anything is looked up by it.
+    topic_name = new.topic.checked("reports[{index}].topic")
+    place_name = new.place.checked("reports[{index}].place")
+    given = new.value.map(sent => sent.map(phrase => phrase.checked("reports[{index}].value")))
+    source = new.source.map(phrase => phrase.checked("reports[{index}].source"))
+
+    topic = topics.find_where(topic => topic.name == topic_name)
       else fail invalid("reports[{index}].topic", "isn't one of the drill's topics")
 
-    place = places_by_name.get(new.place)
+    place = places_by_name.get(place_name)
       else fail invalid("reports[{index}].place", "isn't one of the drill's places")
 
-    value = new.value else fail invalid("reports[{index}].value", "is needed, or null to withdraw")
+    value = given else fail invalid("reports[{index}].value", "is needed, or null to withdraw")
     if value is some(text) and topics[topic].scale is some(scale) and not scale.figures.has(text) {
       fail invalid("reports[{index}].value", "isn't on its topic's scale")
     }
 
-    if new.source is none and topics[topic].needs_sources() {
+    if source is none and topics[topic].needs_sources() {
       fail invalid("reports[{index}].source", "is needed, as a template of its topic names it")
     }
 
     figure = value.map(text => figures.get_or_insert(text, figures.size))
     at = Duration.from_seconds(new.at_seconds)
-    reports.push(Report { at, topic, place, figure, source: new.source })
+    reports.push(Report { at, topic, place, figure, source })
   }
 
   (figures.keys(), reports)

@@ -13,7 +13,7 @@ fn mistake(change: fn(edit Script)) -> Text? {
 }
 
 test "a drill has 1 to 20 topics, with different names" {
-  topics = List.filled_by(21, i => NewTopic { ..samples.shaking(), name: "topic {i}" })
+  topics = List.filled_by(21, i => NewTopic { ..samples.shaking(), name: Phrase("topic {i}") })
   expect mistake(script => script.topics.extend(topics[..18])) is none
   expect mistake(script => script.topics.extend(topics[..19])) == "topics"
   expect mistake(script => script.topics.clear()) == "topics"
@@ -33,8 +33,8 @@ test "news can't name a superseded figure" {
 }
 
 test "a report names a known topic and place, and has a value or null" {
-  expect mistake(script => script.reports[1].topic = "fire") == "reports[1].topic"
-  expect mistake(script => script.reports[1].place = "Atlantis") == "reports[1].place"
+  expect mistake(script => script.reports[1].topic = Phrase("fire")) == "reports[1].topic"
+  expect mistake(script => script.reports[1].place = Phrase("Atlantis")) == "reports[1].place"
   expect mistake(script => script.reports[1].value = none) == "reports[1].value"
   expect mistake(script => script.reports[1].value = some(none)) is none
 }
@@ -44,7 +44,8 @@ fn numbers(count: Size) -> List<Phrase> { List.filled_by(count, i => Phrase("{i 
 test "a scale has 2 to 20 different figures" {
   expect mistake(script => script.topics[1].scale = numbers(each(2, 20))) is none
   expect mistake(script => script.topics[1].scale = numbers(each(0, 1, 21))) == "topics[1].scale"
-  expect mistake(script => script.topics[1].scale = ["3", "6", "3"]) == "topics[1].scale[2]"
+  expect mistake(script => script.topics[1].scale = samples.phrases(["3", "6", "3"]))
+    == "topics[1].scale[2]"
 }
 
 test "a template for a rise or a fall needs a scale" {
@@ -54,7 +55,7 @@ test "a template for a rise or a fall needs a scale" {
 }
 
 // Shaking has the scale 1 to 7, and tsunami has none.
-fn mistake_in_report(topic: Str, value: Phrase?) -> Text? {
+fn mistake_in_report(topic: Str, value: Str?) -> Text? {
   mistake(script => {
     script.topics[0].scale = numbers(7)
     script.reports.push(report(0, topic, "Bay", value))
@@ -79,7 +80,7 @@ fn mistake_with_ending(path: Str, ending: Str, third: NewReport) -> Text? {
   texts[template_paths.find(path) else panic("no such template")].add(ending)
   mistake(script => {
     script.topics[1] = NewTopic {
-      name: "tsunami",
+      name: Phrase("tsunami"),
       news: TemplateText(texts[0]),
       correction: TemplateText(texts[1]),
       withdrawal: TemplateText(texts[2]),

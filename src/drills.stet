@@ -25,7 +25,7 @@ fn create(caller: SignedIn<Text>, request: Request, script: Script) -> Response 
   database.write(request, caller, (state, tx) => {
     id = tx.new_id()
     state.drills.insert((tx.user_id, id), Private(tx.user_id, saved))
-    Created(DrillSummary { id, title: script.title }).respond()
+    Created(DrillSummary { id, title: saved.drill.title }).respond()
   })
 }
 

@@ -18,7 +18,13 @@ test "each kind of statement is put in its own template" {
 // The words for a rise and then a fall. "10 m" sorts before "3 m", and is reported first.
 fn rise_and_fall(raised: TemplateText?, lowered: TemplateText?) -> List<Text> {
   var script = samples.script()
-  script.topics[1] = NewTopic { ..script.topics[1], scale: ["3 m", "10 m"], raised, lowered }
+  script.topics[1] = NewTopic {
+    ..script.topics[1],
+    scale: samples.phrases(["3 m", "10 m"]),
+    raised,
+    lowered,
+  }
+
   script.reports = [report(0, "tsunami", "Port", "10 m"), report(5, "tsunami", "Port", "3 m")]
   drill = Drill(script)
   statements: List<Statement> = [:correction(1, 0), :correction(0, 1)]

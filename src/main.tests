@@ -12,7 +12,7 @@ import ./clients { log_in, sign_up }
 import ./coast
 import ./drawn
 import ./drill { NewReport, Script }
-import ./input { Phrase }
+import ./phrase { Phrase }
 import ./replies { Session }
 import ./samples { json_of }
 import ./source_cases
@@ -40,8 +40,8 @@ test "a mistake in a script is refused, with the field that has it" {
   })
 }
 
-fn scaled_json(reports: [NewReport], title: Phrase = "Cases") -> Text {
-  json_of(Script { ..coast.with_scales(reports), title })
+fn scaled_json(reports: [NewReport], title: Str = "Cases") -> Text {
+  json_of(Script { ..coast.with_scales(reports), title: Phrase(title) })
 }
 
 // Each mistake is some of `good`, what's sent in its place, and the field that's then refused.

@@ -7,7 +7,8 @@ part proofs/places
 import json { Json }
 import unicode
 import server/store
-import ./input { Phrase, check_phrase, invalid }
+import ./input { invalid }
+import ./phrase { Phrase }
 import ./spec/meaning { is_inside }
 import ./spec/nesting {
   all_areas, all_places, are_distinct, areas_under, is_map_of, places_under, stand_for, stands_for,
@@ -48,10 +49,10 @@ fn Places.add(edit self, new_places: [NewPlace], path: Str, level: Int, edit nam
 
     spec (before, names_before) = (self, names)
 
-    check_phrase(place.name, "{path}[{index}].name")
+    name = place.name.checked("{path}[{index}].name")
 
     // Listeners couldn't tell two places with one name apart.
-    if not names.add(unicode.name_key(place.name)) {
+    if not names.add(unicode.name_key(name)) {
       fail invalid("{path}[{index}].name", "is already the name of another place")
     }
 
@@ -64,11 +65,11 @@ fn Places.add(edit self, new_places: [NewPlace], path: Str, level: Int, edit nam
     }
 
     first_area = @area_names.size
-    if place.places.is_empty() { @area_names.push(place.name) }
+    if place.places.is_empty() { @area_names.push(name) }
     spec (entered, names_entered) = (self, names)
     @add(place.places, "{path}[{index}].places", level + 1, edit names)
     spec filled = self
-    @all.push(Place { name: place.name, first_area, end_area: @area_names.size })
+    @all.push(Place { name, first_area, end_area: @area_names.size })
     proof adds_one(before, entered, filled, self, place)
     proof adds_more(old self, before, self, new_places, index)
   }

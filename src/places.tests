@@ -33,7 +33,7 @@ test "two places can't share a name, even in another case" {
 }
 
 test "a drill has 1 to 2,000 places" {
-  towns = List.filled_by(2_001, i => NewPlace { name: "Town {i}" })
+  towns = List.filled_by(2_001, i => NewPlace { name: Phrase("Town {i}") })
   expect Places(towns[..2_000]).area_count() == 2_000
   expect Places(towns) fails error.Error { status: 400, .. }
   expect Places([]) fails error.Error { status: 400, .. }

@@ -1,17 +1,23 @@
 // The drill that most tests use.
 import json
 import ./drill { Drill, NewReport, Script }
-import ./input { Phrase }
+import ./phrase { Phrase }
 import ./places { NewPlace }
 import ./topic { NewTopic, NewUrgency }
 
-fn region(name: Phrase, areas: [Phrase]) -> NewPlace {
-  NewPlace { name, places: areas.map(area => NewPlace { name: area }) }
+pub fn phrases(texts: [Text]) -> List<Phrase> { texts.map(text => Phrase(text)) }
+
+pub fn new_place(name: Str, places: [NewPlace] = []) -> NewPlace {
+  NewPlace { name: Phrase(name), places }
+}
+
+pub fn region(name: Str, areas: [Text]) -> NewPlace {
+  new_place(name, areas.map(area => new_place(area)))
 }
 
 pub fn shaking() -> NewTopic {
   NewTopic {
-    name: "shaking",
+    name: Phrase("shaking"),
     news: `Intensity {value} in {places}.`,
     correction: `Correction: intensity {value} in {places}, not {previous}.`,
     withdrawal: `Intensity {previous} in {places} is withdrawn.`,
@@ -20,7 +26,7 @@ pub fn shaking() -> NewTopic {
 
 fn tsunami() -> NewTopic {
   NewTopic {
-    name: "tsunami",
+    name: Phrase("tsunami"),
     news: `Leave {places}: waves of {value}.`,
     correction: `Correction: waves of {value} in {places}, not {previous}.`,
     withdrawal: `The warning of {previous} waves in {places} is lifted.`,
@@ -32,17 +38,23 @@ pub fn report(
   at_seconds: u16,
   topic: Str,
   place: Str,
-  value: Phrase?,
-  source: Phrase? = none,
+  value: Str?,
+  source: Str? = none,
 ) -> NewReport {
-  NewReport { at_seconds, topic, place, value: some(value), source }
+  NewReport {
+    at_seconds,
+    topic: Phrase(topic),
+    place: Phrase(place),
+    value: some(value.map(text => Phrase(text))),
+    source: source.map(text => Phrase(text)),
+  }
 }
 
-pub fn script(title: Phrase = "Quake") -> Script {
+pub fn script(title: Str = "Quake") -> Script {
   regions = [region("the coast", ["Port", "Bay", "Cape"]), region("the uplands", ["Hill", "Vale"])]
   Script {
-    title,
-    places: [NewPlace { name: "the province", places: regions }],
+    title: Phrase(title),
+    places: [new_place("the province", regions)],
     topics: [shaking(), tsunami()],
     reports: [report(0, "shaking", "the coast", "5"), report(10, "shaking", "Port", "6")],
   }
@@ -52,7 +64,7 @@ pub fn json_of(written: Script) -> Text {
   json.encode_deep(written) catch _ { panic("a test's places are never that deep") }
 }
 
-pub fn script_json(title: Phrase = "Quake") -> Text { json_of(script(title)) }
+pub fn script_json(title: Str = "Quake") -> Text { json_of(script(title)) }
 
 pub fn drill() -> Drill { Drill(script()) }
 

@@ -3,7 +3,6 @@ import ./announcer { Announcer, bulletin }
 import ./board
 import ./coast { says_source }
 import ./drill { Drill, NewReport, Script }
-import ./input { Phrase }
 import ./prompter
 import ./samples { report }
 import ./topic { NewTopic }
@@ -133,7 +132,7 @@ test "areas share a line, by name or under a region, only if its source is their
 test "a region's news takes in a town that has heard it only if the source is that town's too" {
   (source, names) = each(("the Survey", "the coast"), ("a caller", "Gull Bay and Cape Wren"))
   reports = [
-    report(0, "shaking", "Portsea", "5", Phrase(source)),
+    report(0, "shaking", "Portsea", "5", source),
     report(1, "shaking", "Gull Bay", "5", "the Survey"),
     report(1, "shaking", "Cape Wren", "5", "the Survey"),
   ]

@@ -1,9 +1,15 @@
 // An approved sentence, with slots such as {places} for the parts that vary.
+import unicode
 import server/store
-import ./input { invalid, is_readable }
+import ./input { invalid }
 
 pub type TemplateText = Text
   where it.char_count() <= 400 and is_readable(it), "must be one line of 1 to 400 characters"
+
+// Whether the text can be shown on one line of a prompter.
+fn is_readable(text: Str) -> Bool {
+  not unicode.trim(text).is_empty() and not text.chars.any(char => char.is_unsafe_to_print())
+}
 
 // `value` is the figure that's known now, and `previous` is the one that listeners heard.
 pub type Slot = places | value | previous | source
@@ -60,3 +66,6 @@ pub fn Template.fill(self, words_by_slot: [(Slot, Str)]) -> Text {
 
   text
 }
+
+expect is_readable("震度6強") and not is_readable("") and not is_readable("\u{3000}")
+expect not is_readable("two\nlines")

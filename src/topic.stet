@@ -1,6 +1,7 @@
 // A topic is one kind of news, such as shaking or a tsunami warning, with its approved sentences.
 import json { Json }
-import ./input { Phrase, check_phrase, invalid }
+import ./input { invalid }
+import ./phrase { Phrase }
 import ./template { Slot, Template, TemplateText }
 import ./spec/scripted { has_scale_of }
 
@@ -44,9 +45,8 @@ pub type Level = u8
 
 // `path` is where the topic is in the script, for errors.
 pub fn Topic.new(new: NewTopic, path: Str) -> Topic {
-  check_phrase(new.name, "{path}.name")
   Topic {
-    name: new.name,
+    name: new.name.checked("{path}.name"),
     news: Template(new.news, [:places, :value], "{path}.news"),
     correction: Template(new.correction, correction_slots, "{path}.correction"),
     withdrawal: Template(new.withdrawal, [:places, :previous], "{path}.withdrawal"),
@@ -82,8 +82,8 @@ fn read_scale(new: NewTopic, path: Str) -> Scale? {
   }
 
   var figures = List<Text>()
-  for index, figure in written {
-    check_phrase(figure, "{path}.scale[{index}]")
+  for index, phrase in written {
+    figure = phrase.checked("{path}.scale[{index}]")
     if figures.has(figure) {
       fail invalid("{path}.scale[{index}]", "is already on the scale")
     }

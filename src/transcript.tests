@@ -1,6 +1,5 @@
 import ./announcer { heard_within }
 import ./drill { NewReport }
-import ./input { Phrase }
 import ./samples { drill_with, report }
 
 fn Transcript.prompt(edit self, drill: Drill, now: Duration) -> Text {
@@ -50,7 +49,7 @@ test "a superseded line that was interrupted needs no correction" {
 
 // A new figure for Port every four seconds, from `start` on.
 fn changing_in_port(topic: Str, start: Int) -> List<NewReport> {
-  List.filled_by(30, i => report(u16(start + 4 * i), topic, "Port", Phrase("{i}")))
+  List.filled_by(30, i => report(u16(start + 4 * i), topic, "Port", "{i}"))
 }
 
 test "a warning that's superseded at every try doesn't keep another area from being warned" {

@@ -3,12 +3,11 @@
 import ./announcer { bulletin }
 import ./coast
 import ./drill { Drill, NewReport, Script }
-import ./input { Phrase }
 import ./samples { report }
 
 // A tsunami report for the place at every second from 0 to 14.
 fn every_second(place: Str, figure: fn(Int) -> Int) -> List<NewReport> {
-  List.filled_by(15, second => report(u16(second), "tsunami", place, Phrase("{figure(second)}")))
+  List.filled_by(15, second => report(u16(second), "tsunami", place, "{figure(second)}"))
 }
 
 test "a town hears its warning though two others keep taking its figure and leaving it" {

@@ -10,13 +10,13 @@ spec fn is_report_of(
   figures: [Text],
 ) -> Bool {
   report.at == Duration.from_seconds(new.at_seconds)
-    and topics.get(report.topic)?.name == new.topic
-    and places.all.get(report.place)?.name == new.place
-    and report.source == new.source
+    and topics.get(report.topic)?.name == new.topic.as_written()
+    and places.all.get(report.place)?.name == new.place.as_written()
+    and report.source == new.source?.as_written()
     and new.value is some(value)
-    and spells(figures, report.figure, value)
-    and if value is some(text) and topics.get(report.topic)?.scale is some(scale) {
-      scale.figures.has(text)
+    and spells(figures, report.figure, value?.as_written())
+    and if value is some(phrase) and topics.get(report.topic)?.scale is some(scale) {
+      scale.figures.has(phrase.as_written())
     }
 }
 

@@ -11,13 +11,13 @@ spec fn has_added(before: Places, after: Places, added: [NewPlace]) -> Bool {
 proof fn adds_one(before: Places, entered: Places, filled: Places, after: Places, place: NewPlace) {
   require entered.all == before.all
   require entered.area_names
-    == before.area_names + if place.places.is_empty() { [place.name] } else { [] }
+    == before.area_names + if place.places.is_empty() { [place.name.as_written()] } else { [] }
   require has_added(entered, filled, place.places)
   require after.area_names == filled.area_names
   require after.all
     == filled.all + [
       Place {
-        name: place.name,
+        name: place.name.as_written(),
         first_area: before.area_names.size,
         end_area: filled.area_names.size,
       },

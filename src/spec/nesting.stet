@@ -4,7 +4,7 @@ import ./meaning { is_inside }
 
 // The names of the areas that make up a place, at any depth. An area makes up itself.
 pub spec fn areas_under(place: NewPlace) -> [Text] {
-  if place.places.is_empty() { return [place.name] }
+  if place.places.is_empty() { return [place.name.as_written()] }
   place.places.flat_map(inner => areas_under(inner))
 }
 
@@ -21,7 +21,7 @@ pub spec fn all_places(places: [NewPlace]) -> [NewPlace] {
 
 // Whether the place has the name that was written, and its run is the areas written inside it.
 pub spec fn stands_for(place: Place, written: NewPlace, area_names: [Text]) -> Bool {
-  place.name == written.name
+  place.name == written.name.as_written()
     and place.first_area <= place.end_area <= area_names.size
     and area_names[place.first_area..place.end_area] == areas_under(written)
 }
@@ -50,6 +50,7 @@ pub proof fn inside_is_nested(places: Places, roots: [NewPlace], place: Int, are
   require is_map_of(places, roots)
   require 0 <= place < places.all.size and 0 <= area < places.area_names.size
   claim is_inside(places, place, area) == any written in all_places(roots) {
-    written.name == places.all[place].name and areas_under(written).has(places.area_names[area])
+    written.name.as_written() == places.all[place].name
+      and areas_under(written).has(places.area_names[area])
   }
 }

@@ -18,7 +18,7 @@ pub spec fn applies(
   now: Duration,
 ) -> Bool {
   Duration.from_seconds(report.at_seconds) <= now
-    and report.topic == topic
+    and report.topic.as_written() == topic
     and any place in all_places(script.places) {
       place.name == report.place and areas_under(place).has(area)
     }
@@ -55,7 +55,7 @@ pub spec fn is_scripted(
   (figure is none or any report in script.reports { applies(script, report, topic, area, now) })
     and every index, report in script.reports {
       if wins(script, index, topic, area, now) {
-        report.value is some(value) and spells(figures, figure, value)
+        report.value is some(value) and spells(figures, figure, value?.as_written())
       }
     }
 }
@@ -70,7 +70,7 @@ pub spec fn has_scripted_source(
 ) -> Bool {
   every index, report in script.reports {
     if wins(script, index, topic, area, now) {
-      latest is some(found) and found.source == report.source
+      latest is some(found) and found.source == report.source?.as_written()
     }
   }
 }
@@ -79,7 +79,7 @@ pub spec fn has_scale_of(scale: Scale?, new: NewTopic) -> Bool {
   match (scale, new.scale) {
     (some(Scale { figures, .. }), some(written)) => are_distinct(figures)
       and figures.size == written.size
-      and every position, figure in figures { figure == written[position] }
+      and every position, figure in figures { figure == written[position].as_written() }
     (none, none) => true
     (some(_), none) | (none, some(_)) => false
   }
@@ -99,12 +99,14 @@ pub spec fn keeps_to_scales(script: Script) -> Bool {
 }
 
 pub spec fn is_topic_of(topic: Topic, new: NewTopic) -> Bool {
-  topic.name == new.name and has_scale_of(topic.scale, new) and match (topic.urgent, new.urgent) {
-    (some(urgent), some(written)) =>
-      urgent.repeat_after == Duration.from_seconds(written.repeat_seconds)
-    (none, none) => true
-    (some(_), none) | (none, some(_)) => false
-  }
+  topic.name == new.name.as_written()
+    and has_scale_of(topic.scale, new)
+    and match (topic.urgent, new.urgent) {
+      (some(urgent), some(written)) =>
+        urgent.repeat_after == Duration.from_seconds(written.repeat_seconds)
+      (none, none) => true
+      (some(_), none) | (none, some(_)) => false
+    }
 }
 
 pub spec fn are_topics_of(topics: [Topic], new_topics: [NewTopic]) -> Bool {
@@ -156,12 +158,15 @@ pub proof fn every_area_under_a_name_gets_its_own_value(
   require is_drill_of(drill, script) and is_true_throughout(drill, lines, sentence, now)
   require sentence.topic < drill.topics.size
   require all_places(script.places).has(place) and areas_under(place).has(area)
-  require any named in sentence.places { drill.places.all.get(named)?.name == place.name }
+  require any named in sentence.places {
+    drill.places.all.get(named)?.name == place.name.as_written()
+  }
+
   claim is_scripted(
     stated(sentence.statement),
     drill.figures,
     script,
-    script.topics[sentence.topic].name,
+    script.topics[sentence.topic].name.as_written(),
     area,
     now,
   )
@@ -180,12 +185,15 @@ pub proof fn every_area_under_a_name_gets_its_own_source(
   require is_drill_of(drill, script) and is_attributed(drill, sentence, now)
   require sentence.topic < drill.topics.size
   require all_places(script.places).has(place) and areas_under(place).has(area)
-  require any named in sentence.places { drill.places.all.get(named)?.name == place.name }
+  require any named in sentence.places {
+    drill.places.all.get(named)?.name == place.name.as_written()
+  }
+
   claim if sentence.cited is some(cited) {
     has_scripted_source(
       drill.reports.get(cited),
       script,
-      script.topics[sentence.topic].name,
+      script.topics[sentence.topic].name.as_written(),
       area,
       now,
     )
@@ -204,6 +212,6 @@ pub proof fn levels_follow_the_written_scale(
   require is_drill_of(drill, script)
   require script.topics.get(topic)?.scale is some(written)
     and written.get(position) is some(words)
-    and spells(drill.figures, figure, words)
+    and spells(drill.figures, figure, words.as_written())
   claim level_of(drill, topic, figure) == position + 1
 }
