@@ -18,6 +18,7 @@ import ./spec/scripted {
   wins,
 }
 import ./spec/secrecy { is_so_far }
+import ./spec/wording { is_fit_drill, is_fit_for_air, is_fit_topic }
 
 const max_topics = 20
 const max_reports = 5_000
@@ -63,6 +64,7 @@ pub Drill is store.Row
 // Fails with a 400 that names the first mistake in the script.
 pub fn Drill.new(script: Script) -> Drill {
   claim if succeeds { is_drill_of(result, script) and keeps_to_scales(script) }
+  claim if succeeds { is_fit_drill(result) }
 
   title = script.title.checked("title")
   (places, topics) = (Places(script.places), read_topics(script.topics))
@@ -122,6 +124,10 @@ fn read_topics(new_topics: [NewTopic]) -> List<Topic> {
     are_topics_of(result, new_topics) and are_distinct(result.map(topic => topic.name))
   }
 
+  claim if succeeds {
+    every topic in result { is_fit_topic(topic) }
+  }
+
   if not 1 <= new_topics.size <= max_topics {
     fail invalid("topics", "must have 1 to {max_topics}")
   }
@@ -146,6 +152,12 @@ fn read_reports(
 ) -> (List<Text>, List<Report>) {
   claim if succeeds {
     are_distinct(result.0) and are_reports_of(result.1, new_reports, places, topics, result.0)
+  }
+
+  claim if succeeds {
+    (every figure in result.0 { is_fit_for_air(figure) }) and every report in result.1 {
+      if report.source is some(source) { is_fit_for_air(source) }
+    }
   }
 
   if not 1 <= new_reports.size <= max_reports {

@@ -1,11 +1,15 @@
 // A title, a name, a figure or a source, as the trainer writes it.
 //
 // Its text is private, so the code that makes a drill has to get it from `checked`.
+// `Drill.new` also claims that all of its drill's text is fit for air, which no way round `checked`
+// could prove.
+//
 // A `where` would do that too, but its message couldn't say which character is wrong. A Drill holds
 // plain text, so that one which was saved under looser rules still opens.
 import error
 import unicode
 import ./input { invalid }
+import ./spec/wording { is_fit_for_air }
 
 const zero_width_space: Char = '\u{200b}'
 
@@ -28,7 +32,7 @@ pub spec fn Phrase.as_written(self) -> Text { @text }
 
 // Returns its text, or fails with a 400 about `field` if that would be nonsense on air.
 pub fn Phrase.checked(self, field: Str) -> Text {
-  claim if succeeds { result == @as_written() }
+  claim if succeeds { result == @as_written() and is_fit_for_air(result) }
 
   chars = @text.char_list()
   if chars.first_where(char => char.is_unsafe_to_print()) is some(char) {

@@ -13,6 +13,7 @@ import ./spec/meaning { is_inside }
 import ./spec/nesting {
   all_areas, all_places, are_distinct, areas_under, is_map_of, places_under, stand_for, stands_for,
 }
+import ./spec/wording { has_fit_names }
 
 const max_places = 2_000
 const max_levels = 20
@@ -31,7 +32,7 @@ pub type Places {
 pub Places is store.Row
 
 pub fn Places.new(roots: [NewPlace]) -> Places {
-  claim if succeeds { is_map_of(result, roots) }
+  claim if succeeds { is_map_of(result, roots) and has_fit_names(result) }
 
   if roots.is_empty() { fail invalid("places", "can't be empty") }
   var places = Places {}, names = Set<Text>()
@@ -42,10 +43,12 @@ pub fn Places.new(roots: [NewPlace]) -> Places {
 fn Places.add(edit self, new_places: [NewPlace], path: Str, level: Int, edit names: Set<Text>) {
   claim if succeeds { has_added(old self, self, new_places) }
   claim if succeeds { has_taken_names(old self, self, old names, names) }
+  claim if succeeds and has_fit_names(old self) { has_fit_names(self) }
 
   for index, place in new_places {
     invariant has_added(old self, self, new_places[..index])
     invariant has_taken_names(old self, self, old names, names)
+    invariant if has_fit_names(old self) { has_fit_names(self) }
 
     spec (before, names_before) = (self, names)
 

@@ -4,6 +4,7 @@ import ./input { invalid }
 import ./phrase { Phrase }
 import ./template { Slot, Template, TemplateText }
 import ./spec/scripted { has_scale_of }
+import ./spec/wording { is_fit_for_air }
 
 const max_scale_figures = 20
 const correction_slots: List<Slot> = [:places, :value, :previous]
@@ -70,6 +71,9 @@ pub fn Topic.needs_sources(self) -> Bool {
 
 fn read_scale(new: NewTopic, path: Str) -> Scale? {
   claim if succeeds { has_scale_of(result, new) }
+  claim if succeeds and result is some(scale) {
+    every figure in scale.figures { is_fit_for_air(figure) }
+  }
 
   written = new.scale else {
     if new.raised is not none { fail invalid("{path}.raised", "needs a scale") }
