@@ -39,30 +39,20 @@ README.md defines the terms, such as *turn*, *steady* and *new high*. "I" is the
 
 ## Other rules
 ### Reports
-- Of two reports for an area at the same time, the later in the drill's list wins, whether it names
-  the area or its region.
-- An area's figure has changed if it's first reported, replaced or withdrawn, even if it then comes
-  back. A report that repeats it, or that's overridden at the same instant, is no change, and
-  overtakes no line.
 - Figures are text, and are compared exactly, so "5" and "5.0" differ, in a scale as well. A report
   has to spell its place and its topic exactly too, and two sources are the same only if they're
   spelled the same.
 - A null `scale`, `raised` or `lowered` is the same as none.
 
 ### Lines
-- A warning that follows a withdrawal which the area heard is a first warning again.
 - A figure that changes and changes back before its correction is offered needs none.
-- A region is named only if that saves a name. Its news may include areas that have heard the same
-  figure already, but a correction includes only areas that heard the wrong one.
-- Every area under a line's names has a turn when it's confirmed, even one that had heard it before.
+- A region's news may include areas that have heard the same figure already, but its correction
+  includes only areas that heard the wrong one.
 - An area that could share a line with either a steady area or one that has changed goes with
   whichever the line takes in first.
-- An area that its last turn put behind another can't take the lead even if that one is waiting on a
-  different topic. A change that has to wait for an ordinary line holds nobody back.
-- A reminder falls due `repeat_seconds` after the area last heard that instruction. It takes in other
-  areas with the same instruction, and the same source if it names one, even if theirs isn't due yet.
+- Among kinds of ordinary line that have had no turn yet, corrections go first, and then reminders.
 - A line keeps the source that it was first offered with, on the prompter and in the transcript. If
-  it's interrupted, the next line for its areas is a new one, and names the latest.
+  it's interrupted, the next line for its areas names the latest.
 - A line that's superseded on the prompter isn't shown again unless its figure comes back. If the
   announcer confirms it, it counts as heard, and a correction follows.
 
