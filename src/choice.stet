@@ -36,14 +36,14 @@ pub fn next_sentence(drill: Drill, lines: [Line], board: Board, now: Duration) -
   claim if result is some(sentence) { puts_new_highs_first(drill, lines, sentence, now) }
   claim if result is some(sentence) { is_attributed(drill, sentence, now) }
 
-  needs = list_needs(drill, board, now)
-  ready = ready_needs(drill, lines, board, needs, proof_only(now))
-  queue = try next_queue(drill, lines, ready)
+  needs = list_needs(drill, board, now)                             // step 1
+  ready = ready_needs(drill, lines, board, needs, proof_only(now))  // step 2
+  queue = try next_queue(drill, lines, ready)                       // step 3
   queued = ready.filter(need => need.queue == queue)
-  first = first_in_queue(queued)
-  picked = past_easing(queued, first)
-  lead = gravest_lead(queued, picked)
-  sentence = sentence_led_by(lead, needs, drill, lines, board, proof_only(now))
+  first = first_in_queue(queued)                                                 // step 4
+  picked = past_easing(queued, first)                                            // step 5
+  lead = gravest_lead(queued, picked)                                            // step 6
+  sentence = sentence_led_by(lead, needs, drill, lines, board, proof_only(now))  // step 7
   proof fair_lead_keeps_the_order(sentence, lead, ready, drill, lines, board, now)
   sentence
 }

@@ -1,10 +1,9 @@
 // A title, a name, a figure or a source, as the trainer writes it.
 //
-// Its text is private, so the code that makes a drill has to get it from `checked`.
-// `Drill.new` also claims that all of its drill's text is fit for air, which no way round `checked`
-// could prove.
+// Its text is private, so the code that makes a drill has to get it from `checked`. If that code
+// found another way, `Drill.new`'s claim that its text is fit for air couldn't be proved.
 //
-// A `where` would do that too, but its message couldn't say which character is wrong. A Drill holds
+// It has no `where`, since that one's message couldn't say which character is wrong. A Drill holds
 // plain text, so that one which was saved under looser rules still opens.
 import error
 import unicode
