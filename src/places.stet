@@ -46,9 +46,9 @@ fn Places.add(edit self, new_places: [NewPlace], path: Str, level: Int, edit nam
   claim if succeeds and has_fit_names(old self) { has_fit_names(self) }
 
   for index, place in new_places {
+    // The places before `index` have been added, each under a name that was free.
     invariant has_added(old self, self, new_places[..index])
     invariant has_taken_names(old self, self, old names, names)
-    invariant if has_fit_names(old self) { has_fit_names(self) }
 
     spec (before, names_before) = (self, names)
 
@@ -74,7 +74,6 @@ fn Places.add(edit self, new_places: [NewPlace], path: Str, level: Int, edit nam
     spec filled = self
     @all.push(Place { name, first_area, end_area: @area_names.size })
     proof adds_one(before, entered, filled, self, place)
-    proof adds_more(old self, before, self, new_places, index)
   }
 }
 

@@ -424,6 +424,7 @@ proof fn replay_is_right(
     stop_gives_last_change(running[area], stopped[area], drill, arrived, lines, topic, area, now)
   }
 
+  // Once its last change is right, so is which of the overtaken lines were an area's turns.
   prove every area in 0..areas.size {
     (areas[area].turns.overtaken_at is not none)
         == has_overtaken_turn(drill, lines, topic, area, now)

@@ -25,12 +25,6 @@ proof fn adds_one(before: Places, entered: Places, filled: Places, after: Places
   claim has_added(before, after, [place])
 }
 
-proof fn adds_more(start: Places, before: Places, after: Places, added: [NewPlace], index: Int) {
-  require 0 <= index < added.size
-  require has_added(start, before, added[..index]) and has_added(before, after, [added[index]])
-  claim has_added(start, after, added[..index + 1])
-}
-
 // Whether the names that were added differ from each other, and were all free before.
 spec fn has_taken_names(
   before: Places,

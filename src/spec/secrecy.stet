@@ -65,6 +65,7 @@ pub proof fn what_is_to_come_is_hidden(
     }
   }
 
+  // So the lists are equal, item by item.
   prove every figure, words in part_of_a.figures { words == part_of_b.figures[figure] }
 }
 
