@@ -151,10 +151,7 @@ spec fn has_stopped(before: Standing, after: Standing, now: Duration) -> Bool {
   before.timed_to <= now
     and after.timed_to == now
     and has_dated_on(before, after)
-    and (after.known.figure, after.heard.figure, after.heard.at)
-      == (before.known.figure, before.heard.figure, before.heard.at)
-    and (after.known.level, after.heard.level) == (before.known.level, before.heard.level)
-    and (after.heard.highest, after.known.report) == (before.heard.highest, before.known.report)
+    and (after.known, after.heard) == (before.known, before.heard)
     and after.waits
       == if before.heard.figure == before.known.figure {
         Waits { ..waits, current: 0s }
@@ -169,10 +166,7 @@ spec fn has_taken_report(before: Standing, after: Standing, drill: Drill, report
     and after.timed_to == report.at
     and after.known.figure == report.figure
     and after.known.level == level_of(drill, report.topic, report.figure)
-    and after.heard.figure == before.heard.figure
-    and after.heard.level == before.heard.level
-    and after.heard.highest == before.heard.highest
-    and after.heard.at == before.heard.at
+    and after.heard == before.heard
 }
 
 proof fn report_keeps_time(
@@ -212,8 +206,7 @@ spec fn has_taken_line(
 ) -> Bool {
   has_waited_on(before, after)
     and after.timed_to == at
-    and (after.known.figure, after.known.report) == (before.known.figure, before.known.report)
-    and after.known.level == before.known.level
+    and after.known == before.known
     and after.heard.figure == stated(sentence.statement)
     and after.heard.level == level_of(drill, sentence.topic, after.heard.figure)
     and after.heard.highest == max(before.heard.highest, after.heard.level)
