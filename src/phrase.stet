@@ -18,12 +18,12 @@ const hex_digits: List<Literal> = [
 
 pub type Phrase { text: Text }
 
-pub fn Phrase.new(text: Str) -> Phrase { Phrase { text } }
+pub fn Phrase.new(take text: Text) -> Phrase { Phrase { text } }
 
 // In JSON it's a string. These two are only for reading and writing that.
 pub Phrase is StandIn {
   fn stand_in(self) -> Text { @text }
-  fn from_stand_in(take value: Text) -> Phrase? { Phrase { text: value } }
+  fn from_stand_in(take value: Text) -> Phrase? { Phrase(value) }
 }
 
 // Claims may see the text without a check.
